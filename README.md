@@ -1,0 +1,3 @@
+# pairq
+
+A TCP queue of bandwidth tests between pairs of sites. SPEC.md describes it.

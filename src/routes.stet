@@ -1,0 +1,15 @@
+// The links that traffic crosses from one site to another.
+import ./names { Link, Site }
+
+pub const max_links = 32
+
+// A route has a direction, since the way back may cross other links.
+pub data Route { sender: Site, receiver: Site, links: List<Link> }
+  where sender != receiver and 1 <= links.size <= max_links
+
+// Returns none unless the sites differ, and there's an allowed number of links with no repeats.
+pub fn Route.checked(sender: Site, receiver: Site, links: [Link]) -> Route? {
+  if sender == receiver or not (1 <= links.size <= max_links) { return none }
+  if Set.of(links).size != links.size { return none }
+  Route { sender, receiver, links: copy links }
+}

@@ -1,0 +1,62 @@
+// Handles one connection: it reads each line, and sends the reply.
+import error
+import net
+import tasks
+import server/listener
+import ./engineer
+import ./rejection { Rejection }
+
+const max_line_size = 4_096  // The longest route fits in this.
+
+pub const options: listener.Options = listener.Options {
+  idle_timeout: 2m,
+  request_read_timeout: 30s,
+  shutdown_timeout: 4s,
+  files_per_connection: 0,
+}
+
+pub fn handle_connection(edit connection: listener.Connection) {
+  loop {
+    connection.mark_idle()  // A shutdown doesn't wait for a connection that is between requests.
+    line = connection.read_line(max_line_size)
+    if not answer(edit connection, line, words => engineer.respond(words)) { return }
+  }
+}
+
+// Sends the reply to one line, and returns whether the connection stays open.
+fn answer(
+  edit connection: listener.Connection,
+  line: [u8],
+  respond: fn([Str]) -> Text fails Rejection | error.Error,
+) -> Bool {
+  text = line.utf8_lossy()
+  words = text.words().list()
+  reply = (if words is ["PING"] { "OK" } else { respond(words) }) catch e {
+    match e {
+      // The client may be speaking another protocol, so its later lines mustn't run as commands.
+      Rejection(:unknown) => {
+        connection.send("ERR unknown\n")
+        return false
+      }
+      Rejection(reason) => "ERR {reason.name}"
+      error.Error(failure) => {
+        Log.line("can't save a change: {failure}")
+        "ERR down"
+      }
+    }
+  }
+
+  connection.send("{reply}\n")
+  true
+}
+
+// The listener calls this whenever a connection ends, unless handle_connection returned normally.
+pub fn send_goodbye(socket: net.Conn, reason: listener.EndReason) {
+  match reason {
+    :full => _ = Net.write(socket, "BYE full\n")
+    :idle => _ = Net.write(socket, "BYE idle\n")
+    :draining => _ = Net.write(socket, "BYE shutdown\n")
+    :too_long => _ = Net.write(socket, "BYE long\n")
+    :stopped(_) | :closed | :aborted => {}
+  }
+}
