@@ -1,10 +1,43 @@
 // These tests run the real main on a simulated network, disk and clock.
-import server/scenarios { power_loss, send_sigterm, start, write_bytes }
+import server/scenarios { checkpoint, close, power_loss, send_sigterm, start, write_bytes }
 
 with scenarios
 
+// Each client has a connection of the same name.
+const clients: List<(Text, callers.Role)> = [
+  ("ann", :engineer),
+  ("bob", :engineer),
+  ("a", :agent),
+  ("b", :agent),
+  ("c", :agent),
+  ("d", :agent),
+  ("vault", :archive),
+]
+
+fn token_of(name: Str) -> Text { "the-test-token-of-{name}" }
+
+// Starts the server, with Ann signed in.
 fn with_server(scenario: fn()) {
-  scenarios.run(main, settings: ["--listen", "127.0.0.1:8090"], scenario)
+  tokens = clients.map(((name, role)) => "{role.name}/{name}:{token_of(name)}").join(",")
+  scenarios.run(main, settings: ["--listen", "127.0.0.1:8090", "TOKENS={tokens}"], () => {
+    sign_in("ann")
+    scenario()
+  })
+}
+
+fn sign_in(name: Str) {
+  expect send(name, "HELLO {token_of(name)}").starts_with("OK ")
+}
+
+fn reconnect(name: Str) {
+  close(name)
+  sign_in(name)
+}
+
+fn restart_after_power_loss() {
+  power_loss()
+  start([])
+  reconnect("ann")
 }
 
 // Sends a line on the named connection, which stays open. Returns what arrives within a second.
@@ -18,12 +51,41 @@ fn receive(connection: Str) -> Text {
 
 // ## Connections
 
-test "a line that isn't a command closes the connection, and the lines after it aren't run" {
+test "a client that doesn't sign in is disconnected, and its later lines aren't run" {
   with_server(() => {
-    reply = write_bytes("stranger", "EHLO\nROUTE a b x\n", 1s)
-    expect reply.bytes() == "ERR unknown\n"
-    expect reply.is_closed()
+    for (line, refusal) in [
+      ("ROUTES", "unknown"),
+      ("HELLO", "unknown"),
+      ("HELLO guess", "denied"),
+    ] {
+      reply = write_bytes(line, "{line}\nHELLO {token_of("bob")}\nROUTE a b x\n", 1s)
+      expect reply.bytes() == "ERR {refusal}\n"
+      expect reply.is_closed()
+    }
+
     expect send("ann", "ROUTES") == "OK 0"
+  })
+}
+
+test "a line that isn't one of the role's commands closes the connection" {
+  with_server(() => {
+    for (name, line) in [("bob", "EHLO"), ("a", "ROUTE a b x"), ("vault", "ROUTE a b x")] {
+      sign_in(name)
+      reply = write_bytes(name, "{line}\nPING\n", 1s)
+      expect reply.bytes() == "ERR unknown\n"
+      expect reply.is_closed()
+    }
+
+    expect send("ann", "ROUTES") == "OK 0"
+  })
+}
+
+test "the server won't start with a token that has no role" {
+  settings: List<Str> = ["TOKENS=oslo:{token_of("oslo")}"]
+  scenarios.run(main, autostart: false, settings: settings, () => {
+    since = checkpoint()
+    start(["--listen", "127.0.0.1:8090"])
+    expect since.exit_codes() == [2]
   })
 }
 
@@ -44,8 +106,8 @@ test "routes are loaded, replaced and removed, and survive a power failure" {
       expect send("ann", line) == "OK"
     }
 
-    power_loss()
-    start([])
+    restart_after_power_loss()
+    sign_in("bob")
     expect send("bob", "ROUTES") == "OK 2\na b x z\nb a x"
     expect send("bob", "ROUTES a b") == "OK 1\nb a x"
     expect send("bob", "UNROUTE a c") == "ERR noroute"

@@ -1,8 +1,10 @@
-// Handles one connection: it reads each line, and sends the reply.
+// Handles one connection: it signs the client in, and then answers the commands of its role.
 import error
 import net
 import tasks
+import server/config
 import server/listener
+import ./callers
 import ./engineer
 import ./rejection { Rejection }
 
@@ -15,20 +17,32 @@ pub const options: listener.Options = listener.Options {
   files_per_connection: 0,
 }
 
-pub fn handle_connection(edit connection: listener.Connection) {
+type Respond = fn([Str]) -> Text fails Rejection | error.Error
+
+pub fn handle_connection(edit connection: listener.Connection, tokens: config.Tokens) {
+  connection.mark_idle()
+  hello = connection.read_line(max_line_size).utf8_lossy()
+  caller = callers.sign_in(connection.socket, hello, tokens) catch reason {
+    return connection.send("ERR {reason.name}\n")
+  }
+
+  connection.send("OK {caller.role.name} {caller.name}\n")
+  match caller.role {
+    :engineer => answer_all(edit connection, words => engineer.respond(words))
+    :agent | :archive => answer_all(edit connection, _ => fail Rejection.unknown)
+  }
+}
+
+fn answer_all(edit connection: listener.Connection, respond: Respond) {
   loop {
     connection.mark_idle()  // A shutdown doesn't wait for a connection that is between requests.
     line = connection.read_line(max_line_size)
-    if not answer(edit connection, line, words => engineer.respond(words)) { return }
+    if not answer(edit connection, line, respond) { return }
   }
 }
 
 // Sends the reply to one line, and returns whether the connection stays open.
-fn answer(
-  edit connection: listener.Connection,
-  line: [u8],
-  respond: fn([Str]) -> Text fails Rejection | error.Error,
-) -> Bool {
+fn answer(edit connection: listener.Connection, line: [u8], respond: Respond) -> Bool {
   text = line.utf8_lossy()
   words = text.words().list()
   reply = (if words is ["PING"] { "OK" } else { respond(words) }) catch e {
