@@ -1,6 +1,7 @@
 // The commands that engineers send.
+import ./bandwidth_test { Order, Seconds, Test, TestId }
 import ./names { Site }
-import ./protocol { lines_per_page, listing, parse_name }
+import ./protocol { lines_per_page, listing, parse_name, parse_number, parse_test_id }
 import ./rejection { Rejection }
 import ./routes { Route }
 import ./state { database, save }
@@ -21,6 +22,28 @@ pub fn respond(words: [Str]) -> Text {
     }
     ["ROUTES"] => list_routes(none)
     ["ROUTES", from, to] => list_routes((parse_name(from), parse_name(to)))
+    ["QUEUE", label, from, to, seconds] => {
+      order = Order {
+        label: parse_name(label),
+        sender: parse_name(from),
+        receiver: parse_name(to),
+        seconds: Seconds.of(parse_number(seconds)) else fail Rejection.bad,
+      }
+
+      id = save((state, tx) => state.queue(order, tx.now))
+      "OK {id}"
+    }
+    ["CANCEL", word] => {
+      id = parse_test_id(word)
+      save((state, _) => state.cancel(id))
+      "OK"
+    }
+    ["SHOW", word] => {
+      id = parse_test_id(word)
+      "OK {describe(id, database.state().test(id))}"
+    }
+    ["TESTS"] => list_tests(none)
+    ["TESTS", after] => list_tests(parse_test_id(after))
     else => fail Rejection.unknown
   }
 }
@@ -28,4 +51,14 @@ pub fn respond(words: [Str]) -> Text {
 fn list_routes(after: (Site, Site)?) -> Text {
   page = database.state().routes.all().after(after).limit(lines_per_page).values()
   listing(page.map(route => "{route.sender} {route.receiver} {route.links.join(" ")}"))
+}
+
+fn list_tests(after: TestId?) -> Text {
+  page = database.state().tests.all().after(after).limit(lines_per_page).to_list()
+  listing(page.map(((id, test)) => describe(id, test)))
+}
+
+fn describe(id: TestId, test: Test) -> Text {
+  Order { label, sender, receiver, seconds } = test.order
+  "{id} {label} {sender} {receiver} {seconds} waiting"
 }

@@ -1,5 +1,8 @@
 // These tests run the real main on a simulated network, disk and clock.
-import server/scenarios { checkpoint, close, power_loss, send_sigterm, start, write_bytes }
+import tasks
+import server/scenarios {
+  checkpoint, close, power_loss, send_sigterm, set_disk_fault, start, wait, write_bytes,
+}
 
 with scenarios
 
@@ -122,5 +125,60 @@ test "a route needs two sites, and 1 to 32 different links" {
     }
 
     expect send("ann", "ROUTE a b {links[..32].join(" ")}") == "OK"
+  })
+}
+
+// ## Queueing
+
+test "a test is queued once however often it's sent, and its id is never used again" {
+  with_server(() => {
+    expect send("ann", "QUEUE first a b 10") == "ERR noroute"
+    expect send("ann", "ROUTE a b x") == "OK"
+    expect send("ann", "QUEUE first a b 10") == "OK 1"
+    expect send("ann", "QUEUE first a b 10") == "OK 1"
+    expect send("ann", "QUEUE first a b 11") == "ERR conflict"
+    expect send("ann", "QUEUE second a b 20") == "OK 2"
+    expect send("ann", "CANCEL 2") == "OK"
+
+    restart_after_power_loss()
+    expect send("ann", "QUEUE second a b 30") == "OK 3"
+    expect send("ann", "TESTS") == "OK 2\n1 first a b 10 waiting\n3 second a b 30 waiting"
+    expect send("ann", "TESTS 1") == "OK 1\n3 second a b 30 waiting"
+    expect send("ann", "SHOW 1") == "OK 1 first a b 10 waiting"
+    for line in ["SHOW 2", "CANCEL 2"] { expect send("ann", line) == "ERR missing" }
+  })
+}
+
+test "a test lasts from a second to a day" {
+  with_server(() => {
+    expect send("ann", "ROUTE a b x") == "OK"
+    for seconds in ["0", "-1", "1.5", "86401", "99999999999999999999"] {
+      expect send("ann", "QUEUE t a b {seconds}") == "ERR bad"
+    }
+
+    expect send("ann", "QUEUE t a b 86400") == "OK 1"
+  })
+}
+
+test "a route can't be removed from under a test, even as that test is queued" {
+  with_server(() => {
+    sign_in("bob")
+    expect send("ann", "ROUTE a b x") == "OK"
+    replies = simulate(only: [], () => {
+      tasks.all(() => send("ann", "QUEUE t a b 10"), () => send("bob", "UNROUTE a b"))
+    })
+
+    expect replies is ("OK 1", "ERR used") | ("ERR noroute", "OK")
+  })
+}
+
+test "a repeated QUEUE isn't answered until the first is on disk" {
+  with_server(() => {
+    sign_in("bob")
+    expect send("ann", "ROUTE a b x") == "OK"
+    set_disk_fault(:slow(4s))
+    for name in ["ann", "bob"] { expect send(name, "QUEUE t a b 10") == "" }
+    wait(4s)
+    for name in ["ann", "bob"] { expect receive(name) == "OK 1" }
   })
 }

@@ -1,8 +1,11 @@
 // Why a request was rejected. The client gets "ERR" and the case's name.
 pub type Rejection =
-  | unknown  // It isn't a command that this client may send, with the right number of words.
-  | denied   // The token is wrong.
-  | later    // Too many wrong tokens have come from this address.
-  | bad      // An argument is malformed or out of range.
-  | noroute  // No route is loaded from the first site to the second.
-  | full     // The server holds as many routes as it may.
+  | unknown   // It isn't a command that this client may send, with the right number of words.
+  | denied    // The token is wrong.
+  | later     // Too many wrong tokens have come from this address.
+  | bad       // An argument is malformed or out of range.
+  | noroute   // No route is loaded from the first site to the second.
+  | used      // A test still needs the route.
+  | missing   // There's no such test.
+  | conflict  // Another test has that label.
+  | full      // The server holds as many routes or tests as it may.
