@@ -60,5 +60,10 @@ fn list_tests(after: TestId?) -> Text {
 
 fn describe(id: TestId, test: Test) -> Text {
   Order { label, sender, receiver, seconds } = test.order
-  "{id} {label} {sender} {receiver} {seconds} waiting"
+  stage: Text = match test.stage {
+    :waiting(_) => "waiting {test.attempt}"
+    :running(run) => "running {test.attempt} {run.slot.start.seconds()} {run.slot.end.seconds()}"
+  }
+
+  "{id} {label} {sender} {receiver} {seconds} {stage}"
 }

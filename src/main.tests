@@ -142,9 +142,9 @@ test "a test is queued once however often it's sent, and its id is never used ag
 
     restart_after_power_loss()
     expect send("ann", "QUEUE second a b 30") == "OK 3"
-    expect send("ann", "TESTS") == "OK 2\n1 first a b 10 waiting\n3 second a b 30 waiting"
-    expect send("ann", "TESTS 1") == "OK 1\n3 second a b 30 waiting"
-    expect send("ann", "SHOW 1") == "OK 1 first a b 10 waiting"
+    expect send("ann", "TESTS") == "OK 2\n1 first a b 10 waiting 0\n3 second a b 30 waiting 0"
+    expect send("ann", "TESTS 1") == "OK 1\n3 second a b 30 waiting 0"
+    expect send("ann", "SHOW 1") == "OK 1 first a b 10 waiting 0"
     for line in ["SHOW 2", "CANCEL 2"] { expect send("ann", line) == "ERR missing" }
   })
 }

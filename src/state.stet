@@ -2,7 +2,8 @@
 import server/rules
 import server/saved_state
 import server/store
-import ./bandwidth_test { Order, Test, TestId }
+import ./bandwidth_test { Order, Slot, Test, TestId }
+import ./calendar { Calendar, Reservation }
 import ./names { Name, Site }
 import ./rejection { Rejection }
 import ./routes { Route }
@@ -10,21 +11,28 @@ import ./routes { Route }
 const max_routes = 100_000
 const max_unfinished_tests = 10_000
 
+// A slot starts this long after it's given out, so that both agents hear of it in time. That's also
+// the least gap between two slots on a link, which allows for agents' clocks that differ a little.
+const notice = 2s
+
 pub data TestIndexes {
   label: store.Index<Name>,
   route: store.Index<(Site, Site)>,  // the tests that still need each route
+  waiting: store.Index<Moment>,      // the queue, from the longest wait to the shortest
 }
 
 pub TestIndexes is store.Indexes<TestId, Test> {
   fn add_keys(edit self, _id: TestId, test: Test) {
     @label.add_unique(test.order.label)
     @route.add((test.order.sender, test.order.receiver))
+    if test.stage is :waiting(since) { @waiting.add(since) }
   }
 }
 
 pub type State {
   pub readonly routes: store.Table<(Site, Site), Route> = store.Table(),
   pub readonly tests: store.Table<TestId, Test, store.InMemory, TestIndexes> = store.Table(),
+  calendar: Calendar = Calendar(),
   tests_ever_queued: Int = 0,
 }
 
@@ -35,7 +43,37 @@ pub const database = saved_state.Database<State>.new()
 pub fn State.new() -> State { State {} }
 
 pub State is saved_state.Stored {
-  fn rules(_before: State, _after: State, edit _tx: saved_state.Tx) {}
+  // This runs after every change, and nothing is saved if a rule is broken.
+  fn rules(before: State, after: State, edit tx: saved_state.Tx) {
+    // Together, these two keep the slots on each site and link from overlapping.
+    slots_run_out = after.calendar.latest.all_changes(
+      before.calendar.latest,
+      (_, earlier, later) => may_replace(earlier, later, tx.now),
+    )
+    tx.guard_rule("a reservation lasts until its slot ends", slots_run_out)
+
+    slots_are_reserved = after.tests.all_changes(
+      before.tests,
+      (id, earlier, later) => after.reserves_new_slot(id, earlier, later),
+    )
+    tx.guard_rule("a new slot has both sites and every link reserved", slots_are_reserved)
+  }
+}
+
+fn may_replace(earlier: Reservation?, later: Reservation?, now: Moment) -> Bool {
+  held = earlier else return true
+  later is some(next) and held.slot.end <= now <= next.slot.start < next.slot.end
+}
+
+fn State.reserves_new_slot(self, id: TestId, earlier: Test?, later: Test?) -> Bool {
+  test = later else return true
+  :running(run) = test.stage else return true
+  if earlier?.stage is some(:running(same)) and same.slot == run.slot and same.links == run.links {
+    return true
+  }
+
+  calendar.resources_of(test.order.sender, test.order.receiver, run.links)
+    .all(resource => @calendar.latest.get(resource) == Reservation { test: id, slot: run.slot })
 }
 
 // Makes one change, and returns once it's on disk. A change that's rejected leaves no trace.
@@ -80,4 +118,24 @@ pub fn State.queue(edit self, order: Order, now: Moment) -> TestId {
 pub fn State.cancel(edit self, id: TestId) {
   if not @tests.has(id) { fail Rejection.missing }
   @tests.remove(id)
+}
+
+// ## Slots
+
+// Gives a slot to each waiting test whose agents are both ready and whose sites and links are free,
+// taking them from the longest wait to the shortest.
+pub fn State.dispatch(edit self, ready: Set<Site>, now: Moment) {
+  second = now.round_down(1s)  // Slots are in whole seconds.
+  for (id, test) in @tests.all_by(it => it.waiting).to_list() {
+    Order { sender, receiver, seconds, .. } = test.order
+    if not ready.has(sender) or not ready.has(receiver) { continue }
+
+    route = @routes.get((sender, receiver)) else panic("a route is kept while a test needs it")
+    resources = calendar.resources_of(sender, receiver, route.links)
+    if @calendar.free_at(resources, second) > second { continue }
+
+    slot = Slot { start: second + notice, end: second + notice + Duration.from_seconds(seconds) }
+    @calendar.reserve(resources, Reservation { test: id, slot })
+    _ = @tests.update(id, started => started.start(slot, route.links))
+  }
 }
