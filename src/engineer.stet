@@ -1,6 +1,7 @@
 // The commands that engineers send.
 import ./bandwidth_test { Order, Seconds, Test, TestId }
 import ./names { Site }
+import ./presence { Presence }
 import ./protocol { lines_per_page, listing, parse_name, parse_number, parse_test_id }
 import ./rejection { Rejection }
 import ./routes { Route }
@@ -44,6 +45,7 @@ pub fn respond(words: [Str]) -> Text {
     }
     ["TESTS"] => list_tests(none)
     ["TESTS", after] => list_tests(parse_test_id(after))
+    ["SITES"] => listing(Presence.ready_sites().keys().sorted().map(site => "{site}"))
     else => fail Rejection.unknown
   }
 }

@@ -9,6 +9,8 @@ import server/config
 import server/listener
 import server/saved_state
 import ./callers
+import ./dispatcher
+import ./presence { Agents, Presence }
 import ./state { database }
 import ./talk
 
@@ -25,6 +27,7 @@ fn serve(address: net.Address, tokens: config.Tokens) {
     port => Console.line("listening on {address.line_with_port(port)}"),
     connection => talk.handle_connection(edit connection, tokens),
     talk.send_goodbye,
+    background: dispatcher.run,
   )
   if not has_listened { tasks.quit(1) }
 }
@@ -36,7 +39,7 @@ fn main() {
   options = cli.read<Options>("pairq")
   tokens = callers.read_tokens()
   folder: Path = options.data?.path() else "data"
-  with saved_state.Store = database.open_in(folder) {
+  with saved_state.Store = database.open_in(folder), Presence = Agents() {
     database.upkeep().run(() => serve(options.listen, tokens))
   }
 }

@@ -182,3 +182,145 @@ test "a repeated QUEUE isn't answered until the first is on disk" {
     for name in ["ann", "bob"] { expect receive(name) == "OK 1" }
   })
 }
+
+// ## Slots
+
+data Assignment { test: Int, attempt: Int, part: Text, start: Int, end: Int }
+
+fn number(word: Str) -> Int { word.to_int() else panic("not a number") }
+
+fn parse_assignment(line: Str) -> Assignment? {
+  ["RUN", id, attempt, role, peer, from, to] = line.words().list() else return none
+  Assignment {
+    test: number(id),
+    attempt: number(attempt),
+    part: "{role} {peer}",
+    start: number(from),
+    end: number(to),
+  }
+}
+
+// Waits for an agent to be sent a slot.
+fn assignment(site: Str) -> Assignment {
+  line = write_bytes(site, "", 100s).bytes().utf8_lossy()
+  parse_assignment(line) else panic("expected a RUN line")
+}
+
+fn make_ready(sites: Str) {
+  for site in sites.words() {
+    sign_in(site)
+    expect send(site, "READY") == "OK"
+  }
+}
+
+// Loads a route, given as "SENDER RECEIVER LINK…", and queues a 10-second test on it.
+fn queue(label: Str, path: Str) {
+  words = path.words().list()
+  expect send("ann", "ROUTE {path}") == "OK"
+  expect send("ann", "QUEUE {label} {words[0]} {words[1]} 10").starts_with("OK ")
+}
+
+fn current_second() -> Int { checkpoint().at / 1_000 }
+
+fn wait_until(second: Int) {
+  wait(Duration.from_ms(max(second * 1_000 - checkpoint().at, 0)))
+}
+
+test "both agents are sent the same slot before it starts, and only once both are ready" {
+  with_server(() => {
+    make_ready("a")
+    sign_in("b")
+    queue("t", "a b x")
+    wait(5s)
+    expect receive("a") == "" and receive("b") == ""
+    expect send("ann", "SITES") == "OK 1\na"
+
+    expect send("b", "READY") == "OK"
+    (sender, receiver) = (assignment("a"), assignment("b"))
+    expect sender.test == 1 and sender.attempt == 1 and sender.part == "send b"
+    expect receiver == Assignment { ..sender, part: "receive a" }
+    expect current_second() < sender.start and sender.end == sender.start + 10
+    expect send("ann", "SHOW 1") == "OK 1 t a b 10 running 1 {sender.start} {sender.end}"
+
+    wait(3s)
+    expect receive("a") == "" and receive("b") == ""
+  })
+}
+
+test "an agent that pauses, disconnects, is replaced or falls silent is no longer ready" {
+  with_server(() => {
+    make_ready("a b")
+    match each("pause", "disconnect", "replace", "silence") {
+      "pause" => expect send("b", "PAUSE") == "OK"
+      "disconnect" => close("b")
+      "replace" => {
+        expect send("newer b", "HELLO {token_of("b")}") == "OK agent b"
+        expect receive("b") == "BYE replaced"
+      }
+      else => {
+        wait(100s)
+        for name in ["ann", "a"] { expect send(name, "PING") == "OK" }
+        wait(30s)
+        expect receive("b") == "BYE idle"
+      }
+    }
+
+    queue("t", "a b x")
+    wait(5s)
+    expect send("ann", "SHOW 1") == "OK 1 t a b 10 waiting 0"
+  })
+}
+
+test "the end of a replaced connection doesn't undo its replacement's READY" {
+  with_server(() => {
+    make_ready("a")
+    reply = simulate(only: [], () => send("newer a", "HELLO {token_of("a")}\nREADY"))
+    expect reply == "OK agent a\nOK"
+    close("a")
+    expect send("ann", "SITES") == "OK 1\na"
+  })
+}
+
+test "a slot stays reserved until its end, though its agents disconnect or the power fails" {
+  with_server(() => {
+    make_ready("a b")
+    queue("first", "a b x")
+    first = assignment("a")
+    queue("second", "c d x")
+    if each(true, false) { restart_after_power_loss() }
+    for site in ["a", "b"] { close(site) }
+
+    make_ready("c d")
+    second = assignment("c")
+    expect second.test == 2 and second.start == first.end + 2
+  })
+}
+
+test "an agent that reconnects is sent its slot again, unless that has ended" {
+  with_server(() => {
+    make_ready("a b")
+    queue("t", "a b x")
+    run = assignment("a")
+    close("a")
+    expect send("a", "HELLO {token_of("a")}") == "OK agent a\nRUN 1 1 send b {run.start} {run.end}"
+
+    wait_until(run.end)
+    close("a")
+    expect send("a", "HELLO {token_of("a")}") == "OK agent a"
+  })
+}
+
+test "no slot is sent while it can't be saved" {
+  with_server(() => {
+    make_ready("a")
+    queue("t", "a b x")
+    set_disk_fault(:full)
+    make_ready("b")
+    expect send("ann", "QUEUE u a b 10") == "ERR down"
+    wait(5s)
+    expect receive("a") == ""
+
+    set_disk_fault(:ok)
+    expect assignment("a").attempt == 1
+  })
+}

@@ -139,3 +139,10 @@ pub fn State.dispatch(edit self, ready: Set<Site>, now: Moment) {
     _ = @tests.update(id, started => started.start(slot, route.links))
   }
 }
+
+// Returns the test that a site has to run, from when it's given the slot until that ends.
+pub fn State.assignment(self, site: Site, now: Moment) -> (TestId, Test, Slot)? {
+  Reservation { test: id, slot } = try @calendar.latest.get(calendar.site(site))
+  test = try @tests.get(id)
+  if now < slot.end and test.stage is :running(_) { (id, test, slot) } else { none }
+}

@@ -4,8 +4,11 @@ import net
 import tasks
 import server/config
 import server/listener
+import ./agent
 import ./callers
 import ./engineer
+import ./names { Site }
+import ./presence { Presence }
 import ./rejection { Rejection }
 
 const max_line_size = 4_096  // The longest route fits in this.
@@ -29,7 +32,8 @@ pub fn handle_connection(edit connection: listener.Connection, tokens: config.To
   connection.send("OK {caller.role.name} {caller.name}\n")
   match caller.role {
     :engineer => answer_all(edit connection, words => engineer.respond(words))
-    :agent | :archive => answer_all(edit connection, _ => fail Rejection.unknown)
+    :agent => serve_agent(edit connection, caller.name)
+    :archive => answer_all(edit connection, _ => fail Rejection.unknown)
   }
 }
 
@@ -38,6 +42,27 @@ fn answer_all(edit connection: listener.Connection, respond: Respond) {
     connection.mark_idle()  // A shutdown doesn't wait for a connection that is between requests.
     line = connection.read_line(max_line_size)
     if not answer(edit connection, line, respond) { return }
+  }
+}
+
+// An agent is also sent its slots, in between the replies.
+fn serve_agent(edit connection: listener.Connection, site: Site) {
+  session = Presence.join(site)
+  var last_sent = ""
+  loop {
+    if not Presence.is_current(site, session.id) { return connection.send("BYE replaced\n") }
+    if agent.new_assignment(site, last_sent) is some(assignment) {
+      connection.send(assignment)
+      connection.flush()  // It mustn't be held back behind commands that wait for the disk.
+      last_sent = assignment
+    }
+
+    connection.mark_idle()
+    line = connection.read_line_or(max_line_size, presence.news, () => {
+      not Presence.is_current(site, session.id) or agent.new_assignment(site, last_sent) is not none
+    }) else continue
+
+    if not answer(edit connection, line, words => agent.respond(session, words)) { return }
   }
 }
 

@@ -1,0 +1,26 @@
+// The commands that agents send, and the slots that they're sent.
+import ./names { Site }
+import ./presence { Presence, Session }
+import ./rejection { Rejection }
+import ./state { database }
+
+// Returns the reply.
+pub fn respond(session: Session, words: [Str]) -> Text {
+  match words {
+    ["READY"] => Presence.set_ready(session.site, session.id, true)
+    ["PAUSE"] => Presence.set_ready(session.site, session.id, false)
+    else => fail Rejection.unknown
+  }
+
+  "OK"
+}
+
+// Returns the RUN line for the site's current slot, unless that's the line that it was last sent.
+// This reads only what's on disk, so no agent hears of a slot that a crash could undo.
+pub fn new_assignment(site: Site, last_sent: Str) -> Text? {
+  (id, test, slot) = try database.state().assignment(site, Clock.now())
+  order = test.order
+  part: Text = if site == order.sender { "send {order.receiver}" } else { "receive {order.sender}" }
+  line = "RUN {id} {test.attempt} {part} {slot.start.seconds()} {slot.end.seconds()}\n"
+  if line == last_sent { none } else { line }
+}
