@@ -7,6 +7,7 @@ import ./calendar { Calendar, Reservation }
 import ./names { Name, Site }
 import ./rejection { Rejection }
 import ./routes { Route }
+import ./waitlist { Waitlist }
 
 const max_routes = 100_000
 const max_unfinished_tests = 10_000
@@ -123,18 +124,24 @@ pub fn State.cancel(edit self, id: TestId) {
 // ## Slots
 
 // Gives a slot to each waiting test whose agents are both ready and whose sites and links are free,
-// taking them from the longest wait to the shortest.
+// taking them from the longest wait to the shortest. A test may pass an older one that's blocked,
+// but only if it will be out of the way by that one's turn.
 pub fn State.dispatch(edit self, ready: Set<Site>, now: Moment) {
   second = now.round_down(1s)  // Slots are in whole seconds.
+  var blocked = Waitlist()
   for (id, test) in @tests.all_by(it => it.waiting).to_list() {
     Order { sender, receiver, seconds, .. } = test.order
     if not ready.has(sender) or not ready.has(receiver) { continue }
 
     route = @routes.get((sender, receiver)) else panic("a route is kept while a test needs it")
     resources = calendar.resources_of(sender, receiver, route.links)
-    if @calendar.free_at(resources, second) > second { continue }
-
+    free_at = @calendar.free_at(resources, second)
     slot = Slot { start: second + notice, end: second + notice + Duration.from_seconds(seconds) }
+    if free_at > second or blocked.is_delayed_by(resources, slot.end) {
+      blocked.add(resources, free_at, slot.end - second)
+      continue
+    }
+
     @calendar.reserve(resources, Reservation { test: id, slot })
     _ = @tests.update(id, started => started.start(slot, route.links))
   }

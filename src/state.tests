@@ -1,4 +1,5 @@
 // These tests call the State directly, with no disk and no network. Times are in seconds.
+import random
 
 fn at(second: Int) -> Moment { Moment.from_seconds(second) }
 
@@ -65,6 +66,109 @@ test "a clock that's set back doesn't lead to a slot inside an earlier one" {
   expect state.started("a b", 500) == []
   state.add_test("c d x", 10)
   expect state.started("c d", 105) == []
+}
+
+// ## Taking turns
+
+test "an older test whose agent isn't ready holds up nobody" {
+  var state = State.new()
+  state.add_test("a b x", 10)
+  state.add_test("c d x", 10)
+  expect state.started("a c d", 0) == [2]
+}
+
+test "a newer test passes a blocked one only if it ends by that one's turn" {
+  seconds: bandwidth_test.Seconds = each(9, 10, 11)
+  var state = State.new()
+  state.add_test("a b x", 10)
+  state.add_test("c d x y", 10)
+  state.add_test("e f y", seconds)
+  expect state.started("a b c d e f", 0) == if seconds <= 10 { [1, 3] } else { [1] }
+}
+
+test "a long route isn't starved by tests that keep each of its links busy in turn" {
+  var state = State.new()
+  state.add_test("a b x", 10)
+  expect state.started("a b", 0) == [1]
+  state.add_test("c d y", 10, 6)
+  expect state.started("c d", 6) == [2]
+
+  state.add_test("e f x y", 10, 7)
+  state.add_test("a b x", 10, 8)
+  state.add_test("c d y", 10, 8)
+  expect state.started("a b c d e f", 12) == []
+  expect state.started("a b c d e f", 18) == [3]
+  expect state.started("a b c d e f", 30) == [4, 5]
+}
+
+// A test in a small network, in which most tests share something with some other.
+data Planned { sender: Int, receiver: Int, links: List<Int>, seconds: Int, queued: Int }
+
+fn Planned.clashes(self, other: Planned) -> Bool {
+  ends: List<Int> = [other.sender, other.receiver]
+  ends.has(@sender) or ends.has(@receiver) or @links.any(link => other.links.has(link))
+}
+
+fn draw_plans(edit rng: random.Rng) -> List<Planned> {
+  links = List.filled_by(8 * 8, _ => Set.of([rng.below(6), rng.below(6)]).keys())
+  var plans = List<Planned>(), queued = 0
+  for _ in 0..20 {
+    sender = rng.below(8)
+    receiver = (sender + 1 + rng.below(7)) % 8
+    queued += rng.below(4)
+    seconds = 1 + rng.below(12)
+    plans.push(Planned { sender, receiver, links: links[sender * 8 + receiver], seconds, queued })
+  }
+
+  plans
+}
+
+// The model: each test starts two seconds after every older one that it clashes with has ended.
+fn starts_in_strict_order(plans: [Planned]) -> List<Int> {
+  var starts = List<Int>()
+  for index, plan in plans {
+    var free = plan.queued
+    for older in 0..index {
+      if plan.clashes(plans[older]) { free = max(free, starts[older] + plans[older].seconds) }
+    }
+
+    starts.push(free + 2)
+  }
+
+  starts
+}
+
+// Runs the queue for long enough to give every test a slot, and returns those.
+fn slots_given(plans: [Planned]) -> List<Slot> {
+  var state = State.new()
+  everyone = sites("0 1 2 3 4 5 6 7")
+  for now in 0..400 {
+    for plan in plans.filter(plan => plan.queued == now) {
+      links = plan.links.map(link => "{link}").join(" ")
+      state.add_test("{plan.sender} {plan.receiver} {links}", plan.seconds, now)
+    }
+
+    state.dispatch(everyone, at(now))
+  }
+
+  state.tests.all().values().map(test => {
+    :running(run) = test.stage else panic("a test never got a slot")
+    run.slot
+  })
+}
+
+test "slots that share anything never overlap, and none is later than in strict order" (seed: u64) {
+  var rng = random.new(seed)
+  plans = draw_plans(edit rng)
+  (slots, latest_starts) = (slots_given(plans), starts_in_strict_order(plans))
+  for index, slot in slots {
+    expect slot.start <= at(latest_starts[index])
+    for older in 0..index {
+      if plans[index].clashes(plans[older]) {
+        expect slots[older].end <= slot.start or slot.end <= slots[older].start
+      }
+    }
+  }
 }
 
 // ## The rules
