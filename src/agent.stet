@@ -1,14 +1,28 @@
 // The commands that agents send, and the slots that they're sent.
 import ./names { Site }
 import ./presence { Presence, Session }
+import ./protocol { parse_number, parse_test_id }
 import ./rejection { Rejection }
-import ./state { database }
+import ./reports { Report }
+import ./state { database, save }
 
 // Returns the reply.
 pub fn respond(session: Session, words: [Str]) -> Text {
   match words {
     ["READY"] => Presence.set_ready(session.site, session.id, true)
     ["PAUSE"] => Presence.set_ready(session.site, session.id, false)
+    ["REPORT", test, attempt, bytes, ms] => {
+      id = parse_test_id(test)
+      report = Report {
+        site: session.site,
+        attempt: parse_number(attempt),
+        bytes: parse_number(bytes),
+        ms: parse_number(ms),
+      }
+
+      stage = save((state, tx) => state.add_report(id, report, tx.now))
+      return "OK {stage.word()}"
+    }
     else => fail Rejection.unknown
   }
 
@@ -21,6 +35,6 @@ pub fn new_assignment(site: Site, last_sent: Str) -> Text? {
   (id, test, slot) = try database.state().assignment(site, Clock.now())
   order = test.order
   part: Text = if site == order.sender { "send {order.receiver}" } else { "receive {order.sender}" }
-  line = "RUN {id} {test.attempt} {part} {slot.start.seconds()} {slot.end.seconds()}\n"
+  line = "RUN {id} {test.attempt} {part} {protocol.slot_words(slot)}\n"
   if line == last_sent { none } else { line }
 }

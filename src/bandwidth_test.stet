@@ -1,25 +1,56 @@
-// One bandwidth test, from the time that it's queued.
+// One bandwidth test, from the time that it's queued until it has a result. Other modules can't
+// write its fields.
 import server/store
 import ./names { Link, Name, Site }
+import ./rejection { Rejection }
+import ./reports { Fault, Report }
 
 pub type TestId = distinct Int  // These count from 1, and aren't used again.
 pub type Seconds = Int where 1 <= it <= 86_400
 
 // What an engineer asked for. The label lets them repeat a request without queueing it twice.
 pub data Order { label: Name, sender: Site, receiver: Site, seconds: Seconds }
+  where sender != receiver
 
 // A slot includes its start, and not its end.
 pub data Slot { start: Moment, end: Moment }
 
 // One attempt at a test. It keeps the links that it was given, even if the route is replaced.
-pub data Run { slot: Slot, links: List<Link> }
+pub data Run { slot: Slot, links: List<Link>, sent: Report? = none, received: Report? = none }
 
-pub type Stage = waiting(since: Moment) | running(Run)
+pub data Outcome { slot: Slot, links: List<Link>, sent: Report, received: Report }
+
+pub type Stage = waiting(since: Moment) | running(Run) | complete(Outcome)
+
+pub fn Stage.word(self) -> Str {
+  match self {
+    :waiting(_) => "waiting"
+    :running(_) => "running"
+    :complete(_) => "complete"
+  }
+}
 
 pub type Test {
   pub readonly order: Order,
   pub readonly stage: Stage,
   pub readonly attempt: Int = 0,  // the number of the latest attempt, counting from 1
+  pub readonly last_fault: Fault? = none,
+}
+  // A complete test has a report from each of its sites, and both are from the same attempt.
+  claim if @stage is :complete(outcome) {
+    is_from(outcome.sent, @order.sender, @attempt)
+      and is_from(outcome.received, @order.receiver, @attempt)
+  }
+  // No report is carried over from one attempt to the next.
+  claim if @stage is :running(run) and run.sent is some(sent) {
+    is_from(sent, @order.sender, @attempt)
+  }
+  claim if @stage is :running(run) and run.received is some(received) {
+    is_from(received, @order.receiver, @attempt)
+  }
+
+fn is_from(report: Report, site: Site, attempt: Int) -> Bool {
+  report.site == site and report.attempt == attempt
 }
 
 pub Test is store.Row
@@ -31,4 +62,88 @@ pub fn Test.start(edit self, slot: Slot, links: [Link]) {
 
   @attempt += 1
   @stage = :running(Run { slot, links: copy links })
+}
+
+// Returns the report that one of the two sites has made on the latest attempt.
+pub fn Test.report_of(self, site: Site) -> Report? {
+  is_sender = site == @order.sender
+  match @stage {
+    :waiting(_) => none
+    :running(run) => if is_sender { run.sent } else { run.received }
+    :complete(outcome) => if is_sender { outcome.sent } else { outcome.received }
+  }
+}
+
+// Checks that this site has a part in this attempt, and that the attempt hasn't been requeued.
+fn Test.check_attempt(self, site: Site, attempt: Int) {
+  if site != @order.sender and site != @order.receiver { fail Rejection.foreign }
+  if attempt != @attempt or @stage is :waiting(_) { fail Rejection.stale }
+}
+
+// Takes one end's report. The second one completes the test, or sends it to the back of the queue.
+// Repeating a report changes nothing.
+pub fn Test.add_report(edit self, report: Report, now: Moment) {
+  claim if fails or old @stage is not :running(_) { self == old self }
+  claim @order == old @order and @attempt == old @attempt
+
+  // A site's first report on a run that has started is always taken.
+  spec is_due =
+    old @stage is :running(run) and run.slot.start <= now and report.attempt == old @attempt
+  spec from_sender = is_due and report.site == old @order.sender
+  spec from_receiver = is_due and report.site == old @order.receiver
+  spec is_new = (from_sender or from_receiver) and (old self).report_of(report.site) is none
+
+  claim if is_new { succeeds } else { self == old self }
+  claim if is_new and old @stage is :running(run) {
+    if from_sender {
+      @follows_from(run, report, run.received, now)
+    } else {
+      @follows_from(run, run.sent, report, now)
+    }
+  }
+
+  @check_attempt(report.site, report.attempt)
+  if @report_of(report.site) is some(earlier) {
+    if earlier != report { fail Rejection.conflict }
+    return
+  }
+
+  :running(run) = @stage else panic("only a run can lack a report")
+  if now < run.slot.start { fail Rejection.early }
+  @stage = :running(
+    if report.site == @order.sender {
+      Run { ..run, sent: report }
+    } else {
+      Run { ..run, received: report }
+    }
+  )
+  @reconcile(now)
+}
+
+// What a run has to come to, given the reports that are in.
+spec fn Test.follows_from(self, run: Run, sent: Report?, received: Report?, now: Moment) -> Bool {
+  if sent is some(s) and received is some(r) {
+    if reports.agree(s, r, @order.seconds) {
+      @stage == :complete(Outcome { slot: run.slot, links: run.links, sent: s, received: r })
+    } else {
+      @stage == :waiting(now)
+    }
+  } else {
+    @stage == :running(Run { ..run, sent, received })
+  }
+}
+
+fn Test.reconcile(edit self, now: Moment) {
+  :running(run) = @stage else return
+  sent = run.sent else return
+  received = run.received else return
+  match reports.inconsistency(sent, received, @order.seconds) {
+    some(fault) => @requeue(fault, now)
+    none => @stage = :complete(Outcome { slot: run.slot, links: run.links, sent, received })
+  }
+}
+
+fn Test.requeue(edit self, fault: Fault, now: Moment) {
+  @stage = :waiting(now)
+  @last_fault = fault
 }

@@ -24,10 +24,12 @@ pub fn respond(words: [Str]) -> Text {
     ["ROUTES"] => list_routes(none)
     ["ROUTES", from, to] => list_routes((parse_name(from), parse_name(to)))
     ["QUEUE", label, from, to, seconds] => {
+      (sender, receiver) = (parse_name(from), parse_name(to))
+      if sender == receiver { fail Rejection.bad }
       order = Order {
         label: parse_name(label),
-        sender: parse_name(from),
-        receiver: parse_name(to),
+        sender,
+        receiver,
         seconds: Seconds.of(parse_number(seconds)) else fail Rejection.bad,
       }
 
@@ -62,10 +64,11 @@ fn list_tests(after: TestId?) -> Text {
 
 fn describe(id: TestId, test: Test) -> Text {
   Order { label, sender, receiver, seconds } = test.order
-  stage: Text = match test.stage {
-    :waiting(_) => "waiting {test.attempt}"
-    :running(run) => "running {test.attempt} {run.slot.start.seconds()} {run.slot.end.seconds()}"
+  detail: Text = match test.stage {
+    :waiting(_) => if test.last_fault is some(fault) { " {fault.name}" } else { "" }
+    :running(run) => " {protocol.slot_words(run.slot)}"
+    :complete(outcome) => " {protocol.outcome_words(outcome)}"
   }
 
-  "{id} {label} {sender} {receiver} {seconds} {stage}"
+  "{id} {label} {sender} {receiver} {seconds} {test.stage.word()} {test.attempt}{detail}"
 }

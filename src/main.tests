@@ -149,13 +149,14 @@ test "a test is queued once however often it's sent, and its id is never used ag
   })
 }
 
-test "a test lasts from a second to a day" {
+test "a test is between two sites, and lasts from a second to a day" {
   with_server(() => {
     expect send("ann", "ROUTE a b x") == "OK"
     for seconds in ["0", "-1", "1.5", "86401", "99999999999999999999"] {
       expect send("ann", "QUEUE t a b {seconds}") == "ERR bad"
     }
 
+    expect send("ann", "QUEUE t a a 10") == "ERR bad"
     expect send("ann", "QUEUE t a b 86400") == "OK 1"
   })
 }
@@ -322,5 +323,92 @@ test "no slot is sent while it can't be saved" {
 
     set_disk_fault(:ok)
     expect assignment("a").attempt == 1
+  })
+}
+
+// ## Reports
+
+// Gives test 1 a slot from a to b, and returns once that has started.
+fn begin_run() -> Assignment {
+  make_ready("a b")
+  queue("t", "a b x y")
+  run = assignment("a")
+  expect assignment("b").start == run.start
+  wait_until(run.start)
+  run
+}
+
+test "two reports that agree complete a test, in either order, and may be repeated" {
+  with_server(() => {
+    run = begin_run()
+    ends = [("a", "REPORT 1 1 1000 10000"), ("b", "REPORT 1 1 990 9990")]
+    index = each(0, 1)
+    (first, second) = (ends[index], ends[1 - index])
+    for _ in 0..2 { expect send(first.0, first.1) == "OK running" }
+    expect send(first.0, "REPORT 1 1 995 10000") == "ERR conflict"
+    reconnect(first.0)
+    expect receive(first.0) == ""
+
+    for _ in 0..2 { expect send(second.0, second.1) == "OK complete" }
+    expect send(second.0, "REPORT 1 1 995 10000") == "ERR conflict"
+    expect send("ann", "CANCEL 1") == "ERR complete"
+    expect send("ann", "UNROUTE a b") == "OK"
+    expect send("ann", "SHOW 1")
+      == "OK 1 t a b 10 complete 1 {run.start} {run.end} 1000 10000 990 9990 x y"
+  })
+}
+
+test "an inconsistent run is requeued, and its reports don't count toward the next" {
+  with_server(() => {
+    first = begin_run()
+    expect send("a", "REPORT 1 1 1000 10000") == "OK running"
+    expect send("b", "REPORT 1 1 500 10000") == "OK waiting"
+    expect send("ann", "SHOW 1") == "OK 1 t a b 10 waiting 1 loss"
+    expect send("b", "REPORT 1 1 1000 10000") == "ERR stale"
+
+    second = assignment("a")
+    expect assignment("b").attempt == 2 and second.start == first.end + 2
+    wait_until(second.end)
+    expect send("b", "REPORT 1 2 1000 10000") == "OK running"
+    expect send("a", "REPORT 1 1 1000 10000") == "ERR stale"
+    expect send("a", "REPORT 1 2 1000 10000") == "OK complete"
+  })
+}
+
+test "a requeued test goes behind those that are already waiting" {
+  with_server(() => {
+    _ = begin_run()
+    queue("u", "a b x y")
+    expect send("a", "REPORT 1 1 1000 10000") == "OK running"
+    expect send("b", "REPORT 1 1 500 10000") == "OK waiting"
+    expect assignment("a").test == 2
+    expect assignment("a").test == 1
+  })
+}
+
+test "a report has to come from one of the test's sites, on a slot that has started" {
+  with_server(() => {
+    make_ready("a b c")
+    queue("t", "a b x")
+    run = assignment("a")
+    expect send("a", "REPORT 1 1 1000 10000") == "ERR early"
+    wait_until(run.end)
+    expect send("c", "REPORT 1 1 1000 10000") == "ERR foreign"
+    expect send("a", "REPORT 1 2 1000 10000") == "ERR stale"
+    expect send("a", "REPORT 2 1 1000 10000") == "ERR missing"
+    expect send("a", "REPORT 1 1 -1 10000") == "ERR bad"
+  })
+}
+
+test "when both ends report as an engineer cancels, the test is completed or canceled, not both" {
+  with_server(() => {
+    _ = begin_run()
+    requests = [("a", "REPORT 1 1 9 10000"), ("b", "REPORT 1 1 9 10000"), ("ann", "CANCEL 1")]
+    replies = simulate(only: [], () => tasks.map(requests, ((name, line)) => send(name, line)))
+    if replies[2] == "OK" {
+      expect not replies.has("OK complete") and send("ann", "TESTS") == "OK 0"
+    } else {
+      expect replies.sorted() == ["ERR complete", "OK complete", "OK running"]
+    }
   })
 }

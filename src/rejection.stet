@@ -7,5 +7,9 @@ pub type Rejection =
   | noroute   // No route is loaded from the first site to the second.
   | used      // A test still needs the route.
   | missing   // There's no such test.
-  | conflict  // Another test has that label.
+  | conflict  // Another test has that label, or the site has already made another report.
+  | complete  // The test is complete, so only an archive can remove it.
+  | foreign   // The agent's site isn't one of the test's.
+  | stale     // That attempt was requeued, or never began.
+  | early     // The slot hasn't started.
   | full      // The server holds as many routes or tests as it may.

@@ -2,15 +2,17 @@
 import server/rules
 import server/saved_state
 import server/store
-import ./bandwidth_test { Order, Slot, Test, TestId }
+import ./bandwidth_test { Order, Slot, Stage, Test, TestId }
 import ./calendar { Calendar, Reservation }
 import ./names { Name, Site }
 import ./rejection { Rejection }
+import ./reports { Report }
 import ./routes { Route }
 import ./waitlist { Waitlist }
 
 const max_routes = 100_000
 const max_unfinished_tests = 10_000
+const max_tests = 100_000  // This includes the results that await an archive.
 
 // A slot starts this long after it's given out, so that both agents hear of it in time. That's also
 // the least gap between two slots on a link, which allows for agents' clocks that differ a little.
@@ -18,6 +20,7 @@ const notice = 2s
 
 pub data TestIndexes {
   label: store.Index<Name>,
+  stage: store.Index<Text>,
   route: store.Index<(Site, Site)>,  // the tests that still need each route
   waiting: store.Index<Moment>,      // the queue, from the longest wait to the shortest
 }
@@ -25,7 +28,8 @@ pub data TestIndexes {
 pub TestIndexes is store.Indexes<TestId, Test> {
   fn add_keys(edit self, _id: TestId, test: Test) {
     @label.add_unique(test.order.label)
-    @route.add((test.order.sender, test.order.receiver))
+    @stage.add(test.stage.word())
+    if test.stage is not :complete(_) { @route.add((test.order.sender, test.order.receiver)) }
     if test.stage is :waiting(since) { @waiting.add(since) }
   }
 }
@@ -58,6 +62,12 @@ pub State is saved_state.Stored {
       (id, earlier, later) => after.reserves_new_slot(id, earlier, later),
     )
     tx.guard_rule("a new slot has both sites and every link reserved", slots_are_reserved)
+
+    results_are_fixed = after.tests.all_changes(
+      before.tests,
+      (_, earlier, later) => later is none or earlier?.stage is not some(:complete(_)),
+    )
+    tx.guard_rule("a result is never changed", results_are_fixed)
   }
 }
 
@@ -109,7 +119,11 @@ pub fn State.queue(edit self, order: Order, now: Moment) -> TestId {
   }
 
   if not @routes.has((order.sender, order.receiver)) { fail Rejection.noroute }
-  if @tests.size() >= max_unfinished_tests { fail Rejection.full }
+
+  // Room for the result is taken now, so a run never has to be thrown away.
+  unfinished = @tests.size() - @tests.count_by(it => it.stage, "complete")
+  if unfinished >= max_unfinished_tests or @tests.size() >= max_tests { fail Rejection.full }
+
   @tests_ever_queued += 1
   id = TestId(@tests_ever_queued)
   @tests.insert(id, Test(order, now))
@@ -117,7 +131,7 @@ pub fn State.queue(edit self, order: Order, now: Moment) -> TestId {
 }
 
 pub fn State.cancel(edit self, id: TestId) {
-  if not @tests.has(id) { fail Rejection.missing }
+  if @test(id).stage is :complete(_) { fail Rejection.complete }
   @tests.remove(id)
 }
 
@@ -147,9 +161,21 @@ pub fn State.dispatch(edit self, ready: Set<Site>, now: Moment) {
   }
 }
 
-// Returns the test that a site has to run, from when it's given the slot until that ends.
+// Returns the test that a site has to run, from when it's given the slot until that ends or the
+// site reports.
 pub fn State.assignment(self, site: Site, now: Moment) -> (TestId, Test, Slot)? {
   Reservation { test: id, slot } = try @calendar.latest.get(calendar.site(site))
   test = try @tests.get(id)
-  if now < slot.end and test.stage is :running(_) { (id, test, slot) } else { none }
+  is_due = now < slot.end and test.stage is :running(_) and test.report_of(site) is none
+  if is_due { (id, test, slot) } else { none }
+}
+
+// ## Reports
+
+// Returns the stage that the report leaves the test in.
+pub fn State.add_report(edit self, id: TestId, report: Report, now: Moment) -> Stage {
+  var test = @test(id)
+  test.add_report(report, now)
+  @tests.put(id, test)
+  test.stage
 }

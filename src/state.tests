@@ -206,3 +206,22 @@ test "a reservation can't be taken early, or for a slot that overlaps it" {
 test "a test can't start without reserving its links" {
   expect not is_allowed(12, state => state.force_start(14, []))
 }
+
+// Completes a test from a to b that's in its first attempt.
+fn State.complete(edit self, id: Int) {
+  for site in sites("a b") {
+    _ = @add_report(TestId(id), Report { site, attempt: 1, bytes: 9, ms: 10_000 }, at(1_000))
+  }
+}
+
+test "a result can't be changed" {
+  var before = State.new()
+  before.add_test("a b x", 10)
+  expect before.started("a b", 0) == [1]
+  before.complete(1)
+
+  var after = copy before, tx = saved_state.fake_tx("", at(20))
+  after.tests.put(TestId(1), Test(before.test(TestId(1)).order, at(20)))
+  saved_state.run_rules(before, after, edit tx)
+  expect tx.broken_rule is not none
+}
