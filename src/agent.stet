@@ -23,6 +23,10 @@ pub fn respond(session: Session, words: [Str]) -> Text {
       stage = save((state, tx) => state.add_report(id, report, tx.now))
       return "OK {stage.word()}"
     }
+    ["FAIL", test, number] => {
+      (id, attempt) = (parse_test_id(test), parse_number(number))
+      save((state, tx) => state.abandon(id, session.site, attempt, tx.now))
+    }
     else => fail Rejection.unknown
   }
 

@@ -143,6 +143,30 @@ fn Test.reconcile(edit self, now: Moment) {
   }
 }
 
+// One end couldn't run this attempt, so there's no point in waiting for reports.
+pub fn Test.abandon(edit self, site: Site, attempt: Int, now: Moment) {
+  claim if succeeds {
+    old @stage is :running(_) and @stage == :waiting(now)
+  } else {
+    self == old self
+  }
+
+  @check_attempt(site, attempt)
+  if @stage is :complete(_) { fail Rejection.complete }
+  @requeue(:failed, now)
+}
+
+// Returns whether the test is still missing a report on a slot that had ended by `cutoff`.
+pub fn Test.is_overdue(self, cutoff: Moment) -> Bool {
+  @stage is :running(run) and run.slot.end <= cutoff
+}
+
+pub fn Test.time_out(edit self, now: Moment) {
+  require @stage is :running(_)
+
+  @requeue(:unreported, now)
+}
+
 fn Test.requeue(edit self, fault: Fault, now: Moment) {
   @stage = :waiting(now)
   @last_fault = fault

@@ -412,3 +412,48 @@ test "when both ends report as an engineer cancels, the test is completed or can
     }
   })
 }
+
+test "an agent that can't run a test requeues it, and the slot stays reserved" {
+  with_server(() => {
+    first = begin_run()
+    sign_in("c")
+    expect send("c", "FAIL 1 1") == "ERR foreign"
+    expect send("b", "FAIL 1 1") == "OK"
+    expect send("a", "REPORT 1 1 1000 10000") == "ERR stale"
+    expect send("ann", "SHOW 1") == "OK 1 t a b 10 waiting 1 failed"
+
+    expect assignment("a").start == first.end + 2
+    expect assignment("b").attempt == 2
+    expect send("b", "FAIL 1 1") == "ERR stale"
+  })
+}
+
+test "a run is requeued if a report is still missing a minute after its slot" {
+  with_server(() => {
+    run = begin_run()
+    close("b")
+    expect send("a", "REPORT 1 1 1000 10000") == "OK running"
+    wait_until(run.end + 59)
+    expect send("ann", "SHOW 1").contains("running")
+    wait(1s)
+    expect send("ann", "SHOW 1") == "OK 1 t a b 10 waiting 1 unreported"
+
+    sign_in("b")
+    expect send("b", "REPORT 1 1 1000 10000") == "ERR stale"
+  })
+}
+
+test "a report that couldn't be sent while the server was down is taken after it restarts" {
+  with_server(() => {
+    _ = begin_run()
+    expect send("a", "REPORT 1 1 1000 10000") == "OK running"
+    power_loss()
+    wait(5m)
+    start([])
+
+    wait(55s)
+    reconnect("b")
+    expect send("b", "REPORT 1 1 1000 10000") == "OK complete"
+    expect send("b", "FAIL 1 1") == "ERR complete"
+  })
+}

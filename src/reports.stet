@@ -8,10 +8,12 @@ pub data Report { site: Site, attempt: Int, bytes: Count, ms: Count }
 
 // Why an attempt was requeued. Engineers see the case's name.
 pub type Fault =
-  | duration  // One end didn't measure for the length of the slot.
-  | empty     // Nothing arrived.
-  | excess    // More arrived than was sent.
-  | loss      // Over 5% of what was sent didn't arrive.
+  | duration    // One end didn't measure for the length of the slot.
+  | empty       // Nothing arrived.
+  | excess      // More arrived than was sent.
+  | loss        // Over 5% of what was sent didn't arrive.
+  | failed      // An agent said that it couldn't run the test.
+  | unreported  // A report didn't come in time.
 
 pub spec fn agree(sent: Report, received: Report, seconds: Int) -> Bool {
   900 * seconds <= sent.ms <= 1_000 * (seconds + 1)

@@ -18,6 +18,9 @@ const max_tests = 100_000  // This includes the results that await an archive.
 // the least gap between two slots on a link, which allows for agents' clocks that differ a little.
 const notice = 2s
 
+// How long after a slot's end its reports may come.
+pub const report_time = 60s
+
 pub data TestIndexes {
   label: store.Index<Name>,
   stage: store.Index<Text>,
@@ -178,4 +181,14 @@ pub fn State.add_report(edit self, id: TestId, report: Report, now: Moment) -> S
   test.add_report(report, now)
   @tests.put(id, test)
   test.stage
+}
+
+pub fn State.abandon(edit self, id: TestId, site: Site, attempt: Int, now: Moment) {
+  if not @tests.update(id, test => test.abandon(site, attempt, now)) { fail Rejection.missing }
+}
+
+pub fn State.requeue_unreported(edit self, now: Moment) {
+  for (id, test) in @tests.all_with_key(it => it.stage, "running").to_list() {
+    if test.is_overdue(now - report_time) { _ = @tests.update(id, late => late.time_out(now)) }
+  }
 }
