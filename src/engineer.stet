@@ -1,8 +1,8 @@
 // The commands that engineers send.
-import ./bandwidth_test { Order, Seconds, Test, TestId }
+import ./bandwidth_test { Order, Seconds, TestId }
 import ./names { Site }
 import ./presence { Presence }
-import ./protocol { lines_per_page, listing, parse_name, parse_number, parse_test_id }
+import ./protocol { describe, lines_per_page, listing, parse_name, parse_number, parse_test_id }
 import ./rejection { Rejection }
 import ./routes { Route }
 import ./state { database, save }
@@ -60,15 +60,4 @@ fn list_routes(after: (Site, Site)?) -> Text {
 fn list_tests(after: TestId?) -> Text {
   page = database.state().tests.all().after(after).limit(lines_per_page).to_list()
   listing(page.map(((id, test)) => describe(id, test)))
-}
-
-fn describe(id: TestId, test: Test) -> Text {
-  Order { label, sender, receiver, seconds } = test.order
-  detail: Text = match test.stage {
-    :waiting(_) => if test.last_fault is some(fault) { " {fault.name}" } else { "" }
-    :running(run) => " {protocol.slot_words(run.slot)}"
-    :complete(outcome) => " {protocol.outcome_words(outcome)}"
-  }
-
-  "{id} {label} {sender} {receiver} {seconds} {test.stage.word()} {test.attempt}{detail}"
 }

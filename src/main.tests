@@ -72,7 +72,12 @@ test "a client that doesn't sign in is disconnected, and its later lines aren't 
 
 test "a line that isn't one of the role's commands closes the connection" {
   with_server(() => {
-    for (name, line) in [("bob", "EHLO"), ("a", "ROUTE a b x"), ("vault", "ROUTE a b x")] {
+    for (name, line) in [
+      ("bob", "CONFIRM 1"),
+      ("a", "ROUTE a b x"),
+      ("b", "RESULTS"),
+      ("vault", "CANCEL 1"),
+    ] {
       sign_in(name)
       reply = write_bytes(name, "{line}\nPING\n", 1s)
       expect reply.bytes() == "ERR unknown\n"
@@ -455,5 +460,32 @@ test "a report that couldn't be sent while the server was down is taken after it
     reconnect("b")
     expect send("b", "REPORT 1 1 1000 10000") == "OK complete"
     expect send("b", "FAIL 1 1") == "ERR complete"
+  })
+}
+
+// ## The archive
+
+test "a result is offered, through restarts, until an archive confirms it" {
+  with_server(() => {
+    run = begin_run()
+    sign_in("vault")
+    expect send("a", "REPORT 1 1 1000 10000") == "OK running"
+    expect send("vault", "RESULTS") == "OK 0"
+    expect send("vault", "CONFIRM 1") == "ERR unfinished"
+    expect send("b", "REPORT 1 1 990 9990") == "OK complete"
+    expect send("ann", "ROUTE a b z") == "OK"
+
+    for _ in 0..2 {
+      expect send("vault", "RESULTS")
+        == "OK 1\n1 t a b 10 complete 1 {run.start} {run.end} 1000 10000 990 9990 x y"
+      restart_after_power_loss()
+      reconnect("vault")
+    }
+
+    expect send("vault", "CONFIRM 1") == "OK"
+    restart_after_power_loss()
+    reconnect("vault")
+    expect send("vault", "RESULTS") == "OK 0"
+    expect send("vault", "CONFIRM 1") == "ERR missing"
   })
 }

@@ -1,15 +1,16 @@
 // Why a request was rejected. The client gets "ERR" and the case's name.
 pub type Rejection =
-  | unknown   // It isn't a command that this client may send, with the right number of words.
-  | denied    // The token is wrong.
-  | later     // Too many wrong tokens have come from this address.
-  | bad       // An argument is malformed or out of range.
-  | noroute   // No route is loaded from the first site to the second.
-  | used      // A test still needs the route.
-  | missing   // There's no such test.
-  | conflict  // Another test has that label, or the site has already made another report.
-  | complete  // The test is complete, so only an archive can remove it.
-  | foreign   // The agent's site isn't one of the test's.
-  | stale     // That attempt was requeued, or never began.
-  | early     // The slot hasn't started.
-  | full      // The server holds as many routes or tests as it may.
+  | unknown     // It isn't a command that this client may send, with the right number of words.
+  | denied      // The token is wrong.
+  | later       // Too many wrong tokens have come from this address.
+  | bad         // An argument is malformed or out of range.
+  | noroute     // No route is loaded from the first site to the second.
+  | used        // A test still needs the route.
+  | missing     // There's no such test.
+  | conflict    // Another test has that label, or the site has already made another report.
+  | complete    // The test is complete, so only an archive can remove it.
+  | unfinished  // The test has no result yet.
+  | foreign     // The agent's site isn't one of the test's.
+  | stale       // That attempt was requeued, or never began.
+  | early       // The slot hasn't started.
+  | full        // The server holds as many routes or tests as it may.

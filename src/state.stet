@@ -192,3 +192,15 @@ pub fn State.requeue_unreported(edit self, now: Moment) {
     if test.is_overdue(now - report_time) { _ = @tests.update(id, late => late.time_out(now)) }
   }
 }
+
+// ## Results
+
+// Returns the first few of the tests that await an archive, by id.
+pub fn State.results(self, limit: Int) -> List<(TestId, Test)> {
+  @tests.all_with_key(it => it.stage, "complete").limit(limit).to_list()
+}
+
+pub fn State.confirm(edit self, id: TestId) {
+  if @test(id).stage is not :complete(_) { fail Rejection.unfinished }
+  @tests.remove(id)
+}

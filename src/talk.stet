@@ -5,6 +5,7 @@ import tasks
 import server/config
 import server/listener
 import ./agent
+import ./archive
 import ./callers
 import ./engineer
 import ./names { Site }
@@ -33,7 +34,7 @@ pub fn handle_connection(edit connection: listener.Connection, tokens: config.To
   match caller.role {
     :engineer => answer_all(edit connection, words => engineer.respond(words))
     :agent => serve_agent(edit connection, caller.name)
-    :archive => answer_all(edit connection, _ => fail Rejection.unknown)
+    :archive => answer_all(edit connection, words => archive.respond(words))
   }
 }
 
