@@ -489,3 +489,62 @@ test "a result is offered, through restarts, until an archive confirms it" {
     expect send("vault", "CONFIRM 1") == "ERR missing"
   })
 }
+
+// ## Failures
+// Each of these runs many times, with a different fault inside `simulate`: a crash, a power loss, a
+// full disk or a failed sync, at each write in turn.
+
+test "whatever fails, a test is queued once, and is kept once that's acknowledged" {
+  with_server(() => {
+    expect send("ann", "ROUTE a b x") == "OK"
+    reply = simulate(() => send("ann", "QUEUE t a b 10"))
+
+    sign_in("bob")
+    if reply == "OK 1" { expect send("bob", "TESTS") == "OK 1\n1 t a b 10 waiting 0" }
+    expect send("bob", "QUEUE t a b 10") == "OK 1"
+    restart_after_power_loss()
+    expect send("ann", "TESTS") == "OK 1\n1 t a b 10 waiting 0"
+  })
+}
+
+test "whatever fails, a slot that an agent has heard of is its peer's too, and stays reserved" {
+  with_server(() => {
+    make_ready("a b")
+    expect send("ann", "ROUTE c d x") == "OK"
+    expect send("ann", "ROUTE a b x") == "OK"
+    heard = simulate(() => {
+      _ = send("ann", "QUEUE first a b 100")
+      wait(1s)
+      receive("a")
+    })
+
+    restart_after_power_loss()
+    expect send("ann", "QUEUE second c d 10").starts_with("OK ")
+    if heard.lines().filter_map(line => parse_assignment(line)).first() is some(first) {
+      expect send("newer b", "HELLO {token_of("b")}")
+        == "OK agent b\nRUN 1 1 receive a {first.start} {first.end}"
+      make_ready("c d")
+      wait_until(first.end - 30)
+      expect assignment("c").start >= first.end
+    }
+  })
+}
+
+test "whatever fails, an acknowledged report is kept, and repeating both gives one result" {
+  with_server(() => {
+    _ = begin_run()
+    report = "REPORT 1 1 1000 10000"
+    replies = simulate(() => tasks.map(["a", "b"], site => send(site, report)))
+
+    restart_after_power_loss()
+    if replies.has("OK complete") { expect send("ann", "SHOW 1").contains("complete") }
+    for index, site in ["a", "b"] {
+      close(site)
+      expect send(site, "HELLO {token_of(site)}").starts_with("OK agent")
+      if not replies[index].starts_with("OK") { expect send(site, report).starts_with("OK") }
+    }
+
+    sign_in("vault")
+    expect send("vault", "RESULTS").starts_with("OK 1\n1 t a b 10 complete 1 ")
+  })
+}
