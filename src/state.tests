@@ -22,6 +22,13 @@ fn State.started(edit self, ready: Str, now: Int) -> List<Int> {
   waiting.filter(id => @tests.get(id)?.stage is some(:running(_))).map(id => Int(id))
 }
 
+// Completes a test from a to b that's in its first attempt.
+fn State.complete(edit self, id: Int, now: Int) {
+  for site in sites("a b") {
+    _ = @add_report(TestId(id), Report { site, attempt: 1, bytes: 9, ms: 10_000 }, at(now))
+  }
+}
+
 // ## Slots
 
 test "a test waits until both of its agents are ready" {
@@ -171,6 +178,33 @@ test "slots that share anything never overlap, and none is later than in strict 
   }
 }
 
+// ## Limits
+
+test "a full table of routes takes no more, but a route can still be replaced" {
+  var state = State.new()
+  for i in 0..100_000 {
+    state.load_route(Route { sender: "a", receiver: name("{i}"), links: ["x"] })
+  }
+
+  expect state.load_route(Route { sender: "a", receiver: "b", links: ["x"] }) fails :full
+  state.load_route(Route { sender: "a", receiver: "0", links: ["y"] })
+}
+
+test "when results pile up, new tests are refused until an archive confirms some" {
+  set_time_limit(120s)
+  var state = State.new()
+  for id in 1..=100_000 {
+    state.add_test("a b x", 10)
+    state.dispatch(sites("a b"), at(12 * id))
+    state.complete(id, 12 * id + 12)
+  }
+
+  expect state.add_test("a b x", 10) fails :full
+  expect state.results(2).map(result => Int(result.0)) == [1, 2]
+  state.confirm(TestId(1))
+  state.add_test("a b x", 10)
+}
+
 // ## The rules
 // These tests break each of `State.rules` on purpose, which the commands never do.
 
@@ -207,18 +241,11 @@ test "a test can't start without reserving its links" {
   expect not is_allowed(12, state => state.force_start(14, []))
 }
 
-// Completes a test from a to b that's in its first attempt.
-fn State.complete(edit self, id: Int) {
-  for site in sites("a b") {
-    _ = @add_report(TestId(id), Report { site, attempt: 1, bytes: 9, ms: 10_000 }, at(1_000))
-  }
-}
-
 test "a result can't be changed" {
   var before = State.new()
   before.add_test("a b x", 10)
   expect before.started("a b", 0) == [1]
-  before.complete(1)
+  before.complete(1, 12)
 
   var after = copy before, tx = saved_state.fake_tx("", at(20))
   after.tests.put(TestId(1), Test(before.test(TestId(1)).order, at(20)))
