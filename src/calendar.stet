@@ -14,6 +14,9 @@ pub fn link(name: Link) -> Resource { Resource { is_link: true, name } }
 
 // All that a test needs to itself.
 pub fn resources_of(sender: Site, receiver: Site, links: [Link]) -> List<Resource> {
+  claim result.has(site(sender)) and result.has(site(receiver))
+  claim every name in links { result.has(link(name)) }
+
   var resources: List<Resource> = [site(sender), site(receiver)]
   for name in links { resources.push(link(name)) }
   resources
@@ -31,6 +34,11 @@ pub fn Calendar.new() -> Calendar { Calendar {} }
 
 // Returns the first time, from `now` on, at which all of these are free.
 pub fn Calendar.free_at(self, resources: [Resource], now: Moment) -> Moment {
+  claim result >= now
+  claim every resource in resources {
+    if @latest.row(resource) is some(held) { held.slot.end <= result }
+  }
+
   var free = now
   for resource in resources {
     if @latest.get(resource) is some(held) { free = max(free, held.slot.end) }
@@ -39,7 +47,18 @@ pub fn Calendar.free_at(self, resources: [Resource], now: Moment) -> Moment {
   free
 }
 
-// The caller has to have found that they're free.
-pub fn Calendar.reserve(edit self, resources: [Resource], reservation: Reservation) {
+// This is the only way to change a Calendar.
+pub fn Calendar.reserve(edit self, resources: [Resource], reservation: Reservation, now: Moment) {
+  // Each earlier slot on these resources has ended, and the new one is yet to begin.
+  proved require now <= reservation.slot.start
+  proved require every resource in resources {
+    if @latest.row(resource) is some(held) { held.slot.end <= now }
+  }
+
+  claim every resource: Resource {
+    @latest.row(resource)
+      == if resources.has(resource) { some(reservation) } else { (old self).latest.row(resource) }
+  }
+
   for resource in resources { @latest.put(resource, reservation) }
 }

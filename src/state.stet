@@ -134,6 +134,11 @@ pub fn State.queue(edit self, order: Order, now: Moment) -> TestId {
 }
 
 pub fn State.cancel(edit self, id: TestId) {
+  // An engineer can't remove a result.
+  claim succeeds == ((old self).tests.row(id) is some(test) and test.stage is not :complete(_))
+  claim @tests.differs_only_at(old @tests, id)
+  claim @tests.row(id) == if succeeds { none } else { (old self).tests.row(id) }
+
   if @test(id).stage is :complete(_) { fail Rejection.complete }
   @tests.remove(id)
 }
@@ -144,6 +149,15 @@ pub fn State.cancel(edit self, id: TestId) {
 // taking them from the longest wait to the shortest. A test may pass an older one that's blocked,
 // but only if it will be out of the way by that one's turn.
 pub fn State.dispatch(edit self, ready: Set<Site>, now: Moment) {
+  // No test is dropped, and none is touched unless both of its agents are ready.
+  claim every id: TestId {
+    if (old self).tests.row(id) is some(test) {
+      @tests.has(id)
+        and (@tests.row(id) == test
+          or (ready.has(test.order.sender) and ready.has(test.order.receiver)))
+    }
+  }
+
   second = now.round_down(1s)  // Slots are in whole seconds.
   var blocked = Waitlist()
   for (id, test) in @tests.all_by(it => it.waiting).to_list() {
@@ -159,7 +173,7 @@ pub fn State.dispatch(edit self, ready: Set<Site>, now: Moment) {
       continue
     }
 
-    @calendar.reserve(resources, Reservation { test: id, slot })
+    @calendar.reserve(resources, Reservation { test: id, slot }, second)
     _ = @tests.update(id, started => started.start(slot, route.links))
   }
 }
@@ -201,6 +215,11 @@ pub fn State.results(self, limit: Int) -> List<(TestId, Test)> {
 }
 
 pub fn State.confirm(edit self, id: TestId) {
+  // An archive can remove nothing but the result that it names.
+  claim succeeds == ((old self).tests.row(id) is some(test) and test.stage is :complete(_))
+  claim @tests.differs_only_at(old @tests, id)
+  claim @tests.row(id) == if succeeds { none } else { (old self).tests.row(id) }
+
   if @test(id).stage is not :complete(_) { fail Rejection.unfinished }
   @tests.remove(id)
 }

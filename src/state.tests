@@ -221,24 +221,26 @@ fn is_allowed(now: Int, make_edit: fn(edit State) fails Rejection) -> Bool {
   tx.broken_rule is none
 }
 
-fn State.force_start(edit self, start: Int, reserved: [Name]) {
-  slot = Slot { start: at(start), end: at(start + 10) }
-  @calendar.reserve(calendar.resources_of("c", "d", reserved), Reservation {
-    test: TestId(2),
-    slot,
-  })
-
+// Starts test 2 as if the time were 12.
+fn State.force_start(edit self, reserved: [Name]) {
+  slot = Slot { start: at(14), end: at(24) }
+  resources = calendar.resources_of("c", "d", reserved)
+  @calendar.reserve(resources, Reservation { test: TestId(2), slot }, at(12))
   _ = @tests.update(TestId(2), test => test.start(slot, ["x"]))
 }
 
-test "a reservation can't be taken early, or for a slot that overlaps it" {
-  expect is_allowed(12, state => state.force_start(14, ["x"]))
-  expect not is_allowed(11, state => state.force_start(14, ["x"]))
-  expect not is_allowed(12, state => state.force_start(11, ["x"]))
+test "a reservation can't be taken early, removed, or replaced by a slot that overlaps it" {
+  expect is_allowed(12, state => state.force_start(["x"]))
+  expect not is_allowed(11, state => state.force_start(["x"]))
+
+  held = Reservation { test: TestId(1), slot: Slot { start: at(2), end: at(12) } }
+  overlapping = Reservation { test: TestId(2), slot: Slot { start: at(11), end: at(21) } }
+  expect not may_replace(held, overlapping, at(12))
+  expect not may_replace(held, none, at(12))
 }
 
 test "a test can't start without reserving its links" {
-  expect not is_allowed(12, state => state.force_start(14, []))
+  expect not is_allowed(12, state => state.force_start([]))
 }
 
 test "a result can't be changed" {
