@@ -13,7 +13,7 @@ pub data Order { label: Name, sender: Site, receiver: Site, seconds: Seconds }
   where sender != receiver
 
 // A slot includes its start, and not its end.
-pub data Slot { start: Moment, end: Moment }
+pub data Slot { start: Moment, end: Moment } where start < end
 
 // One attempt at a test. It keeps the links that it was given, even if the route is replaced.
 pub data Run { slot: Slot, links: List<Link>, sent: Report? = none, received: Report? = none }

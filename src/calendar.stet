@@ -62,3 +62,26 @@ pub fn Calendar.reserve(edit self, resources: [Resource], reservation: Reservati
 
   for resource in resources { @latest.put(resource, reservation) }
 }
+
+// Each reservation is as it was before, or else it had ended and a future one has replaced it.
+pub spec fn Calendar.follows(self, before: Calendar, now: Moment) -> Bool {
+  every resource: Resource {
+    if @latest.row(resource) != before.latest.row(resource) {
+      @latest.row(resource) is some(next)
+        and now <= next.slot.start
+        and if before.latest.row(resource) is some(held) { held.slot.end <= now }
+    }
+  }
+}
+
+pub spec fn Calendar.holds(
+  self,
+  sender: Site,
+  receiver: Site,
+  links: [Link],
+  reservation: Reservation,
+) -> Bool {
+  @latest.row(site(sender)) == reservation
+    and @latest.row(site(receiver)) == reservation
+    and every name in links { @latest.row(link(name)) == reservation }
+}

@@ -58,25 +58,29 @@ pub State is saved_state.Stored {
       before.calendar.latest,
       (_, earlier, later) => may_replace(earlier, later, tx.now),
     )
-    tx.guard_rule("a reservation lasts until its slot ends", slots_run_out)
+    kept_slots_run_out = tx.keeps_rule("a reservation lasts until its slot ends", slots_run_out)
+    proved require kept_slots_run_out
 
     slots_are_reserved = after.tests.all_changes(
       before.tests,
       (id, earlier, later) => after.reserves_new_slot(id, earlier, later),
     )
-    tx.guard_rule("a new slot has both sites and every link reserved", slots_are_reserved)
+    kept_slots_are_reserved =
+      tx.keeps_rule("a new slot has both sites and every link reserved", slots_are_reserved)
+    proved require kept_slots_are_reserved
 
     results_are_fixed = after.tests.all_changes(
       before.tests,
       (_, earlier, later) => later is none or earlier?.stage is not some(:complete(_)),
     )
-    tx.guard_rule("a result is never changed", results_are_fixed)
+    kept_results_are_fixed = tx.keeps_rule("a result is never changed", results_are_fixed)
+    proved require kept_results_are_fixed
   }
 }
 
 fn may_replace(earlier: Reservation?, later: Reservation?, now: Moment) -> Bool {
   held = earlier else return true
-  later is some(next) and held.slot.end <= now <= next.slot.start < next.slot.end
+  later is some(next) and held.slot.end <= now <= next.slot.start
 }
 
 fn State.reserves_new_slot(self, id: TestId, earlier: Test?, later: Test?) -> Bool {
@@ -86,8 +90,10 @@ fn State.reserves_new_slot(self, id: TestId, earlier: Test?, later: Test?) -> Bo
     return true
   }
 
-  calendar.resources_of(test.order.sender, test.order.receiver, run.links)
-    .all(resource => @calendar.latest.get(resource) == Reservation { test: id, slot: run.slot })
+  reservation = Reservation { test: id, slot: run.slot }
+  @calendar.latest.get(calendar.site(test.order.sender)) == reservation
+    and @calendar.latest.get(calendar.site(test.order.receiver)) == reservation
+    and run.links.all(link => @calendar.latest.get(calendar.link(link)) == reservation)
 }
 
 // Makes one change, and returns once it's on disk. A change that's rejected leaves no trace.
@@ -145,6 +151,21 @@ pub fn State.cancel(edit self, id: TestId) {
 
 // ## Slots
 
+spec fn State.new_slots_are_reserved(self, before: State, now: Moment) -> Bool {
+  every id: TestId {
+    if @tests.row(id) != before.tests.row(id) {
+      before.tests.row(id)?.stage is some(:waiting(_))
+        and @tests.row(id) is some(test)
+        and test.stage is :running(run)
+        and now <= run.slot.start
+        and @calendar.holds(test.order.sender, test.order.receiver, run.links, Reservation {
+          test: id,
+          slot: run.slot,
+        })
+    }
+  }
+}
+
 // Gives a slot to each waiting test whose agents are both ready and whose sites and links are free,
 // taking them from the longest wait to the shortest. A test may pass an older one that's blocked,
 // but only if it will be out of the way by that one's turn.
@@ -158,9 +179,15 @@ pub fn State.dispatch(edit self, ready: Set<Site>, now: Moment) {
     }
   }
 
+  claim @calendar.follows(old @calendar, now)
+  claim @new_slots_are_reserved(old self, now)
+
   second = now.round_down(1s)  // Slots are in whole seconds.
   var blocked = Waitlist()
   for (id, test) in @tests.all_by(it => it.waiting).to_list() {
+    invariant @calendar.follows(old @calendar, now)
+    invariant @new_slots_are_reserved(old self, now)
+
     Order { sender, receiver, seconds, .. } = test.order
     if not ready.has(sender) or not ready.has(receiver) { continue }
 
@@ -202,6 +229,15 @@ pub fn State.abandon(edit self, id: TestId, site: Site, attempt: Int, now: Momen
 }
 
 pub fn State.requeue_unreported(edit self, now: Moment) {
+  // It only requeues runs, and leaves their slots reserved.
+  claim identical(@calendar, old @calendar)
+  claim every id: TestId {
+    if @tests.row(id) != (old self).tests.row(id) {
+      (old self).tests.row(id)?.stage is some(:running(_))
+        and @tests.row(id)?.stage is some(:waiting(_))
+    }
+  }
+
   for (id, test) in @tests.all_with_key(it => it.stage, "running").to_list() {
     if test.is_overdue(now - report_time) { _ = @tests.update(id, late => late.time_out(now)) }
   }
