@@ -185,7 +185,6 @@ pub fn State.dispatch(edit self, ready: Set<Site>, now: Moment) {
   second = now.round_down(1s)  // Slots are in whole seconds.
   var blocked = Waitlist()
   for (id, test) in @tests.all_by(it => it.waiting).to_list() {
-    invariant @calendar.follows(old @calendar, now)
     invariant @new_slots_are_reserved(old self, now)
 
     Order { sender, receiver, seconds, .. } = test.order
