@@ -12,4 +12,19 @@ SPEC.md is a brief, so these were decided without the owner.
 3. A test gets a slot only when both of its agents are ready, and both are given the same slot.
 4. A test is complete only with both of its sites' reports, from the same attempt, and only if they agree. Any other run is requeued.
 5. No test is lost unless an engineer cancels it, and a result is kept, unchanged, until an archive confirms it.
-6. Newer tests can't keep a test waiting past its turn, as long as its agents stay ready.
+6. Newer tests can't keep a test waiting past its turn, as long as the same agents stay ready.
+
+## Other rules
+- A test's wait counts from when it was queued, or last requeued. Its turn is when it would start if the tests whose agents are ready ran strictly in that order. A test whose agents aren't both ready holds up nobody.
+- Slots on one site or link are at least two seconds apart.
+- A slot stays reserved even if its test is canceled, fails or completes early. Its agents aren't told to stop.
+- A link is shared whichever way it's crossed. To test both directions at once, give each its own name.
+- A slot keeps the links that it was given. A replaced route applies from the next slot on.
+- A site has one agent, and its newest connection replaces any other. An agent stays ready after a run.
+- A slot that was being saved as an agent paused or disconnected is still given.
+- A run is requeued if a report is missing a minute after its slot ends. That doesn't happen in the server's first minute, so that agents can report after an outage.
+- A report before the slot starts is refused. A site can repeat its report, but not change it.
+- Any engineer may cancel any test, and the first archive to confirm a result removes it for all. Repeating either gets `ERR missing`.
+- A label is free again once its test is canceled or confirmed.
+- A route may name a site that has no token yet. Its tests wait.
+- If the server's clock is set back, a site or a link waits until the clock passes the end of its last slot again.

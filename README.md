@@ -1,3 +1,80 @@
 # pairq
 
-A TCP queue of bandwidth tests between pairs of sites. SPEC.md describes it.
+A TCP queue of bandwidth tests for a research network. Engineers load routes and queue tests, and an agent at each site calls in. The server gives a test's slot to both of its agents together, keeps tests off each other's links and sites, compares the two reports, requeues a run that doesn't add up, and keeps each result until an archive confirms it. Everything that it acknowledges about routes, tests and reports is on disk first.
+
+## Running it
+
+    stet build
+    export TOKENS=engineer/ann:ann-0123456789abcdef,agent/oslo:oslo-0123456789abcdef,agent/bergen:bergen-0123456789abcdef,archive/vault:vault-0123456789abcdef
+    tmp/main --listen 127.0.0.1:7400 --data data
+
+Each token belongs to `engineer/NAME`, `agent/SITE` or `archive/NAME`. Make real ones from 16 random bytes. There's no TLS, so across an untrusted network, put the server behind a tunnel. Agents' clocks have to agree with the server's to within half a second.
+
+With a connection for each client (`nc 127.0.0.1 7400`), a test goes like this. Send the reports once the slot has started, and within a minute of its end.
+
+    ann>    HELLO ann-0123456789abcdef        OK engineer ann
+    ann>    ROUTE oslo bergen core-1 west-2   OK
+    ann>    QUEUE weekly oslo bergen 10       OK 1
+    oslo>   HELLO oslo-0123456789abcdef       OK agent oslo
+    oslo>   READY                             OK
+    bergen> HELLO bergen-0123456789abcdef     OK agent bergen
+    bergen> READY                             OK
+    oslo                                      RUN 1 1 send bergen 1799350002 1799350012
+    bergen                                    RUN 1 1 receive oslo 1799350002 1799350012
+    oslo>   REPORT 1 1 1250000000 10000       OK running
+    bergen> REPORT 1 1 1248000000 10004       OK complete
+    vault>  HELLO vault-0123456789abcdef      OK archive vault
+    vault>  RESULTS                           OK 1
+                                              1 weekly oslo bergen 10 complete 1 1799350002 1799350012 1250000000 10000 1248000000 10004 core-1 west-2
+    vault>  CONFIRM 1                         OK
+
+## The protocol
+
+A request is a line of words, and the first is `HELLO token`. The reply is `OK …` or `ERR word`, and a listing is `OK n` and then n lines. A name is 1 to 64 of `a-z 0-9 - . _`, and a time is in Unix seconds. A client that's silent for two minutes is disconnected, so send `PING`, even during a test.
+
+| From | Request | What it does |
+|-|-|-|
+| engineer | `ROUTE from to link…` | Loads or replaces the route in that direction, with 1 to 32 links |
+| | `UNROUTE from to` | Removes a route that no unfinished test needs |
+| | `ROUTES [from to]` | Lists 100 routes, after the one given |
+| | `QUEUE label from to seconds` | Queues a test of up to a day, and returns its id. Repeating it returns the same id |
+| | `CANCEL id` | Removes a test that isn't complete |
+| | `SHOW id`, `TESTS [id]` | Describes one test, or lists 100 after the one given |
+| | `SITES` | Lists the sites that are ready |
+| agent | `READY`, `PAUSE` | Starts or stops taking slots. A new connection starts paused |
+| | `REPORT id attempt bytes ms` | Says how much it sent or received, and for how long. The reply is the test's stage: `running` until the other end reports, and then `complete`, or `waiting` if it was requeued |
+| | `FAIL id attempt` | Says that it couldn't run the test, which is requeued |
+| archive | `RESULTS` | Lists the first 100 unconfirmed results |
+| | `CONFIRM id` | Says that it has stored a result, which the server then forgets |
+
+Between replies, an agent is sent `RUN id attempt send|receive peer start end`, one to two seconds before the start. It has to stop by `end`. If it reconnects during the slot and hasn't reported, it gets the same line again.
+
+A test is described as `id label from to seconds`, and then one of these. src/reports.stet explains each fault.
+
+    waiting attempts [last-fault]
+    running attempt start end
+    complete attempt start end sent-bytes sent-ms received-bytes received-ms link…
+
+src/rejection.stet explains each `ERR` but `down`. After `ERR down` or no reply, a request may or may not have been saved, so send it again. The server closes the connection after a failed `HELLO`, after `ERR unknown`, and after `BYE replaced|idle|long|full|shutdown`.
+
+It holds 100,000 routes and 100,000 tests, of which 10,000 may be unfinished.
+
+## What's proved
+
+These take the store library's word for how it keeps rows. The first two and the last are also checked before each save.
+- A test is only given a slot by reserving both of its sites and each of the slot's links.
+- A reservation is never removed or shortened. It's only replaced once it has ended, and by a later slot. So slots that share a site or a link never overlap, whoever disconnects or cancels.
+- The scheduler drops no test, and starts none unless both of its sites are in the list of ready ones. Keeping that list is only tested.
+- A complete test has a report from its sender and one from its receiver, both for the same attempt.
+- A run's second report completes it if the two agree, as NOTES.md defines that, and otherwise requeues it.
+- `CANCEL` can't remove a result, `CONFIRM` can remove nothing else, and each removes only the test that it names.
+- A result is never changed.
+
+The rest is only tested. That includes that a slot's links are its route's, that both agents are sent the same slot, that no test starts later than it would in strict order of waiting, the timeout on reports, parsing, who may send which command, and surviving crashes and disk faults.
+
+## The code
+
+- **talk** handles a connection, **callers** signs it in, and **engineer**, **agent** and **archive** have each role's commands.
+- **state** has the stored tables, their rules and the scheduler, which **dispatcher** runs once a second.
+- **calendar** has the reservations, **waitlist** the turns of blocked tests, and **presence** the connected agents.
+- **bandwidth_test** has one test's stages, and **reports** compares its two reports.
