@@ -15,7 +15,7 @@ SPEC.md is a brief, so these were decided without the owner.
 6. Newer tests can't keep a test waiting past its turn, as long as the same agents stay ready.
 
 ## Other rules
-- A test's wait counts from when it was queued, or last requeued. Its turn is when it would start if the tests whose agents are ready ran strictly in that order. A test whose agents aren't both ready holds up nobody.
+- A test's wait counts from when it was queued, or last requeued, and it goes behind every waiting test whatever the clock says. Its turn is when it would start if the tests whose agents are ready ran strictly in that order. A test whose agents aren't both ready holds up nobody.
 - Slots on one site or link are at least two seconds apart.
 - A slot stays reserved even if its test is canceled, fails or completes early. Its agents aren't told to stop.
 - A link is shared whichever way it's crossed. To test both directions at once, give each its own name.

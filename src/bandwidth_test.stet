@@ -20,6 +20,7 @@ pub data Run { slot: Slot, links: List<Link>, sent: Report? = none, received: Re
 
 pub data Outcome { slot: Slot, links: List<Link>, sent: Report, received: Report }
 
+// The queue is in order of `since`, which `State.back_of_queue` chooses.
 pub type Stage = waiting(since: Moment) | running(Run) | complete(Outcome)
 
 pub fn Stage.word(self) -> Str {
@@ -55,7 +56,7 @@ fn is_from(report: Report, site: Site, attempt: Int) -> Bool {
 
 pub Test is store.Row
 
-pub fn Test.new(order: Order, now: Moment) -> Test { Test { order, stage: :waiting(now) } }
+pub fn Test.new(order: Order, back: Moment) -> Test { Test { order, stage: :waiting(back) } }
 
 pub fn Test.start(edit self, slot: Slot, links: [Link]) {
   require @stage is :waiting(_)
@@ -80,9 +81,9 @@ fn Test.check_attempt(self, site: Site, attempt: Int) {
   if attempt != @attempt or @stage is :waiting(_) { fail Rejection.stale }
 }
 
-// Takes one end's report. The second one completes the test, or sends it to the back of the queue.
-// Repeating a report changes nothing.
-pub fn Test.add_report(edit self, report: Report, now: Moment) {
+// Takes one end's report. The second one completes the test, or sends it to the `back` of the
+// queue. Repeating a report changes nothing.
+pub fn Test.add_report(edit self, report: Report, now: Moment, back: Moment) {
   claim if fails or old @stage is not :running(_) { self == old self }
   claim @order == old @order and @attempt == old @attempt
 
@@ -96,9 +97,9 @@ pub fn Test.add_report(edit self, report: Report, now: Moment) {
   claim if is_new { succeeds } else { self == old self }
   claim if is_new and old @stage is :running(run) {
     if from_sender {
-      @follows_from(run, report, run.received, now)
+      @follows_from(run, report, run.received, back)
     } else {
-      @follows_from(run, run.sent, report, now)
+      @follows_from(run, run.sent, report, back)
     }
   }
 
@@ -117,43 +118,43 @@ pub fn Test.add_report(edit self, report: Report, now: Moment) {
       Run { ..run, received: report }
     }
   )
-  @reconcile(now)
+  @reconcile(back)
 }
 
 // What a run has to come to, given the reports that are in.
-spec fn Test.follows_from(self, run: Run, sent: Report?, received: Report?, now: Moment) -> Bool {
+spec fn Test.follows_from(self, run: Run, sent: Report?, received: Report?, back: Moment) -> Bool {
   if sent is some(s) and received is some(r) {
     if reports.agree(s, r, @order.seconds) {
       @stage == :complete(Outcome { slot: run.slot, links: run.links, sent: s, received: r })
     } else {
-      @stage == :waiting(now)
+      @stage == :waiting(back)
     }
   } else {
     @stage == :running(Run { ..run, sent, received })
   }
 }
 
-fn Test.reconcile(edit self, now: Moment) {
+fn Test.reconcile(edit self, back: Moment) {
   :running(run) = @stage else return
   sent = run.sent else return
   received = run.received else return
   match reports.inconsistency(sent, received, @order.seconds) {
-    some(fault) => @requeue(fault, now)
+    some(fault) => @requeue(fault, back)
     none => @stage = :complete(Outcome { slot: run.slot, links: run.links, sent, received })
   }
 }
 
 // One end couldn't run this attempt, so there's no point in waiting for reports.
-pub fn Test.abandon(edit self, site: Site, attempt: Int, now: Moment) {
+pub fn Test.abandon(edit self, site: Site, attempt: Int, back: Moment) {
   claim if succeeds {
-    old @stage is :running(_) and @stage == :waiting(now)
+    old @stage is :running(_) and @stage == :waiting(back)
   } else {
     self == old self
   }
 
   @check_attempt(site, attempt)
   if @stage is :complete(_) { fail Rejection.complete }
-  @requeue(:failed, now)
+  @requeue(:failed, back)
 }
 
 // Returns whether the test is still missing a report on a slot that had ended by `cutoff`.
@@ -161,13 +162,13 @@ pub fn Test.is_overdue(self, cutoff: Moment) -> Bool {
   @stage is :running(run) and run.slot.end <= cutoff
 }
 
-pub fn Test.time_out(edit self, now: Moment) {
+pub fn Test.time_out(edit self, back: Moment) {
   require @stage is :running(_)
 
-  @requeue(:unreported, now)
+  @requeue(:unreported, back)
 }
 
-fn Test.requeue(edit self, fault: Fault, now: Moment) {
-  @stage = :waiting(now)
+fn Test.requeue(edit self, fault: Fault, back: Moment) {
+  @stage = :waiting(back)
   @last_fault = fault
 }

@@ -1,7 +1,7 @@
 // These tests run the real main on a simulated network, disk and clock.
 import tasks
 import server/scenarios {
-  checkpoint, close, power_loss, send_sigterm, set_disk_fault, start, wait, write_bytes,
+  checkpoint, close, move_clock, power_loss, send_sigterm, set_disk_fault, start, wait, write_bytes,
 }
 
 with scenarios
@@ -313,6 +313,18 @@ test "an agent that reconnects is sent its slot again, unless that has ended" {
     wait_until(run.end)
     close("a")
     expect send("a", "HELLO {token_of("a")}") == "OK agent a"
+  })
+}
+
+test "a test keeps its place in the queue when the clock is set back" {
+  with_server(() => {
+    queue("older", "a b x")
+    move_clock(-1h)
+    if each(true, false) { restart_after_power_loss() }
+    queue("newer", "a b x")
+    wait_until(current_second() + 1)  // so that no RUN line arrives along with a reply
+    make_ready("a b")
+    expect assignment("a").test == 1
   })
 }
 

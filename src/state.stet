@@ -120,6 +120,15 @@ pub fn State.remove_route(edit self, sender: Site, receiver: Site) {
 
 pub fn State.test(self, id: TestId) -> Test { @tests.get(id) else fail Rejection.missing }
 
+// Returns the time that a test waits from, if it's queued or requeued now. The clock alone would
+// put it ahead of older tests after being set back, and could do so in a tie.
+fn State.back_of_queue(self, now: Moment) -> Moment {
+  newest = @tests.all_by(it => it.waiting).reversed().limit(1).values()
+  some(:waiting(since)) = newest.first()?.stage else return now
+  next = Moment.checked_from_micros(since.micros() + 1) else panic("it's not yet the year 20,000")
+  max(now, next)
+}
+
 // Repeating an order returns the test that it queued, for as long as that test is kept.
 pub fn State.queue(edit self, order: Order, now: Moment) -> TestId {
   if @tests.find(it => it.label, order.label) is some((id, test)) {
@@ -135,7 +144,7 @@ pub fn State.queue(edit self, order: Order, now: Moment) -> TestId {
 
   @tests_ever_queued += 1
   id = TestId(@tests_ever_queued)
-  @tests.insert(id, Test(order, now))
+  @tests.insert(id, Test(order, @back_of_queue(now)))
   id
 }
 
@@ -218,13 +227,14 @@ pub fn State.assignment(self, site: Site, now: Moment) -> (TestId, Test, Slot)? 
 // Returns the stage that the report leaves the test in.
 pub fn State.add_report(edit self, id: TestId, report: Report, now: Moment) -> Stage {
   var test = @test(id)
-  test.add_report(report, now)
+  test.add_report(report, now, @back_of_queue(now))
   @tests.put(id, test)
   test.stage
 }
 
 pub fn State.abandon(edit self, id: TestId, site: Site, attempt: Int, now: Moment) {
-  if not @tests.update(id, test => test.abandon(site, attempt, now)) { fail Rejection.missing }
+  back = @back_of_queue(now)
+  if not @tests.update(id, test => test.abandon(site, attempt, back)) { fail Rejection.missing }
 }
 
 pub fn State.requeue_unreported(edit self, now: Moment) {
@@ -237,8 +247,9 @@ pub fn State.requeue_unreported(edit self, now: Moment) {
     }
   }
 
+  back = @back_of_queue(now)
   for (id, test) in @tests.all_with_key(it => it.stage, "running").to_list() {
-    if test.is_overdue(now - report_time) { _ = @tests.update(id, late => late.time_out(now)) }
+    if test.is_overdue(now - report_time) { _ = @tests.update(id, late => late.time_out(back)) }
   }
 }
 

@@ -108,6 +108,23 @@ test "a long route isn't starved by tests that keep each of its links busy in tu
   expect state.started("a b c d e f", 30) == [4, 5]
 }
 
+test "a requeued test goes behind one that was queued at the same moment, or by a faster clock" {
+  var state = State.new()
+  state.add_test("a b x", 10)
+  expect state.started("a b", 0) == [1]
+  state.add_test("a b x", 10, each(72, 9_000))
+  match each("failed", "inconsistent", "unreported") {
+    "failed" => state.abandon(TestId(1), "a", 1, at(72))
+    "inconsistent" => for site in sites("a b") {
+      _ = state.add_report(TestId(1), Report { site, attempt: 1, bytes: 0, ms: 10_000 }, at(72))
+    }
+    else => state.requeue_unreported(at(72))
+  }
+
+  expect state.started("a b", 72) == [2]
+  expect state.started("a b", 84) == [1]
+}
+
 // A test in a small network, in which most tests share something with some other.
 data Planned { sender: Int, receiver: Int, links: List<Int>, seconds: Int, queued: Int }
 
