@@ -2,7 +2,7 @@
 import server/rules
 import server/saved_state
 import server/store
-import ./bandwidth_test { Order, Slot, Stage, Test, TestId }
+import ./bandwidth_test { Order, Run, Slot, Stage, Test, TestId }
 import ./calendar { Calendar, Reservation }
 import ./names { Name, Site }
 import ./rejection { Rejection }
@@ -69,6 +69,14 @@ pub State is saved_state.Stored {
       tx.keeps_rule("a new slot has both sites and every link reserved", slots_are_reserved)
     proved require kept_slots_are_reserved
 
+    slots_fit_orders = after.tests.all_changes(
+      before.tests,
+      (_, earlier, later) => after.fits_new_slot(earlier, later),
+    )
+    kept_slots_fit_orders =
+      tx.keeps_rule("a new slot has its route's links and the length asked for", slots_fit_orders)
+    proved require kept_slots_fit_orders
+
     results_are_fixed = after.tests.all_changes(
       before.tests,
       (_, earlier, later) => later is none or earlier?.stage is not some(:complete(_)),
@@ -83,13 +91,25 @@ fn may_replace(earlier: Reservation?, later: Reservation?, now: Moment) -> Bool 
   later is some(next) and held.slot.end <= now <= next.slot.start
 }
 
+// Returns the run that a change gave a test, unless it already had that slot on those links.
+fn new_run(earlier: Test?, later: Test) -> Run? {
+  :running(run) = later.stage else return none
+  is_old =
+    earlier?.stage is some(:running(same)) and same.slot == run.slot and same.links == run.links
+  if is_old { none } else { run }
+}
+
+fn State.fits_new_slot(self, earlier: Test?, later: Test?) -> Bool {
+  test = later else return true
+  run = new_run(earlier, test) else return true
+  @routes.get((test.order.sender, test.order.receiver)) is some(route)
+    and run.links == route.links
+    and run.slot.end == run.slot.start + Duration.from_seconds(test.order.seconds)
+}
+
 fn State.reserves_new_slot(self, id: TestId, earlier: Test?, later: Test?) -> Bool {
   test = later else return true
-  :running(run) = test.stage else return true
-  if earlier?.stage is some(:running(same)) and same.slot == run.slot and same.links == run.links {
-    return true
-  }
-
+  run = new_run(earlier, test) else return true
   reservation = Reservation { test: id, slot: run.slot }
   @calendar.latest.get(calendar.site(test.order.sender)) == reservation
     and @calendar.latest.get(calendar.site(test.order.receiver)) == reservation
@@ -160,13 +180,24 @@ pub fn State.cancel(edit self, id: TestId) {
 
 // ## Slots
 
-spec fn State.new_slots_are_reserved(self, before: State, now: Moment) -> Bool {
+// Each test that changed was waiting, and has begun its next attempt with no reports. Its slot
+// starts on a whole second, one to two seconds from now, lasts as long as was asked, and has both
+// sites and all of its route's links reserved.
+spec fn State.has_only_started_tests(self, before: State, now: Moment) -> Bool {
   every id: TestId {
     if @tests.row(id) != before.tests.row(id) {
-      before.tests.row(id)?.stage is some(:waiting(_))
+      before.tests.row(id) is some(earlier)
+        and earlier.stage is :waiting(_)
         and @tests.row(id) is some(test)
+        and test.order == earlier.order
+        and test.attempt == earlier.attempt + 1
         and test.stage is :running(run)
-        and now <= run.slot.start
+        and run.sent is none
+        and run.received is none
+        and run.slot.start.micros() == now.round_down(1s).micros() + 2_000_000
+        and run.slot.end == run.slot.start + Duration.from_seconds(test.order.seconds)
+        and before.routes.row((test.order.sender, test.order.receiver)) is some(route)
+        and run.links == route.links
         and @calendar.holds(test.order.sender, test.order.receiver, run.links, Reservation {
           test: id,
           slot: run.slot,
@@ -189,12 +220,13 @@ pub fn State.dispatch(edit self, ready: Set<Site>, now: Moment) {
   }
 
   claim @calendar.follows(old @calendar, now)
-  claim @new_slots_are_reserved(old self, now)
+  claim @has_only_started_tests(old self, now)
+  claim identical(@routes, old @routes)
 
   second = now.round_down(1s)  // Slots are in whole seconds.
   var blocked = Waitlist()
   for (id, test) in @tests.all_by(it => it.waiting).to_list() {
-    invariant @new_slots_are_reserved(old self, now)
+    invariant @has_only_started_tests(old self, now)
 
     Order { sender, receiver, seconds, .. } = test.order
     if not ready.has(sender) or not ready.has(receiver) { continue }

@@ -56,6 +56,19 @@ test "tests that share nothing run together, even if a link is called after a si
   expect state.started("a b c d", 0) == [1, 2]
 }
 
+test "a replaced route applies from the next slot on, and a slot keeps the links that it had" {
+  var state = State.new()
+  state.add_test("a b x", 10)
+  expect state.started("a b", 0) == [1]
+  state.load_route(Route { sender: "a", receiver: "b", links: ["y"] })
+  state.add_test("c d x", 10)
+  expect state.started("c d", 11) == []
+
+  state.abandon(TestId(1), "a", 1, at(11))
+  state.add_test("e f y", 10, 11)
+  expect state.started("a b c d e f", 12) == [2, 1]
+}
+
 test "a canceled test's slot stays reserved" {
   var state = State.new()
   state.add_test("a b x", 10)
@@ -239,11 +252,11 @@ fn is_allowed(now: Int, make_edit: fn(edit State) fails Rejection) -> Bool {
 }
 
 // Starts test 2 as if the time were 12.
-fn State.force_start(edit self, reserved: [Name]) {
-  slot = Slot { start: at(14), end: at(24) }
+fn State.force_start(edit self, reserved: [Name], crossed: [Name] = ["x"], end: Int = 24) {
+  slot = Slot { start: at(14), end: at(end) }
   resources = calendar.resources_of("c", "d", reserved)
   @calendar.reserve(resources, Reservation { test: TestId(2), slot }, at(12))
-  _ = @tests.update(TestId(2), test => test.start(slot, ["x"]))
+  _ = @tests.update(TestId(2), test => test.start(slot, crossed))
 }
 
 test "a reservation can't be taken early, removed, or replaced by a slot that overlaps it" {
@@ -258,6 +271,12 @@ test "a reservation can't be taken early, removed, or replaced by a slot that ov
 
 test "a test can't start without reserving its links" {
   expect not is_allowed(12, state => state.force_start([]))
+}
+
+test "a slot can't leave out one of its route's links, or have another length" {
+  expect not is_allowed(12, state => state.force_start([], crossed: []))
+  expect not is_allowed(12, state => state.force_start(["y"], crossed: ["y"]))
+  expect not is_allowed(12, state => state.force_start(["x"], end: each(23, 25)))
 }
 
 test "a result can't be changed" {
