@@ -8,11 +8,18 @@ import tasks
 import server/config
 import server/listener
 import server/saved_state
+import ./archive
 import ./callers
 import ./dispatcher
+import ./engineer
 import ./presence { Agents, Presence }
 import ./state { database }
 import ./talk
+
+// No test is lost, unless an engineer cancels it or an archive confirms its result.
+claim never uses state.State.release except [state.State.cancel, state.State.confirm]
+claim never uses state.State.cancel except [engineer.respond]
+claim never uses state.State.confirm except [archive.respond]
 
 data Options is cli.Cli {
   listen: net.Address,  // where clients connect

@@ -42,6 +42,8 @@ pub type State {
   pub readonly tests: store.Table<TestId, Test, store.InMemory, TestIndexes> = store.Table(),
   calendar: Calendar = Calendar(),
   tests_ever_queued: Int = 0,
+  // The test that `release` last removed, for the rules to see.
+  released: store.Table<TestId, Bool, store.Unsaved> = store.Table(),
 }
 
 pub State is store.Tables
@@ -83,6 +85,29 @@ pub State is saved_state.Stored {
     )
     kept_results_are_fixed = tx.keeps_rule("a result is never changed", results_are_fixed)
     proved require kept_results_are_fixed
+
+    tests_are_kept = after.tests.all_changes(
+      before.tests,
+      (id, _, later) => later is not none or after.released.has(id),
+    )
+    kept_tests_are_kept = tx.keeps_rule("a test is kept until it's released", tests_are_kept)
+    proved require kept_tests_are_kept
+
+    orders_are_fixed = after.tests.all_changes(
+      before.tests,
+      (_, earlier, later) => earlier is none or later is none or earlier?.order == later?.order,
+    )
+    kept_orders_are_fixed = tx.keeps_rule("a test stays what was asked for", orders_are_fixed)
+    proved require kept_orders_are_fixed
+
+    // Otherwise a late report, CANCEL or CONFIRM could reach a test that it wasn't meant for.
+    ids_are_new = before.tests_ever_queued <= after.tests_ever_queued
+      and after.tests.all_changes(before.tests, (id, earlier, _) => {
+        earlier is not none or before.tests_ever_queued < Int(id) <= after.tests_ever_queued
+      })
+
+    kept_ids_are_new = tx.keeps_rule("an id is never used again", ids_are_new)
+    proved require kept_ids_are_new
   }
 }
 
@@ -125,12 +150,33 @@ pub fn save<T: Copy + Owned>(apply: saved_state.Edit<State, T, Rejection>) -> T 
 
 // Adds a route, or replaces the one between the same sites.
 pub fn State.load_route(edit self, route: Route) {
+  spec key = (route.sender, route.receiver)
+  claim identical(self, State { ..old self, routes: @routes })
+  claim @routes.differs_only_at(old @routes, key)
+  claim succeeds == ((old self).routes.size() < 100_000 or (old self).routes.has(key))
+  claim @routes.row(key) == if succeeds { some(route) } else { none }
+
   ends = (route.sender, route.receiver)
   if @routes.size() >= max_routes and not @routes.has(ends) { fail Rejection.full }
   @routes.put(ends, route)
 }
 
+spec fn State.needs_route(self, sender: Site, receiver: Site) -> Bool {
+  any id: TestId {
+    @tests.row(id) is some(test)
+      and test.stage is not :complete(_)
+      and test.order.sender == sender
+      and test.order.receiver == receiver
+  }
+}
+
 pub fn State.remove_route(edit self, sender: Site, receiver: Site) {
+  claim identical(self, State { ..old self, routes: @routes })
+  claim @routes.differs_only_at(old @routes, (sender, receiver))
+  claim if succeeds { @routes.row((sender, receiver)) is none } else { identical(self, old self) }
+  claim succeeds
+    == ((old self).routes.has((sender, receiver)) and not (old self).needs_route(sender, receiver))
+
   if not @routes.has((sender, receiver)) { fail Rejection.noroute }
   if @tests.count_by(it => it.route, (sender, receiver)) > 0 { fail Rejection.used }
   @routes.remove((sender, receiver))
@@ -143,6 +189,11 @@ pub fn State.test(self, id: TestId) -> Test { @tests.get(id) else fail Rejection
 // Returns the time that a test waits from, if it's queued or requeued now. The clock alone would
 // put it ahead of older tests after being set back, and could do so in a tie.
 fn State.back_of_queue(self, now: Moment) -> Moment {
+  claim now <= result
+  claim every id: TestId {
+    if @tests.row(id)?.stage is some(:waiting(since)) { since < result }
+  }
+
   newest = @tests.all_by(it => it.waiting).reversed().limit(1).values()
   some(:waiting(since)) = newest.first()?.stage else return now
   next = Moment.checked_from_micros(since.micros() + 1) else panic("it's not yet the year 20,000")
@@ -151,6 +202,26 @@ fn State.back_of_queue(self, now: Moment) -> Moment {
 
 // Repeating an order returns the test that it queued, for as long as that test is kept.
 pub fn State.queue(edit self, order: Order, now: Moment) -> TestId {
+  // The id is that of a test with this order, and no other test is touched.
+  claim if fails { identical(self, old self) }
+  claim if succeeds {
+    @tests.row(result)?.order == order and @tests.differs_only_at(old @tests, result)
+  }
+
+  // An order with a new label and a route is taken while there's room.
+  spec is_new = every id: TestId { (old self).tests.row(id)?.order.label != order.label }
+  spec has_route = (old self).routes.has((order.sender, order.receiver))
+  claim if is_new and has_route and (old self).tests.size() < 10_000 { succeeds }
+
+  // Either that test was there already, or it joins the back of the queue.
+  claim if succeeds {
+    if (old self).tests.has(result) {
+      identical(self, old self)
+    } else {
+      @tests.row(result)?.stage == :waiting((old self).back_of_queue(now))
+    }
+  }
+
   if @tests.find(it => it.label, order.label) is some((id, test)) {
     if test.order != order { fail Rejection.conflict }
     return id
@@ -175,7 +246,14 @@ pub fn State.cancel(edit self, id: TestId) {
   claim @tests.row(id) == if succeeds { none } else { (old self).tests.row(id) }
 
   if @test(id).stage is :complete(_) { fail Rejection.complete }
+  @release(id)
+}
+
+// The rules refuse any other way of removing a test, and main.stet says who may call this.
+fn State.release(edit self, id: TestId) {
   @tests.remove(id)
+  @released.clear()
+  @released.put(id, true)
 }
 
 // ## Slots
@@ -299,5 +377,5 @@ pub fn State.confirm(edit self, id: TestId) {
   claim @tests.row(id) == if succeeds { none } else { (old self).tests.row(id) }
 
   if @test(id).stage is not :complete(_) { fail Rejection.unfinished }
-  @tests.remove(id)
+  @release(id)
 }

@@ -279,6 +279,29 @@ test "a slot can't leave out one of its route's links, or have another length" {
   expect not is_allowed(12, state => state.force_start(["x"], end: each(23, 25)))
 }
 
+test "a test can't be dropped, even along with one that's canceled" {
+  expect is_allowed(1, state => state.cancel(TestId(1)))
+  expect not is_allowed(1, state => state.tests.remove(TestId(each(1, 2))))
+  expect not is_allowed(1, state => {
+    state.cancel(TestId(1))
+    state.tests.remove(TestId(2))
+  })
+}
+
+test "a test can't be swapped for another" {
+  order = Order { label: "test-2", sender: "c", receiver: "d", seconds: 10 }
+  expect is_allowed(1, state => state.tests.put(TestId(2), Test(order, at(1))))
+  other = Order { ..order, seconds: 9 }
+  expect not is_allowed(1, state => state.tests.put(TestId(2), Test(other, at(1))))
+}
+
+test "the count of ids can't go back, or be left behind" {
+  order = Order { label: "new", sender: "c", receiver: "d", seconds: 10 }
+  expect is_allowed(1, state => { _ = state.queue(order, at(1)) })
+  expect not is_allowed(1, state => state.tests.put(TestId(each(0, 3)), Test(order, at(1))))
+  expect not is_allowed(1, state => { state.tests_ever_queued = 1 })
+}
+
 test "a result can't be changed" {
   var before = State.new()
   before.add_test("a b x", 10)
