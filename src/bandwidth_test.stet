@@ -87,20 +87,11 @@ pub fn Test.add_report(edit self, report: Report, now: Moment, back: Moment) {
   claim if fails or old @stage is not :running(_) { self == old self }
   claim @order == old @order and @attempt == old @attempt
 
-  // A site's first report on a run that has started is always taken.
-  spec is_due =
-    old @stage is :running(run) and run.slot.start <= now and report.attempt == old @attempt
-  spec from_sender = is_due and report.site == old @order.sender
-  spec from_receiver = is_due and report.site == old @order.receiver
-  spec is_new = (from_sender or from_receiver) and (old self).report_of(report.site) is none
-
-  claim if is_new { succeeds } else { self == old self }
-  claim if is_new and old @stage is :running(run) {
-    if from_sender {
-      @follows_from(run, report, run.received, back)
-    } else {
-      @follows_from(run, run.sent, report, back)
-    }
+  claim succeeds == ((old self).awaits(report, now) or (old self).has_report(report))
+  claim if (old self).awaits(report, now) {
+    @has_taken(report, old self, back)
+  } else {
+    self == old self
   }
 
   @check_attempt(report.site, report.attempt)
@@ -119,6 +110,35 @@ pub fn Test.add_report(edit self, report: Report, now: Moment, back: Moment) {
     }
   )
   @reconcile(back)
+}
+
+// This is one of the two sites' first report on the current run, which has started.
+pub spec fn Test.awaits(self, report: Report, now: Moment) -> Bool {
+  @stage is :running(run)
+    and run.slot.start <= now
+    and report.attempt == @attempt
+    and ((report.site == @order.sender and run.sent is none)
+      or (report.site == @order.receiver and run.received is none))
+}
+
+pub spec fn Test.has_report(self, report: Report) -> Bool {
+  match @stage {
+    :waiting(_) => false
+    :running(run) => run.sent == report or run.received == report
+    :complete(outcome) => outcome.sent == report or outcome.received == report
+  }
+}
+
+// This is what `earlier` has to become, once it has a report that it awaited.
+pub spec fn Test.has_taken(self, report: Report, earlier: Test, back: Moment) -> Bool {
+  @order == earlier.order
+    and @attempt == earlier.attempt
+    and earlier.stage is :running(run)
+    and if report.site == @order.sender {
+      @follows_from(run, report, run.received, back)
+    } else {
+      @follows_from(run, run.sent, report, back)
+    }
 }
 
 // What a run has to come to, given the reports that are in.
@@ -146,15 +166,25 @@ fn Test.reconcile(edit self, back: Moment) {
 
 // One end couldn't run this attempt, so there's no point in waiting for reports.
 pub fn Test.abandon(edit self, site: Site, attempt: Int, back: Moment) {
-  claim if succeeds {
-    old @stage is :running(_) and @stage == :waiting(back)
-  } else {
-    self == old self
-  }
+  claim succeeds == (old self).is_being_run_by(site, attempt)
+  claim if succeeds { @is_requeued(old self, :failed, back) } else { self == old self }
 
   @check_attempt(site, attempt)
   if @stage is :complete(_) { fail Rejection.complete }
   @requeue(:failed, back)
+}
+
+pub spec fn Test.is_being_run_by(self, site: Site, attempt: Int) -> Bool {
+  @stage is :running(_)
+    and attempt == @attempt
+    and (site == @order.sender or site == @order.receiver)
+}
+
+pub spec fn Test.is_requeued(self, earlier: Test, fault: Fault, back: Moment) -> Bool {
+  @order == earlier.order
+    and @attempt == earlier.attempt
+    and @stage == :waiting(back)
+    and @last_fault == fault
 }
 
 // Returns whether the test is still missing a report on a slot that had ended by `cutoff`.

@@ -435,6 +435,7 @@ test "an agent that can't run a test requeues it, and the slot stays reserved" {
     first = begin_run()
     sign_in("c")
     expect send("c", "FAIL 1 1") == "ERR foreign"
+    expect send("b", "FAIL 2 1") == "ERR missing"
     expect send("b", "FAIL 1 1") == "OK"
     expect send("a", "REPORT 1 1 1000 10000") == "ERR stale"
     expect send("ann", "SHOW 1") == "OK 1 t a b 10 waiting 1 failed"

@@ -86,6 +86,18 @@ pub State is saved_state.Stored {
     kept_results_are_fixed = tx.keeps_rule("a result is never changed", results_are_fixed)
     proved require kept_results_are_fixed
 
+    results_are_earned =
+      after.tests.all_changes(before.tests, (_, earlier, later) => is_earned(earlier, later))
+    kept_results_are_earned =
+      tx.keeps_rule("a result is a run whose reports agree", results_are_earned)
+    proved require kept_results_are_earned
+
+    // Otherwise a late report on one slot could count toward another.
+    attempts_are_new =
+      after.tests.all_changes(before.tests, (_, earlier, later) => numbers_attempts(earlier, later))
+    kept_attempts_are_new = tx.keeps_rule("each slot is a new attempt", attempts_are_new)
+    proved require kept_attempts_are_new
+
     tests_are_kept = after.tests.all_changes(
       before.tests,
       (id, _, later) => later is not none or after.released.has(id),
@@ -139,6 +151,21 @@ fn State.reserves_new_slot(self, id: TestId, earlier: Test?, later: Test?) -> Bo
   @calendar.latest.get(calendar.site(test.order.sender)) == reservation
     and @calendar.latest.get(calendar.site(test.order.receiver)) == reservation
     and run.links.all(link => @calendar.latest.get(calendar.link(link)) == reservation)
+}
+
+fn is_earned(earlier: Test?, later: Test?) -> Bool {
+  test = later else return true
+  :complete(outcome) = test.stage else return true
+  earlier?.stage is some(:running(run))
+    and run.slot == outcome.slot
+    and run.links == outcome.links
+    and reports.inconsistency(outcome.sent, outcome.received, test.order.seconds) is none
+}
+
+fn numbers_attempts(earlier: Test?, later: Test?) -> Bool {
+  test = later else return true
+  previous = earlier?.attempt else 0
+  if new_run(earlier, test) is none { test.attempt >= previous } else { test.attempt > previous }
 }
 
 // Makes one change, and returns once it's on disk. A change that's rejected leaves no trace.
@@ -336,6 +363,22 @@ pub fn State.assignment(self, site: Site, now: Moment) -> (TestId, Test, Slot)? 
 
 // Returns the stage that the report leaves the test in.
 pub fn State.add_report(edit self, id: TestId, report: Report, now: Moment) -> Stage {
+  claim identical(self, State { ..old self, tests: @tests })
+  claim @tests.differs_only_at(old @tests, id)
+
+  // A report that the test awaits is always stored, a repeat changes nothing, and any other is
+  // refused.
+  spec earlier = (old self).tests.row(id)
+  claim succeeds
+    == (earlier is some(test) and (test.awaits(report, now) or test.has_report(report)))
+  claim if earlier is some(test) and test.awaits(report, now) {
+    @tests.row(id) is some(later) and later.has_taken(report, test, (old self).back_of_queue(now))
+  } else {
+    @tests.row(id) == earlier
+  }
+
+  claim if succeeds { @tests.row(id)?.stage == result }
+
   var test = @test(id)
   test.add_report(report, now, @back_of_queue(now))
   @tests.put(id, test)
@@ -343,6 +386,19 @@ pub fn State.add_report(edit self, id: TestId, report: Report, now: Moment) -> S
 }
 
 pub fn State.abandon(edit self, id: TestId, site: Site, attempt: Int, now: Moment) {
+  claim identical(self, State { ..old self, tests: @tests })
+  claim @tests.differs_only_at(old @tests, id)
+
+  // Either end of the current attempt can requeue it, and nobody else can.
+  spec earlier = (old self).tests.row(id)
+  claim succeeds == (earlier is some(test) and test.is_being_run_by(site, attempt))
+  claim if succeeds and earlier is some(test) {
+    @tests.row(id) is some(later)
+      and later.is_requeued(test, :failed, (old self).back_of_queue(now))
+  } else {
+    @tests.row(id) == earlier
+  }
+
   back = @back_of_queue(now)
   if not @tests.update(id, test => test.abandon(site, attempt, back)) { fail Rejection.missing }
 }

@@ -302,6 +302,25 @@ test "the count of ids can't go back, or be left behind" {
   expect not is_allowed(1, state => { state.tests_ever_queued = 1 })
 }
 
+test "a result has to come from the test's own run" {
+  var elsewhere = State.new()
+  elsewhere.add_test("a b {each("x", "y")}", 10)
+  second = each(0, 1)
+  expect elsewhere.started("a b", second) == [1]
+  elsewhere.complete(1, 12)
+
+  result = elsewhere.test(TestId(1))
+  is_same_run = second == 0 and result.stage is :complete(outcome) and outcome.links == ["x"]
+  expect is_allowed(12, state => state.tests.put(TestId(1), result)) == is_same_run
+}
+
+test "an attempt's number can't be used again" {
+  expect is_allowed(5, state => state.abandon(TestId(1), "a", 1, at(5)))
+  expect not is_allowed(5, state => {
+    state.tests.put(TestId(1), Test(state.test(TestId(1)).order, at(5)))
+  })
+}
+
 test "a result can't be changed" {
   var before = State.new()
   before.add_test("a b x", 10)
