@@ -476,6 +476,21 @@ test "a report that couldn't be sent while the server was down is taken after it
   })
 }
 
+test "a run that became overdue while the server was down is requeued a minute after it restarts" {
+  with_server(() => {
+    _ = begin_run()
+    power_loss()
+    wait(5m)
+    start([])
+    reconnect("ann")
+
+    wait(58s)
+    expect send("ann", "SHOW 1").contains("running")
+    wait(3s)
+    expect send("ann", "SHOW 1") == "OK 1 t a b 10 waiting 1 unreported"
+  })
+}
+
 // ## The archive
 
 test "a result is offered, through restarts, until an archive confirms it" {

@@ -404,17 +404,29 @@ pub fn State.abandon(edit self, id: TestId, site: Site, attempt: Int, now: Momen
 }
 
 pub fn State.requeue_unreported(edit self, now: Moment) {
-  // It only requeues runs, and leaves their slots reserved.
-  claim identical(@calendar, old @calendar)
+  // It requeues just the runs whose slots ended a minute ago or more, and leaves those reserved.
+  claim identical(self, State { ..old self, tests: @tests })
   claim every id: TestId {
-    if @tests.row(id) != (old self).tests.row(id) {
-      (old self).tests.row(id)?.stage is some(:running(_))
-        and @tests.row(id)?.stage is some(:waiting(_))
+    if (old self).tests.row(id) is some(test)
+        and test.stage is :running(run)
+        and now - run.slot.end >= 60s {
+      @tests.row(id) is some(later)
+        and later.is_requeued(test, :unreported, (old self).back_of_queue(now))
+    } else {
+      @tests.row(id) == (old self).tests.row(id)
     }
   }
 
   back = @back_of_queue(now)
   for (id, test) in @tests.all_with_key(it => it.stage, "running").to_list() {
+    invariant every other: TestId {
+      @tests.row(other) == (old self).tests.row(other)
+        or ((old self).tests.row(other) is some(earlier)
+          and earlier.is_overdue(now - report_time)
+          and @tests.row(other) is some(later)
+          and later.is_requeued(earlier, :unreported, back))
+    }
+
     if test.is_overdue(now - report_time) { _ = @tests.update(id, late => late.time_out(back)) }
   }
 }
