@@ -12,10 +12,21 @@ pub Resource is Ordered
 pub fn site(name: Site) -> Resource { Resource { is_link: false, name } }
 pub fn link(name: Link) -> Resource { Resource { is_link: true, name } }
 
+pub spec fn is_among(resource: Resource, sender: Site, receiver: Site, links: [Link]) -> Bool {
+  if resource.is_link {
+    links.has(resource.name)
+  } else {
+    resource.name == sender or resource.name == receiver
+  }
+}
+
 // All that a test needs to itself.
 pub fn resources_of(sender: Site, receiver: Site, links: [Link]) -> List<Resource> {
   claim result.has(site(sender)) and result.has(site(receiver))
   claim every name in links { result.has(link(name)) }
+  claim every resource: Resource {
+    result.has(resource) == is_among(resource, sender, receiver, links)
+  }
 
   var resources: List<Resource> = [site(sender), site(receiver)]
   for name in links { resources.push(link(name)) }
@@ -39,6 +50,8 @@ pub fn Calendar.free_at(self, resources: [Resource], now: Moment) -> Moment {
     if @latest.row(resource) is some(held) { held.slot.end <= result }
   }
 
+  claim result == now or any resource in resources { @latest.row(resource)?.slot.end == result }
+
   var free = now
   for resource in resources {
     if @latest.get(resource) is some(held) { free = max(free, held.slot.end) }
@@ -61,6 +74,10 @@ pub fn Calendar.reserve(edit self, resources: [Resource], reservation: Reservati
   }
 
   for resource in resources { @latest.put(resource, reservation) }
+}
+
+pub spec fn Calendar.is_free(self, resource: Resource, time: Moment) -> Bool {
+  if @latest.row(resource) is some(held) { held.slot.end <= time }
 }
 
 // Each reservation is as it was before, or else it had ended and a future one has replaced it.
