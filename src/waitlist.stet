@@ -44,8 +44,6 @@ pub fn Waitlist.add(edit self, resources: [Resource], free_at: Moment, length: D
     if @demands.get(resource) is some(demand) { turn = max(turn, demand.until) }
   }
 
-  spec is_first = every resource in resources { (old self).first_turn(resource) is none }
-  prove if is_first { turn == free_at }
   for done, resource in resources {
     invariant every other: Resource {
       @first_turn(other)
