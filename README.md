@@ -75,6 +75,6 @@ The rest is only tested. That includes that a slot's links are its route's, that
 ## The code
 
 - **talk** handles a connection, **callers** signs it in, and **engineer**, **agent** and **archive** have each role's commands.
-- **state** has the stored tables, their rules and the scheduler, which **dispatcher** runs once a second.
+- **state** has the stored tables. Its parts are **state_rules** and **scheduler**, which **dispatcher** runs once a second.
 - **calendar** has the reservations, **waitlist** the turns of blocked tests, and **presence** the connected agents.
 - **bandwidth_test** has one test's stages, and **reports** compares its two reports.

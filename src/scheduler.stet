@@ -1,0 +1,252 @@
+// Which tests get a slot, and what each site has to run.
+part of state
+
+// A slot starts this long after it's given out, so that both agents hear of it in time. That's also
+// the least gap between two slots on a link, which allows for agents' clocks that differ a little.
+const notice = 2s
+
+// A test that was waiting has begun its next attempt, with no reports. Its slot starts two seconds
+// after `second`, lasts as long as was asked, and has both sites and all of its route's links
+// reserved.
+spec fn State.has_started(self, before: State, id: TestId, second: Moment) -> Bool {
+  before.tests.row(id) is some(earlier)
+    and earlier.stage is :waiting(_)
+    and @tests.row(id) is some(test)
+    and test.order == earlier.order
+    and test.attempt == earlier.attempt + 1
+    and test.stage is :running(run)
+    and run.sent is none
+    and run.received is none
+    and run.slot.start.micros() == second.micros() + 2_000_000
+    and run.slot.end == run.slot.start + Duration.from_seconds(test.order.seconds)
+    and before.routes.row((test.order.sender, test.order.receiver)) is some(route)
+    and run.links == route.links
+    and @calendar.holds(test.order.sender, test.order.receiver, run.links, Reservation {
+      test: id,
+      slot: run.slot,
+    })
+}
+
+spec fn State.has_only_started_tests(self, before: State, now: Moment) -> Bool {
+  every id: TestId {
+    @tests.row(id) == before.tests.row(id) or @has_started(before, id, now.round_down(1s))
+  }
+}
+
+spec fn State.needs(self, id: TestId, resource: Resource) -> Bool {
+  @tests.row(id) is some(test)
+    and @routes.row((test.order.sender, test.order.receiver)) is some(route)
+    and calendar.is_among(resource, test.order.sender, test.order.receiver, route.links)
+}
+
+// The time that a test has waited from, if it's waiting and both of its agents are ready.
+spec fn State.ready_since(self, id: TestId, ready: Set<Site>) -> Moment? {
+  test = try @tests.row(id)
+  :waiting(since) = test.stage else return none
+  if ready.has(test.order.sender) and ready.has(test.order.receiver) { since } else { none }
+}
+
+// A test is ready, and no ready test that needs any of the same sites or links is ahead of it.
+spec fn State.is_first_in_line(self, id: TestId, ready: Set<Site>) -> Bool {
+  @ready_since(id, ready) is some(since) and every other: TestId {
+    if @ready_since(other, ready) is some(earlier)
+        and (earlier < since or (earlier == since and other < id)) {
+      every resource: Resource { not (@needs(id, resource) and @needs(other, resource)) }
+    }
+  }
+}
+
+// All of a test's sites and links will be free by this time.
+spec fn State.is_clear(self, id: TestId, time: Moment) -> Bool {
+  every resource: Resource {
+    if @needs(id, resource) { @calendar.is_free(resource, time) }
+  }
+}
+
+spec fn State.is_running(self, id: TestId) -> Bool { @tests.row(id)?.stage is some(:running(_)) }
+
+// Gives a slot to each waiting test whose agents are both ready and whose sites and links are free,
+// taking them from the longest wait to the shortest. A test may pass an older one that's blocked,
+// but only if it will be out of the way by that one's turn.
+pub fn State.dispatch(edit self, ready: Set<Site>, now: Moment) {
+  // No test is dropped, and none is touched unless both of its agents are ready.
+  claim every id: TestId {
+    if (old self).tests.row(id) is some(test) {
+      @tests.has(id)
+        and (@tests.row(id) == test
+          or (ready.has(test.order.sender) and ready.has(test.order.receiver)))
+    }
+  }
+
+  claim @calendar.follows(old @calendar, now)
+  claim @has_only_started_tests(old self, now)
+  claim identical(@routes, old @routes)
+
+  // A test that's first in line starts as soon as its sites and links are free.
+  claim every id: TestId {
+    if (old self).is_first_in_line(id, ready) and (old self).is_clear(id, now.round_down(1s)) {
+      @is_running(id)
+    }
+  }
+
+  // Until then, nothing that passes it puts that time off.
+  claim every id: TestId {
+    every turn: Moment {
+      if (old self).is_first_in_line(id, ready) and (old self).is_clear(id, turn) {
+        @is_running(id) or @is_clear(id, turn)
+      }
+    }
+  }
+
+  second = now.round_down(1s)  // Slots are in whole seconds.
+  var blocked = Waitlist()
+  queue = @tests.all_by(it => it.waiting).to_list()
+  prove every j in 0..queue.size {
+    every i in 0..j {
+      queue[i].1.stage is :waiting(earlier)
+        and queue[j].1.stage is :waiting(since)
+        and (earlier < since or (earlier == since and queue[i].0 <= queue[j].0))
+    }
+  }
+
+  for done, (id, test) in queue {
+    invariant @has_only_started_tests(old self, now)
+    invariant identical(@routes, old @routes)
+    invariant every resource: Resource {
+      @is_untouched(old self, blocked, resource) or any i in 0..done {
+        (old self).ready_since(queue[i].0, ready) is not none
+          and (old self).needs(queue[i].0, resource)
+      }
+    }
+
+    invariant every i in 0..done {
+      if (old self).is_first_in_line(queue[i].0, ready) and not @is_running(queue[i].0) {
+        @holds_turn(old self, blocked, queue[i].0, second)
+      }
+    }
+
+    if ready.has(test.order.sender) and ready.has(test.order.receiver) {
+      spec is_new = every i in 0..done { queue[i].0 != id }
+      prove every resource: Resource {
+        if is_new and (old self).is_first_in_line(id, ready) and (old self).needs(id, resource) {
+          @is_untouched(old self, blocked, resource)
+        }
+      }
+
+      prove every resource: Resource { @needs(id, resource) == (old self).needs(id, resource) }
+      @start_or_block(id, test.order, edit blocked, second)
+      prove every i in 0..done {
+        if (old self).is_first_in_line(queue[i].0, ready) and not @is_running(queue[i].0) {
+          @holds_turn(old self, blocked, queue[i].0, second)
+        }
+      }
+
+      prove if (old self).is_first_in_line(id, ready) and not @is_running(id) {
+        @holds_turn(old self, blocked, id, second)
+      } by {
+        cases is_new
+      }
+    }
+  }
+
+  prove every id: TestId {
+    if (old self).ready_since(id, ready) is not none {
+      any i in 0..queue.size { queue[i].0 == id }
+    }
+  }
+
+  prove every id: TestId {
+    if (old self).is_first_in_line(id, ready) and not @is_running(id) {
+      @holds_turn(old self, blocked, id, second)
+    }
+  }
+
+  prove every id: TestId {
+    every resource: Resource { @needs(id, resource) == (old self).needs(id, resource) }
+  }
+}
+
+spec fn State.is_untouched(self, before: State, blocked: Waitlist, resource: Resource) -> Bool {
+  @calendar.latest.row(resource) == before.calendar.latest.row(resource)
+    and blocked.first_turn(resource) is none
+}
+
+// The resource is free by this turn, and no test may take it for any longer.
+spec fn State.is_held_for(self, blocked: Waitlist, resource: Resource, turn: Moment) -> Bool {
+  @calendar.is_free(resource, turn)
+    and blocked.first_turn(resource) is some(first)
+    and first <= turn
+}
+
+spec fn State.holds_turn(
+  self,
+  before: State,
+  blocked: Waitlist,
+  id: TestId,
+  second: Moment,
+) -> Bool {
+  every turn: Moment {
+    if before.is_clear(id, turn) {
+      second < turn and every resource: Resource {
+        if before.needs(id, resource) { @is_held_for(blocked, resource, turn) }
+      }
+    }
+  }
+}
+
+// Gives a test a slot, or else a turn among the blocked.
+fn State.start_or_block(
+  edit self,
+  id: TestId,
+  order: Order,
+  edit blocked: Waitlist,
+  second: Moment,
+) {
+  proved require @tests.row(id)?.order == order
+
+  claim identical(@routes, old @routes) and @tests.differs_only_at(old @tests, id)
+  claim @tests.has(id)
+  claim identical(self, old self) or @has_started(old self, id, second)
+  claim @calendar.follows(old @calendar, second)
+  claim every resource: Resource {
+    if not (old self).needs(id, resource) {
+      @calendar.latest.row(resource) == (old self).calendar.latest.row(resource)
+        and blocked.first_turn(resource) == (old blocked).first_turn(resource)
+    }
+  }
+
+  claim every resource: Resource {
+    every turn: Moment {
+      if (old self).is_held_for(old blocked, resource, turn) {
+        @is_held_for(blocked, resource, turn)
+      }
+    }
+  }
+
+  claim if (every resource: Resource {
+    if (old self).needs(id, resource) { (old blocked).first_turn(resource) is none }
+  }) {
+    @is_running(id) or @holds_turn(old self, blocked, id, second)
+  }
+
+  Order { sender, receiver, seconds, .. } = order
+  route = @routes.get((sender, receiver)) else panic("a route is kept while a test needs it")
+  resources = calendar.resources_of(sender, receiver, route.links)
+  free_at = @calendar.free_at(resources, second)
+  slot = Slot { start: second + notice, end: second + notice + Duration.from_seconds(seconds) }
+  if free_at > second or blocked.is_delayed_by(resources, slot.end) {
+    return blocked.add(resources, free_at, slot.end - second)
+  }
+
+  @calendar.reserve(resources, Reservation { test: id, slot }, second)
+  _ = @tests.update(id, started => started.start(slot, route.links))
+}
+
+// Returns the test that a site has to run, from when it's given the slot until that ends or the
+// site reports.
+pub fn State.assignment(self, site: Site, now: Moment) -> (TestId, Test, Slot)? {
+  Reservation { test: id, slot } = try @calendar.latest.get(calendar.site(site))
+  test = try @tests.get(id)
+  is_due = now < slot.end and test.stage is :running(_) and test.report_of(site) is none
+  if is_due { (id, test, slot) } else { none }
+}

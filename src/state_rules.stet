@@ -1,0 +1,118 @@
+// The rules that every change to the stored data has to follow.
+part of state
+
+pub State is saved_state.Stored {
+  // This runs after every change, and nothing is saved if a rule is broken.
+  fn rules(before: State, after: State, edit tx: saved_state.Tx) {
+    // Together, these two keep the slots on each site and link from overlapping.
+    slots_run_out = after.calendar.latest.all_changes(
+      before.calendar.latest,
+      (_, earlier, later) => may_replace(earlier, later, tx.now),
+    )
+    kept_slots_run_out = tx.keeps_rule("a reservation lasts until its slot ends", slots_run_out)
+    proved require kept_slots_run_out
+
+    slots_are_reserved = after.tests.all_changes(
+      before.tests,
+      (id, earlier, later) => after.reserves_new_slot(id, earlier, later),
+    )
+    kept_slots_are_reserved =
+      tx.keeps_rule("a new slot has both sites and every link reserved", slots_are_reserved)
+    proved require kept_slots_are_reserved
+
+    slots_fit_orders = after.tests.all_changes(
+      before.tests,
+      (_, earlier, later) => after.fits_new_slot(earlier, later),
+    )
+    kept_slots_fit_orders =
+      tx.keeps_rule("a new slot has its route's links and the length asked for", slots_fit_orders)
+    proved require kept_slots_fit_orders
+
+    results_are_fixed = after.tests.all_changes(
+      before.tests,
+      (_, earlier, later) => later is none or earlier?.stage is not some(:complete(_)),
+    )
+    kept_results_are_fixed = tx.keeps_rule("a result is never changed", results_are_fixed)
+    proved require kept_results_are_fixed
+
+    results_are_earned =
+      after.tests.all_changes(before.tests, (_, earlier, later) => is_earned(earlier, later))
+    kept_results_are_earned =
+      tx.keeps_rule("a result is a run whose reports agree", results_are_earned)
+    proved require kept_results_are_earned
+
+    // Otherwise a late report on one slot could count toward another.
+    attempts_are_new =
+      after.tests.all_changes(before.tests, (_, earlier, later) => numbers_attempts(earlier, later))
+    kept_attempts_are_new = tx.keeps_rule("each slot is a new attempt", attempts_are_new)
+    proved require kept_attempts_are_new
+
+    tests_are_kept = after.tests.all_changes(
+      before.tests,
+      (id, _, later) => later is not none or after.released.has(id),
+    )
+    kept_tests_are_kept = tx.keeps_rule("a test is kept until it's released", tests_are_kept)
+    proved require kept_tests_are_kept
+
+    orders_are_fixed = after.tests.all_changes(
+      before.tests,
+      (_, earlier, later) => earlier is none or later is none or earlier?.order == later?.order,
+    )
+    kept_orders_are_fixed = tx.keeps_rule("a test stays what was asked for", orders_are_fixed)
+    proved require kept_orders_are_fixed
+
+    // Otherwise a late report, CANCEL or CONFIRM could reach a test that it wasn't meant for.
+    ids_are_new = before.tests_ever_queued <= after.tests_ever_queued
+      and after.tests.all_changes(before.tests, (id, earlier, _) => {
+        earlier is not none or before.tests_ever_queued < Int(id) <= after.tests_ever_queued
+      })
+
+    kept_ids_are_new = tx.keeps_rule("an id is never used again", ids_are_new)
+    proved require kept_ids_are_new
+  }
+}
+
+fn may_replace(earlier: Reservation?, later: Reservation?, now: Moment) -> Bool {
+  held = earlier else return true
+  later is some(next) and held.slot.end <= now <= next.slot.start
+}
+
+// Returns the run that a change gave a test, unless it already had that slot on those links.
+fn new_run(earlier: Test?, later: Test) -> Run? {
+  :running(run) = later.stage else return none
+  is_old =
+    earlier?.stage is some(:running(same)) and same.slot == run.slot and same.links == run.links
+  if is_old { none } else { run }
+}
+
+fn State.fits_new_slot(self, earlier: Test?, later: Test?) -> Bool {
+  test = later else return true
+  run = new_run(earlier, test) else return true
+  @routes.get((test.order.sender, test.order.receiver)) is some(route)
+    and run.links == route.links
+    and run.slot.end == run.slot.start + Duration.from_seconds(test.order.seconds)
+}
+
+fn State.reserves_new_slot(self, id: TestId, earlier: Test?, later: Test?) -> Bool {
+  test = later else return true
+  run = new_run(earlier, test) else return true
+  reservation = Reservation { test: id, slot: run.slot }
+  @calendar.latest.get(calendar.site(test.order.sender)) == reservation
+    and @calendar.latest.get(calendar.site(test.order.receiver)) == reservation
+    and run.links.all(link => @calendar.latest.get(calendar.link(link)) == reservation)
+}
+
+fn is_earned(earlier: Test?, later: Test?) -> Bool {
+  test = later else return true
+  :complete(outcome) = test.stage else return true
+  earlier?.stage is some(:running(run))
+    and run.slot == outcome.slot
+    and run.links == outcome.links
+    and reports.inconsistency(outcome.sent, outcome.received, test.order.seconds) is none
+}
+
+fn numbers_attempts(earlier: Test?, later: Test?) -> Bool {
+  test = later else return true
+  previous = earlier?.attempt else 0
+  if new_run(earlier, test) is none { test.attempt >= previous } else { test.attempt > previous }
+}
