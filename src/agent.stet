@@ -36,9 +36,8 @@ pub fn respond(session: Session, words: [Str]) -> Text {
 // Returns the RUN line for the site's current slot, unless that's the line that it was last sent.
 // This reads only what's on disk, so no agent hears of a slot that a crash could undo.
 pub fn new_assignment(site: Site, last_sent: Str) -> Text? {
-  (id, test, slot) = try database.state().assignment(site, Clock.now())
-  order = test.order
-  part: Text = if site == order.sender { "send {order.receiver}" } else { "receive {order.sender}" }
-  line = "RUN {id} {test.attempt} {part} {protocol.slot_words(slot)}\n"
+  told = try database.state().assignment(site, Clock.now())
+  part = if told.is_sender { "send" } else { "receive" }
+  line = "RUN {told.test} {told.attempt} {part} {told.peer} {protocol.slot_words(told.slot)}\n"
   if line == last_sent { none } else { line }
 }

@@ -242,11 +242,54 @@ fn State.start_or_block(
   _ = @tests.update(id, started => started.start(slot, route.links))
 }
 
+// What one site is told to do.
+pub data Assignment { test: TestId, attempt: Int, slot: Slot, is_sender: Bool, peer: Site }
+
+// An assignment is a stored run's own attempt and slot, and the right end of it for this site.
+spec fn State.is_part_of_run(self, site: Site, told: Assignment) -> Bool {
+  @tests.row(told.test) is some(test)
+    and test.stage is :running(run)
+    and told.attempt == test.attempt
+    and told.slot == run.slot
+    and (test.order.sender, test.order.receiver)
+      == if told.is_sender { (site, told.peer) } else { (told.peer, site) }
+}
+
 // Returns the test that a site has to run, from when it's given the slot until that ends or the
 // site reports.
-pub fn State.assignment(self, site: Site, now: Moment) -> (TestId, Test, Slot)? {
-  Reservation { test: id, slot } = try @calendar.latest.get(calendar.site(site))
+pub fn State.assignment(self, site: Site, now: Moment) -> Assignment? {
+  claim if result is some(told) { @is_part_of_run(site, told) and now < told.slot.end }
+
+  id = (try @calendar.latest.get(calendar.site(site))).test
   test = try @tests.get(id)
-  is_due = now < slot.end and test.stage is :running(_) and test.report_of(site) is none
-  if is_due { (id, test, slot) } else { none }
+  :running(run) = test.stage else return none
+  if now >= run.slot.end or test.report_of(site) is not none { return none }
+
+  Order { sender, receiver, .. } = test.order
+  if site != sender and site != receiver { panic("a test only reserves its own sites") }
+  is_sender = site == sender
+  peer = if is_sender { receiver } else { sender }
+  Assignment { test: id, attempt: test.attempt, slot: run.slot, is_sender, peer }
+}
+
+// Once a test has started, each of its sites has it as its assignment, and they differ only in
+// which end they are.
+pub proof fn both_ends_are_told(
+  state: State,
+  before: State,
+  id: TestId,
+  second: Moment,
+  now: Moment,
+) {
+  require state.has_started(before, id, second)
+
+  claim if state.tests.row(id) is some(test)
+      and test.stage is :running(run)
+      and now < run.slot.end {
+    state.assignment(test.order.sender, now) is some(sending)
+      and sending.test == id
+      and sending.is_sender
+      and state.assignment(test.order.receiver, now)
+        == Assignment { ..sending, is_sender: false, peer: test.order.sender }
+  }
 }

@@ -69,6 +69,18 @@ test "a replaced route applies from the next slot on, and a slot keeps the links
   expect state.started("a b c d e f", 12) == [2, 1]
 }
 
+test "a site has nothing to do once it has reported, or the run is requeued or canceled" {
+  var state = State.new()
+  state.add_test("a b x", 10)
+  expect state.started("a b", 0) == [1]
+  _ = state.add_report(TestId(1), Report { site: "a", attempt: 1, bytes: 9, ms: 10_000 }, at(5))
+  expect state.assignment("a", at(5)) is none
+  expect state.assignment("b", at(5))?.peer == "a"
+
+  if each(true, false) { state.cancel(TestId(1)) } else { state.abandon(TestId(1), "a", 1, at(5)) }
+  expect state.assignment("b", at(5)) is none
+}
+
 test "a canceled test's slot stays reserved" {
   var state = State.new()
   state.add_test("a b x", 10)
