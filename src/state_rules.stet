@@ -69,6 +69,66 @@ pub State is saved_state.Stored {
 
     kept_ids_are_new = tx.keeps_rule("an id is never used again", ids_are_new)
     proved require kept_ids_are_new
+
+    // These are about rows that the change didn't touch too, so they're proved and never run.
+    proved require if before.keeps_slots_apart() { after.keeps_slots_apart() }
+    proved require if before.has_needed_routes() { after.has_needed_routes() }
+  }
+}
+
+pub proof fn a_new_server_is_in_order() {
+  claim State {}.keeps_slots_apart() and State {}.has_needed_routes()
+}
+
+// The slot in which a running or complete test uses this site or link, if it does.
+spec fn State.slot_on(self, id: TestId, resource: Resource) -> Slot? {
+  test = try @tests.row(id)
+  (slot, links) = match test.stage {
+    :waiting(_) => return none
+    :running(run) => (run.slot, run.links)
+    :complete(outcome) => (outcome.slot, outcome.links)
+  }
+
+  if calendar.is_among(resource, test.order.sender, test.order.receiver, links) {
+    slot
+  } else {
+    none
+  }
+}
+
+// No two tests use a site or a link at the same time.
+spec fn State.keeps_slots_apart(self) -> Bool {
+  @has_every_slot_booked() and every resource: Resource {
+    every id: TestId {
+      every other: TestId {
+        if id != other
+            and @slot_on(id, resource) is some(one)
+            and @slot_on(other, resource) is some(another) {
+          one.end <= another.start or another.end <= one.start
+        }
+      }
+    }
+  }
+}
+
+// Each slot is still reserved, or ends before the one that is.
+spec fn State.has_every_slot_booked(self) -> Bool {
+  every resource: Resource {
+    every id: TestId {
+      if @slot_on(id, resource) is some(slot) {
+        @calendar.latest.row(resource) is some(held)
+          and ((held.test == id and held.slot == slot) or slot.end <= held.slot.start)
+      }
+    }
+  }
+}
+
+// One test without a route would stop the scheduler for all of them.
+spec fn State.has_needed_routes(self) -> Bool {
+  every id: TestId {
+    if @tests.row(id) is some(test) and test.stage is not :complete(_) {
+      @routes.has((test.order.sender, test.order.receiver))
+    }
   }
 }
 
