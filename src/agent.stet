@@ -4,10 +4,14 @@ import ./presence { Presence, Session }
 import ./protocol { parse_number, parse_test_id }
 import ./rejection { Rejection }
 import ./reports { Report }
-import ./state { database, save }
+import ./state { State, database, save }
 
 // Returns the reply.
 pub fn respond(session: Session, words: [Str]) -> Text {
+  // An agent only speaks for its own site.
+  claim before State.add_report(_, _, report, _) { report.site == session.site }
+  claim before State.abandon(_, _, site, _, _) { site == session.site }
+
   match words {
     ["READY"] => Presence.set_ready(session.site, session.id, true)
     ["PAUSE"] => Presence.set_ready(session.site, session.id, false)

@@ -8,18 +8,29 @@ import tasks
 import server/config
 import server/listener
 import server/saved_state
+import ./agent
 import ./archive
 import ./callers
 import ./dispatcher
 import ./engineer
 import ./presence { Agents, Presence }
-import ./state { database }
+import ./state { State, database }
 import ./talk
 
 // No test is lost, unless an engineer cancels it or an archive confirms its result.
-claim never uses state.State.release except [state.State.cancel, state.State.confirm]
-claim never uses state.State.cancel except [engineer.respond]
-claim never uses state.State.confirm except [archive.respond]
+claim never uses State.release except [State.cancel, State.confirm]
+
+// Each change belongs to one role, whose commands are only reached by signing in.
+claim never uses State.load_route except [engineer.respond]
+claim never uses State.remove_route except [engineer.respond]
+claim never uses State.queue except [engineer.respond]
+claim never uses State.cancel except [engineer.respond]
+claim never uses State.add_report except [agent.respond]
+claim never uses State.abandon except [agent.respond]
+claim never uses State.confirm except [archive.respond]
+claim never uses engineer.respond except [talk.handle_connection]
+claim never uses agent.respond except [talk.handle_connection]
+claim never uses archive.respond except [talk.handle_connection]
 
 data Options is cli.Cli {
   listen: net.Address,  // where clients connect

@@ -70,21 +70,67 @@ test "a client that doesn't sign in is disconnected, and its later lines aren't 
   })
 }
 
+// Each form of each command, who may send it, and the reply from a server that's empty.
+const commands: List<(Text, callers.Role, Text)> = [
+  ("ROUTE a b x", :engineer, "OK"),
+  ("UNROUTE a b", :engineer, "ERR noroute"),
+  ("ROUTES", :engineer, "OK 0"),
+  ("ROUTES a b", :engineer, "OK 0"),
+  ("QUEUE t a b 10", :engineer, "ERR noroute"),
+  ("CANCEL 1", :engineer, "ERR missing"),
+  ("SHOW 1", :engineer, "ERR missing"),
+  ("TESTS", :engineer, "OK 0"),
+  ("TESTS 1", :engineer, "OK 0"),
+  ("SITES", :engineer, "OK 0"),
+  ("READY", :agent, "OK"),
+  ("PAUSE", :agent, "OK"),
+  ("REPORT 1 1 1000 10000", :agent, "ERR missing"),
+  ("FAIL 1 1", :agent, "ERR missing"),
+  ("RESULTS", :archive, "OK 0"),
+  ("CONFIRM 1", :archive, "ERR missing"),
+]
+
 test "a line that isn't one of the role's commands closes the connection" {
+  (line, role, answer) = commands[each(0..commands.size)]
   with_server(() => {
-    for (name, line) in [
-      ("bob", "CONFIRM 1"),
-      ("a", "ROUTE a b x"),
-      ("b", "RESULTS"),
-      ("vault", "CANCEL 1"),
-    ] {
+    others = clients.filter(((name, its_role)) => name != "ann" and its_role != role)
+    for (name, _) in others {
       sign_in(name)
       reply = write_bytes(name, "{line}\nPING\n", 1s)
       expect reply.bytes() == "ERR unknown\n"
       expect reply.is_closed()
     }
 
+    reply = write_bytes("stranger", "{line}\nPING\n", 1s)
+    expect reply.bytes() == "ERR unknown\n"
+    expect reply.is_closed()
     expect send("ann", "ROUTES") == "OK 0"
+
+    (name, _) = clients.last_where(client => client.1 == role) else panic("each role has a client")
+    sign_in(name)
+    expect send(name, "{line}\nPING") == "{answer}\nOK"
+  })
+}
+
+test "a client can't sign in again, to take another role" {
+  with_server(() => {
+    name = each("bob", "a", "vault")
+    sign_in(name)
+    reply = write_bytes(name, "HELLO {token_of("ann")}\nROUTES\n", 1s)
+    expect reply.bytes() == "ERR unknown\n"
+    expect reply.is_closed()
+  })
+}
+
+test "no token, right or wrong, reaches a reply, the log or the disk" {
+  with_server(() => {
+    since = checkpoint()
+    expect send("eve", "HELLO {token_of("eve")}") == "ERR denied"
+    expect send("bob", "HELLO {token_of("bob")}") == "OK engineer bob"
+    queue("t", "a b x")
+    expect send("bob", "HELLO {token_of("bob")}") == "ERR unknown"
+    expect since.places_reached(token_of("")) == []
+    expect scenarios.count_writes_containing(token_of("")) == 0
   })
 }
 

@@ -22,6 +22,8 @@ pub unique type Session { pub readonly site: Site, pub readonly id: u64 }
 
 // A site's newest connection replaces any other, which may be dead without our knowing it.
 pub fn Agents.join(edit self, site: Site) -> Session {
+  claim result.site == site
+
   @last_session = @last_session.checked_add(1) else panic("there can't be 2^64 connections")
   @by_site[site] = Agent { session: @last_session }
   news.wake_all()

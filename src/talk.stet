@@ -24,6 +24,22 @@ pub const options: listener.Options = listener.Options {
 type Respond = fn([Str]) -> Text fails Rejection | error.Error
 
 pub fn handle_connection(edit connection: listener.Connection, tokens: config.Tokens) {
+  // A client only reaches the commands of the role that it signed in with.
+  claim before engineer.respond(_) {
+    last callers.sign_in returned client and client.role is :engineer
+  }
+
+  claim before archive.respond(_) {
+    last callers.sign_in returned client and client.role is :archive
+  }
+
+  claim before agent.respond(_, _) {
+    last callers.sign_in returned client and client.role is :agent
+  }
+
+  // An agent's session is for the site that it signed in as.
+  claim before Presence.join(site) { last callers.sign_in returned client and site == client.name }
+
   connection.mark_idle()
   hello = connection.read_line(max_line_size).utf8_lossy()
   caller = callers.sign_in(connection.socket, hello, tokens) catch reason {
