@@ -323,6 +323,17 @@ test "an agent that pauses, disconnects, is replaced or falls silent is no longe
   })
 }
 
+test "a silent agent is disconnected, even while it's being sent slots" {
+  with_server(() => {
+    make_ready("a b")
+    queue("t", "a b x")
+    wait(100s)
+    expect send("ann", "SHOW 1").starts_with("OK 1 t a b 10 running 2 ")
+    wait(25s)
+    expect send("ann", "SITES") == "OK 0"
+  })
+}
+
 test "the end of a replaced connection doesn't undo its replacement's READY" {
   with_server(() => {
     make_ready("a")
