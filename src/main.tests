@@ -2,6 +2,7 @@
 import tasks
 import server/scenarios {
   checkpoint, close, move_clock, power_loss, send_sigterm, set_disk_fault, start, wait, write_bytes,
+  write_bytes_until,
 }
 
 with scenarios
@@ -572,6 +573,93 @@ test "a result is offered, through restarts, until an archive confirms it" {
     reconnect("vault")
     expect send("vault", "RESULTS") == "OK 0"
     expect send("vault", "CONFIRM 1") == "ERR missing"
+  })
+}
+
+// ## Listings
+
+// Sends the lines all at once, and returns a reply for each.
+fn send_all(connection: Str, lines: [Text]) -> List<Text> {
+  reply = write_bytes_until(connection, "{lines.join("\n")}\n", 10s, so_far => {
+    so_far.bytes().count(byte => byte == '\n') >= lines.size
+  })
+
+  reply.bytes().utf8_lossy().lines().map(line => "{line}")
+}
+
+// Returns a listing's lines, once it has checked their count.
+fn page(connection: Str, request: Str) -> List<Text> {
+  lines = send(connection, request).lines().map(line => "{line}")
+  expect lines[0] == "OK {lines.size - 1}"
+  copy lines[1..]
+}
+
+// Has Ann ask for each page in turn, by the first few words of the last line, until one is empty.
+fn all_pages(command: Str, key_words: Int) -> List<List<Text>> {
+  var pages: List<List<Text>> = [page("ann", command)]
+  while pages[pages.size - 1].last() is some(line) {
+    expect pages.size < 10
+    key = line.words().list()[..key_words].join(" ")
+    pages.push(page("ann", "{command} {key}"))
+  }
+
+  pages
+}
+
+test "the pages of ROUTES give each route once, in order" {
+  with_server(() => {
+    // Some names begin with others, and a page ends partway through one sender's routes.
+    routes = List.filled_by(250, i => "s{i % 11} r{i / 11} link-{i}")
+    expect send_all("ann", routes.map(route => "ROUTE {route}")).all(reply => reply == "OK")
+
+    (pages, in_order) = (all_pages("ROUTES", 2), routes.sorted())
+    expect pages.map(lines => lines.size) == [100, 100, 50, 0]
+    expect pages.flat_map(lines => lines) == in_order
+    expect page("ann", "ROUTES s0 r1")[0] == "s0 r10 link-110"
+
+    // The route that a page ended with may be gone by the time that the next is asked for.
+    ends = in_order[99].words().list()[..2].join(" ")
+    expect send("ann", "UNROUTE {ends}") == "OK"
+    expect page("ann", "ROUTES {ends}") == pages[1]
+  })
+}
+
+test "the pages of TESTS give each test once, in order" {
+  with_server(() => {
+    count = each(100, 101, 250)
+    expect send("ann", "ROUTE a b x") == "OK"
+    replies = send_all("ann", List.filled_by(count, i => "QUEUE t{i} a b 10"))
+    expect replies == List.filled_by(count, i => "OK {i + 1}")
+
+    tests = List.filled_by(count, i => "{i + 1} t{i} a b 10 waiting 0")
+    pages = all_pages("TESTS", 1)
+    expect pages[0].size == 100 and pages.all(lines => lines.size <= 100)
+    expect pages.flat_map(lines => lines) == tests
+
+    expect send("ann", "CANCEL 100") == "OK"
+    expect page("ann", "TESTS 100") == pages[1]
+    expect page("ann", "TESTS {Int.max_value()}") == []
+  })
+}
+
+test "RESULTS gives 100 at a time, and the rest as those are confirmed" {
+  with_server(() => {
+    make_ready("a b")
+    expect send("ann", "ROUTE a b x") == "OK"
+    for id in 1..=101 {
+      expect send("ann", "QUEUE t{id} a b 1") == "OK {id}"
+      run = assignment("a")
+      expect assignment("b").test == id
+      wait_until(run.end)
+      expect send("a", "REPORT {id} 1 9 1000") == "OK running"
+      expect send("b", "REPORT {id} 1 9 1000") == "OK complete"
+    }
+
+    sign_in("vault")
+    ids = page("vault", "RESULTS").map(line => number(line.cut(' ').0))
+    expect ids == List.filled_by(100, i => i + 1)
+    expect send_all("vault", ids.map(id => "CONFIRM {id}")).all(reply => reply == "OK")
+    expect page("vault", "RESULTS").map(line => number(line.cut(' ').0)) == [101]
   })
 }
 
