@@ -1,0 +1,348 @@
+// Runs drawn steps on the State and on a plain model of README.md and NOTES.md, and compares them
+// after each. The model has no calendar, waitlist or index. Times are in seconds.
+import random
+import server/saved_state
+import ./bandwidth_test { Order, Seconds, TestId }
+import ./names { Name }
+import ./protocol
+import ./rejection { Rejection }
+import ./reports { Count, Report }
+import ./routes { Route }
+import ./state { State }
+
+const all_sites: List<Name> = ["a", "b", "c", "d", "e", "f", "g"]
+const all_links: List<Name> = ["a", "v", "w", "x", "y", "z"]  // One is called after a site.
+
+type Step =
+  | tick
+  | set_clock(Int)
+  | set_ready(Set<Name>)
+  | route(Route)
+  | queue(Order)
+  | cancel(Int)
+  | confirm(Int)
+  | report(id: Int, site: Name, attempt: Int, bytes: Count)
+  | give_up(id: Int, site: Name, attempt: Int)
+
+// ## The model
+
+data Booking { id: Int, attempt: Int, path: Route, start: Int, end: Int }
+
+data Job {
+  id: Int,
+  order: Order,
+  attempt: Int = 0,
+  booking: Booking? = none,  // This is none while it waits.
+  bytes: Map<Name, Int> = Map(),
+  fault: Text? = none,
+  promised_turn: Int? = none,  // the earliest that it has had, with these agents and routes
+}
+
+data Model {
+  now: Int = 1_000,
+  ready: Set<Name> = Set(),
+  routes: Map<(Name, Name), Route> = Map(),
+  jobs: List<Job> = [],          // in order of waiting
+  bookings: List<Booking> = [],  // every slot that was ever given
+  last_id: Int = 0,
+}
+
+fn has_end(path: Route, site: Name) -> Bool { site == path.sender or site == path.receiver }
+
+fn clash(one: Route, other: Route) -> Bool {
+  has_end(one, other.sender)
+    or has_end(one, other.receiver)
+    or one.links.any(link => other.links.has(link))
+}
+
+fn Job.is_complete(self) -> Bool { @bytes.size == 2 }
+
+fn Model.path(self, job: Job) -> Route { @routes[(job.order.sender, job.order.receiver)] }
+
+fn Model.requeue(edit self, id: Int, fault: Str) {
+  job = @jobs.remove(@jobs.find_where(it => it.id == id) else panic("no such job"))
+  @jobs.push(Job { id, order: job.order, attempt: job.attempt, fault })
+}
+
+// Each ready test's turn: when it would get its slot, if none ever passed an older one.
+data Turn { index: Int, path: Route, from: Int, until: Int }
+
+fn Model.turns(self) -> List<Turn> {
+  var turns = List<Turn>()
+  for index, job in @jobs {
+    if job.booking is not none { continue }
+    if not @ready.has(job.order.sender) or not @ready.has(job.order.receiver) { continue }
+
+    path = @path(job)
+    var from = @free_at(path)
+    for older in turns {
+      if clash(path, older.path) { from = max(from, older.until) }
+    }
+
+    turns.push(Turn { index, path, from, until: from + 2 + job.order.seconds })
+  }
+
+  turns
+}
+
+fn Model.free_at(self, path: Route) -> Int {
+  var free = @now
+  for booking in @bookings {
+    if booking.end > free and clash(path, booking.path) { free = booking.end }
+  }
+
+  free
+}
+
+// Returns the oldest test that can start now without making an older one miss its turn.
+fn Model.next_to_start(self) -> Turn? {
+  turns = @turns()
+  for place, turn in turns {
+    end = @now + 2 + @jobs[turn.index].order.seconds
+    is_in_the_way = turns[..place].any(older => clash(turn.path, older.path) and older.from < end)
+    if @free_at(turn.path) == @now and not is_in_the_way { return turn }
+  }
+
+  none
+}
+
+fn Model.tick(edit self) {
+  @now += 1
+  overdue =
+    @jobs.filter(job => job.booking is some(it) and it.end + 60 <= @now and not job.is_complete())
+  for id in overdue.map(job => job.id).sorted() { @requeue(id, "unreported") }
+
+  // Whatever has been queued, started, requeued or canceled since, no turn has been put off.
+  for turn in @turns() {
+    if @jobs[turn.index].promised_turn is some(promised) { expect turn.from <= promised }
+    @jobs[turn.index].promised_turn = turn.from
+  }
+
+  while @next_to_start() is some(turn) {
+    edit job = @jobs[turn.index]
+    job.attempt += 1
+    (start, end) = (@now + 2, @now + 2 + job.order.seconds)
+    booking = Booking { id: job.id, attempt: job.attempt, path: turn.path, start, end }
+    job.booking = booking
+    for other in @bookings {
+      if other.end + 2 > start and end + 2 > other.start { expect not clash(other.path, turn.path) }
+    }
+
+    @bookings.push(booking)
+  }
+}
+
+fn Model.forget_turns(edit self) {
+  for edit job in @jobs { job.promised_turn = none }
+}
+
+fn Model.find(self, id: Int) -> Int {
+  @jobs.find_where(job => job.id == id) else fail Rejection.missing
+}
+
+fn Job.run_by(self, site: Name, attempt: Int) -> Booking {
+  if site != @order.sender and site != @order.receiver { fail Rejection.foreign }
+  if attempt != @attempt { fail Rejection.stale }
+  @booking else fail Rejection.stale
+}
+
+fn Model.take_step(edit self, step: Step) {
+  match step {
+    :tick => @tick()
+    :set_clock(now) => {
+      @now = now
+      @forget_turns()
+    }
+    :set_ready(ready) => {
+      @ready = ready
+      @forget_turns()
+    }
+    :route(path) => {
+      if @routes.get((path.sender, path.receiver)) is not none { @forget_turns() }
+      @routes[(path.sender, path.receiver)] = path
+    }
+    :queue(order) => {
+      if not @routes.has((order.sender, order.receiver)) { fail Rejection.noroute }
+      @last_id += 1
+      @jobs.push(Job { id: @last_id, order })
+    }
+    :cancel(id) => {
+      if @jobs[@find(id)].is_complete() { fail Rejection.complete }
+      @jobs.retain(job => job.id != id)
+    }
+    :confirm(id) => {
+      if not @jobs[@find(id)].is_complete() { fail Rejection.unfinished }
+      @jobs.retain(job => job.id != id)
+    }
+    :report(id, site, attempt, bytes) => {
+      index = @find(id)
+      edit job = @jobs[index]
+      booking = job.run_by(site, attempt)
+      if job.bytes.get(site) is some(earlier) {
+        if earlier != bytes { fail Rejection.conflict }
+        return
+      }
+
+      if @now < booking.start { fail Rejection.early }
+      job.bytes[site] = bytes
+      if job.bytes.size == 2 {
+        (sent, received) = (job.bytes[job.order.sender], job.bytes[job.order.receiver])
+        if sent != received {
+          @requeue(id, if received > sent { "excess" } else { "loss" })
+        }
+      }
+    }
+    :give_up(id, site, attempt) => {
+      job = @jobs[@find(id)]
+      _ = job.run_by(site, attempt)
+      if job.is_complete() { fail Rejection.complete }
+      @requeue(id, "failed")
+    }
+  }
+}
+
+// What SHOW has to say.
+fn Job.line(self) -> Text {
+  Order { label, sender, receiver, seconds } = @order
+  head = "{@id} {label} {sender} {receiver} {seconds}"
+  run = @booking else return "{head} waiting {@attempt} {@fault else ""}".trim_end()
+  if not @is_complete() { return "{head} running {@attempt} {run.start} {run.end}" }
+  measured = "{@bytes[sender]} {seconds * 1_000} {@bytes[receiver]} {seconds * 1_000}"
+  "{head} complete {@attempt} {run.start} {run.end} {measured} {run.path.links.join(" ")}"
+}
+
+// The slot that a site has to be told of.
+fn Model.booking_for(self, site: Name) -> Booking? {
+  booking = try @bookings.last_where(it => has_end(it.path, site))
+  is_due =
+    @jobs.any(job => job.id == booking.id and job.booking == booking and not job.bytes.has(site))
+  if is_due and @now < booking.end { booking } else { none }
+}
+
+// ## The comparison
+
+// Takes a step that the model has just taken.
+fn take_step(edit real: State, step: Step, model: Model) {
+  now = Moment.from_seconds(model.now)
+  match step {
+    :tick => {
+      real.requeue_unreported(now)
+      real.dispatch(model.ready, now)
+    }
+    :set_clock(_) | :set_ready(_) => {}
+    :route(path) => real.load_route(path)
+    :queue(order) => _ = real.queue(order, now)
+    :cancel(id) => real.cancel(TestId(id))
+    :confirm(id) => real.confirm(TestId(id))
+    :report(id, site, attempt, bytes) => {
+      ms = 1_000 * (real.tests.get(TestId(id))?.order.seconds else 1)
+      _ = real.add_report(TestId(id), Report { site, attempt, bytes, ms }, now)
+    }
+    :give_up(id, site, attempt) => real.abandon(TestId(id), site, attempt, now)
+  }
+}
+
+fn refusal_of(action: fn() fails Rejection) -> Rejection? {
+  action() catch reason { return reason }
+  none
+}
+
+fn compare(edit real: State, edit model: Model, step: Step) {
+  before = copy real
+  expected = refusal_of(() => model.take_step(step))
+  expect refusal_of(() => take_step(edit real, step, model)) == expected
+
+  now = Moment.from_seconds(model.now)
+  var tx = saved_state.fake_tx("", now)
+  saved_state.run_rules(before, real, edit tx)
+  expect tx.broken_rule is none
+
+  expect real.tests.all().to_list().map(((id, test)) => protocol.describe(id, test))
+    == model.jobs.sorted_by(job => job.id).map(job => job.line())
+  for site in all_sites {
+    (told, booking) = (real.assignment(site, now), model.booking_for(site))
+    expect (told is none) == (booking is none)
+    if told is some(it) and booking is some(run) {
+      expect (Int(it.test), it.attempt) == (run.id, run.attempt)
+      expect (it.slot.start.seconds(), it.slot.end.seconds()) == (run.start, run.end)
+      expect (run.path.sender, run.path.receiver)
+        == if it.is_sender { (site, it.peer) } else { (it.peer, site) }
+    }
+  }
+}
+
+// ## Drawing steps
+
+fn pick<T: Copy>(edit rng: random.Rng, choices: [T]) -> T { choices[rng.below(choices.size)] }
+
+fn draw_route(edit rng: random.Rng, sender: Name, receiver: Name) -> Route {
+  links = Set.of(List.filled_by(1 + rng.below(3), _ => pick(edit rng, all_links)))
+  Route { sender, receiver, links: links.keys() }
+}
+
+// Most steps that name a test are valid. The rest have the wrong id, site or attempt.
+fn draw_step(edit rng: random.Rng, model: Model) -> Step {
+  path = pick(edit rng, model.routes.values())
+  runs = model.jobs.filter_map(job => job.booking)
+  run = rng.choice(runs) else Booking { id: 1, attempt: 1, path, start: 0, end: 0 }
+  any_id = 1 + rng.below(model.last_id + 1)
+  id = if rng.below(12) == 0 { any_id } else { run.id }
+  attempt = if rng.below(12) == 0 { rng.below(run.attempt + 2) } else { run.attempt }
+  site = if rng.below(12) == 0 {
+    pick(edit rng, all_sites)
+  } else {
+    pick(edit rng, [run.path.sender, run.path.receiver])
+  }
+
+  match rng.below(100) {
+    0..=39 => :tick
+    40..=54 => {
+      label = Name.of("t{model.last_id}") else panic("not a name")
+      seconds: Seconds = 1 + rng.below(12)
+      :queue(Order { label, sender: path.sender, receiver: path.receiver, seconds })
+    }
+    55..=79 => :report(id, site, attempt, if rng.below(5) == 0 { 500 } else { 1_000 })
+    80..=82 => :give_up(id, site, attempt)
+    83..=86 => :cancel(if rng.below(2) == 0 { any_id } else { id })
+    87..=93 => :confirm(id)
+    94..=95 => :route(draw_route(edit rng, path.sender, path.receiver))
+    96..=98 => :set_ready(Set.of(all_sites.filter(_ => rng.below(6) > 0)))
+    else => :set_clock(model.now + pick(edit rng, [-20, 60]))
+  }
+}
+
+test "the queue agrees with a plain model, and finishes once every agent does its part" (
+  seed: u64,
+) {
+  set_time_limit(120s)
+  var rng = random.new(seed), real = State.new(), model = Model { ready: Set.of(all_sites) }
+  for _ in 0..12 {
+    sender = pick(edit rng, all_sites)
+    receiver = pick(edit rng, all_sites.filter(site => site != sender))
+    compare(edit real, edit model, :route(draw_route(edit rng, sender, receiver)))
+  }
+
+  for _ in 0..300 { compare(edit real, edit model, draw_step(edit rng, model)) }
+
+  // From the end of the last slot, even one test at a time would only take 14 seconds each.
+  compare(edit real, edit model, :set_ready(Set.of(all_sites)))
+  last_end = model.bookings.map(booking => booking.end).max() else model.now
+  limit = max(last_end, model.now) + 14 * (model.jobs.size + 1)
+  while model.jobs.any(job => not job.is_complete()) {
+    expect model.now < limit
+    compare(edit real, edit model, :tick)
+    for job in copy model.jobs {
+      if job.booking is some(run) and run.start <= model.now {
+        for site in [run.path.sender, run.path.receiver] {
+          step: Step = if job.is_complete() {
+            :confirm(job.id)
+          } else {
+            :report(job.id, site, run.attempt, 1_000)
+          }
+
+          compare(edit real, edit model, step)
+        }
+      }
+    }
+  }
+}
