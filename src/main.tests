@@ -721,3 +721,31 @@ test "whatever fails, an acknowledged report is kept, and repeating both gives o
     expect send("vault", "RESULTS").starts_with("OK 1\n1 t a b 10 complete 1 ")
   })
 }
+
+test "whatever fails as a CONFIRM and a CANCEL race, only the tests that they name are removed" {
+  with_server(() => {
+    _ = begin_run()
+    for site in ["a", "b"] {
+      expect send(site, "REPORT 1 1 1000 10000").starts_with("OK ")
+    }
+
+    queue("u", "c d x")
+    queue("v", "c d x")
+    sign_in("vault")
+    tests = page("ann", "TESTS")
+    requests = [("vault", "CONFIRM 1"), ("ann", "CANCEL 2")]
+    replies = simulate(() => tasks.map(requests, ((name, line)) => send(name, line)))
+
+    restart_after_power_loss()
+    reconnect("vault")
+    left = page("ann", "TESTS")
+    expect left.has(tests[2]) and left.all(line => tests.has(line))
+    for index, (name, line) in requests {
+      is_left = left.has(tests[index])
+      expect not (is_left and replies[index] == "OK")
+      expect send(name, line) == if is_left { "OK" } else { "ERR missing" }
+    }
+
+    expect page("ann", "TESTS") == tests[2..]
+  })
+}

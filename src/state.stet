@@ -241,6 +241,8 @@ pub fn State.requeue_unreported(edit self, now: Moment) {
 
 // Returns the first few of the tests that await an archive, by id.
 pub fn State.results(self, limit: Int) -> List<(TestId, Test)> {
+  claim every (id, test) in result { @tests.row(id) == test and test.stage is :complete(_) }
+
   @tests.all_with_key(it => it.stage, "complete").limit(limit).to_list()
 }
 
