@@ -19,7 +19,7 @@ SPEC.md is a brief, so these were decided without the owner.
 - Slots on one site or link are at least two seconds apart.
 - A slot stays reserved even if its test is canceled, fails or completes early. Its agents aren't told to stop.
 - A link is shared whichever way it's crossed. To test both directions at once, give each its own name.
-- A slot keeps the links that it was given. A replaced route applies from the next slot on.
+- A slot keeps the links that it was given. A replaced route applies from the next slot on, and waiting tests' turns are worked out again for it.
 - A site has one agent, and its newest connection replaces any other. An agent stays ready after a run.
 - A slot that was being saved as an agent paused or disconnected is still given.
 - A run is requeued if a report is missing a minute after its slot ends. That doesn't happen in the server's first minute, so that agents can report after an outage.

@@ -61,16 +61,44 @@ It holds 100,000 routes and 100,000 tests, of which 10,000 may be unfinished.
 
 ## What's proved
 
-These take the store library's word for how it keeps rows. The first two and the last are also checked before each save.
-- A test is only given a slot by reserving both of its sites and each of the slot's links.
-- A reservation is never removed or shortened. It's only replaced once it has ended, and by a later slot. So slots that share a site or a link never overlap, whoever disconnects or cancels.
-- The scheduler drops no test, and starts none unless both of its sites are in the list of ready ones. Keeping that list is only tested.
-- A complete test has a report from its sender and one from its receiver, both for the same attempt.
-- A run's second report completes it if the two agree, as NOTES.md defines that, and otherwise requeues it.
-- `CANCEL` can't remove a result, `CONFIRM` can remove nothing else, and each removes only the test that it names.
-- A result is never changed.
+The proofs take the store library's word for how it keeps rows and indexes. They're about calls that don't panic, and start from the words of a request once those are parsed.
 
-The rest is only tested. That includes that a slot's links are its route's, that both agents are sent the same slot, that no test starts later than it would in strict order of waiting, the timeout on reports, parsing, who may send which command, and surviving crashes and disk faults.
+**Of every change to the stored data,** including any that's added later. These are also checked before each save.
+- A slot has its route's links and lasts the seconds asked for. It's only given by reserving both sites and each of those links.
+- A reservation is never removed or shortened. It's only replaced once it has ended, and by a later slot. So slots that share a site or a link never overlap, whoever disconnects or cancels.
+- A test is only removed by `CANCEL` or `CONFIRM`. Its label, sites and length never change, and its id isn't used again.
+- Each of a test's slots has a higher attempt number than the last.
+- A result has its run's slot and links, and two reports that agree, as NOTES.md defines that. It's never changed.
+
+**Of the stored data as a whole,** starting from an empty server. These aren't checked as it runs.
+- No two running or complete tests that share a site or a link have overlapping slots.
+- Every unfinished test has a route.
+- A complete test has a report from its sender and one from its receiver, both for the same attempt.
+
+**Of the scheduler**
+- It starts no test unless both of its sites are in the list that it's given. That list is proved to follow each connection's start and end, `READY` and `PAUSE`. That the server makes those calls, and runs the scheduler on that list every second, is only tested.
+- A ready test is *first in line* if no older ready test shares a site or a link with it. Such a test starts as soon as its sites and links are free, and no test that passes it puts that time off. The turns of tests further back, and when a newer test may pass, are only tested.
+- A site's assignment has its test's own attempt and slot, and the right direction and peer. Once a test is started, both sites have the same one. Writing it as a `RUN` line and sending it are only tested.
+- The timeout requeues every run whose slot ended a minute ago or more, and nothing else. That it's held off for the server's first minute is only tested.
+
+**Of the commands**
+- `QUEUE` returns a test with just what was asked for, and touches no other. It takes a new label on a known route while there are under 10,000 tests. The exact limits are only tested.
+- A test that's queued or requeued goes behind every waiting one, whatever the clock says.
+- `REPORT` stores a site's first report on the current attempt, once that has started. The second report completes the test if the two agree, and otherwise requeues it. A repeat changes nothing, and any other report is refused.
+- `FAIL` requeues a run if it comes from one of its sites and names its attempt, and is otherwise refused. Neither it nor `REPORT` touches another test, or a reservation.
+- `ROUTE` and `UNROUTE` change just the route that they name. `UNROUTE` removes it unless an unfinished test needs it.
+- `CANCEL` can't remove a result, `CONFIRM` can remove nothing else, and each removes only the test that it names.
+- `RESULTS` only lists complete tests. That it leaves none out is only tested.
+- A client only reaches the handler of the role that it signed in with, and each change to routes or tests is only made by its own role's handler. An agent's reports and `FAIL`s carry its session's site. Checking the token, and which role has each of the other commands, are only tested.
+
+## What's tested
+
+- src/model.tests compares the queue with a plain model after each drawn step: agents come and go, report well and badly, give up and time out, tests are canceled, routes are replaced and the clock jumps. No turn may be put off, and every test has to finish once its agents do their part.
+- src/main.tests runs the server on a simulated network and disk. It covers parsing, which `ERR` is sent, every command from every role, listings of several pages, races, crashes, disk faults, and that no token reaches the log or the disk.
+- src/state.tests breaks each rule about changes on purpose, and fills the tables to their limits.
+- test/full_queue.py fills the built server's queue, and runs 200 agents on real sockets.
+
+Nothing tests `ERR later`, which only a public address can get, or `BYE full`.
 
 ## The code
 
