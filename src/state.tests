@@ -342,5 +342,5 @@ test "a result can't be changed" {
   var after = copy before, tx = saved_state.fake_tx("", at(20))
   after.tests.put(TestId(1), Test(before.test(TestId(1)).order, at(20)))
   saved_state.run_rules(before, after, edit tx)
-  expect tx.broken_rule is not none
+  expect tx.broken_rule is some(rule) and "{rule}".contains("a result is never changed")
 }
