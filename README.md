@@ -61,7 +61,7 @@ It holds 100,000 routes and 100,000 tests, of which 10,000 may be unfinished.
 
 ## What's proved
 
-The proofs take the store library's word for how it keeps rows and indexes. They're about calls that don't panic, and start from the words of a request once those are parsed.
+The proofs take the store library's word for how it keeps rows and indexes. They're about calls that don't panic. Turning a request's words into a change, and its outcome into a reply, is only tested.
 
 **Of every change to the stored data,** including any that's added later. These are also checked before each save.
 - A slot has its route's links and lasts the seconds asked for. It's only given by reserving both sites and each of those links.
@@ -70,7 +70,7 @@ The proofs take the store library's word for how it keeps rows and indexes. They
 - Each of a test's slots has a higher attempt number than the last.
 - A result has its run's slot and links, and two reports that agree, as NOTES.md defines that. It's never changed.
 
-**Of the stored data as a whole,** starting from an empty server. These aren't checked as it runs.
+**Of the stored data as a whole,** starting from an empty server. These aren't checked before a save.
 - No two running or complete tests that share a site or a link have overlapping slots.
 - Every unfinished test has a route.
 - A complete test has a report from its sender and one from its receiver, both for the same attempt.
@@ -89,7 +89,7 @@ The proofs take the store library's word for how it keeps rows and indexes. They
 - `ROUTE` and `UNROUTE` change just the route that they name. `UNROUTE` removes it unless an unfinished test needs it.
 - `CANCEL` can't remove a result, `CONFIRM` can remove nothing else, and each removes only the test that it names.
 - `RESULTS` only lists complete tests. That it leaves none out is only tested.
-- A client only reaches the handler of the role that it signed in with, and each change to routes or tests is only made by its own role's handler. An agent's reports and `FAIL`s carry its session's site. Checking the token, and which role has each of the other commands, are only tested.
+- A client only reaches the handler of the role that it signed in with, and no other handler can make that role's changes to routes or tests. An agent's reports and `FAIL`s carry its session's site. Checking the token, and which role has each of the other commands, are only tested.
 
 ## What's tested
 

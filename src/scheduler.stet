@@ -112,6 +112,8 @@ pub fn State.dispatch(edit self, ready: Set<Site>, now: Moment) {
   for done, (id, test) in queue {
     invariant @has_only_started_tests(old self, now)
     invariant identical(@routes, old @routes)
+
+    // Only the ready tests so far have taken or claimed anything.
     invariant every resource: Resource {
       @is_untouched(old self, blocked, resource) or any i in 0..done {
         (old self).ready_since(queue[i].0, ready) is not none
@@ -119,6 +121,7 @@ pub fn State.dispatch(edit self, ready: Set<Site>, now: Moment) {
       }
     }
 
+    // Each of those that was first in line has started, or has its turn held for it.
     invariant every i in 0..done {
       if (old self).is_first_in_line(queue[i].0, ready) and not @is_running(queue[i].0) {
         @holds_turn(old self, blocked, queue[i].0, second)
@@ -178,6 +181,7 @@ spec fn State.is_held_for(self, blocked: Waitlist, resource: Resource, turn: Mom
     and first <= turn
 }
 
+// A test can't start yet, and all that it needs is held for the time that it would have been free.
 spec fn State.holds_turn(
   self,
   before: State,
@@ -215,6 +219,7 @@ fn State.start_or_block(
     }
   }
 
+  // It doesn't delay a test that's ahead of it.
   claim every resource: Resource {
     every turn: Moment {
       if (old self).is_held_for(old blocked, resource, turn) {
@@ -223,6 +228,7 @@ fn State.start_or_block(
     }
   }
 
+  // With no blocked test ahead of it, it starts or has the first turn.
   claim if (every resource: Resource {
     if (old self).needs(id, resource) { (old blocked).first_turn(resource) is none }
   }) {
