@@ -534,6 +534,23 @@ test "a report that couldn't be sent while the server was down is taken after it
   })
 }
 
+test "a report that couldn't be saved while the disk was full is taken once it has room" {
+  with_server(() => {
+    run = begin_run()
+    expect send("a", "REPORT 1 1 1000 10000") == "OK running"
+    wait_until(run.end)
+    set_disk_fault(:full)
+    for _ in 0..9 {
+      expect send("b", "REPORT 1 1 1000 10000") == "ERR down"
+      wait(10s)
+    }
+
+    set_disk_fault(:ok)
+    wait(2s)
+    expect send("b", "REPORT 1 1 1000 10000") == "OK complete"
+  })
+}
+
 test "a run that became overdue while the server was down is requeued a minute after it restarts" {
   with_server(() => {
     _ = begin_run()
