@@ -1,8 +1,8 @@
 // These tests run the real main on a simulated network, disk and clock.
 import tasks
 import server/scenarios {
-  checkpoint, close, move_clock, power_loss, send_sigterm, set_disk_fault, start, wait, write_bytes,
-  write_bytes_until,
+  checkpoint, close, main_host, move_clock, power_loss, send_sigterm, set_disk_fault, start, wait,
+  write_bytes, write_bytes_until,
 }
 
 with scenarios
@@ -562,6 +562,84 @@ test "a run that became overdue while the server was down is requeued a minute a
     wait(58s)
     expect send("ann", "SHOW 1").contains("running")
     wait(3s)
+    expect send("ann", "SHOW 1") == "OK 1 t a b 10 waiting 1 unreported"
+  })
+}
+
+// ## Outages
+
+type Outage = full_disk | freeze | power_failure | shutdown
+
+// An outage starts this many seconds after the slot does, while reports are still in time.
+type Onset = Int where 0 <= it <= 65
+type Length = Int where 15 <= it <= 150
+type RetryGap = Int where 5 <= it <= 55
+
+fn Outage.begin(self, length: Length) {
+  match self {
+    :full_disk => set_disk_fault(:full)
+    :freeze => main_host().pause(Duration.from_seconds(length))
+    :power_failure => power_loss()
+    :shutdown => send_sigterm()
+  }
+}
+
+fn Outage.end(self) {
+  match self {
+    :full_disk => set_disk_fault(:ok)
+    :freeze => {}
+    :power_failure | :shutdown => start([])
+  }
+}
+
+// Has b report on a new connection, if it can sign in, and returns the reply.
+fn try_to_report() -> Text {
+  close("b")
+  if not send("b", "HELLO {token_of("b")}").starts_with("OK ") { return "" }
+  send("b", "REPORT 1 1 1000 10000")
+}
+
+// Runs test 1 into an outage, with only a's report in. Agent b tries at the start of that, and
+// again after each gap. Returns when b's next try is due, once the outage is over.
+fn sit_through(outage: Outage, onset: Onset, length: Length, gap: RetryGap) -> Int {
+  run = begin_run()
+  expect send("a", "REPORT 1 1 1000 10000") == "OK running"
+  close("a")
+  wait_until(run.start + onset)
+
+  outage.begin(length)
+  var next_try = run.start + onset
+  while next_try < run.start + onset + length - 2 {
+    wait_until(next_try)
+    expect try_to_report() is "" | "ERR down"
+    next_try += gap
+  }
+
+  wait_until(run.start + onset + length)
+  outage.end()
+  next_try
+}
+
+test "no outage of the server's costs a run, if its agents keep trying to report" (
+  onset: Onset,
+  length: Length,
+  gap: RetryGap,
+) {
+  set_time_limit(120s)
+  outage = each(Outage.all)
+  with_server(() => {
+    wait(1m)  // so that the server's own start is long past
+    wait_until(sit_through(outage, onset, length, gap))
+    expect try_to_report() == "OK complete"
+  })
+}
+
+test "a run that nobody reports after an outage is requeued within a minute" {
+  outage = each(Outage.all)
+  with_server(() => {
+    _ = sit_through(outage, 10, 100, 5)
+    wait(62s)
+    reconnect("ann")
     expect send("ann", "SHOW 1") == "OK 1 t a b 10 waiting 1 unreported"
   })
 }
