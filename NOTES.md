@@ -22,7 +22,7 @@ SPEC.md is a brief, so these were decided without the owner.
 - A slot keeps the links that it was given. A replaced route applies from the next slot on, and waiting tests' turns are worked out again for it.
 - A site has one agent, and its newest connection replaces any other. An agent stays ready after a run.
 - A slot that was being saved as an agent paused or disconnected is still given.
-- A run is requeued if a report is missing a minute after its slot ends. That doesn't happen in the server's first minute, so that agents can report after an outage.
+- A run is requeued if a report is missing a minute after its slot ends. So that agents can report after an outage, no run is timed out within a minute of the server's start, of any `ERR down`, or of a stall of over ten seconds.
 - A report before the slot starts is refused. A site can repeat its report, but not change it.
 - Any engineer may cancel any test, and the first archive to confirm a result removes it for all. Repeating either gets `ERR missing`.
 - A label is free again once its test is canceled or confirmed.

@@ -55,7 +55,7 @@ A test is described as `id label from to seconds`, and then one of these. src/re
     running attempt start end
     complete attempt start end sent-bytes sent-ms received-bytes received-ms link…
 
-src/rejection.stet explains each `ERR` but `down`. After `ERR down` or no reply, a request may or may not have been saved, so send it again. The server closes the connection after a failed `HELLO`, after `ERR unknown`, and after `BYE replaced|idle|long|full|shutdown`.
+src/rejection.stet explains each `ERR` but `down`. After `ERR down` or no reply, a request may or may not have been saved, so send it again, within a minute if it's a report. The server closes the connection after a failed `HELLO`, after `ERR unknown`, and after `BYE replaced|idle|long|full|shutdown`.
 
 It holds 100,000 routes and 100,000 tests, of which 10,000 may be unfinished.
 
@@ -79,7 +79,7 @@ The proofs take the store library's word for how it keeps rows and indexes. They
 - It starts no test unless both of its sites are in the list that it's given. That list is proved to follow each connection's start and end, `READY` and `PAUSE`. That the server makes those calls, and runs the scheduler on that list every second, is only tested.
 - A ready test is *first in line* if no older ready test shares a site or a link with it. Such a test starts as soon as its sites and links are free, and no test that passes it puts that time off. The turns of tests further back, and when a newer test may pass, are only tested.
 - A site's assignment has its test's own attempt and slot, and the right direction and peer. Once a test is started, both sites have the same one. Writing it as a `RUN` line and sending it are only tested.
-- The timeout requeues every run whose slot ended a minute ago or more, and nothing else. That it's held off for the server's first minute is only tested.
+- The timeout requeues every run whose slot ended a minute ago or more, and nothing else. That it's held off for a minute after an outage is only tested.
 
 **Of the commands**
 - `QUEUE` returns a test with just what was asked for, and touches no other. It takes a new label on a known route while there are under 10,000 tests. The exact limits are only tested.
@@ -94,7 +94,7 @@ The proofs take the store library's word for how it keeps rows and indexes. They
 ## What's tested
 
 - src/model.tests compares the queue with a plain model after each drawn step: agents come and go, report well and badly, give up and time out, tests are canceled, routes are replaced and the clock jumps. No turn may be put off, and every test has to finish once its agents do their part.
-- src/main.tests runs the server on a simulated network and disk. It covers parsing, which `ERR` is sent, every command from every role, listings of several pages, races, crashes, disk faults, and that no token reaches the log or the disk.
+- src/main.tests runs the server on a simulated network and disk. It covers parsing, which `ERR` is sent, every command from every role, listings of several pages, races, crashes, disk faults, reports that are retried through drawn outages, and that no token reaches the log or the disk.
 - src/state.tests breaks each rule about changes on purpose, and fills the tables to their limits.
 - test/full_queue.py fills the built server's queue, and runs 200 agents on real sockets.
 
@@ -104,5 +104,5 @@ Nothing tests `ERR later`, which only a public address can get, or `BYE full`.
 
 - **talk** handles a connection, **callers** signs it in, and **engineer**, **agent** and **archive** have each role's commands.
 - **state** has the stored tables. Its parts are **state_rules** and **scheduler**, which **dispatcher** runs once a second.
-- **calendar** has the reservations, **waitlist** the turns of blocked tests, and **presence** the connected agents.
+- **calendar** has the reservations, **waitlist** the turns of blocked tests, **presence** the connected agents, and **uptime** the time since the last outage.
 - **bandwidth_test** has one test's stages, and **reports** compares its two reports.

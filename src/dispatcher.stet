@@ -4,13 +4,13 @@
 import tasks
 import ./presence { Presence }
 import ./state { report_time, save }
+import ./uptime { Uptime }
 
 pub fn run() {
-  started = Clock.monotonic()
   var was_failing = false
   while tasks.sleep(until_next_second()) is :woke {
     was_failing = {
-      tasks.isolated(() => tick(Clock.monotonic() - started))
+      tasks.isolated(() => tick())
       false
     } catch e {
       if not was_failing and not tasks.is_canceled() { Log.line("can't give out slots: {e}") }
@@ -27,12 +27,13 @@ fn until_next_second() -> Duration {
   now.round_down(1s) + 1s - now
 }
 
-fn tick(uptime: Duration) {
+fn tick() {
+  serving_for = Uptime.look(Clock.monotonic())
+  looked_at = Clock.now()  // The change may have to wait, and then so do the reports behind it.
   ready = Presence.ready_sites()
   save((state, tx) => {
-    // Agents couldn't report while the server was down, so a restart gives them the whole time
-    // again.
-    if uptime >= report_time { state.requeue_unreported(tx.now) }
+    // Agents can't report during an outage, so they get the whole time again after one.
+    if serving_for >= report_time { state.requeue_unreported(looked_at) }
     state.dispatch(ready, tx.now)
   })
 }

@@ -16,9 +16,13 @@ import ./engineer
 import ./presence { Agents, Presence }
 import ./state { State, database }
 import ./talk
+import ./uptime { Stopwatch, Uptime }
 
 // No test is lost, unless an engineer cancels it or an archive confirms its result.
 claim never uses State.release except [State.cancel, State.confirm]
+
+// Only the dispatcher times a run out, since it allows for the server's own outages.
+claim never uses State.requeue_unreported except [dispatcher.tick]
 
 // Each change belongs to one role, whose commands are only reached by signing in.
 claim never uses State.load_route except [engineer.respond]
@@ -57,7 +61,9 @@ fn main() {
   options = cli.read<Options>("pairq")
   tokens = callers.read_tokens()
   folder: Path = options.data?.path() else "data"
-  with saved_state.Store = database.open_in(folder), Presence = Agents() {
+  with saved_state.Store = database.open_in(folder),
+      Presence = Agents(),
+      Uptime = Stopwatch(Clock.monotonic()) {
     database.upkeep().run(() => serve(options.listen, tokens))
   }
 }

@@ -11,6 +11,7 @@ import ./engineer
 import ./names { Site }
 import ./presence { Presence }
 import ./rejection { Rejection }
+import ./uptime { Uptime }
 
 const max_line_size = 4_096  // The longest route fits in this.
 
@@ -97,6 +98,7 @@ fn answer(edit connection: listener.Connection, line: [u8], respond: Respond) ->
       Rejection(reason) => "ERR {reason.name}"
       error.Error(failure) => {
         Log.line("can't save a change: {failure}")
+        Uptime.reset(Clock.monotonic())
         "ERR down"
       }
     }
