@@ -103,6 +103,6 @@ Nothing tests `ERR later`, which only a public address can get, or `BYE full`.
 ## The code
 
 - **talk** handles a connection, **callers** signs it in, and **engineer**, **agent** and **archive** have each role's commands.
-- **state** has the stored tables. Its parts are **state_rules** and **scheduler**, which **dispatcher** runs once a second.
+- **state** has the stored tables. Its parts are **state_rules** and **scheduler**, which **dispatcher** runs once a second. **release** marks a test that may be removed.
 - **calendar** has the reservations, **waitlist** the turns of blocked tests, **presence** the connected agents, and **uptime** the time since the last outage.
 - **bandwidth_test** has one test's stages, and **reports** compares its two reports.

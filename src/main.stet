@@ -14,12 +14,13 @@ import ./callers
 import ./dispatcher
 import ./engineer
 import ./presence { Agents, Presence }
+import ./release { Release }
 import ./state { State, database }
 import ./talk
 import ./uptime { Stopwatch, Uptime }
 
 // No test is lost, unless an engineer cancels it or an archive confirms its result.
-claim never uses State.release except [State.cancel, State.confirm]
+claim never uses Release.mark except [State.cancel, State.confirm]
 
 // Only the dispatcher times a run out, since it allows for the server's own outages.
 claim never uses State.requeue_unreported except [dispatcher.tick]

@@ -8,6 +8,7 @@ import ./bandwidth_test { Order, Run, Slot, Stage, Test, TestId }
 import ./calendar { Calendar, Reservation, Resource }
 import ./names { Name, Site }
 import ./rejection { Rejection }
+import ./release { Release }
 import ./reports { Report }
 import ./routes { Route }
 import ./waitlist { Waitlist }
@@ -40,8 +41,7 @@ pub type State {
   pub readonly tests: store.Table<TestId, Test, store.InMemory, TestIndexes> = store.Table(),
   calendar: Calendar = Calendar(),
   tests_ever_queued: Int = 0,
-  // The test that `release` last removed, for the rules to see.
-  released: store.Table<TestId, Bool, store.Unsaved> = store.Table(),
+  last_release: Release = Release(),
 }
 
 pub State is store.Tables
@@ -161,8 +161,7 @@ pub fn State.cancel(edit self, id: TestId) {
 // The rules refuse any other way of removing a test, and main.stet says who may call this.
 fn State.release(edit self, id: TestId) {
   @tests.remove(id)
-  @released.clear()
-  @released.put(id, true)
+  @last_release.mark(id)
 }
 
 // ## Reports

@@ -49,7 +49,7 @@ pub State is saved_state.Stored {
 
     tests_are_kept = after.tests.all_changes(
       before.tests,
-      (id, _, later) => later is not none or after.released.has(id),
+      (id, _, later) => later is not none or after.last_release.covers(id),
     )
     kept_tests_are_kept = tx.keeps_rule("a test is kept until it's released", tests_are_kept)
     proved require kept_tests_are_kept
