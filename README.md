@@ -76,7 +76,7 @@ The proofs take the store library's word for how it keeps rows and indexes. They
 - A complete test has a report from its sender and one from its receiver, both for the same attempt.
 
 **Of the scheduler**
-- It starts no test unless both of its sites are in the list that it's given. That list is proved to follow each connection's start and end, `READY` and `PAUSE`. That the server makes those calls, and runs the scheduler on that list every second, is only tested.
+- Nothing else calls the code that starts a test. It starts none unless both of its sites are in the list that it's given. That list is proved to follow each connection's start and end, `READY` and `PAUSE`. That the server makes those calls, and runs the scheduler on that list every second, is only tested.
 - A ready test is *first in line* if no older ready test shares a site or a link with it. Such a test starts as soon as its sites and links are free, and no test that passes it puts that time off. The turns of tests further back, and when a newer test may pass, are only tested.
 - A site's assignment has its test's own attempt and slot, and the right direction and peer. Once a test is started, both sites have the same one. Writing it as a `RUN` line and sending it are only tested.
 - The timeout requeues every run whose slot ended a minute ago or more, and nothing else. That it's held off for a minute after an outage is only tested.

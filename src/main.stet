@@ -10,6 +10,7 @@ import server/listener
 import server/saved_state
 import ./agent
 import ./archive
+import ./bandwidth_test { Test }
 import ./callers
 import ./dispatcher
 import ./engineer
@@ -21,6 +22,10 @@ import ./uptime { Stopwatch, Uptime }
 
 // No test is lost, unless an engineer cancels it or an archive confirms its result.
 claim never uses Release.mark except [State.cancel, State.confirm]
+
+// Only the scheduler starts a test, so none starts without regard to its agents or its turn.
+claim never uses Test.start except [State.dispatch]
+claim never uses State.dispatch except [dispatcher.tick]
 
 // Only the dispatcher times a run out, since it allows for the server's own outages.
 claim never uses State.requeue_unreported except [dispatcher.tick]
