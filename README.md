@@ -94,11 +94,10 @@ The proofs take the store library's word for how it keeps rows and indexes. They
 ## What's tested
 
 - src/model.tests compares the queue with a plain model after each drawn step: agents come and go, report well and badly, give up and time out, tests are canceled, routes are replaced and the clock jumps. No turn may be put off, and every test has to finish once its agents do their part.
-- src/main.tests runs the server on a simulated network and disk. It covers parsing, which `ERR` is sent, every command from every role, listings of several pages, races, crashes, disk faults, reports that are retried through drawn outages, and that no token reaches the log or the disk.
+- src/main.tests runs the server on a simulated network and disk. It covers parsing, which `ERR` is sent, every command from every role, listings of several pages, guessed tokens, races, crashes, disk faults, reports that are retried through drawn outages, and that no token reaches the log or the disk.
 - src/state.tests breaks each rule about changes on purpose, and fills the tables to their limits.
 - test/full_queue.py fills the built server's queue, and runs 200 agents on real sockets.
-
-Nothing tests `ERR later`, which only a public address can get, or `BYE full`.
+- test/full_listener.py uses up its connections, with strangers and then with clients.
 
 ## The code
 

@@ -1,4 +1,5 @@
 // These tests run the real main on a simulated network, disk and clock.
+import net
 import tasks
 import server/scenarios {
   checkpoint, close, main_host, move_clock, power_loss, send_sigterm, set_disk_fault, start, wait,
@@ -132,6 +133,18 @@ test "no token, right or wrong, reaches a reply, the log or the disk" {
     expect send("bob", "HELLO {token_of("bob")}") == "ERR unknown"
     expect since.places_reached(token_of("")) == []
     expect scenarios.count_writes_containing(token_of("")) == 0
+  })
+}
+
+test "a public address that keeps guessing is told to try later, but a real token still works" {
+  with_server(() => {
+    // A scene's clients are local. This is more answers than the server's questions will need.
+    stranger = net.PeerKey { network: 7, subnet: 7, is_public: true }
+    for _ in 0..200 { Net.peer_key.answer_next(stranger) }
+
+    replies = List.filled_by(40, i => send("guess {i}", "HELLO guess-{i}"))
+    expect replies[..30].all(reply => reply == "ERR denied") and replies.has("ERR later")
+    expect send("bob", "HELLO {token_of("bob")}") == "OK engineer bob"
   })
 }
 
