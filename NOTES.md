@@ -5,6 +5,10 @@ SPEC.md is a brief, so these were decided without the owner.
 - **When are two reports inconsistent?** Here, when nothing arrived, when more arrived than was sent, when over 5% of what was sent is missing, or when either side measured for under 90% of the slot or over a second more than it.
 - **Should a test that keeps failing be given up?** Here it's retried until an engineer cancels it. Each retry starts at the back of the queue, so that it can't keep a link from the others.
 - **How strongly is a long wait favored?** Here a link may stand idle for an older test, if a newer one wouldn't finish before the older one's turn.
+- **Should an engineer be able to free a reservation?** Here nobody can. If the server's clock jumps a year ahead for a moment, the slots given then block their sites and links for a year, even after `CANCEL` and a restart. A command to drop a slot that hasn't started would mend that, as an exception to rule 2.
+- **Should old reservations be forgotten?** Here the last one on each site and link is kept for good, in case the clock is set back, so the data grows with every link name that a slot has ever used. They could be dropped after some days.
+- **Should a slow disk make slots start later?** Here the notice is always two seconds, and includes the time to save the slot. If that takes longer, both agents hear late, or not at all, and a run that's cut too short is requeued. The notice could follow the disk's speed, with longer gaps between slots.
+- **Should a report of more time than has passed be refused?** Here agents are trusted, so two reports of a whole day complete a test in its first second.
 
 ## What must always hold
 1. Two tests that share a link or a site never have overlapping slots.

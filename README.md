@@ -47,7 +47,7 @@ A request is a line of words, and the first is `HELLO token`. The reply is `OK â
 | archive | `RESULTS` | Lists the first 100 unconfirmed results |
 | | `CONFIRM id` | Says that it has stored a result, which the server then forgets |
 
-Between replies, an agent is sent `RUN id attempt send|receive peer start end`, one to two seconds before the start. It has to stop by `end`. If it reconnects during the slot and hasn't reported, it gets the same line again.
+Between replies, an agent is sent `RUN id attempt send|receive peer start end`, one to two seconds before the start, less the time that the disk takes to save the slot. It has to stop by `end`. If it reconnects during the slot and hasn't reported, it gets the same line again.
 
 A test is described as `id label from to seconds`, and then one of these. src/reports.stet explains each fault.
 
