@@ -657,6 +657,74 @@ test "a run that nobody reports after an outage is requeued within a minute" {
   })
 }
 
+// ## A clock that jumps ahead
+
+const year = 365 * 24h
+
+// Starts a server whose own start is long past, with a route from a to b and both agents ready.
+fn with_settled_server(scenario: fn()) {
+  with_server(() => {
+    wait(61s)
+    expect send("ann", "ROUTE a b x") == "OK"
+    make_ready("a b")
+    scenario()
+  })
+}
+
+// A RUN line that hadn't been read would come before the reply.
+fn expect_no_run() {
+  for site in ["a", "b"] { expect send(site, "PING") == "OK" }
+}
+
+// Lets this much real time pass, while Ann, a and b keep their connections alive.
+fn keep_alive(time: Duration) {
+  until = Clock.monotonic() + time
+  while until - Clock.monotonic() > 1s {
+    expect send("ann", "PING") == "OK"
+    expect_no_run()
+    wait(min(until - Clock.monotonic(), 1m))
+  }
+
+  wait(max(until - Clock.monotonic(), 0s))
+}
+
+// Waits for a and b to be sent the same first attempt, which has to start within this many seconds.
+fn run_within(seconds: Int) -> Assignment {
+  latest = current_second() + seconds
+  run = assignment("a")
+  expect assignment("b") == Assignment { ..run, part: "receive a" }
+  expect run.attempt == 1 and current_second() < run.start <= min(latest, current_second() + 2)
+  run
+}
+
+test "no slot is given while the clock is a year ahead, and testing goes on once it's back" {
+  with_settled_server(() => {
+    move_clock(year)
+    expect send("ann", "QUEUE t a b 10") == "OK 1"
+    wait(30s)
+    expect_no_run()
+    expect send("ann", "SHOW 1") == "OK 1 t a b 10 waiting 0"
+
+    move_clock(-year)
+    expect run_within(4).test == 1
+  })
+}
+
+test "a run isn't timed out by a clock that's a year ahead for part of its slot" {
+  with_settled_server(() => {
+    expect send("ann", "QUEUE t a b 100") == "OK 1"
+    run = run_within(3)
+    wait_until(run.start + 5)
+    move_clock(year)
+    keep_alive(90s)
+    move_clock(-year)
+
+    wait_until(run.end)
+    expect send("a", "REPORT 1 1 1000 100000") == "OK running"
+    expect send("b", "REPORT 1 1 1000 100000") == "OK complete"
+  })
+}
+
 // ## The archive
 
 test "a result is offered, through restarts, until an archive confirms it" {
