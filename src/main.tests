@@ -725,6 +725,43 @@ test "a run isn't timed out by a clock that's a year ahead for part of its slot"
   })
 }
 
+// In seconds: how far the clock jumps, when that is in a run's slot, and how long it stays ahead.
+type Jump = Int where 61 <= it <= 700
+type JumpOnset = Int where 0 <= it <= 68
+type Stay = Int where 2 <= it <= 598
+
+// The clock jumps while test 1 awaits its reports, and test 2 is queued before it's set back.
+fn expect_harmless_jump(jump: Duration, onset: JumpOnset, stay: Stay, is_queued_last: Bool) {
+  with_settled_server(() => {
+    make_ready("c d")
+    queue("t", "c d y")
+    wait_until(assignment("c").start + onset)
+    for site in ["c", "d"] { close(site) }
+
+    move_clock(jump)
+    if is_queued_last { keep_alive(stay * 1s) }
+    expect send("ann", "QUEUE u a b 10") == "OK 2"
+    if not is_queued_last { keep_alive(stay * 1s) }
+    move_clock(-jump)
+    expect run_within(4).test == 2
+
+    wait(55s)
+    for site in ["c", "d"] { sign_in(site) }
+    expect send("c", "REPORT 1 1 1000 10000") == "OK running"
+    expect send("d", "REPORT 1 1 1000 10000") == "OK complete"
+  })
+}
+
+test "a jump that's undone within ten minutes leaves no slot at the wrong time, and costs no run" (
+  jump: Jump,
+  onset: JumpOnset,
+  stay: Stay,
+  is_queued_last: Bool,
+) {
+  set_time_limit(120s)
+  expect_harmless_jump(jump * 1s + each(0s, year), onset, stay, is_queued_last)
+}
+
 // ## The archive
 
 test "a result is offered, through restarts, until an archive confirms it" {
