@@ -34,6 +34,8 @@ fn tick() {
   save((state, tx) => {
     // Agents can't report during an outage, so they get the whole time again after one.
     if serving_for >= report_time { state.requeue_unreported(looked_at) }
-    state.dispatch(ready, tx.now)
+
+    // After the clock is set back, tx.now can stay ahead of it for up to a minute.
+    state.dispatch(ready, min(Clock.now(), tx.now))
   })
 }

@@ -399,6 +399,19 @@ test "a test keeps its place in the queue when the clock is set back" {
   })
 }
 
+test "a slot goes by the clock as it is, though a change was saved while that was a little ahead" {
+  with_server(() => {
+    first = begin_run()
+    wait_until(first.end)
+    expect send("a", "PAUSE") == "OK"
+    move_clock(50s)
+    queue("u", "a b x")
+    move_clock(-50s)
+    expect send("a", "READY") == "OK"
+    expect assignment("a").start == current_second() + 2
+  })
+}
+
 test "no slot is sent while it can't be saved" {
   with_server(() => {
     make_ready("a")

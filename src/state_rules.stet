@@ -134,7 +134,7 @@ spec fn State.has_needed_routes(self) -> Bool {
 
 fn may_replace(earlier: Reservation?, later: Reservation?, now: Moment) -> Bool {
   held = earlier else return true
-  later is some(next) and held.slot.end <= now <= next.slot.start
+  later is some(next) and held.slot.end <= now and held.slot.end <= next.slot.start
 }
 
 // Returns the run that a change gave a test, unless it already had that slot on those links.
