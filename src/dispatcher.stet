@@ -2,6 +2,7 @@
 // in whole seconds, so it looks once a second, which also bounds its work however fast commands
 // arrive.
 import tasks
+import ./clock_watch { ClockWatch, Finding, Reading, read_clocks }
 import ./presence { Presence }
 import ./state { report_time, save }
 import ./uptime { Uptime }
@@ -28,14 +29,34 @@ fn until_next_second() -> Duration {
 }
 
 fn tick() {
-  serving_for = Uptime.look(Clock.monotonic())
-  looked_at = Clock.now()  // The change may have to wait, and then so do the reports behind it.
+  reading = read_clocks()
+  if check_clock(reading).is_in_doubt { return }
+
+  serving_for = Uptime.look(reading.real)
+  looked_at = reading.clock  // The change may have to wait, and then so do the reports behind it.
   ready = Presence.ready_sites()
   save((state, tx) => {
+    now = read_clocks()
+    if now.is_ahead_of(reading) { return }  // It jumped while the change waited.
+
     // Agents can't report during an outage, so they get the whole time again after one.
     if serving_for >= report_time { state.requeue_unreported(looked_at) }
 
     // After the clock is set back, tx.now can stay ahead of it for up to a minute.
-    state.dispatch(ready, min(Clock.now(), tx.now))
+    state.dispatch(ready, min(now.clock, tx.now))
   })
+}
+
+// Logs the beginning and the end of a doubt, which counts as an outage.
+fn check_clock(reading: Reading) -> Finding {
+  finding = ClockWatch.look(reading)
+  match finding {
+    :steady | :still_ahead => {}
+    :jumped => Log.line("the clock is in doubt: it jumped ahead to {reading.clock}")
+    :came_back => Log.line("the clock is no longer in doubt: it's back at {reading.clock}")
+    :believed => Log.line("the clock is no longer in doubt: it stayed ahead for ten minutes")
+  }
+
+  if finding is not :steady { Uptime.reset(reading.real) }
+  finding
 }

@@ -12,6 +12,7 @@ import ./agent
 import ./archive
 import ./bandwidth_test { Test }
 import ./callers
+import ./clock_watch { ClockWatch, Watch, read_clocks }
 import ./dispatcher
 import ./engineer
 import ./presence { Agents, Presence }
@@ -69,6 +70,7 @@ fn main() {
   folder: Path = options.data?.path() else "data"
   with saved_state.Store = database.open_in(folder),
       Presence = Agents(),
+      ClockWatch = Watch(read_clocks()),
       Uptime = Stopwatch(Clock.monotonic()) {
     database.upkeep().run(() => serve(options.listen, tokens))
   }

@@ -775,6 +775,10 @@ test "a jump that's undone within ten minutes leaves no slot at the wrong time, 
   expect_harmless_jump(jump * 1s + each(0s, year), onset, stay, is_queued_last)
 }
 
+test "the shortest jump leaves no slot at the wrong time" {
+  expect_harmless_jump(61s, 0, 2, each(false, true))
+}
+
 // ## The archive
 
 test "a result is offered, through restarts, until an archive confirms it" {

@@ -12,7 +12,7 @@ pub type Stopwatch { started: MonotonicTime, last_look: MonotonicTime }
 
 pub fn Stopwatch.new(now: MonotonicTime) -> Stopwatch { Stopwatch { started: now, last_look: now } }
 
-// The server couldn't save what a client sent.
+// The server couldn't save what a client sent, or its clock was in doubt.
 pub fn Stopwatch.reset(edit self, now: MonotonicTime) { @started = now }
 
 // Returns the time since the server last started, stalled or was reset.
