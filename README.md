@@ -28,6 +28,17 @@ With a connection for each client (`nc 127.0.0.1 7400`), a test goes like this. 
                                               1 weekly oslo bergen 10 complete 1 1799350002 1799350012 1250000000 10000 1248000000 10004 core-1 west-2
     vault>  CONFIRM 1                         OK
 
+### If the clock jumps
+
+When a running server's clock steps ahead by over a minute more than the time that really passed, it's *in doubt*, even if the step corrects an earlier one back. Then no slot is given and no run is timed out. Commands are answered as usual, by the clock as it stands.
+
+The doubt ends when the clock is at most a minute ahead of where it would have been without the step, or after ten minutes of real time, or at a restart. So if the new time is right, restart the server to go on at once. A further such step starts the ten minutes again, and the clock is still compared with where it was before the first. Afterward, agents get a minute to report. The log says `the clock is in doubt` as it begins, and `the clock is no longer in doubt` if it ends without a restart.
+
+**A clock that's wrong at the start, or for over ten minutes, is believed.** If you can't set it right in that time, stop the server until you can. Otherwise the slots that it gives keep their sites and links reserved until their scheduled ends, even after `CANCEL` and a restart. If that has happened, set the clock right, find those tests with `TESTS`, and `CANCEL` them. Then do one of these:
+- Queue them again and wait, if the clock wasn't far ahead.
+- Give those sites and links new names, in `TOKENS` and in the routes. Cancel the tests that wait for the old sites, and queue them all under the new names.
+- Start afresh. Have the archive confirm every result, keep what `ROUTES` and `TESTS` list, and stop the server. Once the runs that are really in progress have ended, start it on an empty `--data` folder, and load the routes and tests again. Ids then count from 1 again, so tell the archive.
+
 ## The protocol
 
 A request is a line of words, and the first is `HELLO token`. The reply is `OK …` or `ERR word`, and a listing is `OK n` and then n lines. A name is 1 to 64 of `a-z 0-9 - . _`, and a time is in Unix seconds. A client that's silent for two minutes is disconnected, so send `PING`, even during a test.
@@ -103,5 +114,5 @@ The proofs take the store library's word for how it keeps rows and indexes. They
 
 - **talk** handles a connection, **callers** signs it in, and **engineer**, **agent** and **archive** have each role's commands.
 - **state** has the stored tables. Its parts are **state_rules** and **scheduler**, which **dispatcher** runs once a second. **release** marks a test that may be removed.
-- **calendar** has the reservations, **waitlist** the turns of blocked tests, **presence** the connected agents, and **uptime** the time since the last outage.
+- **calendar** has the reservations, **waitlist** the turns of blocked tests, **presence** the connected agents, **uptime** the time since the last outage, and **clock_watch** any doubt about the clock.
 - **bandwidth_test** has one test's stages, and **reports** compares its two reports.

@@ -779,6 +779,111 @@ test "the shortest jump leaves no slot at the wrong time" {
   expect_harmless_jump(61s, 0, 2, each(false, true))
 }
 
+test "a clock that stays ahead is believed after ten minutes" {
+  with_settled_server(() => {
+    move_clock(1h)
+    expect send("ann", "QUEUE t a b 10") == "OK 1"
+    keep_alive(595s)
+    expect_no_run()
+    expect run_within(10).test == 1
+  })
+}
+
+test "a jump of up to a minute delays nothing" {
+  with_settled_server(() => {
+    since = checkpoint()
+    move_clock(each(50s, 60s))
+    expect send("ann", "QUEUE t a b 10") == "OK 1"
+    expect run_within(3).test == 1
+    expect since.log_lines() == []
+  })
+}
+
+test "a second jump starts the ten minutes again, and undoing just that one doesn't end the doubt" {
+  with_settled_server(() => {
+    move_clock(1h)
+    expect send("ann", "QUEUE t a b 10") == "OK 1"
+    keep_alive(300s)
+    move_clock(1h)
+    keep_alive(60s)
+    move_clock(-1h)
+    keep_alive(895s - 360s)
+    expect_no_run()
+    expect run_within(10).test == 1
+  })
+}
+
+test "a restart ends a doubt" {
+  with_settled_server(() => {
+    move_clock(1h)
+    wait(5s)
+    restart_after_power_loss()
+    for site in ["a", "b"] { close(site) }
+    make_ready("a b")
+    expect send("ann", "QUEUE t a b 10") == "OK 1"
+    expect run_within(3).test == 1
+  })
+}
+
+test "a doubt is logged as it begins and ends, and an unreported run is requeued a minute later" {
+  with_settled_server(() => {
+    expect send("ann", "QUEUE t a b 10") == "OK 1"
+    wait_until(run_within(3).end + 50)
+    expect send("a", "PAUSE") == "OK"
+    since = checkpoint()
+    for _ in 0..2 {
+      move_clock(1h)
+      wait(2s)
+    }
+
+    expect since.log_lines() is [line] and line.starts_with("the clock is in doubt")
+    if each(true, false) { move_clock(-2h) } else { keep_alive(598s) }
+    keep_alive(59s)
+    expect send("ann", "SHOW 1").contains("running")
+    wait(2s)
+    expect send("ann", "SHOW 1") == "OK 1 t a b 10 waiting 1 unreported"
+    expect since.log_lines() is [_, last] and last.starts_with("the clock is no longer in doubt")
+  })
+}
+
+// The clock moves on by this much between the dispatcher's look at that second and its change.
+fn move_clock_after_look(second: Int, by: Duration) {
+  wait(Duration.from_ms(second * 1_000 - 1 - checkpoint().at))
+  move_clock(by)
+  Clock.now.answer_next(Moment.from_seconds(second))
+  wait(2ms)
+}
+
+test "no slot is given by a clock that jumps while the dispatcher's change waits" {
+  with_settled_server(() => {
+    wait_until(current_second() + 1)
+    wait(100ms)
+    expect send("ann", "QUEUE t a b 10") == "OK 1"
+    move_clock_after_look(current_second() + 1, year)
+    wait(5s)
+    expect_no_run()
+    move_clock(-year)
+    expect run_within(4).test == 1
+  })
+}
+
+test "after a wrong clock was believed, its sites and links can be used under new names" {
+  with_settled_server(() => {
+    move_clock(year)
+    keep_alive(602s)
+    expect send("ann", "QUEUE t a b 10") == "OK 1"
+    _ = run_within(3)
+    move_clock(-year)
+    expect send("ann", "CANCEL 1") == "OK"
+
+    make_ready("c d")
+    queue("old-names", "a b x")
+    queue("new-names", "c d x-2")
+    expect assignment("c").test == 3
+    expect send("ann", "SHOW 2") == "OK 2 old-names a b 10 waiting 0"
+  })
+}
+
 // ## The archive
 
 test "a result is offered, through restarts, until an archive confirms it" {
