@@ -439,9 +439,16 @@ fn begin_run() -> Assignment {
   run
 }
 
+// The same, but returns a second before the slot ends, when all ten seconds may be reported.
+fn run_to_last_second() -> Assignment {
+  run = begin_run()
+  wait_until(run.end - 1)
+  run
+}
+
 test "two reports that agree complete a test, in either order, and may be repeated" {
   with_server(() => {
-    run = begin_run()
+    run = run_to_last_second()
     ends = [("a", "REPORT 1 1 1000 10000"), ("b", "REPORT 1 1 990 9990")]
     index = each(0, 1)
     (first, second) = (ends[index], ends[1 - index])
@@ -461,7 +468,7 @@ test "two reports that agree complete a test, in either order, and may be repeat
 
 test "an inconsistent run is requeued, and its reports don't count toward the next" {
   with_server(() => {
-    first = begin_run()
+    first = run_to_last_second()
     expect send("a", "REPORT 1 1 1000 10000") == "OK running"
     expect send("b", "REPORT 1 1 500 10000") == "OK waiting"
     expect send("ann", "SHOW 1") == "OK 1 t a b 10 waiting 1 loss"
@@ -478,7 +485,7 @@ test "an inconsistent run is requeued, and its reports don't count toward the ne
 
 test "a requeued test goes behind those that are already waiting" {
   with_server(() => {
-    _ = begin_run()
+    _ = run_to_last_second()
     queue("u", "a b x y")
     expect send("a", "REPORT 1 1 1000 10000") == "OK running"
     expect send("b", "REPORT 1 1 500 10000") == "OK waiting"
@@ -503,7 +510,7 @@ test "a report has to come from one of the test's sites, on a slot that has star
 
 test "when both ends report as an engineer cancels, the test is completed or canceled, not both" {
   with_server(() => {
-    _ = begin_run()
+    _ = run_to_last_second()
     requests = [("a", "REPORT 1 1 9 10000"), ("b", "REPORT 1 1 9 10000"), ("ann", "CANCEL 1")]
     replies = simulate(only: [], () => tasks.map(requests, ((name, line)) => send(name, line)))
     if replies[2] == "OK" {
@@ -532,7 +539,7 @@ test "an agent that can't run a test requeues it, and the slot stays reserved" {
 
 test "a run is requeued if a report is still missing a minute after its slot" {
   with_server(() => {
-    run = begin_run()
+    run = run_to_last_second()
     close("b")
     expect send("a", "REPORT 1 1 1000 10000") == "OK running"
     wait_until(run.end + 59)
@@ -547,7 +554,7 @@ test "a run is requeued if a report is still missing a minute after its slot" {
 
 test "a report that couldn't be sent while the server was down is taken after it restarts" {
   with_server(() => {
-    _ = begin_run()
+    _ = run_to_last_second()
     expect send("a", "REPORT 1 1 1000 10000") == "OK running"
     power_loss()
     wait(5m)
@@ -562,7 +569,7 @@ test "a report that couldn't be sent while the server was down is taken after it
 
 test "a report that couldn't be saved while the disk was full is taken once it has room" {
   with_server(() => {
-    run = begin_run()
+    run = run_to_last_second()
     expect send("a", "REPORT 1 1 1000 10000") == "OK running"
     wait_until(run.end)
     set_disk_fault(:full)
@@ -625,16 +632,21 @@ fn try_to_report() -> Text {
   send("b", "REPORT 1 1 1000 10000")
 }
 
-// Runs test 1 into an outage, with only a's report in. Agent b tries at the start of that, and
-// again after each gap. Returns when b's next try is due, once the outage is over.
+// Runs test 1 into an outage. Agent a reports nine seconds into the slot, unless the outage has
+// begun. Agent b tries as soon as it can in the outage, and again after each gap. Returns when b's
+// next try is due, once the outage is over.
 fn sit_through(outage: Outage, onset: Onset, length: Length, gap: RetryGap) -> Int {
   run = begin_run()
-  expect send("a", "REPORT 1 1 1000 10000") == "OK running"
+  if onset >= 9 {
+    wait_until(run.start + 9)
+    expect send("a", "REPORT 1 1 1000 10000") == "OK running"
+  }
+
   close("a")
   wait_until(run.start + onset)
 
   outage.begin(length)
-  var next_try = run.start + onset
+  var next_try = run.start + max(onset, 9)
   while next_try < run.start + onset + length - 2 {
     wait_until(next_try)
     expect try_to_report() is "" | "ERR down"
@@ -656,7 +668,7 @@ test "no outage of the server's costs a run, if its agents keep trying to report
   with_server(() => {
     wait(1m)  // so that the server's own start is long past
     wait_until(sit_through(outage, onset, length, gap))
-    expect try_to_report() == "OK complete"
+    expect try_to_report() == if onset >= 9 { "OK complete" } else { "OK running" }
   })
 }
 
@@ -888,7 +900,7 @@ test "after a wrong clock was believed, its sites and links can be used under ne
 
 test "a result is offered, through restarts, until an archive confirms it" {
   with_server(() => {
-    run = begin_run()
+    run = run_to_last_second()
     sign_in("vault")
     expect send("a", "REPORT 1 1 1000 10000") == "OK running"
     expect send("vault", "RESULTS") == "OK 0"
@@ -1040,7 +1052,7 @@ test "whatever fails, a slot that an agent has heard of is its peer's too, and s
 
 test "whatever fails, an acknowledged report is kept, and repeating both gives one result" {
   with_server(() => {
-    _ = begin_run()
+    _ = run_to_last_second()
     report = "REPORT 1 1 1000 10000"
     replies = simulate(() => tasks.map(["a", "b"], site => send(site, report)))
 
@@ -1059,7 +1071,7 @@ test "whatever fails, an acknowledged report is kept, and repeating both gives o
 
 test "whatever fails as a CONFIRM and a CANCEL race, only the tests that they name are removed" {
   with_server(() => {
-    _ = begin_run()
+    _ = run_to_last_second()
     for site in ["a", "b"] {
       expect send(site, "REPORT 1 1 1000 10000").starts_with("OK ")
     }

@@ -73,7 +73,7 @@ test "a site has nothing to do once it has reported, or the run is requeued or c
   var state = State.new()
   state.add_test("a b x", 10)
   expect state.started("a b", 0) == [1]
-  _ = state.add_report(TestId(1), Report { site: "a", attempt: 1, bytes: 9, ms: 10_000 }, at(5))
+  _ = state.add_report(TestId(1), Report { site: "a", attempt: 1, bytes: 9, ms: 3_000 }, at(5))
   expect state.assignment("a", at(5)) is none
   expect state.assignment("b", at(5))?.peer == "a"
 
