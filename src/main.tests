@@ -508,6 +508,25 @@ test "a report has to come from one of the test's sites, on a slot that has star
   })
 }
 
+test "an hour can't be reported in a slot's first second, but can at its end" {
+  with_settled_server(() => {
+    expect send("ann", "QUEUE t a b 3600") == "OK 1"
+    run = run_within(3)
+    wait_until(run.start)
+    wait(200ms)
+    for site in ["a", "b"] {
+      expect send(site, "REPORT 1 1 1000000 3600000") == "ERR early"
+    }
+
+    expect send("ann", "SHOW 1") == "OK 1 t a b 3600 running 1 {run.start} {run.end}"
+
+    keep_alive(3_590s)
+    wait_until(run.end)
+    expect send("a", "REPORT 1 1 2000000 3600000") == "OK running"
+    expect send("b", "REPORT 1 1 2000000 3600000") == "OK complete"
+  })
+}
+
 test "when both ends report as an engineer cancels, the test is completed or canceled, not both" {
   with_server(() => {
     _ = run_to_last_second()
