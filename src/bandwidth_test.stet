@@ -94,6 +94,18 @@ pub fn Test.add_report(edit self, report: Report, now: Moment, back: Moment) {
     self == old self
   }
 
+  // A report of over a second more than has passed is never stored, unless no other could agree
+  // with it. So it can't become part of a result.
+  claim if self != old self
+      and old @stage is :running(run)
+      and run.slot.end == run.slot.start + Duration.from_seconds(@order.seconds)
+      and 1_000 * report.ms > now.micros() - run.slot.start.micros() + 1_000_000 {
+    every other: Report {
+      not reports.agree(report, other, @order.seconds)
+        and not reports.agree(other, report, @order.seconds)
+    }
+  }
+
   @check_attempt(report.site, report.attempt)
   if @report_of(report.site) is some(earlier) {
     if earlier != report { fail Rejection.conflict }

@@ -41,6 +41,14 @@ pub State is saved_state.Stored {
       tx.keeps_rule("a result is a run whose reports agree", results_are_earned)
     proved require kept_results_are_earned
 
+    reports_are_possible = after.tests.all_changes(
+      before.tests,
+      (_, earlier, later) => adds_only_possible_reports(earlier, later, tx.now),
+    )
+    kept_reports_are_possible =
+      tx.keeps_rule("a report during a slot is of time that has passed", reports_are_possible)
+    proved require kept_reports_are_possible
+
     // Otherwise a late report on one slot could count toward another.
     attempts_are_new =
       after.tests.all_changes(before.tests, (_, earlier, later) => numbers_attempts(earlier, later))
@@ -169,6 +177,20 @@ fn is_earned(earlier: Test?, later: Test?) -> Bool {
     and run.slot == outcome.slot
     and run.links == outcome.links
     and reports.inconsistency(outcome.sent, outcome.received, test.order.seconds) is none
+}
+
+fn adds_only_possible_reports(earlier: Test?, later: Test?, now: Moment) -> Bool {
+  test = later else return true
+  slot = match test.stage {
+    :waiting(_) => return true
+    :running(run) => run.slot
+    :complete(outcome) => outcome.slot
+  }
+
+  now >= slot.end or [test.order.sender, test.order.receiver].all(site => {
+    report = test.report_of(site) else return true
+    earlier?.report_of(site) == report or report.ms <= (now - slot.start).ms() + 1_000
+  })
 }
 
 fn numbers_attempts(earlier: Test?, later: Test?) -> Bool {
