@@ -18,6 +18,7 @@ SPEC.md is a brief, so these were decided without the owner.
 5. No test is lost unless an engineer cancels it, and a result is kept, unchanged, until an archive confirms it.
 6. Newer tests can't keep a test waiting past its turn, as long as the same agents stay ready.
 7. A clock that jumps over a minute ahead on a running server, and is back within ten minutes, leaves no slot at the wrong time and times out no run.
+8. No test becomes complete with a report of over a second more than had passed of its slot.
 
 ## Other rules
 - A test's wait counts from when it was queued, or last requeued, and it goes behind every waiting test whatever the clock says. Its turn is when it would start if the tests whose agents are ready ran strictly in that order. A test whose agents aren't both ready holds up nobody.
@@ -28,7 +29,7 @@ SPEC.md is a brief, so these were decided without the owner.
 - A site has one agent, and its newest connection replaces any other. An agent stays ready after a run.
 - A slot that was being saved as an agent paused or disconnected is still given.
 - A run is requeued if a report is missing a minute after its slot ends. So that agents can report after an outage, no run is timed out within a minute of the server's start, of any `ERR down`, of a stall of over ten seconds, or of a doubt about the clock.
-- A report before the slot starts is refused. A site can repeat its report, but not change it.
+- A site can repeat its report, but not change it. One that's stored stands, even if the clock is then set back.
 - Any engineer may cancel any test, and the first archive to confirm a result removes it for all. Repeating either gets `ERR missing`.
 - A label is free again once its test is canceled or confirmed.
 - A route may name a site that has no token yet. Its tests wait.

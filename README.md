@@ -10,7 +10,7 @@ A TCP queue of bandwidth tests for a research network. Engineers load routes and
 
 Each token belongs to `engineer/NAME`, `agent/SITE` or `archive/NAME`. Make real ones from 16 random bytes. There's no TLS, so across an untrusted network, put the server behind a tunnel. Agents' clocks have to agree with the server's to within half a second.
 
-With a connection for each client (`nc 127.0.0.1 7400`), a test goes like this. Send the reports once the slot has started, and within a minute of its end.
+With a connection for each client (`nc 127.0.0.1 7400`), a test goes like this. Send the reports in the minute after the slot ends.
 
     ann>    HELLO ann-0123456789abcdef        OK engineer ann
     ann>    ROUTE oslo bergen core-1 west-2   OK
@@ -59,6 +59,8 @@ A request is a line of words, and the first is `HELLO token`. The reply is `OK â
 | | `CONFIRM id` | Says that it has stored a result, which the server then forgets |
 
 Between replies, an agent is sent `RUN id attempt send|receive peer start end`, one to two seconds before the start, less the time that the disk takes to save the slot. It has to stop by `end`. If it reconnects during the slot and hasn't reported, it gets the same line again.
+
+A site's first report gets `ERR early` if the slot hasn't started, or if it hasn't ended and `ms` is over 1,000 more than the milliseconds since its start. The other refusals come first. Nothing is stored, so the site may report later, with any figures.
 
 A test is described as `id label from to seconds`, and then one of these. src/reports.stet explains each fault.
 

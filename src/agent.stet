@@ -24,7 +24,9 @@ pub fn respond(session: Session, words: [Str]) -> Text {
         ms: parse_number(ms),
       }
 
-      stage = save((state, tx) => state.add_report(id, report, tx.now))
+      // It can't have measured any time after it came, though tx.now may be later than that.
+      arrived_at = Clock.now()
+      stage = save((state, tx) => state.add_report(id, report, min(arrived_at, tx.now)))
       return "OK {stage.word()}"
     }
     ["FAIL", test, number] => {

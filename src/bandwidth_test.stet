@@ -15,6 +15,11 @@ pub data Order { label: Name, sender: Site, receiver: Site, seconds: Seconds }
 // A slot includes its start, and not its end.
 pub data Slot { start: Moment, end: Moment } where start < end
 
+// Once a slot has ended, a report that's too long is taken, and makes its run inconsistent.
+fn Slot.is_too_early_for(self, report: Report, now: Moment) -> Bool {
+  now < @start or (now < @end and report.ms > (now - @start).ms() + 1_000)
+}
+
 // One attempt at a test. It keeps the links that it was given, even if the route is replaced.
 pub data Run { slot: Slot, links: List<Link>, sent: Report? = none, received: Report? = none }
 
@@ -98,7 +103,7 @@ pub fn Test.add_report(edit self, report: Report, now: Moment, back: Moment) {
   // with it. So it can't become part of a result.
   claim if self != old self
       and old @stage is :running(run)
-      and run.slot.end == run.slot.start + Duration.from_seconds(@order.seconds)
+      and run.slot.end - run.slot.start == Duration.from_seconds(@order.seconds)
       and 1_000 * report.ms > now.micros() - run.slot.start.micros() + 1_000_000 {
     every other: Report {
       not reports.agree(report, other, @order.seconds)
@@ -113,7 +118,7 @@ pub fn Test.add_report(edit self, report: Report, now: Moment, back: Moment) {
   }
 
   :running(run) = @stage else panic("only a run can lack a report")
-  if now < run.slot.start { fail Rejection.early }
+  if run.slot.is_too_early_for(report, now) { fail Rejection.early }
   @stage = :running(
     if report.site == @order.sender {
       Run { ..run, sent: report }
@@ -124,10 +129,12 @@ pub fn Test.add_report(edit self, report: Report, now: Moment, back: Moment) {
   @reconcile(back)
 }
 
-// This is one of the two sites' first report on the current run, which has started.
+// This is one of the two sites' first report on the current run, which has started. Until that
+// ends, it's of at most a second more than has passed.
 pub spec fn Test.awaits(self, report: Report, now: Moment) -> Bool {
   @stage is :running(run)
     and run.slot.start <= now
+    and (run.slot.end <= now or 1_000 * report.ms <= (now - run.slot.start).micros() + 1_000_000)
     and report.attempt == @attempt
     and ((report.site == @order.sender and run.sent is none)
       or (report.site == @order.receiver and run.received is none))

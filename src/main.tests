@@ -527,6 +527,27 @@ test "an hour can't be reported in a slot's first second, but can at its end" {
   })
 }
 
+test "at a slot's end, a report that's far too long is taken, and its run is requeued" {
+  with_server(() => {
+    run = begin_run()
+    expect send("a", "PAUSE") == "OK"
+    wait_until(run.end)
+    expect send("a", "REPORT 1 1 1000 10000000") == "OK running"
+    expect send("b", "REPORT 1 1 1000 10000") == "OK waiting"
+    expect send("ann", "SHOW 1") == "OK 1 t a b 10 waiting 1 duration"
+  })
+}
+
+test "a report goes by the clock as it is, though a change was saved while that was a little ahead" {
+  with_server(() => {
+    _ = begin_run()
+    move_clock(50s)
+    expect send("ann", "ROUTE c d z") == "OK"
+    move_clock(-50s)
+    expect send("a", "REPORT 1 1 1000 10000") == "ERR early"
+  })
+}
+
 test "when both ends report as an engineer cancels, the test is completed or canceled, not both" {
   with_server(() => {
     _ = run_to_last_second()

@@ -184,6 +184,12 @@ fn Model.take_step(edit self, step: Step) {
       }
 
       if @now < booking.start { fail Rejection.early }
+
+      // Every report here is of the test's whole length.
+      if @now < booking.end and job.order.seconds > @now - booking.start + 1 {
+        fail Rejection.early
+      }
+
       job.bytes[site] = bytes
       if job.bytes.size == 2 {
         (sent, received) = (job.bytes[job.order.sender], job.bytes[job.order.receiver])

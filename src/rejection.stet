@@ -12,5 +12,5 @@ pub type Rejection =
   | unfinished  // The test has no result yet.
   | foreign     // The agent's site isn't one of the test's.
   | stale       // That attempt was requeued, or never began.
-  | early       // The slot hasn't started.
+  | early       // The slot hasn't started, or the report is of over a second more than has passed.
   | full        // The server holds as many routes or tests as it may.

@@ -220,6 +220,42 @@ test "slots that share anything never overlap, and none is later than in strict 
   }
 }
 
+// ## Reports
+
+// Reports on test 1's first attempt, and returns the stage that it's left in.
+fn State.report(edit self, site: Site, ms: reports.Count, now: Moment) -> Text {
+  @add_report(TestId(1), Report { site, attempt: 1, bytes: 1_000, ms }, now).word()
+}
+
+// Test 1 has the slot from 2 to 12.
+fn with_one_run() -> State {
+  var state = State.new()
+  state.add_test("a b x", 10)
+  expect state.started("a b", 0) == [1]
+  state
+}
+
+test "nine seconds into a slot, a first report may be of ten seconds and no more" {
+  var state = with_one_run()
+  expect state.report("c", 10_001, at(11)) fails :foreign
+  expect state.report("a", 10_001, at(11)) fails :early
+  expect state.report("a", 10_000, at(11)) == "running"
+  expect state.report("a", 99_000, at(11)) fails :conflict
+  expect state.report("b", 9_000, at(11)) == "complete"
+}
+
+test "no report is taken before a slot's start, and any is from its end" {
+  var state = with_one_run()
+  expect state.report("a", 0, at(2) - 1us) fails :early
+  expect state.report("a", Int.max_value(), at(12) - 1us) fails :early
+  expect state.report("a", Int.max_value(), at(12)) == "running"
+}
+
+test "a stored report can be repeated after the clock is set back" {
+  var state = with_one_run()
+  for second in [12, 3, 0] { expect state.report("a", 10_000, at(second)) == "running" }
+}
+
 // ## Limits
 
 test "a full table of routes takes no more, but a route can still be replaced" {
@@ -324,6 +360,15 @@ test "a result has to come from the test's own run" {
   result = elsewhere.test(TestId(1))
   is_same_run = second == 0 and result.stage is :complete(outcome) and outcome.links == ["x"]
   expect is_allowed(12, state => state.tests.put(TestId(1), result)) == is_same_run
+}
+
+test "a report can't be stored before its time has passed" {
+  var later = with_one_run()
+  for site in sites(each("a", "b", "a b")) { _ = later.report(site, 10_000, at(12)) }
+
+  reported = later.test(TestId(1))
+  expect is_allowed(11, state => state.tests.put(TestId(1), reported))
+  expect not is_allowed(10, state => state.tests.put(TestId(1), reported))
 }
 
 test "an attempt's number can't be used again" {
