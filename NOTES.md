@@ -29,6 +29,7 @@ SPEC.md is a brief, so these were decided without the owner.
 - A site has one agent, and its newest connection replaces any other. An agent stays ready after a run.
 - A slot that was being saved as an agent paused or disconnected is still given.
 - A run is requeued if a report is missing a minute after its slot ends. So that agents can report after an outage, no run is timed out within a minute of the server's start, of any `ERR down`, of a stall of over ten seconds, or of a doubt about the clock.
+- A report that arrives within a minute of its slot's end counts, even if it then waits for a slow disk.
 - A site can repeat its report, but not change it. One that's stored stands, even if the clock is then set back.
 - Any engineer may cancel any test, and the first archive to confirm a result removes it for all. Repeating either gets `ERR missing`.
 - A label is free again once its test is canceled or confirmed.

@@ -4,7 +4,7 @@
 import tasks
 import ./clock_watch { ClockWatch, Finding, Reading, read_clocks }
 import ./presence { Presence }
-import ./state { report_time, save }
+import ./state { State, report_time, save }
 import ./uptime { Uptime }
 
 pub fn run() {
@@ -33,9 +33,12 @@ fn tick() {
   if check_clock(reading).is_in_doubt { return }
 
   serving_for = Uptime.look(reading.real)
-  looked_at = reading.clock  // The change may have to wait, and then so do the reports behind it.
   ready = Presence.ready_sites()
   save((state, tx) => {
+    // If the change has to wait, so do the reports behind it, which mustn't make them late.
+    claim before State.requeue_unreported(_, time) { time <= reading.clock }
+
+    looked_at = reading.clock
     now = read_clocks()
     if now.is_ahead_of(reading) { return }  // It jumped while the change waited.
 

@@ -639,6 +639,24 @@ test "a run that became overdue while the server was down is requeued a minute a
   })
 }
 
+// Returns 58 seconds after test 1's slot has ended, with only a's report in.
+fn run_to_deadline() -> Assignment {
+  run = run_to_last_second()
+  expect send("a", "REPORT 1 1 1000 10000") == "OK running"
+  wait_until(run.end + 58)
+  run
+}
+
+test "a report that comes in time counts, though it then waits for a slow disk" {
+  with_server(() => {
+    run = run_to_deadline()
+    set_disk_fault(:slow(4s))
+    expect write_bytes("ann", "ROUTE c d z\n", 1.5s).bytes() == ""
+    expect write_bytes("b", "REPORT 1 1 1000 10000\n", 10s).bytes() == "OK complete\n"
+    expect current_second() >= run.end + 62
+  })
+}
+
 // ## Outages
 
 type Outage = full_disk | freeze | power_failure | shutdown
@@ -895,27 +913,6 @@ test "a doubt is logged as it begins and ends, and an unreported run is requeued
     wait(2s)
     expect send("ann", "SHOW 1") == "OK 1 t a b 10 waiting 1 unreported"
     expect since.log_lines() is [_, last] and last.starts_with("the clock is no longer in doubt")
-  })
-}
-
-// The clock moves on by this much between the dispatcher's look at that second and its change.
-fn move_clock_after_look(second: Int, by: Duration) {
-  wait(Duration.from_ms(second * 1_000 - 1 - checkpoint().at))
-  move_clock(by)
-  Clock.now.answer_next(Moment.from_seconds(second))
-  wait(2ms)
-}
-
-test "no slot is given by a clock that jumps while the dispatcher's change waits" {
-  with_settled_server(() => {
-    wait_until(current_second() + 1)
-    wait(100ms)
-    expect send("ann", "QUEUE t a b 10") == "OK 1"
-    move_clock_after_look(current_second() + 1, year)
-    wait(5s)
-    expect_no_run()
-    move_clock(-year)
-    expect run_within(4).test == 1
   })
 }
 

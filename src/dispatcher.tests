@@ -1,0 +1,59 @@
+// These tests call `tick` directly, so that time can pass between its look and its change. In a
+// scene, a slow disk only delays a change's sync.
+import clock { FakeClock }
+import system { FakeDisk }
+import server/saved_state
+import ./bandwidth_test { Order, TestId }
+import ./clock_watch { Watch }
+import ./presence { Agents }
+import ./routes { Route }
+import ./state { database }
+import ./uptime { Stopwatch }
+
+with Clock = FakeClock.new(), Fs, Disk, FileInfo, FileControl = FakeDisk.new()
+with saved_state.Store = database.open_in("data"), Presence = Agents()
+with ClockWatch = Watch(read_clocks()), Uptime = Stopwatch(Clock.monotonic())
+
+// Queues a test of ten seconds, whose agents are both ready.
+fn with_one_test(scenario: fn()) {
+  sessions = [Presence.join("a"), Presence.join("b")]
+  for session in sessions { Presence.set_ready(session.site, session.id, true) }
+  save((state, tx) => {
+    state.load_route(Route { sender: "a", receiver: "b", links: ["x"] })
+    _ = state.queue(Order { label: "t", sender: "a", receiver: "b", seconds: 10 }, tx.now)
+  })
+
+  scenario()
+}
+
+fn slots_given() -> Int { database.state().test(TestId(1)).attempt }
+
+// The look sees the time as it is now, and the change sees one that's this much later.
+fn tick_with_late_change(later_by: Duration) {
+  now = Clock.now()
+  Clock.jump_after(0s, later_by)
+  Clock.now.answer_next(now)
+  tick()
+}
+
+test "no slot is given by a clock that jumps while the change waits" {
+  with_one_test(() => {
+    jump = each(60s, 61s)
+    tick_with_late_change(jump)
+    expect slots_given() == if jump == 60s { 1 } else { 0 }
+  })
+}
+
+test "a change that waits past a run's deadline doesn't overtake the reports behind it" {
+  with_one_test(() => {
+    // The slot is given at once, and starts two seconds later.
+    since_end = each(59, 60)
+    for _ in 0..2 + 10 + since_end {
+      tick()
+      _ = tasks.sleep(1s)
+    }
+
+    tick_with_late_change(3s)
+    expect slots_given() == if since_end == 59 { 1 } else { 2 }
+  })
+}
