@@ -1,14 +1,8 @@
 # Notes
 
 ## Open questions
-SPEC.md is a brief, so these were decided without the owner.
-- **When are two reports inconsistent?** Here, when nothing arrived, when more arrived than was sent, when over 5% of what was sent is missing, or when either side measured for under 90% of the slot or over a second more than it.
-- **Should a test that keeps failing be given up?** Here it's retried until an engineer cancels it. Each retry starts at the back of the queue, so that it can't keep a link from the others.
-- **How strongly is a long wait favored?** Here a link may stand idle for an older test, if a newer one wouldn't finish before the older one's turn.
-- **Should an engineer be able to free a reservation?** Here nobody can. If the server's clock jumps a year ahead for a moment, the slots given then block their sites and links for a year, even after `CANCEL` and a restart. A command to drop a slot that hasn't started would mend that, as an exception to rule 2.
-- **Should old reservations be forgotten?** Here the last one on each site and link is kept for good, in case the clock is set back, so the data grows with every link name that a slot has ever used. They could be dropped after some days.
-- **Should a slow disk make slots start later?** Here the notice is always two seconds, and includes the time to save the slot. If that takes longer, both agents hear late, or not at all, and a run that's cut too short is requeued. The notice could follow the disk's speed, with longer gaps between slots.
-- **Should a report of more time than has passed be refused?** Here agents are trusted, so two reports of a whole day complete a test in its first second.
+- **Should a report go by the old time while the clock is in doubt?** Here it goes by the clock as it stands, since a doubt doesn't change how commands are answered. So rule 8 holds by the server's clock: while that's a year ahead, every slot seems to have ended, and two reports of an hour complete a test that has only just begun. The old time would stop that, but would refuse honest reports for ten minutes when the new time is right.
+- **Has a report arrived before the server reads it?** Here it hasn't. So one that's sent in its last seconds can still be late, if it's behind a request on the same connection that waits for the disk, or if the machine freezes for up to ten seconds. Timing runs out some seconds later would cover most of that.
 
 ## What must always hold
 1. Two tests that share a link or a site never have overlapping slots.
@@ -21,8 +15,13 @@ SPEC.md is a brief, so these were decided without the owner.
 8. No test becomes complete with a report of over a second more than had passed of its slot.
 
 ## Other rules
+- Two reports are inconsistent when nothing arrived, when more arrived than was sent, when over 5% of what was sent is missing, or when either side measured for under 90% of the slot or over a second more than it.
+- A failing test is retried until an engineer cancels it.
+- A link may stand idle for an older test, if a newer one wouldn't finish before the older one's turn.
 - A test's wait counts from when it was queued, or last requeued, and it goes behind every waiting test whatever the clock says. Its turn is when it would start if the tests whose agents are ready ran strictly in that order. A test whose agents aren't both ready holds up nobody.
 - Slots on one site or link are at least two seconds apart.
+- The notice is two seconds, however slow the disk. If saving a slot takes longer, both agents hear late, or not at all, and a run that's cut too short is requeued.
+- Nobody can free a reservation, and the last one on each site and link is kept for good. So the data grows with every name that a slot has ever used.
 - A slot stays reserved even if its test is canceled, fails or completes early. Its agents aren't told to stop.
 - A link is shared whichever way it's crossed. To test both directions at once, give each its own name.
 - A slot keeps the links that it was given. A replaced route applies from the next slot on, and waiting tests' turns are worked out again for it.
@@ -35,3 +34,5 @@ SPEC.md is a brief, so these were decided without the owner.
 - A label is free again once its test is canceled or confirmed.
 - A route may name a site that has no token yet. Its tests wait.
 - If the server's clock is set back, a site or a link waits until the clock passes the end of its last slot again.
+- The clock is looked at once a second, or less often on a slow disk. A step is what it has gained between two looks, and a doubt begins and ends at a look.
+- A `RUN` line isn't sent, or sent again, while the clock is past its slot's end, even in a doubt.

@@ -81,6 +81,7 @@ The proofs take the store library's word for how it keeps rows and indexes. They
 - A reservation is never removed or shortened. It's only replaced once it has ended, and by a later slot. So slots that share a site or a link never overlap, whoever disconnects or cancels.
 - A test is only removed by `CANCEL` or `CONFIRM`. Its label, sites and length never change, and its id isn't used again.
 - Each of a test's slots has a higher attempt number than the last.
+- A report that's stored before its slot's end is of at most a second more than has passed, by the server's clock.
 - A result has its run's slot and links, and two reports that agree, as NOTES.md defines that. It's never changed.
 
 **Of the stored data as a whole,** starting from an empty server. These aren't checked before a save.
@@ -92,12 +93,18 @@ The proofs take the store library's word for how it keeps rows and indexes. They
 - Nothing else calls the code that starts a test. It starts none unless both of its sites are in the list that it's given. That list is proved to follow each connection's start and end, `READY` and `PAUSE`. That the server makes those calls, and runs the scheduler on that list every second, is only tested.
 - A ready test is *first in line* if no older ready test shares a site or a link with it. Such a test starts as soon as its sites and links are free, and no test that passes it puts that time off. The turns of tests further back, and when a newer test may pass, are only tested.
 - A site's assignment has its test's own attempt and slot, and the right direction and peer. Once a test is started, both sites have the same one. Writing it as a `RUN` line and sending it are only tested.
-- The timeout requeues every run whose slot ended a minute ago or more, and nothing else. That it's held off for a minute after an outage is only tested.
+- The timeout requeues every run whose slot ended a minute ago or more, and nothing else. It goes by the time that the dispatcher read before its change, however long that waits. That a report which waits for the disk then counts, and that the timeout is held off for a minute after an outage, are only tested.
+
+**Of the watch on the clock,** from one look to the next
+- A doubt begins at a step ahead of over a minute, and at no other time. It ends just when the clock is back, or ten minutes after the step that the watch last recorded.
+- For ten minutes after the last time that was believed, no time that's over a minute ahead of that is believed.
+- The rest is only tested: that a further step starts the ten minutes again and nothing else does, that no slot is given and no run is timed out during a doubt, and the log.
 
 **Of the commands**
 - `QUEUE` returns a test with just what was asked for, and touches no other. It takes a new label on a known route while there are under 10,000 tests. The exact limits are only tested.
 - A test that's queued or requeued goes behind every waiting one, whatever the clock says.
-- `REPORT` stores a site's first report on the current attempt, once that has started. The second report completes the test if the two agree, and otherwise requeues it. A repeat changes nothing, and any other report is refused.
+- `REPORT` stores a site's first report on the current attempt, unless it's early. The second report completes the test if the two agree, and otherwise requeues it. A repeat changes nothing, and any other report is refused.
+- A report of over a second more than has passed of its slot is either refused or agrees with no other, so it can't be part of a result. That's by the server's clock, even if it's wrong. That it's read as the report arrives is only tested.
 - `FAIL` requeues a run if it comes from one of its sites and names its attempt, and is otherwise refused. Neither it nor `REPORT` touches another test, or a reservation.
 - `ROUTE` and `UNROUTE` change just the route that they name. `UNROUTE` removes it unless an unfinished test needs it.
 - `CANCEL` can't remove a result, `CONFIRM` can remove nothing else, and each removes only the test that it names.
@@ -107,7 +114,8 @@ The proofs take the store library's word for how it keeps rows and indexes. They
 ## What's tested
 
 - src/model.tests compares the queue with a plain model after each drawn step: agents come and go, report well and badly, give up and time out, tests are canceled, routes are replaced and the clock jumps. No turn may be put off, and every test has to finish once its agents do their part.
-- src/main.tests runs the server on a simulated network and disk. It covers parsing, which `ERR` is sent, every command from every role, listings of several pages, guessed tokens, races, crashes, disk faults, reports that are retried through drawn outages, and that no token reaches the log or the disk.
+- src/main.tests runs the server on a simulated network and disk. It covers parsing, which `ERR` is sent, every command from every role, listings of several pages, guessed tokens, races, crashes, disk faults, reports that are retried through drawn outages, drawn jumps of the clock, and that no token reaches the log or the disk.
+- src/clock_watch.tests tries a doubt at its exact limits, and src/dispatcher.tests moves the clock between the dispatcher's look and its change.
 - src/state.tests breaks each rule about changes on purpose, and fills the tables to their limits.
 - test/full_queue.py fills the built server's queue, and runs 200 agents on real sockets.
 - test/full_listener.py uses up its connections, with strangers and then with clients.

@@ -883,6 +883,22 @@ test "a second jump starts the ten minutes again, and undoing just that one does
   })
 }
 
+test "while the clock is in doubt, a report is answered by that clock" {
+  with_server(() => {
+    _ = begin_run()
+    move_clock(-1h)
+    wait(10s)
+    expect send("a", "REPORT 1 1 1000 10000") == "ERR early"
+
+    since = checkpoint()
+    move_clock(1h)
+    wait(2s)
+    expect since.was_logged("the clock is in doubt")
+    expect send("a", "REPORT 1 1 1000 10000") == "OK running"
+    expect send("b", "REPORT 1 1 1000 10000") == "OK complete"
+  })
+}
+
 test "a restart ends a doubt" {
   with_settled_server(() => {
     move_clock(1h)
