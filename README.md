@@ -96,15 +96,15 @@ The proofs take the store library's word for how it keeps rows and indexes. They
 - The timeout requeues every run whose slot ended a minute ago or more, and nothing else. It goes by the time that the dispatcher read before its change, however long that waits. That a report which waits for the disk then counts, and that the timeout is held off for a minute after an outage, are only tested.
 
 **Of the watch on the clock,** from one look to the next
-- A doubt begins at a step ahead of over a minute, and at no other time. It ends just when the clock is back, or ten minutes after the step that the watch last recorded.
+- A doubt begins at a step ahead of over a minute, and at no other time. It ends just when the clock is at most a minute ahead of where it would have been, or ten minutes after the last such step.
 - For ten minutes after the last time that was believed, no time that's over a minute ahead of that is believed.
-- The rest is only tested: that a further step starts the ten minutes again and nothing else does, that no slot is given and no run is timed out during a doubt, and the log.
+- That a doubt stops slots and timeouts, and is logged, is only tested.
 
 **Of the commands**
 - `QUEUE` returns a test with just what was asked for, and touches no other. It takes a new label on a known route while there are under 10,000 tests. The exact limits are only tested.
 - A test that's queued or requeued goes behind every waiting one, whatever the clock says.
 - `REPORT` stores a site's first report on the current attempt, unless it's early. The second report completes the test if the two agree, and otherwise requeues it. A repeat changes nothing, and any other report is refused.
-- A report of over a second more than has passed of its slot is either refused or agrees with no other, so it can't be part of a result. That's by the server's clock, even if it's wrong. That it's read as the report arrives is only tested.
+- A first report of over a second more than has passed of its slot is either refused or agrees with no other, so it can't be part of a result. That's by the server's clock, even if it's wrong. Which time the command passes in is only tested.
 - `FAIL` requeues a run if it comes from one of its sites and names its attempt, and is otherwise refused. Neither it nor `REPORT` touches another test, or a reservation.
 - `ROUTE` and `UNROUTE` change just the route that they name. `UNROUTE` removes it unless an unfinished test needs it.
 - `CANCEL` can't remove a result, `CONFIRM` can remove nothing else, and each removes only the test that it names.

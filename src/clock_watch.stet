@@ -50,6 +50,20 @@ pub fn Watch.look(edit self, now: Reading) -> Finding {
       now.is_ahead_of(old @last_look)
     }
 
+  // A further step starts the ten minutes again, and leaves what the clock is compared with.
+  claim if @doubt is some(doubt) {
+    doubt
+      == if old @doubt is some(earlier) {
+        if now.is_ahead_of(old @last_look) {
+          Doubt { ..earlier, last_step: now.real }
+        } else {
+          earlier
+        }
+      } else {
+        Doubt { before_first_step: old @last_look, last_step: now.real }
+      }
+  }
+
   // For ten minutes after the clock was last right, no time that's over a minute ahead is believed,
   // however it moves from one look to the next.
   claim every right: Reading {
