@@ -1,22 +1,24 @@
 # Notes
 
 ## Open questions
-- **Should a report go by the old time while the clock is in doubt?** Here it goes by the clock as it stands, since a doubt doesn't change how commands are answered. So rule 8 holds by the server's clock: while that's a year ahead, every slot seems to have ended, and two reports of an hour complete a test that has only just begun. The old time would stop that, but would refuse honest reports for ten minutes when the new time is right.
-- **Has a report arrived before the server reads it?** Here it hasn't. So one that's sent in its last seconds can still be late, if it's behind a request on the same connection that waits for the disk, or if the machine freezes for up to ten seconds. Timing runs out some seconds later would cover most of that.
+- **Should a stopped series be remembered?** Here it isn't, so one that's sent again is new. If the clock was set back in between, it can queue a label that the old one did, once that test has been confirmed or canceled. The two tests have different ids. Preventing that would mean keeping every name that a series has ever had.
 
 ## What must always hold
 1. Two tests that share a link or a site never have overlapping slots.
 2. A slot stays reserved until its scheduled end, even if an agent disconnects or the server restarts.
 3. A test gets a slot only when both of its agents are ready, and both are given the same slot.
-4. A test is complete only with both of its sites' reports, from the same attempt, and only if they agree. Any other run is requeued.
-5. No test is lost unless an engineer cancels it, and a result is kept, unchanged, until an archive confirms it.
+4. A test is complete only with both of its sites' reports, from the same attempt, and only if they agree. Any other run is requeued, or abandoned if it's a round's last try.
+5. No test is lost unless an engineer cancels it, and a result, complete or abandoned, is kept, unchanged, until an archive confirms it.
 6. Newer tests can't keep a test waiting past its turn, as long as the same agents stay ready.
 7. A clock that jumps over a minute ahead on a running server, and is back within ten minutes, leaves no slot at the wrong time and times out no run.
 8. No test becomes complete with a report of over a second more than had passed of its slot.
+9. Each due round of a series is either queued once or counted as skipped once, through any crash or step of the clock. A series never has two unfinished rounds.
+10. A round never gets more slots than its tries, and is never abandoned sooner.
+11. No slot is given that starts in the past.
 
 ## Other rules
 - Two reports are inconsistent when nothing arrived, when more arrived than was sent, when over 5% of what was sent is missing, or when either side measured for under 90% of the slot or over a second more than it.
-- A failing test is retried until an engineer cancels it.
+- A failing test from `QUEUE` is retried until an engineer cancels it.
 - A link may stand idle for an older test, if a newer one wouldn't finish before the older one's turn.
 - A test's wait counts from when it was queued, or last requeued, and it goes behind every waiting test whatever the clock says. Its turn is when it would start if the tests whose agents are ready ran strictly in that order. A test whose agents aren't both ready holds up nobody.
 - Slots on one site or link are at least two seconds apart.
@@ -27,8 +29,9 @@
 - A slot keeps the links that it was given. A replaced route applies from the next slot on, and waiting tests' turns are worked out again for it.
 - A site has one agent, and its newest connection replaces any other. An agent stays ready after a run.
 - A slot that was being saved as an agent paused or disconnected is still given.
-- A run is requeued if a report is missing a minute after its slot ends. So that agents can report after an outage, no run is timed out within a minute of the server's start, of any `ERR down`, of a stall of over ten seconds, or of a doubt about the clock.
-- A report that arrives within a minute of its slot's end counts, even if it then waits for a slow disk.
+- A run is requeued, or abandoned, if a report is missing a minute after its slot ends. So that agents can report after an outage, no run is timed out within a minute of the server's start, of any `ERR down`, of a stall of over ten seconds, or of a doubt about the clock.
+- A report that arrives within a minute of its slot's end counts, even if it then waits for a slow disk. It arrives when the server reads it, which may be after an earlier request on its connection, or a short freeze.
+- A report goes by the clock as it stands, even in a doubt. So rule 8 holds by the server's clock.
 - A site can repeat its report, but not change it. One that's stored stands, even if the clock is then set back.
 - Any engineer may cancel any test, and the first archive to confirm a result removes it for all. Repeating either gets `ERR missing`.
 - A label is free again once its test is canceled or confirmed.
@@ -36,3 +39,10 @@
 - If the server's clock is set back, a site or a link waits until the clock passes the end of its last slot again.
 - The clock is looked at once a second, or less often on a slow disk. A step is what it has gained between two looks, and a doubt begins and ends at a look.
 - A `RUN` line isn't sent, or sent again, while the clock is past its slot's end, even in a doubt.
+- `REPEAT` gets `ERR doubt` from the moment of a jump, without waiting for the next look.
+- A series that's saved during one of its due seconds begins with the next.
+- A round is queued or skipped at the first look at which it's due, so a slow disk can make that later than two seconds. It goes by the tests as they are then, once overdue runs have been timed out.
+- If there's room for only some of the rounds that are due together, the first by due time, then name, get it.
+- A round that `STOP` comes before is neither queued nor counted, even if it was already due. A series that's sent again counts from zero.
+- A canceled round stays counted as queued. An abandoned one no longer needs its route, and doesn't count as unfinished.
+- A series may have the same name as a test from `QUEUE`, which isn't one of its rounds.
