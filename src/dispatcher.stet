@@ -4,7 +4,7 @@
 import tasks
 import ./clock_watch { ClockWatch, Finding, Reading, read_clocks }
 import ./presence { Presence }
-import ./state { State, report_time, save }
+import ./state { State, longest_standstill, report_time, save }
 import ./uptime { Uptime }
 
 pub fn run() {
@@ -40,7 +40,8 @@ fn tick() {
 
     looked_at = reading.clock
     now = read_clocks()
-    if now.is_ahead_of(reading) { return }  // It jumped while the change waited.
+    if now.is_ahead_of(reading) { return }                 // It jumped while the change waited.
+    if now.clock < tx.now - longest_standstill { return }  // It was set back as the change began.
 
     // Agents can't report during an outage, so they get the whole time again after one.
     if serving_for >= report_time { state.requeue_unreported(looked_at) }

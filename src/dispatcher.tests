@@ -57,3 +57,15 @@ test "a change that waits past a run's deadline doesn't overtake the reports beh
     expect slots_given() == if since_end == 59 { 1 } else { 2 }
   })
 }
+
+test "a clock that's set back by over a minute as the change begins puts its slots off by a look" {
+  with_one_test(() => {
+    (now, step) = (Clock.now(), each(60s, 61s))
+    Clock.jump_after(0s, -step)
+    for _ in ["the look", "tx.now"] { Clock.now.answer_next(now) }
+    tick()
+    expect slots_given() == if step == 60s { 1 } else { 0 }
+    tick()
+    expect slots_given() == 1
+  })
+}

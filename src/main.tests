@@ -412,6 +412,21 @@ test "a slot goes by the clock as it is, though a change was saved while that wa
   })
 }
 
+test "a clock that's set back delays no slot on free links, whatever the store's time does" {
+  with_settled_server(() => {
+    since = checkpoint()
+    step = each(1s, 31s, 59s, 60s, 61s, 62s, 1h)
+    for i in 0..each(1, 2) {
+      expect send("ann", "ROUTE c d link-{i}") == "OK"
+      move_clock(-step)
+    }
+
+    expect send("ann", "QUEUE t a b 10") == "OK 1"
+    expect run_within(3).test == 1
+    expect since.log_lines().all(line => line.contains("the clock has been set back"))
+  })
+}
+
 test "no slot is sent while it can't be saved" {
   with_server(() => {
     make_ready("a")

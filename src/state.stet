@@ -20,6 +20,9 @@ const max_tests = 100_000  // This includes the results that await an archive.
 // How long after a slot's end its reports may come.
 pub const report_time = 60s
 
+// The store's time, tx.now, stands still while the clock is set back by up to this much.
+pub const longest_standstill = 60s
+
 pub data TestIndexes {
   label: store.Index<Name>,
   stage: store.Index<Text>,

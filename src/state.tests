@@ -317,6 +317,25 @@ test "a reservation can't be taken early, removed, or replaced by a slot that ov
   expect not may_replace(held, none, at(12))
 }
 
+test "a new slot can't start in the past" {
+  expect is_allowed(14, state => state.force_start(["x"]))
+  expect not is_allowed(15, state => state.force_start(["x"]))
+}
+
+test "a slot can't start in the past on sites and links that were never reserved" {
+  now = each(14, 15)
+  expect (now == 14) == is_allowed(now, state => {
+    state.add_test("e f y", 10)
+    state.dispatch(sites("e f"), at(12))
+  })
+}
+
+test "a slot may only start before its change's time by as much as the clock was set back" {
+  (clock, now) = (each(14, 15), each(15, 73, 74))
+  Clock.now.answer_next(at(clock))
+  expect is_allowed(now, state => state.force_start(["x"])) == (clock == 14 and now <= 73)
+}
+
 test "a test can't start without reserving its links" {
   expect not is_allowed(12, state => state.force_start([]))
 }

@@ -20,6 +20,17 @@ pub State is saved_state.Stored {
       tx.keeps_rule("a new slot has both sites and every link reserved", slots_are_reserved)
     proved require kept_slots_are_reserved
 
+    // The clock is only behind tx.now if it was set back. This rule can't be proved, since the
+    // clock may then move past a slot's start while the change runs.
+    slots_are_ahead = after.gives_no_slot_before(min(Clock.now(), tx.now), before)
+    tx.guard_rule("a new slot doesn't start in the past", slots_are_ahead)
+
+    // This much holds however the clock moves, since a slot starts over a second after it's given.
+    slots_are_recent = after.gives_no_slot_before(tx.now - longest_standstill + 1s, before)
+    kept_slots_are_recent =
+      tx.keeps_rule("a new slot starts at most 59 seconds before its change", slots_are_recent)
+    proved require kept_slots_are_recent
+
     slots_fit_orders = after.tests.all_changes(
       before.tests,
       (_, earlier, later) => after.fits_new_slot(earlier, later),
@@ -151,6 +162,18 @@ fn new_run(earlier: Test?, later: Test) -> Run? {
   is_old =
     earlier?.stage is some(:running(same)) and same.slot == run.slot and same.links == run.links
   if is_old { none } else { run }
+}
+
+fn State.gives_no_slot_before(self, time: Moment, before: State) -> Bool {
+  @calendar.latest.all_changes(before.calendar.latest, (_, _, later) => {
+    reservation = later else return true
+    time <= reservation.slot.start
+  })
+    and @tests.all_changes(before.tests, (_, earlier, later) => {
+      test = later else return true
+      run = new_run(earlier, test) else return true
+      time <= run.slot.start
+    })
 }
 
 fn State.fits_new_slot(self, earlier: Test?, later: Test?) -> Bool {
