@@ -10,7 +10,7 @@ import ./state { State, database, save }
 pub fn respond(session: Session, words: [Str]) -> Text {
   // An agent only speaks for its own site.
   claim before State.add_report(_, _, report, _) { report.site == session.site }
-  claim before State.abandon(_, _, site, _, _) { site == session.site }
+  claim before State.fail_attempt(_, _, site, _, _) { site == session.site }
 
   match words {
     ["READY"] => Presence.set_ready(session.site, session.id, true)
@@ -31,7 +31,7 @@ pub fn respond(session: Session, words: [Str]) -> Text {
     }
     ["FAIL", test, number] => {
       (id, attempt) = (parse_test_id(test), parse_number(number))
-      save((state, tx) => state.abandon(id, session.site, attempt, tx.now))
+      save((state, tx) => state.fail_attempt(id, session.site, attempt, tx.now))
     }
     else => fail Rejection.unknown
   }

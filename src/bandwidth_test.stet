@@ -184,7 +184,7 @@ fn Test.reconcile(edit self, back: Moment) {
 }
 
 // One end couldn't run this attempt, so there's no point in waiting for reports.
-pub fn Test.abandon(edit self, site: Site, attempt: Int, back: Moment) {
+pub fn Test.fail_attempt(edit self, site: Site, attempt: Int, back: Moment) {
   claim succeeds == (old self).is_being_run_by(site, attempt)
   claim if succeeds { @is_requeued(old self, :failed, back) } else { self == old self }
 

@@ -37,7 +37,7 @@ claim never uses State.remove_route except [engineer.respond]
 claim never uses State.queue except [engineer.respond]
 claim never uses State.cancel except [engineer.respond]
 claim never uses State.add_report except [agent.respond]
-claim never uses State.abandon except [agent.respond]
+claim never uses State.fail_attempt except [agent.respond]
 claim never uses State.confirm except [archive.respond]
 claim never uses engineer.respond except [talk.handle_connection]
 claim never uses agent.respond except [talk.handle_connection]

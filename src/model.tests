@@ -244,7 +244,7 @@ fn take_step(edit real: State, step: Step, model: Model) {
       ms = 1_000 * (real.tests.get(TestId(id))?.order.seconds else 1)
       _ = real.add_report(TestId(id), Report { site, attempt, bytes, ms }, now)
     }
-    :give_up(id, site, attempt) => real.abandon(TestId(id), site, attempt, now)
+    :give_up(id, site, attempt) => real.fail_attempt(TestId(id), site, attempt, now)
   }
 }
 

@@ -193,7 +193,7 @@ pub fn State.add_report(edit self, id: TestId, report: Report, now: Moment) -> S
   test.stage
 }
 
-pub fn State.abandon(edit self, id: TestId, site: Site, attempt: Int, now: Moment) {
+pub fn State.fail_attempt(edit self, id: TestId, site: Site, attempt: Int, now: Moment) {
   claim identical(self, State { ..old self, tests: @tests })
   claim @tests.differs_only_at(old @tests, id)
 
@@ -208,7 +208,9 @@ pub fn State.abandon(edit self, id: TestId, site: Site, attempt: Int, now: Momen
   }
 
   back = @back_of_queue(now)
-  if not @tests.update(id, test => test.abandon(site, attempt, back)) { fail Rejection.missing }
+  if not @tests.update(id, test => test.fail_attempt(site, attempt, back)) {
+    fail Rejection.missing
+  }
 }
 
 pub fn State.requeue_unreported(edit self, now: Moment) {

@@ -64,7 +64,7 @@ test "a replaced route applies from the next slot on, and a slot keeps the links
   state.add_test("c d x", 10)
   expect state.started("c d", 11) == []
 
-  state.abandon(TestId(1), "a", 1, at(11))
+  state.fail_attempt(TestId(1), "a", 1, at(11))
   state.add_test("e f y", 10, 11)
   expect state.started("a b c d e f", 12) == [2, 1]
 }
@@ -77,7 +77,12 @@ test "a site has nothing to do once it has reported, or the run is requeued or c
   expect state.assignment("a", at(5)) is none
   expect state.assignment("b", at(5))?.peer == "a"
 
-  if each(true, false) { state.cancel(TestId(1)) } else { state.abandon(TestId(1), "a", 1, at(5)) }
+  if each(true, false) {
+    state.cancel(TestId(1))
+  } else {
+    state.fail_attempt(TestId(1), "a", 1, at(5))
+  }
+
   expect state.assignment("b", at(5)) is none
 }
 
@@ -139,7 +144,7 @@ test "a requeued test goes behind one that was queued at the same moment, or by 
   expect state.started("a b", 0) == [1]
   state.add_test("a b x", 10, each(72, 9_000))
   match each("failed", "inconsistent", "unreported") {
-    "failed" => state.abandon(TestId(1), "a", 1, at(72))
+    "failed" => state.fail_attempt(TestId(1), "a", 1, at(72))
     "inconsistent" => for site in sites("a b") {
       _ = state.add_report(TestId(1), Report { site, attempt: 1, bytes: 0, ms: 10_000 }, at(72))
     }
@@ -391,7 +396,7 @@ test "a report can't be stored before its time has passed" {
 }
 
 test "an attempt's number can't be used again" {
-  expect is_allowed(5, state => state.abandon(TestId(1), "a", 1, at(5)))
+  expect is_allowed(5, state => state.fail_attempt(TestId(1), "a", 1, at(5)))
   expect not is_allowed(5, state => {
     state.tests.put(TestId(1), Test(state.test(TestId(1)).order, at(5)))
   })
