@@ -7,6 +7,7 @@ import ./reports { Fault, Report }
 
 pub type TestId = distinct Int  // These count from 1, and aren't used again.
 pub type Seconds = Int where 1 <= it <= 86_400
+pub type Tries = Int where 1 <= it <= 9
 
 // What an engineer asked for. The label lets them repeat a request without queueing it twice.
 pub data Order { label: Name, sender: Site, receiver: Site, seconds: Seconds }

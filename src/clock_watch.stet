@@ -22,7 +22,7 @@ spec fn Reading.lead_micros(self) -> Int {
   @clock.micros() - (@real - MonotonicTime.distant_past()).micros()
 }
 
-pub shared port ClockWatch = Watch { look }
+pub shared port ClockWatch = Watch { look, believed }
 
 data Doubt { before_first_step: Reading, last_step: MonotonicTime }
 
@@ -86,6 +86,11 @@ pub fn Watch.look(edit self, now: Reading) -> Finding {
 
   @doubt = none
   if is_ahead { :believed } else { :came_back }
+}
+
+// Returns the last look's reading, unless the clock is in doubt.
+pub fn Watch.believed(self) -> Reading? {
+  if @doubt is none { @last_look } else { none }
 }
 
 // This is the last reading that was believed.

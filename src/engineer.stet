@@ -1,10 +1,12 @@
 // The commands that engineers send.
-import ./bandwidth_test { Order, Seconds, TestId }
-import ./names { Site }
+import ./bandwidth_test { Order, Seconds, TestId, Tries }
+import ./clock_watch { ClockWatch, read_clocks }
+import ./names { Name, Site }
 import ./presence { Presence }
 import ./protocol { describe, lines_per_page, listing, parse_name, parse_number, parse_test_id }
 import ./rejection { Rejection }
 import ./routes { Route }
+import ./series { Period, Plan }
 import ./state { database, save }
 
 // Returns the reply.
@@ -24,15 +26,7 @@ pub fn respond(words: [Str]) -> Text {
     ["ROUTES"] => list_routes(none)
     ["ROUTES", from, to] => list_routes((parse_name(from), parse_name(to)))
     ["QUEUE", label, from, to, seconds] => {
-      (sender, receiver) = (parse_name(from), parse_name(to))
-      if sender == receiver { fail Rejection.bad }
-      order = Order {
-        label: parse_name(label),
-        sender,
-        receiver,
-        seconds: Seconds.of(parse_number(seconds)) else fail Rejection.bad,
-      }
-
+      order = parse_order(label, from, to, seconds)
       id = save((state, tx) => state.queue(order, tx.now))
       "OK {id}"
     }
@@ -47,9 +41,52 @@ pub fn respond(words: [Str]) -> Text {
     }
     ["TESTS"] => list_tests(none)
     ["TESTS", after] => list_tests(parse_test_id(after))
+    ["REPEAT", name, from, to, seconds, period, offset, tries] => {
+      order = parse_order(name, from, to, seconds)
+      add_series(parse_name(name), parse_plan(order, period, offset, tries))
+      "OK"
+    }
+    ["STOP", word] => {
+      name = parse_name(word)
+      save((state, _) => state.stop_series(name))
+      "OK"
+    }
+    ["SERIES"] => list_series(none)
+    ["SERIES", after] => list_series(parse_name(after))
     ["SITES"] => listing(Presence.ready_sites().keys().sorted().map(site => "{site}"))
     else => fail Rejection.unknown
   }
+}
+
+fn parse_order(label: Str, from: Str, to: Str, seconds: Str) -> Order {
+  (sender, receiver) = (parse_name(from), parse_name(to))
+  if sender == receiver { fail Rejection.bad }
+  Order {
+    label: parse_name(label),
+    sender,
+    receiver,
+    seconds: Seconds.of(parse_number(seconds)) else fail Rejection.bad,
+  }
+}
+
+fn parse_plan(order: Order, period_word: Str, offset_word: Str, tries_word: Str) -> Plan {
+  Order { sender, receiver, seconds, .. } = order
+  period = Period.of(parse_number(period_word)) else fail Rejection.bad
+  offset = parse_number(offset_word)
+  tries = Tries.of(parse_number(tries_word)) else fail Rejection.bad
+  if period < seconds + 2 or offset >= period { fail Rejection.bad }
+  Plan { sender, receiver, seconds, period, offset, tries }
+}
+
+// A series that's saved by a clock that has jumped would have no round until that time really came.
+// So this also refuses a jump that the dispatcher has yet to see.
+fn add_series(name: Name, plan: Plan) {
+  believed = ClockWatch.believed()
+  save((state, _) => {
+    now = read_clocks()
+    is_steady = believed is some(reading) and not now.is_ahead_of(reading)
+    state.add_series(name, plan, if is_steady { now.clock } else { none })
+  })
 }
 
 fn list_routes(after: (Site, Site)?) -> Text {
@@ -60,4 +97,13 @@ fn list_routes(after: (Site, Site)?) -> Text {
 fn list_tests(after: TestId?) -> Text {
   page = database.state().tests.all().after(after).limit(lines_per_page).to_list()
   listing(page.map(((id, test)) => describe(id, test)))
+}
+
+fn list_series(after: Name?) -> Text {
+  page = database.state().series.all().after(after).limit(lines_per_page).to_list()
+  listing(page.map(((name, row)) => {
+    Plan { sender, receiver, seconds, period, offset, tries } = row.plan
+    progress = "{row.next_due} {row.queued} {row.skipped}"
+    "{name} {sender} {receiver} {seconds} {period} {offset} {tries} {progress}"
+  }))
 }

@@ -36,6 +36,8 @@ claim never uses State.load_route except [engineer.respond]
 claim never uses State.remove_route except [engineer.respond]
 claim never uses State.queue except [engineer.respond]
 claim never uses State.cancel except [engineer.respond]
+claim never uses State.add_series except [engineer.respond]
+claim never uses State.stop_series except [engineer.respond]
 claim never uses State.add_report except [agent.respond]
 claim never uses State.fail_attempt except [agent.respond]
 claim never uses State.confirm except [archive.respond]

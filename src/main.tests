@@ -83,6 +83,10 @@ const commands: List<(Text, callers.Role, Text)> = [
   ("SHOW 1", :engineer, "ERR missing"),
   ("TESTS", :engineer, "OK 0"),
   ("TESTS 1", :engineer, "OK 0"),
+  ("REPEAT m a b 10 100 0 2", :engineer, "ERR noroute"),
+  ("STOP m", :engineer, "ERR missing"),
+  ("SERIES", :engineer, "OK 0"),
+  ("SERIES m", :engineer, "OK 0"),
   ("SITES", :engineer, "OK 0"),
   ("READY", :agent, "OK"),
   ("PAUSE", :agent, "OK"),
@@ -991,6 +995,98 @@ test "a result is offered, through restarts, until an archive confirms it" {
   })
 }
 
+// ## Series
+
+const the_series = "REPEAT m a b 10 100 0 2"
+
+// Begins on a settled server five seconds before t, which is a multiple of 100.
+fn before_due_time(scenario: fn(Int)) {
+  with_settled_server(() => {
+    t = (current_second() + 6).round_up(100)
+    idle_until(t - 5)
+    scenario(t)
+  })
+}
+
+// Waits, while Ann, a and b keep their connections alive. No RUN line may have come by then.
+fn idle_until(second: Int) {
+  while current_second() < second {
+    wait_until(min(second, current_second() + 20))
+    expect send("ann", "PING") == "OK"
+    expect_no_run()
+  }
+}
+
+test "a series is saved once however often it's sent, and keeps its route until it's stopped" {
+  before_due_time(t => {
+    for _ in 0..2 { expect send("ann", the_series) == "OK" }
+    expect send("ann", "REPEAT m a b 10 100 0 3") == "ERR conflict"
+    for rest in ["11 0 2", "100 100 2", "100 0 0", "100 0 10"] {
+      expect send("ann", "REPEAT n a b 10 {rest}") == "ERR bad"
+    }
+
+    expect send("ann", "QUEUE m@1 a b 10") == "ERR bad"
+    expect send("ann", "REPEAT n b a 10 100 0 2") == "ERR noroute"
+    expect send("ann", "REPEAT n a b 10 100 30 2") == "OK"
+    expect page("ann", "SERIES m") == ["n a b 10 100 30 2 {t + 30} 0 0"]
+    for name in ["m", "n"] {
+      expect send("ann", "UNROUTE a b") == "ERR used"
+      expect send("ann", "STOP {name}") == "OK"
+    }
+
+    expect send("ann", "UNROUTE a b") == "OK"
+    expect send("ann", "STOP m") == "ERR missing"
+  })
+}
+
+test "a series' arguments are checked up to their exact limits" {
+  with_server(() => {
+    expect send("ann", "ROUTE a b x") == "OK"
+    expect send("ann", "REPEAT m a b 1 3 0 1") == "OK"
+    expect send("ann", "REPEAT n a b 86400 2678400 2678399 9") == "OK"
+    for line in [
+      "REPEAT m@1 a b 10 100 0 2",
+      "REPEAT m a a 10 100 0 2",
+      "REPEAT m a b 0 100 0 2",
+      "REPEAT m a b 86401 100000 0 2",
+      "REPEAT m a b 10 2678401 0 2",
+      "REPEAT m a b 10 0 0 2",
+      "REPEAT m a b 10 100 -1 2",
+      "REPEAT m a b 10 100 {Int.max_value()} 2",
+      "STOP M",
+      "SERIES M",
+    ] {
+      expect send("ann", line) == "ERR bad"
+    }
+  })
+}
+
+test "a route can't be removed from under a series, even as that series is saved" {
+  with_server(() => {
+    sign_in("bob")
+    expect send("ann", "ROUTE a b x") == "OK"
+    replies = simulate(only: [], () => {
+      tasks.all(() => send("ann", the_series), () => send("bob", "UNROUTE a b"))
+    })
+
+    expect replies is ("OK", "ERR used") | ("ERR noroute", "OK")
+  })
+}
+
+test "no series is saved by a clock that has jumped, even before the next look at it" {
+  before_due_time(t => {
+    wait_until(t - 4)
+    wait(100ms)
+    since = checkpoint()
+    move_clock(year)
+    expect send("ann", the_series) == "ERR doubt"
+    expect not since.was_logged("the clock is in doubt")
+    move_clock(-year)
+    expect send("ann", the_series) == "OK"
+    expect page("ann", "SERIES") == ["m a b 10 100 0 2 {t} 0 0"]
+  })
+}
+
 // ## Listings
 
 // Sends the lines all at once, and returns a reply for each.
@@ -1054,6 +1150,19 @@ test "the pages of TESTS give each test once, in order" {
     expect send("ann", "CANCEL 100") == "OK"
     expect page("ann", "TESTS 100") == pages[1]
     expect page("ann", "TESTS {Int.max_value()}") == []
+  })
+}
+
+test "the pages of SERIES give each series once, by name" {
+  with_server(() => {
+    expect send("ann", "ROUTE a b x") == "OK"
+    names = List.filled_by(250, i => "s{i}")
+    requests = names.map(name => "REPEAT {name} a b 10 100 0 2")
+    expect send_all("ann", requests).all(reply => reply == "OK")
+
+    pages = all_pages("SERIES", 1)
+    expect pages.map(lines => lines.size) == [100, 100, 50, 0]
+    expect pages.flat_map(lines => lines.map(line => "{line.cut(' ').0}")) == names.sorted()
   })
 }
 

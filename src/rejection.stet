@@ -5,12 +5,13 @@ pub type Rejection =
   | later       // Too many wrong tokens have come from this address.
   | bad         // An argument is malformed or out of range.
   | noroute     // No route is loaded from the first site to the second.
-  | used        // A test still needs the route.
-  | missing     // There's no such test.
-  | conflict    // Another test has that label, or the site has already made another report.
+  | used        // A test or a series still needs the route.
+  | missing     // There's no such test or series.
+  | conflict    // The label or the series' name is taken, or the site has made another report.
   | complete    // The test is complete, so only an archive can remove it.
   | unfinished  // The test has no result yet.
   | foreign     // The agent's site isn't one of the test's.
   | stale       // That attempt was requeued, or never began.
   | early       // The slot hasn't started, or the report is of over a second more than has passed.
-  | full        // The server holds as many routes or tests as it may.
+  | full        // The server holds as many routes, tests or series as it may.
+  | doubt       // The clock is in doubt, so the server can't tell when a series would begin.

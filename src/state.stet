@@ -1,5 +1,5 @@
 // The stored data, and the changes that clients make to it.
-part state_rules, scheduler
+part state_rules, state_series, scheduler
 
 import server/rules
 import server/saved_state
@@ -11,6 +11,7 @@ import ./rejection { Rejection }
 import ./release { Release }
 import ./reports { Report }
 import ./routes { Route }
+import ./series { Plan, Series }
 import ./waitlist { Waitlist }
 
 const max_routes = 100_000
@@ -39,9 +40,18 @@ pub TestIndexes is store.Indexes<TestId, Test> {
   }
 }
 
+pub data SeriesIndexes { route: store.Index<(Site, Site)> }
+
+pub SeriesIndexes is store.Indexes<Name, Series> {
+  fn add_keys(edit self, _name: Name, row: Series) {
+    @route.add((row.plan.sender, row.plan.receiver))
+  }
+}
+
 pub type State {
   pub readonly routes: store.Table<(Site, Site), Route> = store.Table(),
   pub readonly tests: store.Table<TestId, Test, store.InMemory, TestIndexes> = store.Table(),
+  pub readonly series: store.Table<Name, Series, store.InMemory, SeriesIndexes> = store.Table(),
   calendar: Calendar = Calendar(),
   tests_ever_queued: Int = 0,
   last_release: Release = Release(),
@@ -80,6 +90,9 @@ spec fn State.needs_route(self, sender: Site, receiver: Site) -> Bool {
       and test.order.sender == sender
       and test.order.receiver == receiver
   }
+    or any name: Name {
+      @series.row(name)?.plan is some(plan) and plan.sender == sender and plan.receiver == receiver
+    }
 }
 
 pub fn State.remove_route(edit self, sender: Site, receiver: Site) {
@@ -91,6 +104,7 @@ pub fn State.remove_route(edit self, sender: Site, receiver: Site) {
 
   if not @routes.has((sender, receiver)) { fail Rejection.noroute }
   if @tests.count_by(it => it.route, (sender, receiver)) > 0 { fail Rejection.used }
+  if @series.count_by(it => it.route, (sender, receiver)) > 0 { fail Rejection.used }
   @routes.remove((sender, receiver))
 }
 

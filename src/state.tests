@@ -273,6 +273,27 @@ test "a full table of routes takes no more, but a route can still be replaced" {
   state.load_route(Route { sender: "a", receiver: "0", links: ["y"] })
 }
 
+const every_100 = Plan { sender: "a", receiver: "b", seconds: 10, period: 100, offset: 0, tries: 2 }
+
+fn with_one_route() -> State {
+  var state = State.new()
+  state.load_route(Route { sender: "a", receiver: "b", links: ["x"] })
+  state
+}
+
+test "there's room for 10,000 series, and a series' refusals come in order" {
+  var state = with_one_route()
+  for i in 0..10_000 { state.add_series(name("{i}"), every_100, at(0)) }
+
+  state.add_series("0", every_100, none)
+  expect state.add_series("0", Plan { ..every_100, receiver: "c" }, none) fails :conflict
+  expect state.add_series("m", Plan { ..every_100, receiver: "c" }, none) fails :noroute
+  expect state.add_series("m", every_100, none) fails :full
+  state.stop_series("0")
+  expect state.add_series("m", every_100, none) fails :doubt
+  state.add_series("m", every_100, at(0))
+}
+
 test "when results pile up, new tests are refused until an archive confirms some" {
   set_time_limit(120s)
   var state = State.new()
