@@ -1,7 +1,7 @@
 // One bandwidth test, from the time that it's queued until it has a result. Other modules can't
 // write its fields.
 import server/store
-import ./names { Link, Name, Site }
+import ./names { Label, Link, Name, Site }
 import ./rejection { Rejection }
 import ./reports { Fault, Report }
 
@@ -9,9 +9,17 @@ pub type TestId = distinct Int  // These count from 1, and aren't used again.
 pub type Seconds = Int where 1 <= it <= 86_400
 pub type Tries = Int where 1 <= it <= 9
 
+// A test's part in a series. It has its own limit of tries, since it can outlive the series.
+pub data Round { series: Name, due: Int, tries: Tries }
+
 // What an engineer asked for. The label lets them repeat a request without queueing it twice.
-pub data Order { label: Name, sender: Site, receiver: Site, seconds: Seconds }
-  where sender != receiver
+pub data Order {
+  label: Label,
+  sender: Site,
+  receiver: Site,
+  seconds: Seconds,
+  round: Round? = none,
+} where sender != receiver
 
 // A slot includes its start, and not its end.
 pub data Slot { start: Moment, end: Moment } where start < end

@@ -1,6 +1,6 @@
-// The background task that gives out slots, and requeues the runs that weren't reported. Slots are
-// in whole seconds, so it looks once a second, which also bounds its work however fast commands
-// arrive.
+// The background task that queues rounds, gives out slots, and times out the runs that weren't
+// reported. Slots are in whole seconds, so it looks once a second, which also bounds its work
+// however fast commands arrive.
 import tasks
 import ./clock_watch { ClockWatch, Finding, Reading, read_clocks }
 import ./presence { Presence }
@@ -47,7 +47,9 @@ fn tick() {
     if serving_for >= report_time { state.requeue_unreported(looked_at) }
 
     // After the clock is set back, tx.now can stay ahead of it for up to a minute.
-    state.dispatch(ready, min(now.clock, tx.now))
+    current = min(now.clock, tx.now)
+    state.queue_rounds(current)
+    state.dispatch(ready, current)
   })
 }
 

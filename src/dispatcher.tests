@@ -7,6 +7,7 @@ import ./bandwidth_test { Order, TestId }
 import ./clock_watch { Watch }
 import ./presence { Agents }
 import ./routes { Route }
+import ./series { Plan }
 import ./state { database }
 import ./uptime { Stopwatch }
 
@@ -41,6 +42,17 @@ test "no slot is given by a clock that jumps while the change waits" {
     jump = each(60s, 61s)
     tick_with_late_change(jump)
     expect slots_given() == if jump == 60s { 1 } else { 0 }
+  })
+}
+
+test "no round is counted by a clock that jumps while the change waits" {
+  with_one_test(() => {
+    plan = Plan { sender: "a", receiver: "b", seconds: 1, period: 3, offset: 0, tries: 1 }
+    save((state, tx) => state.add_series("m", plan, tx.now))
+    saved = database.state().series.get("m")
+    jump = each(60s, 61s)
+    tick_with_late_change(jump)
+    expect (database.state().series.get("m") == saved) == (jump == 61s)
   })
 }
 

@@ -17,6 +17,7 @@ import ./dispatcher
 import ./engineer
 import ./presence { Agents, Presence }
 import ./release { Release }
+import ./series { Series }
 import ./state { State, database }
 import ./talk
 import ./uptime { Stopwatch, Uptime }
@@ -31,10 +32,14 @@ claim never uses State.dispatch except [dispatcher.tick]
 // Only the dispatcher times a run out, since it allows for the server's own outages.
 claim never uses State.requeue_unreported except [dispatcher.tick]
 
+// Only the dispatcher queues or skips a round, since it allows for a clock that's in doubt.
+claim never uses Series.count_rounds except [dispatcher.tick]
+
 // Each change belongs to one role, whose commands are only reached by signing in.
 claim never uses State.load_route except [engineer.respond]
 claim never uses State.remove_route except [engineer.respond]
 claim never uses State.queue except [engineer.respond]
+claim never uses State.enqueue except [State.queue, State.queue_rounds]
 claim never uses State.cancel except [engineer.respond]
 claim never uses State.add_series except [engineer.respond]
 claim never uses State.stop_series except [engineer.respond]

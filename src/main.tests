@@ -1087,6 +1087,135 @@ test "no series is saved by a clock that has jumped, even before the next look a
   })
 }
 
+// ## Rounds
+
+// Returns how the line of a series ends: its next due time, and its rounds queued and skipped.
+fn progress_of(name: Str) -> Text {
+  lines = page("ann", "SERIES")
+  line = lines.first_where(it => it.starts_with("{name} ")) else panic("no such series")
+  line.words().list()[7..].join(" ")
+}
+
+// Waits for both agents to be sent this attempt.
+fn expect_run(id: Int, attempt: Int) -> Assignment {
+  run = assignment("a")
+  expect (run.test, run.attempt) == (id, attempt)
+  expect assignment("b") == Assignment { ..run, part: "receive a" }
+  run
+}
+
+test "a round is run when it's due, and the next doesn't wait for the archive" {
+  before_due_time(t => {
+    expect send("ann", the_series) == "OK"
+    expect page("ann", "SERIES") == ["m a b 10 100 0 2 {t} 0 0"]
+    expect page("ann", "TESTS") == []
+    run = expect_run(1, 1)
+    expect current_second() == t
+
+    idle_until(run.end)
+    expect send("a", "REPORT 1 1 1000 10000") == "OK running"
+    expect send("b", "REPORT 1 1 1000 10000") == "OK complete"
+    sign_in("vault")
+    expect page("vault", "RESULTS")
+      == ["1 m@{t} a b 10 complete 1 {run.start} {run.end} 1000 10000 1000 10000 x"]
+
+    wait_until(t + 102)
+    expect send("ann", "SHOW 2").starts_with("OK 2 m@{t + 100} a b 10 ")
+    expect send("ann", the_series) == "OK"
+    expect progress_of("m") == "{t + 200} 2 0"
+  })
+}
+
+test "rounds are skipped while one is unfinished, and canceling that leaves its series" {
+  before_due_time(t => {
+    expect send("ann", the_series) == "OK"
+    expect send("b", "PAUSE") == "OK"
+    idle_until(t + 350)
+    expect page("ann", "TESTS") == ["1 m@{t} a b 10 waiting 0"]
+    expect progress_of("m") == "{t + 400} 1 3"
+
+    expect send("ann", "CANCEL 1") == "OK"
+    idle_until(t + 402)
+    expect page("ann", "TESTS") == ["2 m@{t + 400} a b 10 waiting 0"]
+    expect progress_of("m") == "{t + 500} 2 3"
+  })
+}
+
+test "only the latest round is queued after an outage, and no restart or step back repeats it" {
+  before_due_time(t => {
+    expect send("ann", the_series) == "OK"
+    wait_until(t - 2)
+    for back_at in [t + 250, t + 254] {
+      scenarios.kill()
+      wait_until(back_at)
+      start([])
+      for name in ["ann", "a", "b"] { reconnect(name) }
+      wait_until(back_at + 2)
+      expect page("ann", "TESTS") == ["1 m@{t + 200} a b 10 waiting 0"]
+      expect progress_of("m") == "{t + 300} 1 2"
+    }
+
+    expect send("ann", "CANCEL 1") == "OK"
+    wait_until(t + 260)
+    move_clock(-200s)
+    idle_until(t + 299)
+    expect page("ann", "TESTS") == [] and progress_of("m") == "{t + 300} 1 2"
+    idle_until(t + 301)
+    expect page("ann", "TESTS") == ["2 m@{t + 300} a b 10 waiting 0"]
+  })
+}
+
+test "no round is queued or skipped while the clock is in doubt" {
+  before_due_time(t => {
+    expect send("ann", the_series) == "OK"
+    wait_until(t - 2)
+    move_clock(year)
+    wait(10s)
+    expect send("ann", the_series) == "OK"
+    expect send("ann", "REPEAT n a b 10 100 0 2") == "ERR doubt"
+    expect page("ann", "TESTS") == [] and progress_of("m") == "{t} 0 0"
+
+    idle_until(t + 148 + year.seconds())
+    move_clock(-year)
+    wait(3s)
+    expect page("ann", "TESTS") is [line] and line.starts_with("1 m@{t + 100} ")
+    expect progress_of("m") == "{t + 200} 1 1"
+  })
+}
+
+test "rounds go by name, and one that outlives its series holds up another of that name" {
+  before_due_time(t => {
+    expect send("b", "PAUSE") == "OK"
+    for name in ["b", "a"] { expect send("ann", "REPEAT {name} a b 10 100 0 2") == "OK" }
+    expect send("ann", "QUEUE a a b 10") == "OK 1"
+    idle_until(t + 2)
+    tests: List<Text> = [
+      "1 a a b 10 waiting 0",
+      "2 a@{t} a b 10 waiting 0",
+      "3 b@{t} a b 10 waiting 0",
+    ]
+    expect page("ann", "TESTS") == tests
+
+    idle_until(t + 10)
+    expect send("ann", "STOP a") == "OK"
+    expect page("ann", "TESTS") == tests
+    expect send("ann", "REPEAT a a b 10 100 0 2") == "OK"
+    idle_until(t + 102)
+    expect page("ann", "TESTS") == tests
+    expect progress_of("a") == "{t + 200} 0 1" and progress_of("b") == "{t + 200} 1 1"
+  })
+}
+
+test "a round of the longest name is queued, and survives a restart" {
+  before_due_time(t => {
+    name = "m".repeat(64)
+    expect send("ann", "REPEAT {name} a b 10 100 0 2") == "OK"
+    _ = expect_run(1, 1)
+    restart_after_power_loss()
+    expect send("ann", "SHOW 1").starts_with("OK 1 {name}@{t} a b 10 running 1 ")
+  })
+}
+
 // ## Listings
 
 // Sends the lines all at once, and returns a reply for each.
@@ -1271,5 +1400,27 @@ test "whatever fails as a CONFIRM and a CANCEL race, only the tests that they na
     }
 
     expect page("ann", "TESTS") == tests[2..]
+  })
+}
+
+test "whatever fails as a series is saved and comes due, each round is counted once" {
+  with_server(() => {
+    expect send("ann", "ROUTE a b x") == "OK"
+    t = current_second() + 3
+    reply = simulate(() => {
+      answer = send("ann", "REPEAT m a b 10 1000 {t % 1_000} 2")
+      wait_until(t + 1)
+      answer
+    })
+
+    restart_after_power_loss()
+    wait(2s)
+    match page("ann", "SERIES") {
+      [] => expect reply != "OK" and page("ann", "TESTS") == []
+      else => {
+        expect progress_of("m") == "{t + 1_000} 1 0"
+        expect page("ann", "TESTS") == ["1 m@{t} a b 10 waiting 0"]
+      }
+    }
   })
 }

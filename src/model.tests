@@ -209,7 +209,7 @@ fn Model.take_step(edit self, step: Step) {
 
 // What SHOW has to say.
 fn Job.line(self) -> Text {
-  Order { label, sender, receiver, seconds } = @order
+  Order { label, sender, receiver, seconds, .. } = @order
   head = "{@id} {label} {sender} {receiver} {seconds}"
   run = @booking else return "{head} waiting {@attempt} {@fault else ""}".trim_end()
   if not @is_complete() { return "{head} running {@attempt} {run.start} {run.end}" }

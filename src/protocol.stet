@@ -15,7 +15,7 @@ pub fn parse_test_id(word: Str) -> TestId { TestId(parse_number(word)) }
 pub fn slot_words(slot: Slot) -> Text { "{slot.start.seconds()} {slot.end.seconds()}" }
 
 pub fn describe(id: TestId, test: Test) -> Text {
-  Order { label, sender, receiver, seconds } = test.order
+  Order { label, sender, receiver, seconds, .. } = test.order
   detail: Text = match test.stage {
     :waiting(_) => if test.last_fault is some(fault) { " {fault.name}" } else { "" }
     :running(run) => " {slot_words(run.slot)}"

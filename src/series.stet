@@ -1,8 +1,8 @@
 // A standing series of tests, and when its rounds are due. Times here are Unix seconds. Other
 // modules can't write a series' fields.
 import server/store
-import ./bandwidth_test { Seconds, Tries }
-import ./names { Site }
+import ./bandwidth_test { Order, Round, Seconds, Tries }
+import ./names { Label, Name, Site }
 
 pub type Period = Int where 3 <= it <= 2_678_400
 
@@ -22,6 +22,12 @@ fn Plan.first_due_after(self, second: Int) -> Int {
   second - (second - @offset).floor_mod(@period) + @period
 }
 
+pub fn Plan.order_for(self, name: Name, due: Int) -> Order {
+  label = Label.of("{name}@{due}") else panic("a name and a time make a label")
+  round = Round { series: name, due, tries: @tries }
+  Order { label, sender: @sender, receiver: @receiver, seconds: @seconds, round }
+}
+
 pub type Series {
   pub readonly plan: Plan,
   pub readonly next_due: Int,  // of the first round that's neither queued nor skipped
@@ -33,4 +39,19 @@ pub Series is store.Row
 
 pub fn Series.new(plan: Plan, now: Moment) -> Series {
   Series { plan, next_due: plan.first_due_after(now.seconds()) }
+}
+
+// Counts each round that's due by this second. Only the latest can have been queued.
+pub fn Series.count_rounds(edit self, second: Int, is_latest_queued: Bool) {
+  require @next_due <= second
+
+  @skipped += (second - @next_due) / @plan.period
+  if is_latest_queued { @queued += 1 } else { @skipped += 1 }
+  @next_due = @latest_due(second) + @plan.period
+}
+
+pub fn Series.latest_due(self, second: Int) -> Int {
+  require @next_due <= second
+
+  second - (second - @next_due) % @plan.period
 }

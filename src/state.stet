@@ -6,7 +6,7 @@ import server/saved_state
 import server/store
 import ./bandwidth_test { Order, Run, Slot, Stage, Test, TestId }
 import ./calendar { Calendar, Reservation, Resource }
-import ./names { Name, Site }
+import ./names { Label, Name, Site }
 import ./rejection { Rejection }
 import ./release { Release }
 import ./reports { Report }
@@ -25,26 +25,31 @@ pub const report_time = 60s
 pub const longest_standstill = 60s
 
 pub data TestIndexes {
-  label: store.Index<Name>,
+  label: store.Index<Label>,
   stage: store.Index<Text>,
   route: store.Index<(Site, Site)>,        // the tests that still need each route
   waiting: store.Index<(Moment, TestId)>,  // the queue, from the longest wait to the shortest
+  round_of: store.Index<Name>,             // the unfinished round of each series
 }
 
 pub TestIndexes is store.Indexes<TestId, Test> {
   fn add_keys(edit self, id: TestId, test: Test) {
     @label.add_unique(test.order.label)
     @stage.add(test.stage.word())
-    if test.stage is not :complete(_) { @route.add((test.order.sender, test.order.receiver)) }
     if test.stage is :waiting(since) { @waiting.add((since, id)) }
+    if test.stage is not :complete(_) {
+      @route.add((test.order.sender, test.order.receiver))
+      if test.order.round is some(round) { @round_of.add_unique(round.series) }
+    }
   }
 }
 
-pub data SeriesIndexes { route: store.Index<(Site, Site)> }
+pub data SeriesIndexes { route: store.Index<(Site, Site)>, next_due: store.Index<Int> }
 
 pub SeriesIndexes is store.Indexes<Name, Series> {
   fn add_keys(edit self, _name: Name, row: Series) {
     @route.add((row.plan.sender, row.plan.receiver))
+    @next_due.add(row.next_due)
   }
 }
 
@@ -154,11 +159,17 @@ pub fn State.queue(edit self, order: Order, now: Moment) -> TestId {
   }
 
   if not @routes.has((order.sender, order.receiver)) { fail Rejection.noroute }
+  if not @has_room_for_test() { fail Rejection.full }
+  @enqueue(order, now)
+}
 
-  // Room for the result is taken now, so a run never has to be thrown away.
+// Room for the result is taken as a test is queued, so a run never has to be thrown away.
+fn State.has_room_for_test(self) -> Bool {
   unfinished = @tests.size() - @tests.count_by(it => it.stage, "complete")
-  if unfinished >= max_unfinished_tests or @tests.size() >= max_tests { fail Rejection.full }
+  unfinished < max_unfinished_tests and @tests.size() < max_tests
+}
 
+fn State.enqueue(edit self, order: Order, now: Moment) -> TestId {
   @tests_ever_queued += 1
   id = TestId(@tests_ever_queued)
   @tests.insert(id, Test(order, @back_of_queue(now)))

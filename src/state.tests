@@ -261,7 +261,72 @@ test "a stored report can be repeated after the clock is set back" {
   for second in [12, 3, 0] { expect state.report("a", 10_000, at(second)) == "running" }
 }
 
+// ## Rounds
+
+const every_100 = Plan { sender: "a", receiver: "b", seconds: 10, period: 100, offset: 0, tries: 2 }
+
+fn with_one_route() -> State {
+  var state = State.new()
+  state.load_route(Route { sender: "a", receiver: "b", links: ["x"] })
+  state
+}
+
+fn State.labels(self) -> Text {
+  @tests.all().values().map(test => "{test.order.label}").join(" ")
+}
+
+// Returns a series' next due time, and its counts of rounds queued and skipped.
+fn State.progress(self, called: Name) -> (Int, Int, Int) {
+  row = @series.get(called) else panic("no such series")
+  (row.next_due, row.queued, row.skipped)
+}
+
+test "a series begins with the first due second after it's saved" {
+  var state = with_one_route()
+  state.add_series("m", every_100, at(100) - 1us)
+  state.add_series("n", every_100, at(100))
+  state.queue_rounds(at(100) - 1us)
+  expect state.labels() == ""
+  state.queue_rounds(at(100))
+  expect state.labels() == "m@100" and state.progress("n") == (200, 0, 0)
+}
+
+test "after an outage, rounds go by their own due times, and behind every waiting test" {
+  var state = with_one_route()
+  state.add_series("a", Plan { ..every_100, offset: 10 }, at(0))
+  state.add_series("c", Plan { ..every_100, period: 20 }, at(0))
+  state.add_series("b", Plan { ..every_100, offset: 40 }, at(0))
+  state.add_series("d", Plan { ..every_100, offset: 90 }, at(0))
+  state.add_test("a b x", 10, 9_000)
+  state.queue_rounds(at(250))
+  expect state.labels() == "test-1 d@190 a@210 b@240 c@240"
+  expect state.tests.all_by(it => it.waiting).keys().map(id => Int(id)) == [1, 2, 3, 4, 5]
+}
+
+test "a round is skipped if a result has its label" {
+  var state = with_one_route()
+  state.add_series("m", every_100, at(0))
+  state.queue_rounds(at(100))
+  expect state.started("a b", 100) == [1]
+  state.complete(1, 112)
+
+  state.stop_series("m")
+  state.add_series("m", every_100, at(0))
+  state.queue_rounds(at(100))
+  expect state.labels() == "m@100" and state.progress("m") == (200, 0, 1)
+}
+
 // ## Limits
+
+test "the last room goes to the first round, and the others are skipped for good" {
+  var state = with_one_route()
+  for _ in 0..9_999 { state.add_test("a b x", 10) }
+  for called in sites("n m") { state.add_series(called, every_100, at(0)) }
+  state.queue_rounds(at(100))
+  state.cancel(TestId(1))
+  state.queue_rounds(at(101))
+  expect state.progress("m") == (200, 1, 0) and state.progress("n") == (200, 0, 1)
+}
 
 test "a full table of routes takes no more, but a route can still be replaced" {
   var state = State.new()
@@ -271,14 +336,6 @@ test "a full table of routes takes no more, but a route can still be replaced" {
 
   expect state.load_route(Route { sender: "a", receiver: "b", links: ["x"] }) fails :full
   state.load_route(Route { sender: "a", receiver: "0", links: ["y"] })
-}
-
-const every_100 = Plan { sender: "a", receiver: "b", seconds: 10, period: 100, offset: 0, tries: 2 }
-
-fn with_one_route() -> State {
-  var state = State.new()
-  state.load_route(Route { sender: "a", receiver: "b", links: ["x"] })
-  state
 }
 
 test "there's room for 10,000 series, and a series' refusals come in order" {
@@ -304,6 +361,9 @@ test "when results pile up, new tests are refused until an archive confirms some
   }
 
   expect state.add_test("a b x", 10) fails :full
+  state.add_series("m", every_100, at(0))
+  state.queue_rounds(at(100))
+  expect state.progress("m") == (200, 0, 1)
   expect state.results(2).map(result => Int(result.0)) == [1, 2]
   state.confirm(TestId(1))
   state.add_test("a b x", 10)

@@ -1,4 +1,4 @@
-// The changes to standing series.
+// The changes to standing series, and the rounds that they queue.
 part of state
 
 const max_series = 10_000
@@ -37,4 +37,25 @@ pub fn State.stop_series(edit self, name: Name) {
 
   if not @series.has(name) { fail Rejection.missing }
   @series.remove(name)
+}
+
+// Queues or skips each round that's due. They go by due time, and then by name.
+pub fn State.queue_rounds(edit self, now: Moment) {
+  second = now.seconds()
+  due = @series.all_by(it => it.next_due).through(second).to_list()
+  for (name, _) in due.sorted_by(((name, row)) => (row.latest_due(second), name[..])) {
+    @queue_latest_round(name, now)
+  }
+}
+
+// The test and its count are in one change, so no crash can separate them.
+fn State.queue_latest_round(edit self, name: Name, now: Moment) {
+  var row = @series.get(name) else panic("the series was just listed")
+  order = row.plan.order_for(name, row.latest_due(now.seconds()))
+  can_queue = @tests.count_by(it => it.round_of, name) == 0
+    and @tests.count_by(it => it.label, order.label) == 0
+    and @has_room_for_test()
+  if can_queue { _ = @enqueue(order, now) }
+  row.count_rounds(now.seconds(), can_queue)
+  @series.put(name, row)
 }
