@@ -34,14 +34,19 @@ pub data Run { slot: Slot, links: List<Link>, sent: Report? = none, received: Re
 
 pub data Outcome { slot: Slot, links: List<Link>, sent: Report, received: Report }
 
-// The queue is in order of `since`, which `State.back_of_queue` chooses.
-pub type Stage = waiting(since: Moment) | running(Run) | complete(Outcome)
+// The queue is in order of `since`, which `State.back_of_queue` chooses. An abandoned test keeps
+// its last run, with the reports that came.
+pub type Stage = waiting(since: Moment) | running(Run) | complete(Outcome) | abandoned(Run)
+
+// A finished test is a result, which only awaits an archive.
+pub fn Stage.is_finished(self) -> Bool { self is :complete(_) | :abandoned(_) }
 
 pub fn Stage.word(self) -> Str {
   match self {
     :waiting(_) => "waiting"
     :running(_) => "running"
     :complete(_) => "complete"
+    :abandoned(_) => "abandoned"
   }
 }
 
@@ -57,10 +62,10 @@ pub type Test {
       and is_from(outcome.received, @order.receiver, @attempt)
   }
   // No report is carried over from one attempt to the next.
-  claim if @stage is :running(run) and run.sent is some(sent) {
+  claim if @stage is :running(run) | :abandoned(run) and run.sent is some(sent) {
     is_from(sent, @order.sender, @attempt)
   }
-  claim if @stage is :running(run) and run.received is some(received) {
+  claim if @stage is :running(run) | :abandoned(run) and run.received is some(received) {
     is_from(received, @order.receiver, @attempt)
   }
 
@@ -84,19 +89,19 @@ pub fn Test.report_of(self, site: Site) -> Report? {
   is_sender = site == @order.sender
   match @stage {
     :waiting(_) => none
-    :running(run) => if is_sender { run.sent } else { run.received }
+    :running(run) | :abandoned(run) => if is_sender { run.sent } else { run.received }
     :complete(outcome) => if is_sender { outcome.sent } else { outcome.received }
   }
 }
 
-// Checks that this site has a part in this attempt, and that the attempt hasn't been requeued.
+// Checks that this site has a part in this attempt, and that the attempt hasn't ended in a fault.
 fn Test.check_attempt(self, site: Site, attempt: Int) {
   if site != @order.sender and site != @order.receiver { fail Rejection.foreign }
-  if attempt != @attempt or @stage is :waiting(_) { fail Rejection.stale }
+  if attempt != @attempt or @stage is :waiting(_) | :abandoned(_) { fail Rejection.stale }
 }
 
-// Takes one end's report. The second one completes the test, or sends it to the `back` of the
-// queue. Repeating a report changes nothing.
+// Takes one end's report. The second one completes the test, or ends the run in a fault.
+// Repeating a report changes nothing.
 pub fn Test.add_report(edit self, report: Report, now: Moment, back: Moment) {
   claim if fails or old @stage is not :running(_) { self == old self }
   claim @order == old @order and @attempt == old @attempt
@@ -151,7 +156,7 @@ pub spec fn Test.awaits(self, report: Report, now: Moment) -> Bool {
 
 pub spec fn Test.has_report(self, report: Report) -> Bool {
   match @stage {
-    :waiting(_) => false
+    :waiting(_) | :abandoned(_) => false
     :running(run) => run.sent == report or run.received == report
     :complete(outcome) => outcome.sent == report or outcome.received == report
   }
@@ -175,7 +180,8 @@ spec fn Test.follows_from(self, run: Run, sent: Report?, received: Report?, back
     if reports.agree(s, r, @order.seconds) {
       @stage == :complete(Outcome { slot: run.slot, links: run.links, sent: s, received: r })
     } else {
-      @stage == :waiting(back)
+      @stage == @stage_after_fault(Run { ..run, sent, received }, back)
+        and @last_fault == reports.inconsistency(s, r, @order.seconds)
     }
   } else {
     @stage == :running(Run { ..run, sent, received })
@@ -187,7 +193,7 @@ fn Test.reconcile(edit self, back: Moment) {
   sent = run.sent else return
   received = run.received else return
   match reports.inconsistency(sent, received, @order.seconds) {
-    some(fault) => @requeue(fault, back)
+    some(fault) => @end_in_fault(fault, back)
     none => @stage = :complete(Outcome { slot: run.slot, links: run.links, sent, received })
   }
 }
@@ -195,11 +201,11 @@ fn Test.reconcile(edit self, back: Moment) {
 // One end couldn't run this attempt, so there's no point in waiting for reports.
 pub fn Test.fail_attempt(edit self, site: Site, attempt: Int, back: Moment) {
   claim succeeds == (old self).is_being_run_by(site, attempt)
-  claim if succeeds { @is_requeued(old self, :failed, back) } else { self == old self }
+  claim if succeeds { @has_ended_in_fault(old self, :failed, back) } else { self == old self }
 
   @check_attempt(site, attempt)
   if @stage is :complete(_) { fail Rejection.complete }
-  @requeue(:failed, back)
+  @end_in_fault(:failed, back)
 }
 
 pub spec fn Test.is_being_run_by(self, site: Site, attempt: Int) -> Bool {
@@ -208,10 +214,20 @@ pub spec fn Test.is_being_run_by(self, site: Site, attempt: Int) -> Bool {
     and (site == @order.sender or site == @order.receiver)
 }
 
-pub spec fn Test.is_requeued(self, earlier: Test, fault: Fault, back: Moment) -> Bool {
+// A run with a fault is requeued, unless it was a round's last try.
+spec fn Test.stage_after_fault(self, run: Run, back: Moment) -> Stage {
+  if @order.round is some(round) and round.tries <= @attempt {
+    :abandoned(run)
+  } else {
+    :waiting(back)
+  }
+}
+
+pub spec fn Test.has_ended_in_fault(self, earlier: Test, fault: Fault, back: Moment) -> Bool {
   @order == earlier.order
     and @attempt == earlier.attempt
-    and @stage == :waiting(back)
+    and earlier.stage is :running(run)
+    and @stage == @stage_after_fault(run, back)
     and @last_fault == fault
 }
 
@@ -223,10 +239,13 @@ pub fn Test.is_overdue(self, cutoff: Moment) -> Bool {
 pub fn Test.time_out(edit self, back: Moment) {
   require @stage is :running(_)
 
-  @requeue(:unreported, back)
+  @end_in_fault(:unreported, back)
 }
 
-fn Test.requeue(edit self, fault: Fault, back: Moment) {
-  @stage = :waiting(back)
+// Sends the test to the `back` of the queue, or abandons it if it has no tries left.
+fn Test.end_in_fault(edit self, fault: Fault, back: Moment) {
+  :running(run) = @stage else panic("only a run can have a fault")
+  is_last_try = @order.round is some(round) and @attempt >= round.tries
+  @stage = if is_last_try { :abandoned(run) } else { :waiting(back) }
   @last_fault = fault
 }

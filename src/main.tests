@@ -1216,6 +1216,71 @@ test "a round of the longest name is queued, and survives a restart" {
   })
 }
 
+// ## Giving up
+
+test "a lossy round is abandoned after its last try, and is then a result" {
+  is_stopped = each(false, true)
+  before_due_time(t => {
+    expect send("ann", the_series) == "OK"
+    var slot = ""
+    for (attempt, stage) in [(1, "waiting"), (2, "abandoned")] {
+      run = expect_run(1, attempt)
+      slot = "{run.start} {run.end}"
+      if is_stopped and attempt == 1 { expect send("ann", "STOP m") == "OK" }
+      wait_until(run.end)
+      expect send("a", "REPORT 1 {attempt} 1000 10000") == "OK running"
+      expect send("b", "REPORT 1 {attempt} 900 10000") == "OK {stage}"
+    }
+
+    expect send("b", "REPORT 1 2 900 10000") == "ERR stale"
+    expect send("a", "REPORT 1 2 1000 10000") == "ERR stale"
+    expect send("a", "FAIL 1 2") == "ERR stale"
+    sign_in("c")
+    expect send("c", "FAIL 1 2") == "ERR foreign"
+    idle_until(t + 90)
+    sign_in("vault")
+    for _ in 0..2 {
+      expect page("vault", "RESULTS")
+        == ["1 m@{t} a b 10 abandoned 2 loss {slot} 1000 10000 900 10000 x"]
+      restart_after_power_loss()
+      reconnect("vault")
+    }
+
+    expect send("ann", "UNROUTE a b") == if is_stopped { "OK" } else { "ERR used" }
+    expect send("ann", "CANCEL 1") == "ERR complete"
+    expect send("vault", "CONFIRM 1") == "OK"
+    expect page("ann", "TESTS") == []
+  })
+}
+
+test "a timeout or a FAIL abandons a round on its last try, and its slot stays reserved" {
+  before_due_time(t => {
+    expect send("ann", "REPEAT m a b 10 100 0 1") == "OK"
+    first = expect_run(1, 1)
+    wait_until(first.end)
+    expect send("a", "REPORT 1 1 1000 10000") == "OK running"
+    idle_until(t + 90)
+    expect send("b", "REPORT 1 1 1000 10000") == "ERR stale"
+    expect send("ann", "SHOW 1")
+      == "OK 1 m@{t} a b 10 abandoned 1 unreported {first.start} {first.end} 1000 10000 - - x"
+
+    second = expect_run(2, 1)
+    expect send("b", "FAIL 2 1") == "OK"
+    expect send("ann", "SHOW 2")
+      == "OK 2 m@{t + 100} a b 10 abandoned 1 failed {second.start} {second.end} - - - - x"
+    expect send("ann", "QUEUE x a b 10") == "OK 3"
+    expect expect_run(3, 1).start == second.end + 2
+  })
+}
+
+test "a round that times out as the next is due makes way for it" {
+  before_due_time(t => {
+    expect send("ann", "REPEAT m a b 10 72 {t % 72} 1") == "OK"
+    _ = expect_run(1, 1)
+    expect expect_run(2, 1).start == t + 74
+  })
+}
+
 // ## Listings
 
 // Sends the lines all at once, and returns a reply for each.

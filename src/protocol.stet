@@ -1,8 +1,8 @@
 // The words and listings that the commands have in common. README.md describes the protocol.
-import ./bandwidth_test { Order, Outcome, Slot, Test, TestId }
+import ./bandwidth_test { Order, Outcome, Run, Slot, Test, TestId }
 import ./names { Name }
 import ./rejection { Rejection }
-import ./reports { Count }
+import ./reports { Count, Report }
 
 pub const lines_per_page = 100
 
@@ -16,18 +16,25 @@ pub fn slot_words(slot: Slot) -> Text { "{slot.start.seconds()} {slot.end.second
 
 pub fn describe(id: TestId, test: Test) -> Text {
   Order { label, sender, receiver, seconds, .. } = test.order
+  fault: Text = if test.last_fault is some(last) { " {last.name}" } else { "" }
   detail: Text = match test.stage {
-    :waiting(_) => if test.last_fault is some(fault) { " {fault.name}" } else { "" }
+    :waiting(_) => fault
     :running(run) => " {slot_words(run.slot)}"
-    :complete(outcome) => " {outcome_words(outcome)}"
+    :complete(Outcome { slot, links, sent, received }) =>
+      " {run_words(Run { slot, links, sent, received })}"
+    :abandoned(run) => "{fault} {run_words(run)}"
   }
 
   "{id} {label} {sender} {receiver} {seconds} {test.stage.word()} {test.attempt}{detail}"
 }
 
-fn outcome_words(outcome: Outcome) -> Text {
-  Outcome { slot, links, sent, received } = outcome
-  "{slot_words(slot)} {sent.bytes} {sent.ms} {received.bytes} {received.ms} {links.join(" ")}"
+fn run_words(run: Run) -> Text {
+  Run { slot, links, sent, received } = run
+  "{slot_words(slot)} {report_words(sent)} {report_words(received)} {links.join(" ")}"
+}
+
+fn report_words(report: Report?) -> Text {
+  if report is some(made) { "{made.bytes} {made.ms}" } else { "- -" }
 }
 
 // A reply of several lines begins with their number.

@@ -6,7 +6,7 @@ pub type Count = Int where it >= 0
 
 pub data Report { site: Site, attempt: Int, bytes: Count, ms: Count }
 
-// Why an attempt was requeued. Engineers see the case's name.
+// Why an attempt was requeued or abandoned. Engineers see the case's name.
 pub type Fault =
   | duration    // One end didn't measure for the length of the slot.
   | empty       // Nothing arrived.

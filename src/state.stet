@@ -26,7 +26,7 @@ pub const longest_standstill = 60s
 
 pub data TestIndexes {
   label: store.Index<Label>,
-  stage: store.Index<Text>,
+  stage: store.Index<Text>,                // waiting, running or finished
   route: store.Index<(Site, Site)>,        // the tests that still need each route
   waiting: store.Index<(Moment, TestId)>,  // the queue, from the longest wait to the shortest
   round_of: store.Index<Name>,             // the unfinished round of each series
@@ -35,9 +35,9 @@ pub data TestIndexes {
 pub TestIndexes is store.Indexes<TestId, Test> {
   fn add_keys(edit self, id: TestId, test: Test) {
     @label.add_unique(test.order.label)
-    @stage.add(test.stage.word())
+    @stage.add(if test.stage.is_finished() { "finished" } else { test.stage.word() })
     if test.stage is :waiting(since) { @waiting.add((since, id)) }
-    if test.stage is not :complete(_) {
+    if not test.stage.is_finished() {
       @route.add((test.order.sender, test.order.receiver))
       if test.order.round is some(round) { @round_of.add_unique(round.series) }
     }
@@ -91,7 +91,7 @@ pub fn State.load_route(edit self, route: Route) {
 spec fn State.needs_route(self, sender: Site, receiver: Site) -> Bool {
   any id: TestId {
     @tests.row(id) is some(test)
-      and test.stage is not :complete(_)
+      and not test.stage.is_finished()
       and test.order.sender == sender
       and test.order.receiver == receiver
   }
@@ -165,7 +165,7 @@ pub fn State.queue(edit self, order: Order, now: Moment) -> TestId {
 
 // Room for the result is taken as a test is queued, so a run never has to be thrown away.
 fn State.has_room_for_test(self) -> Bool {
-  unfinished = @tests.size() - @tests.count_by(it => it.stage, "complete")
+  unfinished = @tests.size() - @tests.count_by(it => it.stage, "finished")
   unfinished < max_unfinished_tests and @tests.size() < max_tests
 }
 
@@ -178,11 +178,11 @@ fn State.enqueue(edit self, order: Order, now: Moment) -> TestId {
 
 pub fn State.cancel(edit self, id: TestId) {
   // An engineer can't remove a result.
-  claim succeeds == ((old self).tests.row(id) is some(test) and test.stage is not :complete(_))
+  claim succeeds == ((old self).tests.row(id) is some(test) and not test.stage.is_finished())
   claim @tests.differs_only_at(old @tests, id)
   claim @tests.row(id) == if succeeds { none } else { (old self).tests.row(id) }
 
-  if @test(id).stage is :complete(_) { fail Rejection.complete }
+  if @test(id).stage.is_finished() { fail Rejection.complete }
   @release(id)
 }
 
@@ -222,12 +222,12 @@ pub fn State.fail_attempt(edit self, id: TestId, site: Site, attempt: Int, now: 
   claim identical(self, State { ..old self, tests: @tests })
   claim @tests.differs_only_at(old @tests, id)
 
-  // Either end of the current attempt can requeue it, and nobody else can.
+  // Either end of the current attempt can fail it, and nobody else can.
   spec earlier = (old self).tests.row(id)
   claim succeeds == (earlier is some(test) and test.is_being_run_by(site, attempt))
   claim if succeeds and earlier is some(test) {
     @tests.row(id) is some(later)
-      and later.is_requeued(test, :failed, (old self).back_of_queue(now))
+      and later.has_ended_in_fault(test, :failed, (old self).back_of_queue(now))
   } else {
     @tests.row(id) == earlier
   }
@@ -239,14 +239,14 @@ pub fn State.fail_attempt(edit self, id: TestId, site: Site, attempt: Int, now: 
 }
 
 pub fn State.requeue_unreported(edit self, now: Moment) {
-  // It requeues just the runs whose slots ended a minute ago or more, and leaves those reserved.
+  // It times out just the runs whose slots ended a minute ago or more, and leaves those reserved.
   claim identical(self, State { ..old self, tests: @tests })
   claim every id: TestId {
     if (old self).tests.row(id) is some(test)
         and test.stage is :running(run)
         and now - run.slot.end >= 60s {
       @tests.row(id) is some(later)
-        and later.is_requeued(test, :unreported, (old self).back_of_queue(now))
+        and later.has_ended_in_fault(test, :unreported, (old self).back_of_queue(now))
     } else {
       @tests.row(id) == (old self).tests.row(id)
     }
@@ -259,7 +259,7 @@ pub fn State.requeue_unreported(edit self, now: Moment) {
         or ((old self).tests.row(other) is some(earlier)
           and earlier.is_overdue(now - report_time)
           and @tests.row(other) is some(later)
-          and later.is_requeued(earlier, :unreported, back))
+          and later.has_ended_in_fault(earlier, :unreported, back))
     }
 
     if test.is_overdue(now - report_time) { _ = @tests.update(id, late => late.time_out(back)) }
@@ -270,17 +270,17 @@ pub fn State.requeue_unreported(edit self, now: Moment) {
 
 // Returns the first few of the tests that await an archive, by id.
 pub fn State.results(self, limit: Int) -> List<(TestId, Test)> {
-  claim every (id, test) in result { @tests.row(id) == test and test.stage is :complete(_) }
+  claim every (id, test) in result { @tests.row(id) == test and test.stage.is_finished() }
 
-  @tests.all_with_key(it => it.stage, "complete").limit(limit).to_list()
+  @tests.all_with_key(it => it.stage, "finished").limit(limit).to_list()
 }
 
 pub fn State.confirm(edit self, id: TestId) {
   // An archive can remove nothing but the result that it names.
-  claim succeeds == ((old self).tests.row(id) is some(test) and test.stage is :complete(_))
+  claim succeeds == ((old self).tests.row(id) is some(test) and test.stage.is_finished())
   claim @tests.differs_only_at(old @tests, id)
   claim @tests.row(id) == if succeeds { none } else { (old self).tests.row(id) }
 
-  if @test(id).stage is not :complete(_) { fail Rejection.unfinished }
+  if not @test(id).stage.is_finished() { fail Rejection.unfinished }
   @release(id)
 }

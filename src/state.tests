@@ -316,16 +316,44 @@ test "a round is skipped if a result has its label" {
   expect state.labels() == "m@100" and state.progress("m") == (200, 0, 1)
 }
 
+test "abandoned tests are listed among the other results, and one from QUEUE is never abandoned" {
+  var state = with_one_route()
+  state.add_series("m", Plan { ..every_100, tries: 9 }, at(-1))
+  state.queue_rounds(at(0))
+  state.add_test("c d y", 10)
+  for attempt in 1..=10 {
+    ids = state.started("a b c d", 12 * attempt)
+    expect ids == if attempt <= 9 { [1, 2] } else { [2] }
+    for id in ids {
+      state.fail_attempt(TestId(id), if id == 1 { "a" } else { "c" }, attempt, at(12 * attempt))
+    }
+  }
+
+  state.add_test("a b x", 10)
+  expect state.started("a b", 200) == [3]
+  state.complete(3, 212)
+  expect state.results(100).map(result => Int(result.0)) == [1, 3]
+}
+
 // ## Limits
 
 test "the last room goes to the first round, and the others are skipped for good" {
   var state = with_one_route()
-  for _ in 0..9_999 { state.add_test("a b x", 10) }
+  for _ in 0..9_999 { state.add_test("c d y", 10) }
   for called in sites("n m") { state.add_series(called, every_100, at(0)) }
   state.queue_rounds(at(100))
   state.cancel(TestId(1))
   state.queue_rounds(at(101))
   expect state.progress("m") == (200, 1, 0) and state.progress("n") == (200, 0, 1)
+
+  // An abandoned round leaves room for another.
+  for attempt in 1..=2 {
+    expect state.started("a b", 100 + 12 * attempt) == [10_000]
+    state.fail_attempt(TestId(10_000), "a", attempt, at(100 + 12 * attempt))
+  }
+
+  state.queue_rounds(at(200))
+  expect state.progress("m") == (300, 2, 0) and state.progress("n") == (300, 1, 1)
 }
 
 test "a full table of routes takes no more, but a route can still be replaced" {

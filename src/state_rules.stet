@@ -41,7 +41,7 @@ pub State is saved_state.Stored {
 
     results_are_fixed = after.tests.all_changes(
       before.tests,
-      (_, earlier, later) => later is none or earlier?.stage is not some(:complete(_)),
+      (_, earlier, later) => later is none or earlier?.stage.is_finished() != true,
     )
     kept_results_are_fixed = tx.keeps_rule("a result is never changed", results_are_fixed)
     proved require kept_results_are_fixed
@@ -99,12 +99,12 @@ pub proof fn a_new_server_is_in_order() {
   claim State {}.keeps_slots_apart() and State {}.has_needed_routes()
 }
 
-// The slot in which a running or complete test uses this site or link, if it does.
+// The slot in which a running or finished test uses this site or link, if it does.
 spec fn State.slot_on(self, id: TestId, resource: Resource) -> Slot? {
   test = try @tests.row(id)
   (slot, links) = match test.stage {
     :waiting(_) => return none
-    :running(run) => (run.slot, run.links)
+    :running(run) | :abandoned(run) => (run.slot, run.links)
     :complete(outcome) => (outcome.slot, outcome.links)
   }
 
@@ -145,7 +145,7 @@ spec fn State.has_every_slot_booked(self) -> Bool {
 // One test without a route would stop the scheduler for all of them.
 spec fn State.has_needed_routes(self) -> Bool {
   every id: TestId {
-    if @tests.row(id) is some(test) and test.stage is not :complete(_) {
+    if @tests.row(id) is some(test) and not test.stage.is_finished() {
       @routes.has((test.order.sender, test.order.receiver))
     }
   }
@@ -206,7 +206,7 @@ fn adds_only_possible_reports(earlier: Test?, later: Test?, now: Moment) -> Bool
   test = later else return true
   slot = match test.stage {
     :waiting(_) => return true
-    :running(run) => run.slot
+    :running(run) | :abandoned(run) => run.slot
     :complete(outcome) => outcome.slot
   }
 
