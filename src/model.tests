@@ -3,11 +3,12 @@
 import random
 import server/saved_state
 import ./bandwidth_test { Order, Seconds, TestId }
-import ./names { Name }
+import ./names { Label, Name }
 import ./protocol
 import ./rejection { Rejection }
 import ./reports { Count, Report }
 import ./routes { Route }
+import ./series { Plan }
 import ./state { State }
 
 const all_sites: List<Name> = ["a", "b", "c", "d", "e", "f", "g"]
@@ -23,6 +24,8 @@ type Step =
   | confirm(Int)
   | report(id: Int, site: Name, attempt: Int, bytes: Count)
   | give_up(id: Int, site: Name, attempt: Int)
+  | repeat(name: Name, plan: Plan)
+  | stop(Name)
 
 // ## The model
 
@@ -35,8 +38,14 @@ data Job {
   booking: Booking? = none,  // This is none while it waits.
   bytes: Map<Name, Int> = Map(),
   fault: Text? = none,
+  series: Name? = none,
+  tries: Int? = none,
+  is_abandoned: Bool = false,
   promised_turn: Int? = none,  // the earliest that it has had, with these agents and routes
 }
+
+// A series, which has dealt with every second up to `seen`.
+data Standing { plan: Plan, seen: Int, queued: Int = 0, skipped: Int = 0 }
 
 data Model {
   now: Int = 1_000,
@@ -44,6 +53,7 @@ data Model {
   routes: Map<(Name, Name), Route> = Map(),
   jobs: List<Job> = [],          // in order of waiting
   bookings: List<Booking> = [],  // every slot that was ever given
+  series: Map<Name, Standing> = Map(),
   last_id: Int = 0,
 }
 
@@ -55,13 +65,51 @@ fn clash(one: Route, other: Route) -> Bool {
     or one.links.any(link => other.links.has(link))
 }
 
-fn Job.is_complete(self) -> Bool { @bytes.size == 2 }
+fn Job.is_finished(self) -> Bool { @bytes.size == 2 or @is_abandoned }
 
 fn Model.path(self, job: Job) -> Route { @routes[(job.order.sender, job.order.receiver)] }
 
-fn Model.requeue(edit self, id: Int, fault: Str) {
+fn Model.end_in_fault(edit self, id: Int, fault: Str) {
   job = @jobs.remove(@jobs.find_where(it => it.id == id) else panic("no such job"))
-  @jobs.push(Job { id, order: job.order, attempt: job.attempt, fault })
+  if job.tries == job.attempt { return @jobs.push(Job { ..job, fault, is_abandoned: true }) }
+  @jobs.push(Job { ..job, fault, booking: none, bytes: Map(), promised_turn: none })
+}
+
+fn Model.queue_rounds(edit self) {
+  var rounds = List<(Int, Name)>()
+  for name in @series.keys() {
+    edit standing = @series[name]
+    while standing.seen < @now {
+      standing.seen += 1
+      if standing.is_due(standing.seen) { rounds.push((standing.seen, name)) }
+    }
+  }
+
+  for (due, name) in rounds.sorted() {
+    label = Label.of("{name}@{due}") else panic("not a label")
+    is_skipped = rounds.any(other => other.1 == name and other.0 > due)
+      or @jobs.any(
+        job => job.order.label == label or (job.series == name and not job.is_finished())
+      )
+    if is_skipped {
+      @series[name].skipped += 1
+      continue
+    }
+
+    @series[name].queued += 1
+    @last_id += 1
+    Plan { sender, receiver, seconds, tries, .. } = @series[name].plan
+    order = Order { label, sender, receiver, seconds }
+    @jobs.push(Job { id: @last_id, order, series: name, tries })
+  }
+}
+
+fn Standing.is_due(self, second: Int) -> Bool { second % @plan.period == @plan.offset }
+
+fn Standing.next_due(self) -> Int {
+  var second = @seen + 1
+  while not @is_due(second) { second += 1 }
+  second
 }
 
 // Each ready test's turn: when it would get its slot, if none ever passed an older one.
@@ -109,8 +157,9 @@ fn Model.next_to_start(self) -> Turn? {
 fn Model.tick(edit self) {
   @now += 1
   overdue =
-    @jobs.filter(job => job.booking is some(it) and it.end + 60 <= @now and not job.is_complete())
-  for id in overdue.map(job => job.id).sorted() { @requeue(id, "unreported") }
+    @jobs.filter(job => job.booking is some(it) and it.end + 60 <= @now and not job.is_finished())
+  for id in overdue.map(job => job.id).sorted() { @end_in_fault(id, "unreported") }
+  @queue_rounds()
 
   // Whatever has been queued, started, requeued or canceled since, no turn has been put off.
   for turn in @turns() {
@@ -142,7 +191,7 @@ fn Model.find(self, id: Int) -> Int {
 
 fn Job.run_by(self, site: Name, attempt: Int) -> Booking {
   if site != @order.sender and site != @order.receiver { fail Rejection.foreign }
-  if attempt != @attempt { fail Rejection.stale }
+  if attempt != @attempt or @is_abandoned { fail Rejection.stale }
   @booking else fail Rejection.stale
 }
 
@@ -167,11 +216,11 @@ fn Model.take_step(edit self, step: Step) {
       @jobs.push(Job { id: @last_id, order })
     }
     :cancel(id) => {
-      if @jobs[@find(id)].is_complete() { fail Rejection.complete }
+      if @jobs[@find(id)].is_finished() { fail Rejection.complete }
       @jobs.retain(job => job.id != id)
     }
     :confirm(id) => {
-      if not @jobs[@find(id)].is_complete() { fail Rejection.unfinished }
+      if not @jobs[@find(id)].is_finished() { fail Rejection.unfinished }
       @jobs.retain(job => job.id != id)
     }
     :report(id, site, attempt, bytes) => {
@@ -194,16 +243,22 @@ fn Model.take_step(edit self, step: Step) {
       if job.bytes.size == 2 {
         (sent, received) = (job.bytes[job.order.sender], job.bytes[job.order.receiver])
         if sent != received {
-          @requeue(id, if received > sent { "excess" } else { "loss" })
+          @end_in_fault(id, if received > sent { "excess" } else { "loss" })
         }
       }
     }
     :give_up(id, site, attempt) => {
       job = @jobs[@find(id)]
       _ = job.run_by(site, attempt)
-      if job.is_complete() { fail Rejection.complete }
-      @requeue(id, "failed")
+      if job.is_finished() { fail Rejection.complete }
+      @end_in_fault(id, "failed")
     }
+    :repeat(name, plan) => {
+      if @series.get_or_insert(name, Standing { plan, seen: @now }).plan != plan {
+        fail Rejection.conflict
+      }
+    }
+    :stop(name) => if @series.swap_remove(name) is none { fail Rejection.missing }
   }
 }
 
@@ -212,16 +267,25 @@ fn Job.line(self) -> Text {
   Order { label, sender, receiver, seconds, .. } = @order
   head = "{@id} {label} {sender} {receiver} {seconds}"
   run = @booking else return "{head} waiting {@attempt} {@fault else ""}".trim_end()
-  if not @is_complete() { return "{head} running {@attempt} {run.start} {run.end}" }
-  measured = "{@bytes[sender]} {seconds * 1_000} {@bytes[receiver]} {seconds * 1_000}"
-  "{head} complete {@attempt} {run.start} {run.end} {measured} {run.path.links.join(" ")}"
+  if not @is_finished() { return "{head} running {@attempt} {run.start} {run.end}" }
+  measured = [sender, receiver].map(site => {
+    if @bytes.get(site) is some(bytes) { "{bytes} {seconds * 1_000}" } else { "- -" }
+  })
+
+  stage = if @is_abandoned {
+    "abandoned {@attempt} {@fault else ""}"
+  } else {
+    "complete {@attempt}"
+  }
+
+  "{head} {stage} {run.start} {run.end} {measured.join(" ")} {run.path.links.join(" ")}"
 }
 
 // The slot that a site has to be told of.
 fn Model.booking_for(self, site: Name) -> Booking? {
   booking = try @bookings.last_where(it => has_end(it.path, site))
   is_due =
-    @jobs.any(job => job.id == booking.id and job.booking == booking and not job.bytes.has(site))
+    @jobs.any(job => job.booking == booking and not job.is_abandoned and not job.bytes.has(site))
   if is_due and @now < booking.end { booking } else { none }
 }
 
@@ -233,6 +297,7 @@ fn take_step(edit real: State, step: Step, model: Model) {
   match step {
     :tick => {
       real.requeue_unreported(now)
+      real.queue_rounds(now)
       real.dispatch(model.ready, now)
     }
     :set_clock(_) | :set_ready(_) => {}
@@ -245,6 +310,8 @@ fn take_step(edit real: State, step: Step, model: Model) {
       _ = real.add_report(TestId(id), Report { site, attempt, bytes, ms }, now)
     }
     :give_up(id, site, attempt) => real.fail_attempt(TestId(id), site, attempt, now)
+    :repeat(name, plan) => real.add_series(name, plan, now)
+    :stop(name) => real.stop_series(name)
   }
 }
 
@@ -265,6 +332,13 @@ fn compare(edit real: State, edit model: Model, step: Step) {
 
   expect real.tests.all().to_list().map(((id, test)) => protocol.describe(id, test))
     == model.jobs.sorted_by(job => job.id).map(job => job.line())
+  expect real.series.size() == model.series.size
+  for name, standing in model.series {
+    expect real.series.get(name) is some(row)
+      and (row.next_due, row.queued, row.skipped)
+        == (standing.next_due(), standing.queued, standing.skipped)
+  }
+
   for site in all_sites {
     (told, booking) = (real.assignment(site, now), model.booking_for(site))
     expect (told is none) == (booking is none)
@@ -317,6 +391,18 @@ fn draw_step(edit rng: random.Rng, model: Model) -> Step {
   }
 }
 
+fn draw_series_step(edit rng: random.Rng, model: Model) -> Step {
+  name = pick(edit rng, all_sites)
+  if rng.below(3) == 0 { return :stop(name) }
+  if rng.below(2) == 0 and model.series.get(name) is some(it) { return :repeat(name, it.plan) }
+
+  Route { sender, receiver, .. } = pick(edit rng, model.routes.values())
+  seconds = 1 + rng.below(4)
+  period = seconds + 2 + rng.below(20)
+  (offset, tries) = (rng.below(period), 1 + rng.below(3))
+  :repeat(name, Plan { sender, receiver, seconds, period, offset, tries })
+}
+
 test "the queue agrees with a plain model, and finishes once every agent does its part" (
   seed: u64,
 ) {
@@ -328,19 +414,27 @@ test "the queue agrees with a plain model, and finishes once every agent does it
     compare(edit real, edit model, :route(draw_route(edit rng, sender, receiver)))
   }
 
-  for _ in 0..300 { compare(edit real, edit model, draw_step(edit rng, model)) }
+  has_series = each(false, true)
+  for _ in 0..300 {
+    compare(edit real, edit model, draw_step(edit rng, model))
+    if has_series and rng.below(10) == 0 {
+      compare(edit real, edit model, draw_series_step(edit rng, model))
+    }
+  }
+
+  for name in model.series.keys() { compare(edit real, edit model, :stop(name)) }
 
   // From the end of the last slot, even one test at a time would only take 14 seconds each.
   compare(edit real, edit model, :set_ready(Set.of(all_sites)))
   last_end = model.bookings.map(booking => booking.end).max() else model.now
   limit = max(last_end, model.now) + 14 * (model.jobs.size + 1)
-  while model.jobs.any(job => not job.is_complete()) {
+  while model.jobs.any(job => not job.is_finished()) {
     expect model.now < limit
     compare(edit real, edit model, :tick)
     for job in copy model.jobs {
       if job.booking is some(run) and run.start <= model.now {
         for site in [run.path.sender, run.path.receiver] {
-          step: Step = if job.is_complete() {
+          step: Step = if job.is_finished() {
             :confirm(job.id)
           } else {
             :report(job.id, site, run.attempt, 1_000)
