@@ -68,6 +68,12 @@ pub type Test {
   claim if @stage is :running(run) | :abandoned(run) and run.received is some(received) {
     is_from(received, @order.receiver, @attempt)
   }
+  // A round never gets more slots than its tries, and is never abandoned sooner. No other test is
+  // abandoned.
+  claim if @order.round is some(round) {
+    @attempt <= round.tries and if @stage is :waiting(_) { @attempt < round.tries }
+  }
+  claim if @stage is :abandoned(_) { @order.round?.tries == @attempt and @last_fault is not none }
 
 fn is_from(report: Report, site: Site, attempt: Int) -> Bool {
   report.site == site and report.attempt == attempt

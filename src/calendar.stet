@@ -80,12 +80,13 @@ pub spec fn Calendar.is_free(self, resource: Resource, time: Moment) -> Bool {
   if @latest.row(resource) is some(held) { held.slot.end <= time }
 }
 
-// Each reservation is as it was before, or else it had ended and a future one has replaced it.
+// Each reservation is as it was before, or else it had ended and has been replaced, with a second's
+// notice.
 pub spec fn Calendar.follows(self, before: Calendar, now: Moment) -> Bool {
   every resource: Resource {
     if @latest.row(resource) != before.latest.row(resource) {
       @latest.row(resource) is some(next)
-        and now <= next.slot.start
+        and now + 1s <= next.slot.start
         and if before.latest.row(resource) is some(held) { held.slot.end <= now }
     }
   }

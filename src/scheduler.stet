@@ -79,6 +79,7 @@ pub fn State.dispatch(edit self, ready: Set<Site>, now: Moment) {
   }
 
   claim @calendar.follows(old @calendar, now)
+  claim if (old self).keeps_slots_apart() { @keeps_slots_apart() }
   claim @has_only_started_tests(old self, now)
   claim identical(@routes, old @routes)
 

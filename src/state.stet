@@ -252,8 +252,15 @@ pub fn State.requeue_unreported(edit self, now: Moment) {
     }
   }
 
+  claim if (old self).keeps_slots_apart() { @keeps_slots_apart() }
+
   back = @back_of_queue(now)
-  for (id, test) in @tests.all_with_key(it => it.stage, "running").to_list() {
+  running = @tests.all_with_key(it => it.stage, "running").to_list()
+  for done, (id, test) in running {
+    invariant every i in 0..done {
+      @tests.row(running[i].0) is some(seen) and not seen.is_overdue(now - report_time)
+    }
+
     invariant every other: TestId {
       @tests.row(other) == (old self).tests.row(other)
         or ((old self).tests.row(other) is some(earlier)

@@ -522,3 +522,53 @@ test "a result can't be changed" {
   saved_state.run_rules(before, after, edit tx)
   expect tx.broken_rule is some(rule) and "{rule}".contains("a result is never changed")
 }
+
+// Series m has its first round due at 100.
+fn with_one_series() -> State {
+  var state = with_one_route()
+  state.add_series("m", every_100, at(0))
+  state
+}
+
+fn broken_rule(before: State, after: State, now: Int) -> Text {
+  var tx = saved_state.fake_tx("", at(now))
+  saved_state.run_rules(before, after, edit tx)
+  if tx.broken_rule is some(rule) { "{rule}" } else { "" }
+}
+
+test "a round can't be counted early, uncounted, or counted as queued without its test" {
+  before = with_one_series()
+  var after = copy before
+  after.queue_rounds(at(100))
+  expect broken_rule(before, after, 100) == ""
+
+  rule = "each due round is counted once"
+  expect broken_rule(before, after, 99).contains(rule)
+
+  var uncounted = copy after, no_test = copy before
+  uncounted.series.put("m", Series(every_100, at(0)))
+  expect broken_rule(after, uncounted, 100).contains(rule)
+  _ = no_test.series.update("m", row => row.count_rounds(100, true))
+  expect broken_rule(before, no_test, 100).contains(rule)
+}
+
+test "a round can't be queued without being counted as queued" {
+  before = with_one_series()
+  var after = copy before
+  _ = after.enqueue(every_100.order_for("m", 100), at(100))
+  if each(false, true) {
+    _ = after.series.update("m", row => row.count_rounds(100, false))
+  }
+
+  expect broken_rule(before, after, 100).contains("a round is queued as it's counted")
+}
+
+test "a round can't be abandoned without having run" {
+  var before = with_one_route()
+  before.add_series("m", Plan { ..every_100, tries: 1 }, at(0))
+  before.queue_rounds(at(100))
+  var after = copy before
+  expect after.started("a b", 100) == [1]
+  after.fail_attempt(TestId(1), "a", 1, at(100))
+  expect broken_rule(before, after, 100).contains("a result is a run")
+}

@@ -48,8 +48,10 @@ pub State is saved_state.Stored {
 
     results_are_earned =
       after.tests.all_changes(before.tests, (_, earlier, later) => is_earned(earlier, later))
-    kept_results_are_earned =
-      tx.keeps_rule("a result is a run whose reports agree", results_are_earned)
+    kept_results_are_earned = tx.keeps_rule(
+      "a result is a run, and is complete only if its reports agree",
+      results_are_earned,
+    )
     proved require kept_results_are_earned
 
     reports_are_possible = after.tests.all_changes(
@@ -89,14 +91,33 @@ pub State is saved_state.Stored {
     kept_ids_are_new = tx.keeps_rule("an id is never used again", ids_are_new)
     proved require kept_ids_are_new
 
+    // Together, these two have each due round either queued once or skipped once.
+    rounds_are_counted = after.series.all_changes(before.series, (name, earlier, later) => {
+      after.counts_rounds(before, name, earlier, later, tx.now)
+    })
+
+    kept_rounds_are_counted = tx.keeps_rule("each due round is counted once", rounds_are_counted)
+    proved require kept_rounds_are_counted
+
+    rounds_are_new = after.tests.all_changes(before.tests, (_, earlier, later) => {
+      test = later else return true
+      earlier is not none or after.has_counted_as_queued(before, test.order)
+    })
+
+    kept_rounds_are_new = tx.keeps_rule("a round is queued as it's counted", rounds_are_new)
+    proved require kept_rounds_are_new
+
     // These are about rows that the change didn't touch too, so they're proved and never run.
     proved require if before.keeps_slots_apart() { after.keeps_slots_apart() }
     proved require if before.has_needed_routes() { after.has_needed_routes() }
+    proved require if before.keeps_rounds_apart() { after.keeps_rounds_apart() }
   }
 }
 
 pub proof fn a_new_server_is_in_order() {
-  claim State {}.keeps_slots_apart() and State {}.has_needed_routes()
+  claim State {}.keeps_slots_apart()
+    and State {}.has_needed_routes()
+    and State {}.keeps_rounds_apart()
 }
 
 // The slot in which a running or finished test uses this site or link, if it does.
@@ -149,6 +170,20 @@ spec fn State.has_needed_routes(self) -> Bool {
       @routes.has((test.order.sender, test.order.receiver))
     }
   }
+    and every name: Name {
+      if @series.row(name) is some(row) { @routes.has((row.plan.sender, row.plan.receiver)) }
+    }
+}
+
+// A series never has two unfinished rounds.
+spec fn State.keeps_rounds_apart(self) -> Bool {
+  every id: TestId {
+    every other: TestId {
+      if @unfinished_round_of(id) is some(name) and @unfinished_round_of(other) == name {
+        id == other
+      }
+    }
+  }
 }
 
 fn may_replace(earlier: Reservation?, later: Reservation?, now: Moment) -> Bool {
@@ -195,6 +230,12 @@ fn State.reserves_new_slot(self, id: TestId, earlier: Test?, later: Test?) -> Bo
 
 fn is_earned(earlier: Test?, later: Test?) -> Bool {
   test = later else return true
+  if test.stage is :abandoned(last) {
+    return earlier?.stage is some(:running(run))
+      and run.slot == last.slot
+      and run.links == last.links
+  }
+
   :complete(outcome) = test.stage else return true
   earlier?.stage is some(:running(run))
     and run.slot == outcome.slot
@@ -220,4 +261,31 @@ fn numbers_attempts(earlier: Test?, later: Test?) -> Bool {
   test = later else return true
   previous = earlier?.attempt else 0
   if new_run(earlier, test) is none { test.attempt >= previous } else { test.attempt > previous }
+}
+
+fn State.counts_rounds(
+  self,
+  before: State,
+  name: Name,
+  earlier: Series?,
+  later: Series?,
+  now: Moment,
+) -> Bool {
+  row = later else return true
+  previous = earlier else return row.queued == 0 and row.skipped == 0
+  row.follows(previous)
+    and row.next_due <= now.seconds() + row.plan.period
+    and (row.queued == previous.queued
+      or @tests.all_with_key(it => it.round_of, name).keys().any(id => not before.tests.has(id)))
+}
+
+// Returns whether a round's series has just counted it as queued. Any other order passes.
+fn State.has_counted_as_queued(self, before: State, order: Order) -> Bool {
+  round = order.round else return true
+  before.series.get(round.series) is some(earlier)
+    and @series.get(round.series) is some(later)
+    and earlier.plan.asks_for(order)
+    and earlier.next_due <= round.due
+    and later.next_due == i128(round.due) + earlier.plan.period
+    and later.queued > earlier.queued
 }
