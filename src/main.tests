@@ -1216,6 +1216,73 @@ test "a round of the longest name is queued, and survives a restart" {
   })
 }
 
+type Span = Int where 1 <= it <= 150
+type Upset = idle(Span) | outage(Span) | step_back(Span) | step_ahead(Span) | cancel
+
+// Returns the due time of the one waiting round, if there is one, along with its id.
+fn waiting_round() -> (Int, Int)? {
+  lines = page("ann", "TESTS")
+  expect lines.size <= 1
+  words = (try lines.first()).words().list()
+  (number(words[1].trim_prefix("m@")), number(words[0]))
+}
+
+test "each due round is queued once or skipped once, through crashes and steps of the clock" (
+  upsets: [Upset; 8],
+) {
+  set_time_limit(120s)
+  before_due_time(t => {
+    expect send("b", "PAUSE") == "OK"
+    expect send("ann", "REPEAT m a b 10 20 0 2") == "OK"
+    var latest_time = t - 5, queued = Set<(Int, Int)>()
+    for upset in upsets {
+      match upset {
+        :idle(span) => keep_alive(span * 1s)
+        :outage(span) => {
+          power_loss()
+          wait(span * 1s)
+          start([])
+          for name in ["ann", "a", "b"] { reconnect(name) }
+        }
+        :step_back(span) => move_clock(-span * 1s)
+        :step_ahead(span) => {
+          move_clock(span * 1s)
+          if span > 60 { keep_alive(602s) }
+        }
+        :cancel => if waiting_round() is some((_, id)) { expect send("ann", "CANCEL {id}") == "OK" }
+      }
+
+      // This looks at least five seconds from any due time.
+      wait_until((current_second() + 2).round_up(10) + 5)
+      expect_no_run()
+      latest_time = max(latest_time, current_second())
+      if waiting_round() is some(round) { queued.add(round) }
+      due_count = (latest_time - t).floor_div(20) + 1
+      expect progress_of("m") == "{t + 20 * due_count} {queued.size} {due_count - queued.size}"
+    }
+
+    expect Set.of(queued.map(round => round.0)).size == queued.size
+  })
+}
+
+test "when a series is stopped as its round comes due, that round has its route or isn't queued" {
+  before_due_time(t => {
+    sign_in("bob")
+    expect send("b", "PAUSE") == "OK"
+    expect send("ann", the_series) == "OK"
+    wait_until(t - 1)
+    (stopped, unrouted) = simulate(only: [], () => {
+      wait_until(t)
+      tasks.all(() => send("ann", "STOP m"), () => send("bob", "UNROUTE a b"))
+    })
+
+    expect stopped == "OK"
+    wait(2s)
+    tests = page("ann", "TESTS")
+    expect tests == [] or (tests == ["1 m@{t} a b 10 waiting 0"] and unrouted == "ERR used")
+  })
+}
+
 // ## Giving up
 
 test "a lossy round is abandoned after its last try, and is then a result" {
@@ -1487,5 +1554,28 @@ test "whatever fails as a series is saved and comes due, each round is counted o
         expect page("ann", "TESTS") == ["1 m@{t} a b 10 waiting 0"]
       }
     }
+  })
+}
+
+test "whatever fails as a round is abandoned, it has one result, and no further slot" {
+  with_server(() => {
+    make_ready("a b")
+    expect send("ann", "ROUTE a b x") == "OK"
+    t = current_second() + 2
+    expect send("ann", "REPEAT m a b 10 1000 {t % 1_000} 1") == "OK"
+    run = expect_run(1, 1)
+    wait_until(run.end)
+    expect send("a", "REPORT 1 1 1000 10000") == "OK running"
+    reply = simulate(() => send("b", "REPORT 1 1 900 10000"))
+
+    restart_after_power_loss()
+    for site in ["a", "b"] { close(site) }
+    make_ready("a b")
+    was_saved = send("ann", "SHOW 1").contains("abandoned")
+    expect was_saved or reply != "OK abandoned"
+    expect send("b", "REPORT 1 1 900 10000") == if was_saved { "ERR stale" } else { "OK abandoned" }
+    keep_alive(3s)
+    expect page("ann", "TESTS")
+      == ["1 m@{t} a b 10 abandoned 1 loss {run.start} {run.end} 1000 10000 900 10000 x"]
   })
 }
