@@ -1,6 +1,6 @@
 # pairq
 
-A TCP queue of bandwidth tests for a research network. Engineers load routes and queue tests, and an agent at each site calls in. The server gives a test's slot to both of its agents together, keeps tests off each other's links and sites, compares the two reports, requeues a run that doesn't add up, and keeps each result until an archive confirms it. Everything that it acknowledges about routes, tests and reports is on disk first.
+A TCP queue of bandwidth tests for a research network. Engineers load routes and queue tests, once or as a standing series, and an agent at each site calls in. The server gives a test's slot to both of its agents together, keeps tests off each other's links and sites, compares the two reports, requeues a run that doesn't add up, and keeps each result until an archive confirms it. Everything that it acknowledges about routes, series, tests and reports is on disk first.
 
 ## Running it
 
@@ -28,16 +28,38 @@ With a connection for each client (`nc 127.0.0.1 7400`), a test goes like this. 
                                               1 weekly oslo bergen 10 complete 1 1799350002 1799350012 1250000000 10000 1248000000 10004 core-1 west-2
     vault>  CONFIRM 1                         OK
 
+### A standing series
+
+This measures a pair for ten seconds every four hours, from midnight UTC, and gives up on a round after two tries.
+
+    ann>    REPEAT mesh oslo bergen 10 14400 0 2    OK
+    ann>    SERIES                                  OK 1
+                                                    mesh oslo bergen 10 14400 0 2 1799352000 0 0
+
+At 1799352000 the server queues `mesh@1799352000`, which the agents run like any other test. Here the path is lossy, so the archive gets the second try's figures.
+
+    oslo>   REPORT 2 1 1250000000 10000             OK running
+    bergen> REPORT 2 1 1000000000 10000             OK waiting
+    oslo>   REPORT 2 2 1250000000 10000             OK running
+    bergen> REPORT 2 2 1100000000 10000             OK abandoned
+    vault>  RESULTS                                 OK 1
+                                                    2 mesh@1799352000 oslo bergen 10 abandoned 2 loss 1799352015 1799352025 1250000000 10000 1100000000 10000 core-1 west-2
+    ann>    SERIES                                  OK 1
+                                                    mesh oslo bergen 10 14400 0 2 1799366400 1 0
+    ann>    STOP mesh                               OK
+
 ### If the clock jumps
 
-When a running server's clock steps ahead by over a minute more than the time that really passed, it's *in doubt*, even if the step corrects an earlier one back. Then no slot is given and no run is timed out. Commands are answered as usual, by the clock as it stands.
+When a running server's clock steps ahead by over a minute more than the time that really passed, it's *in doubt*, even if the step corrects an earlier one back. Then no slot is given, no run is timed out, no round is queued or skipped, and a new series gets `ERR doubt`. Other commands are answered as usual, by the clock as it stands.
 
 The doubt ends when the clock is at most a minute ahead of where it would have been without the step, or after ten minutes of real time, or at a restart. So if the new time is right, restart the server to go on at once. A further such step starts the ten minutes again, and the clock is still compared with where it was before the first. Afterward, agents get a minute to report. The log says `the clock is in doubt` as it begins, and `the clock is no longer in doubt` if it ends without a restart.
 
 **A clock that's wrong at the start, or for over ten minutes, is believed.** If you can't set it right in that time, stop the server until you can. Otherwise the slots that it gives keep their sites and links reserved until their scheduled ends, even after `CANCEL` and a restart. If that has happened, set the clock right, find those tests with `TESTS`, and `CANCEL` them. Then do one of these:
 - Queue them again and wait, if the clock wasn't far ahead.
 - Give those sites and links new names, in `TOKENS` and in the routes. Cancel the tests that wait for the old sites, and queue them all under the new names.
-- Start afresh. Have the archive confirm every result, keep what `ROUTES` and `TESTS` list, and stop the server. Once the runs that are really in progress have ended, start it on an empty `--data` folder, and load the routes and tests again. Ids then count from 1 again, so tell the archive.
+- Start afresh. Have the archive confirm every result, keep what `ROUTES`, `SERIES` and `TESTS` list, and stop the server. Once the runs that are really in progress have ended, start it on an empty `--data` folder, and load the routes, series and tests again. Ids then count from 1 again, so tell the archive.
+
+A series that went by the wrong clock has no round until the due time that `SERIES` shows. To go on sooner, `STOP` it and send it again.
 
 ## The protocol
 
@@ -46,31 +68,39 @@ A request is a line of words, and the first is `HELLO token`. The reply is `OK �
 | From | Request | What it does |
 |-|-|-|
 | engineer | `ROUTE from to link…` | Loads or replaces the route in that direction, with 1 to 32 links |
-| | `UNROUTE from to` | Removes a route that no unfinished test needs |
+| | `UNROUTE from to` | Removes a route that no series or unfinished test needs |
 | | `ROUTES [from to]` | Lists 100 routes, after the one given |
 | | `QUEUE label from to seconds` | Queues a test of up to a day, and returns its id. Repeating it returns the same id |
-| | `CANCEL id` | Removes a test that isn't complete |
+| | `CANCEL id` | Removes a test that isn't complete or abandoned. A round's series goes on |
 | | `SHOW id`, `TESTS [id]` | Describes one test, or lists 100 after the one given |
+| | `REPEAT name from to seconds period offset tries` | Saves a series. `period` is from `seconds` + 2 to 2,678,400, `offset` is below it, and `tries` is 1 to 9. Repeating it changes nothing |
+| | `STOP name` | Removes a series. Its tests carry on, with their limit of tries |
+| | `SERIES [name]` | Lists 100 series, after the one given. A line has the seven arguments, the next due time, and the counts of rounds queued and skipped |
 | | `SITES` | Lists the sites that are ready |
 | agent | `READY`, `PAUSE` | Starts or stops taking slots. A new connection starts paused |
-| | `REPORT id attempt bytes ms` | Says how much it sent or received, and for how long. The reply is the test's stage: `running` until the other end reports, and then `complete`, or `waiting` if it was requeued |
-| | `FAIL id attempt` | Says that it couldn't run the test, which is requeued |
-| archive | `RESULTS` | Lists the first 100 unconfirmed results |
+| | `REPORT id attempt bytes ms` | Says how much it sent or received, and for how long. The reply is the test's stage: `running` until the other end reports, and then `complete`, `waiting` if it was requeued, or `abandoned` |
+| | `FAIL id attempt` | Says that it couldn't run the test, which is requeued or abandoned |
+| archive | `RESULTS` | Lists the first 100 unconfirmed results, complete or abandoned |
 | | `CONFIRM id` | Says that it has stored a result, which the server then forgets |
 
 Between replies, an agent is sent `RUN id attempt send|receive peer start end`, one to two seconds before the start, less the time that the disk takes to save the slot. It has to stop by `end`. If it reconnects during the slot and hasn't reported, it gets the same line again.
 
 A site's first report gets `ERR early` if the slot hasn't started, or if it hasn't ended and `ms` is over 1,000 more than the milliseconds since its start. The other refusals come first. Nothing is stored, so the site may report later, with any figures.
 
+A series has a *round* due at each Unix second, after it was saved, that leaves `offset` when divided by `period`. Within two seconds that's queued as the test `name@due`, behind every waiting test. Rounds that are queued together go by due time, then name. A round is skipped for good if a round of that name is unfinished, a test has its label, there's no room for a test, or a later round is already due.
+
+Where a round would be requeued after its last try, it's *abandoned*. That's a result, with its last attempt's figures and `- -` for a missing report. Its sites' `REPORT` and `FAIL` then get `ERR stale`.
+
 A test is described as `id label from to seconds`, and then one of these. src/reports.stet explains each fault.
 
     waiting attempts [last-fault]
     running attempt start end
     complete attempt start end sent-bytes sent-ms received-bytes received-ms link…
+    abandoned attempt fault start end sent-bytes sent-ms received-bytes received-ms link…
 
 src/rejection.stet explains each `ERR` but `down`. After `ERR down` or no reply, a request may or may not have been saved, so send it again, within a minute if it's a report. The server closes the connection after a failed `HELLO`, after `ERR unknown`, and after `BYE replaced|idle|long|full|shutdown`.
 
-It holds 100,000 routes and 100,000 tests, of which 10,000 may be unfinished.
+It holds 100,000 routes, 10,000 series and 100,000 tests, of which 10,000 may be unfinished.
 
 ## What's proved
 
@@ -79,50 +109,60 @@ The proofs take the store library's word for how it keeps rows and indexes. They
 **Of every change to the stored data,** including any that's added later. These are also checked before each save.
 - A slot has its route's links and lasts the seconds asked for. It's only given by reserving both sites and each of those links.
 - A reservation is never removed or shortened. It's only replaced once it has ended, and by a later slot. So slots that share a site or a link never overlap, whoever disconnects or cancels.
-- A test is only removed by `CANCEL` or `CONFIRM`. Its label, sites and length never change, and its id isn't used again.
+- A new slot starts at most 59 seconds before the store's time, which stands still while the clock is set back by up to a minute. That it doesn't start in the past by the clock itself is checked before each save, and isn't proved.
+- A test is only removed by `CANCEL` or `CONFIRM`. Its label, sites, length and limit of tries never change, and its id isn't used again.
 - Each of a test's slots has a higher attempt number than the last.
 - A report that's stored before its slot's end is of at most a second more than has passed, by the server's clock.
-- A result has its run's slot and links, and two reports that agree, as NOTES.md defines that. It's never changed.
+- A result, complete or abandoned, has its run's slot and links, and is never changed. A complete one has two reports that agree, as NOTES.md defines that.
+- A series' arguments never change, and its next due time never goes back. Each round that it passes was due, and is counted once, as queued or as skipped. A round is queued just when it's counted as queued, in the same change, and has its series' sites, length and tries. Its label is only tested.
 
 **Of the stored data as a whole,** starting from an empty server. These aren't checked before a save.
-- No two running or complete tests that share a site or a link have overlapping slots.
-- Every unfinished test has a route.
+- No two running or finished tests that share a site or a link have overlapping slots.
+- Every series and every unfinished test has a route.
+- A series never has two unfinished rounds, even if it's stopped and sent again. A unique index does check this one.
+- A round never gets more slots than its tries, and is never abandoned sooner. No other test is abandoned.
 - A complete test has a report from its sender and one from its receiver, both for the same attempt.
 
 **Of the scheduler**
 - Nothing else calls the code that starts a test. It starts none unless both of its sites are in the list that it's given. That list is proved to follow each connection's start and end, `READY` and `PAUSE`. That the server makes those calls, and runs the scheduler on that list every second, is only tested.
 - A ready test is *first in line* if no older ready test shares a site or a link with it. Such a test starts as soon as its sites and links are free, and no test that passes it puts that time off. The turns of tests further back, and when a newer test may pass, are only tested.
 - A site's assignment has its test's own attempt and slot, and the right direction and peer. Once a test is started, both sites have the same one. Writing it as a `RUN` line and sending it are only tested.
-- The timeout requeues every run whose slot ended a minute ago or more, and nothing else. It goes by the time that the dispatcher read before its change, however long that waits. That a report which waits for the disk then counts, and that the timeout is held off for a minute after an outage, are only tested.
+- The timeout requeues or abandons every run whose slot ended a minute ago or more, and nothing else. It goes by the time that the dispatcher read before its change, however long that waits. That a report which waits for the disk then counts, and that the timeout is held off for a minute after an outage, are only tested.
+
+**Of the rounds**
+- Only the dispatcher queues or skips a round. Each time that it does so, it counts every round that's due, and puts those that it queues behind every waiting test.
+- While there are under 10,000 tests, a series' latest round is only skipped if another is unfinished or its label is taken. The exact limits, the order of rounds that are queued together, and the two seconds are only tested.
 
 **Of the watch on the clock,** from one look to the next
 - A doubt begins at a step ahead of over a minute, and at no other time. It ends just when the clock is at most a minute ahead of where it would have been, or ten minutes after the last such step.
 - For ten minutes after the last time that was believed, no time that's over a minute ahead of that is believed.
-- That a doubt stops slots and timeouts, and is logged, is only tested.
+- That a doubt stops slots, timeouts, rounds and new series, and is logged, is only tested.
 
 **Of the commands**
 - `QUEUE` returns a test with just what was asked for, and touches no other. It takes a new label on a known route while there are under 10,000 tests. The exact limits are only tested.
 - A test that's queued or requeued goes behind every waiting one, whatever the clock says.
-- `REPORT` stores a site's first report on the current attempt, unless it's early. The second report completes the test if the two agree, and otherwise requeues it. A repeat changes nothing, and any other report is refused.
+- `REPORT` stores a site's first report on the current attempt, unless it's early. The second report completes the test if the two agree, and otherwise requeues it, or abandons it on a round's last try. A repeat changes nothing, and any other report is refused.
 - A first report of over a second more than has passed of its slot is either refused or agrees with no other, so it can't be part of a result. That's by the server's clock, even if it's wrong. Which time the command passes in is only tested.
-- `FAIL` requeues a run if it comes from one of its sites and names its attempt, and is otherwise refused. Neither it nor `REPORT` touches another test, or a reservation.
-- `ROUTE` and `UNROUTE` change just the route that they name. `UNROUTE` removes it unless an unfinished test needs it.
+- `FAIL` requeues or abandons a run if it comes from one of its sites and names its attempt, and is otherwise refused. Neither it nor `REPORT` touches another test, or a reservation.
+- `ROUTE` and `UNROUTE` change just the route that they name. `UNROUTE` removes it unless a series or an unfinished test needs it.
+- `REPEAT` saves a new name on a known route while there are under 10,000 series, unless it's told that the clock is in doubt. The series begins with its first due time after the time that it's given. A repeat changes nothing, and any other is refused. `STOP` removes just the series that it names, and no test.
 - `CANCEL` can't remove a result, `CONFIRM` can remove nothing else, and each removes only the test that it names.
-- `RESULTS` only lists complete tests. That it leaves none out is only tested.
-- A client only reaches the handler of the role that it signed in with, and no other handler can make that role's changes to routes or tests. An agent's reports and `FAIL`s carry its session's site. Checking the token, and which role has each of the other commands, are only tested.
+- `RESULTS` only lists complete and abandoned tests. That it leaves none out is only tested.
+- A client only reaches the handler of the role that it signed in with, and no other handler can make that role's changes to routes, series or tests. An agent's reports and `FAIL`s carry its session's site. Checking the token, and which role has each of the other commands, are only tested.
 
 ## What's tested
 
-- src/model.tests compares the queue with a plain model after each drawn step: agents come and go, report well and badly, give up and time out, tests are canceled, routes are replaced and the clock jumps. No turn may be put off, and every test has to finish once its agents do their part.
-- src/main.tests runs the server on a simulated network and disk. It covers parsing, which `ERR` is sent, every command from every role, listings of several pages, guessed tokens, races, crashes, disk faults, reports that are retried through drawn outages, drawn jumps of the clock, and that no token reaches the log or the disk.
+- src/model.tests compares the queue with a plain model after each drawn step: agents come and go, report well and badly, give up and time out, tests are canceled, series are saved and stopped, routes are replaced and the clock jumps. No turn may be put off, and every test has to finish once its agents do their part.
+- src/main.tests runs the server on a simulated network and disk. It covers parsing, which `ERR` is sent, every command from every role, listings of several pages, guessed tokens, races, crashes, disk faults, reports that are retried through drawn outages, drawn jumps of the clock, a series through drawn crashes and steps of the clock, and that no token reaches the log or the disk.
 - src/clock_watch.tests tries a doubt at its exact limits, and src/dispatcher.tests moves the clock between the dispatcher's look and its change.
 - src/state.tests breaks each rule about changes on purpose, and fills the tables to their limits.
 - test/full_queue.py fills the built server's queue, and runs 200 agents on real sockets.
+- test/full_series.py has 10,000 rounds come due in the same second, and times them.
 - test/full_listener.py uses up its connections, with strangers and then with clients.
 
 ## The code
 
 - **talk** handles a connection, **callers** signs it in, and **engineer**, **agent** and **archive** have each role's commands.
-- **state** has the stored tables. Its parts are **state_rules** and **scheduler**, which **dispatcher** runs once a second. **release** marks a test that may be removed.
+- **state** has the stored tables. Its parts are **state_rules**, **state_series** and **scheduler**. Once a second, **dispatcher** has the last two queue rounds and give out slots. **release** marks a test that may be removed.
 - **calendar** has the reservations, **waitlist** the turns of blocked tests, **presence** the connected agents, **uptime** the time since the last outage, and **clock_watch** any doubt about the clock.
-- **bandwidth_test** has one test's stages, and **reports** compares its two reports.
+- **bandwidth_test** has one test's stages, and **reports** compares its two reports. **series** has one series' due times and counts.
