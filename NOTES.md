@@ -1,10 +1,10 @@
 # Notes
 
 ## Open questions
-- **Should a stopped series be remembered?** Here it isn't, so one that's sent again is new. If the clock was set back in between, it can queue a label that the old one did, once that test has been confirmed or canceled. The two tests have different ids. Preventing that would mean keeping every name that a series has ever had.
+None.
 
 ## What must always hold
-1. Two tests that share a link or a site never have overlapping slots.
+1. Two tests that share a link or a site never have overlapping slots, even if the link is renamed in between.
 2. A slot stays reserved until its scheduled end, even if an agent disconnects or the server restarts.
 3. A test gets a slot only when both of its agents are ready, and both are given the same slot.
 4. A test is complete only with both of its sites' reports, from the same attempt, and only if they agree. Any other run is requeued, or abandoned if it's a round's last try.
@@ -15,6 +15,8 @@
 9. Each due round of a series is either queued once or counted as skipped once, through any crash or step of the clock. A series never has two unfinished rounds.
 10. A round never gets more slots than its tries, and is never abandoned sooner.
 11. No slot is given that starts in the past.
+12. A rename reaches every route that has the link, or none of them, even through a crash.
+13. A rename changes nothing else in any route.
 
 ## Other rules
 - Two reports are inconsistent when nothing arrived, when more arrived than was sent, when over 5% of what was sent is missing, or when either side measured for under 90% of the slot or over a second more than it.
@@ -23,10 +25,13 @@
 - A test's wait counts from when it was queued, or last requeued, and it goes behind every waiting test whatever the clock says. Its turn is when it would start if the tests whose agents are ready ran strictly in that order. A test whose agents aren't both ready holds up nobody.
 - Slots on one site or link are at least two seconds apart.
 - The notice is two seconds, however slow the disk. If saving a slot takes longer, both agents hear late, or not at all, and a run that's cut too short is requeued.
-- Nobody can free a reservation, and the last one on each site and link is kept for good. So the data grows with every name that a slot has ever used.
+- Nobody can free a reservation, and the last one on each site and link is kept for good. So the data grows with every name that a slot has ever used, and every name that `RELINK` has since given to those links.
 - A slot stays reserved even if its test is canceled, fails or completes early. Its agents aren't told to stop.
 - A link is shared whichever way it's crossed. To test both directions at once, give each its own name.
 - A slot keeps the links that it was given. A replaced route applies from the next slot on, and waiting tests' turns are worked out again for it.
+- A renamed link stays reserved under both names. So a link that takes the old name waits for that slot too, since the server can't tell that it's another circuit.
+- If a link's new name has a reservation from an earlier use, the link waits for whichever ends later, and waiting tests' turns are worked out again for that.
+- A slot that was given before a rename has the old name in its result, even if it ends afterward. A retry has the new one.
 - A site has one agent, and its newest connection replaces any other. An agent stays ready after a run.
 - A slot that was being saved as an agent paused or disconnected is still given.
 - A run is requeued, or abandoned, if a report is missing a minute after its slot ends. So that agents can report after an outage, no run is timed out within a minute of the server's start, of any `ERR down`, of a stall of over ten seconds, or of a doubt about the clock.
@@ -43,6 +48,7 @@
 - A series that's saved during one of its due seconds begins with the next.
 - A round is queued or skipped at the first look at which it's due, so a slow disk can make that later than two seconds. It goes by the tests as they are then, once overdue runs have been timed out.
 - If there's room for only some of the rounds that are due together, the first by due time, then name, get it.
-- A round that `STOP` comes before is neither queued nor counted, even if it was already due. A series that's sent again counts from zero.
+- A round that `STOP` comes before is neither queued nor counted, even if it was already due.
+- A stopped series is forgotten, and one that's sent again is new, and counts from zero. If the clock was set back in between, it can queue a label that the old one did, under a new id, once that test has been confirmed or canceled.
 - A canceled round stays counted as queued. An abandoned one no longer needs its route, and doesn't count as unfinished.
 - A series may have the same name as a test from `QUEUE`, which isn't one of its rounds.
