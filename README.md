@@ -69,6 +69,7 @@ A request is a line of words, and the first is `HELLO token`. The reply is `OK â
 |-|-|-|
 | engineer | `ROUTE from to linkâ€¦` | Loads or replaces the route in that direction, with 1 to 32 links |
 | | `UNROUTE from to` | Removes a route that no series or unfinished test needs |
+| | `RELINK old new` | Renames a link in every route that has it, and returns how many those are |
 | | `ROUTES [from to]` | Lists 100 routes, after the one given |
 | | `QUEUE label from to seconds` | Queues a test of up to a day, and returns its id. Repeating it returns the same id |
 | | `CANCEL id` | Removes a test that isn't complete or abandoned. A round's series goes on |

@@ -23,6 +23,12 @@ pub fn respond(words: [Str]) -> Text {
       save((state, _) => state.remove_route(sender, receiver))
       "OK"
     }
+    ["RELINK", old_word, new_word] => {
+      (old_name, new_name) = (parse_name(old_word), parse_name(new_word))
+      if old_name == new_name { fail Rejection.bad }
+      count = save((state, _) => state.rename_link(old_name, new_name))
+      "OK {count}"
+    }
     ["ROUTES"] => list_routes(none)
     ["ROUTES", from, to] => list_routes((parse_name(from), parse_name(to)))
     ["QUEUE", label, from, to, seconds] => {

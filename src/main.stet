@@ -38,6 +38,7 @@ claim never uses Series.count_rounds except [dispatcher.tick]
 // Each change belongs to one role, whose commands are only reached by signing in.
 claim never uses State.load_route except [engineer.respond]
 claim never uses State.remove_route except [engineer.respond]
+claim never uses State.rename_link except [engineer.respond]
 claim never uses State.queue except [engineer.respond]
 claim never uses State.enqueue except [State.queue, State.queue_rounds]
 claim never uses State.cancel except [engineer.respond]

@@ -76,6 +76,7 @@ test "a client that doesn't sign in is disconnected, and its later lines aren't 
 const commands: List<(Text, callers.Role, Text)> = [
   ("ROUTE a b x", :engineer, "OK"),
   ("UNROUTE a b", :engineer, "ERR noroute"),
+  ("RELINK x y", :engineer, "ERR missing"),
   ("ROUTES", :engineer, "OK 0"),
   ("ROUTES a b", :engineer, "OK 0"),
   ("QUEUE t a b 10", :engineer, "ERR noroute"),
@@ -1348,6 +1349,142 @@ test "a round that times out as the next is due makes way for it" {
   })
 }
 
+// ## Renaming a link
+
+const the_rename = "RELINK core-1 core-9"
+const three_routes: List<Text> = ["a b west-2 core-1", "b a core-1 west-2", "b c core-10 b"]
+const renamed_routes: List<Text> = ["a b west-2 core-9", "b a core-9 west-2", "b c core-10 b"]
+
+fn with_three_routes(scenario: fn()) {
+  with_server(() => {
+    for route in three_routes { expect send("ann", "ROUTE {route}") == "OK" }
+    scenario()
+  })
+}
+
+// Has a and b run a test to completion, and returns its slot as a result gives it.
+fn complete_run(id: Int) -> Text {
+  run = assignment("a")
+  expect run.test == id and assignment("b").start == run.start
+  wait_until(run.end)
+  expect send("a", "REPORT {id} 1 1000 10000") == "OK running"
+  expect send("b", "REPORT {id} 1 1000 10000") == "OK complete"
+  "{run.start} {run.end}"
+}
+
+test "a link is renamed at its place in every route, and stays so after a crash" {
+  with_three_routes(() => {
+    expect send("ann", the_rename) == "OK 2"
+    expect page("ann", "ROUTES") == renamed_routes
+
+    scenarios.kill()
+    start([])
+    reconnect("ann")
+    expect page("ann", "ROUTES") == renamed_routes
+    expect send("ann", the_rename) == "ERR missing"
+  })
+}
+
+test "a site isn't renamed, and a link may take a site's name" {
+  with_three_routes(() => {
+    expect send("ann", "RELINK b metro-1") == "OK 1"
+    expect page("ann", "ROUTES") == three_routes[..2] + ["b c core-10 metro-1"]
+    expect send("ann", "RELINK a x") == "ERR missing"
+    expect send("ann", "RELINK west-2 a") == "OK 2"
+    expect page("ann", "ROUTES") == ["a b a core-1", "b a core-1 a", "b c core-10 metro-1"]
+  })
+}
+
+test "a rename's refusals come in order, and change nothing" {
+  with_three_routes(() => {
+    for (names, refusal) in [
+      ("core-1 core-1", "bad"),
+      ("nope nope", "bad"),
+      ("core-1 Core-9", "bad"),
+      ("Core-1 core-9", "bad"),
+      ("nope core-1", "missing"),
+      ("core core-9", "missing"),
+      ("core-1 west-2", "conflict"),
+      ("core-1 core-10", "conflict"),
+    ] {
+      expect send("ann", "RELINK {names}") == "ERR {refusal}"
+    }
+
+    expect send("ann", "RELINK core-1 {"x".repeat(65)}") == "ERR bad"
+    for (name, line) in [("bob", "RELINK core-1"), ("a", the_rename), ("vault", the_rename)] {
+      sign_in(name)
+      expect send(name, line) == "ERR unknown"
+    }
+
+    expect page("ann", "ROUTES") == three_routes
+  })
+}
+
+test "a test that was waiting has the new name in its result" {
+  with_three_routes(() => {
+    expect send("ann", "QUEUE x b a 10") == "OK 1"
+    expect send("ann", the_rename) == "OK 2"
+    expect send("ann", "SHOW 1") == "OK 1 x b a 10 waiting 0"
+
+    make_ready("a b")
+    slot = complete_run(1)
+    sign_in("vault")
+    expect page("vault", "RESULTS")
+      == ["1 x b a 10 complete 1 {slot} 1000 10000 1000 10000 core-9 west-2"]
+  })
+}
+
+test "a series goes on under the new name, and its earlier results keep the old one" {
+  before_due_time(t => {
+    for route in three_routes { expect send("ann", "ROUTE {route}") == "OK" }
+    expect send("ann", "REPEAT m b a 10 100 0 2") == "OK"
+    first = complete_run(1)
+
+    idle_until(t + 80)
+    listed = page("ann", "SERIES")
+    expect send("ann", the_rename) == "OK 2"
+    expect page("ann", "SERIES") == listed
+    second = complete_run(2)
+    sign_in("vault")
+    expect page("vault", "RESULTS") == [
+      "1 m@{t} b a 10 complete 1 {first} 1000 10000 1000 10000 core-1 west-2",
+      "2 m@{t + 100} b a 10 complete 1 {second} 1000 10000 1000 10000 core-9 west-2",
+    ]
+  })
+}
+
+test "an old name may be used again, so two links can swap names" {
+  with_three_routes(() => {
+    for names in ["core-1 spare", "west-2 core-1", "spare west-2"] {
+      expect send("ann", "RELINK {names}") == "OK 2"
+    }
+
+    expect page("ann", "ROUTES") == ["a b core-1 west-2", "b a west-2 core-1", "b c core-10 b"]
+    expect send("ann", "ROUTE c b spare") == "OK"
+    expect send("ann", "RELINK spare north-3") == "OK 1"
+  })
+}
+
+test "of two renames that race for one link or one name, just one is made" {
+  with_three_routes(() => {
+    sign_in("bob")
+    (rival, refusal, routes) = each(
+      ("core-1 z", "ERR missing", ["a b west-2 z", "b a z west-2"]),
+      ("west-2 core-9", "ERR conflict", ["a b core-9 core-1", "b a core-1 core-9"]),
+    )
+    (ann, bob) = simulate(only: [], () => {
+      tasks.all(() => send("ann", the_rename), () => send("bob", "RELINK {rival}"))
+    })
+
+    if ann == "OK 2" {
+      expect bob == refusal and page("ann", "ROUTES") == renamed_routes
+    } else {
+      expect ann == refusal and bob == "OK 2"
+      expect page("ann", "ROUTES") == [routes[0], routes[1], "b c core-10 b"]
+    }
+  })
+}
+
 // ## Listings
 
 // Sends the lines all at once, and returns a reply for each.
@@ -1577,5 +1714,17 @@ test "whatever fails as a round is abandoned, it has one result, and no further 
     keep_alive(3s)
     expect page("ann", "TESTS")
       == ["1 m@{t} a b 10 abandoned 1 loss {run.start} {run.end} 1000 10000 900 10000 x"]
+  })
+}
+
+test "whatever fails, a rename reaches every route or none" {
+  with_three_routes(() => {
+    reply = simulate(() => send("ann", the_rename))
+
+    restart_after_power_loss()
+    routes = page("ann", "ROUTES")
+    was_saved = routes == renamed_routes
+    expect was_saved or (routes == three_routes and reply != "OK 2")
+    expect send("ann", the_rename) == if was_saved { "ERR missing" } else { "OK 2" }
   })
 }

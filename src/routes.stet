@@ -13,3 +13,7 @@ pub fn Route.checked(sender: Site, receiver: Site, links: [Link]) -> Route? {
   if Set.of(links).size != links.size { return none }
   Route { sender, receiver, links: copy links }
 }
+
+pub fn Route.with_link_renamed(self, old_name: Link, new_name: Link) -> Route {
+  Route { ..self, links: @links.map(link => if link == old_name { new_name } else { link }) }
+}

@@ -6,7 +6,7 @@ import server/saved_state
 import server/store
 import ./bandwidth_test { Order, Run, Slot, Stage, Test, TestId }
 import ./calendar { Calendar, Reservation, Resource }
-import ./names { Label, Name, Site }
+import ./names { Label, Link, Name, Site }
 import ./rejection { Rejection }
 import ./release { Release }
 import ./reports { Report }
@@ -15,6 +15,7 @@ import ./series { Plan, Series }
 import ./waitlist { Waitlist }
 
 const max_routes = 100_000
+const max_renamed_routes = 10_000
 const max_unfinished_tests = 10_000
 const max_tests = 100_000  // This includes the results that await an archive.
 
@@ -111,6 +112,31 @@ pub fn State.remove_route(edit self, sender: Site, receiver: Site) {
   if @tests.count_by(it => it.route, (sender, receiver)) > 0 { fail Rejection.used }
   if @series.count_by(it => it.route, (sender, receiver)) > 0 { fail Rejection.used }
   @routes.remove((sender, receiver))
+}
+
+// Renames a link in every route that has it, and returns how many those are.
+pub fn State.rename_link(edit self, old_name: Link, new_name: Link) -> Int {
+  crossing = @routes_with(old_name)
+  if crossing.is_empty() { fail Rejection.missing }
+  if not @routes_with(new_name).is_empty() { fail Rejection.conflict }
+  if crossing.size > max_renamed_routes { fail Rejection.full }
+
+  for ends in crossing {
+    route = @routes.get(ends) else panic("the route was just listed")
+    @routes.put(ends, route.with_link_renamed(old_name, new_name))
+  }
+
+  crossing.size
+}
+
+// This reads every route. Renames are rare, and an index would have up to 32 entries for each.
+fn State.routes_with(self, link: Link) -> List<(Site, Site)> {
+  var found = List<(Site, Site)>()
+  for row in @routes.all() {
+    if row.value().links.has(link) { found.push(row.key()) }
+  }
+
+  found
 }
 
 // ## Tests

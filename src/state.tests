@@ -366,6 +366,20 @@ test "a full table of routes takes no more, but a route can still be replaced" {
   state.load_route(Route { sender: "a", receiver: "0", links: ["y"] })
 }
 
+test "a link can be renamed in 10,000 routes and no more, and the other refusals come first" {
+  var state = with_one_route()
+  for i in 0..10_000 {
+    state.load_route(Route { sender: "c", receiver: name("{i}"), links: ["x", "y"] })
+  }
+
+  expect state.rename_link("x", "y") fails :conflict
+  expect state.rename_link("x", "z") fails :full
+  expect state.routes.all().values().all(route => route.links[0] == "x")
+  state.remove_route("a", "b")
+  expect state.rename_link("x", "z") == 10_000
+  expect state.routes.all().values().all(route => route.links == ["z", "y"])
+}
+
 test "there's room for 10,000 series, and a series' refusals come in order" {
   var state = with_one_route()
   for i in 0..10_000 { state.add_series(name("{i}"), every_100, at(0)) }
