@@ -60,7 +60,7 @@ pub fn Calendar.free_at(self, resources: [Resource], now: Moment) -> Moment {
   free
 }
 
-// This is the only way to change a Calendar.
+// This is the only way to put a new slot in a Calendar.
 pub fn Calendar.reserve(edit self, resources: [Resource], reservation: Reservation, now: Moment) {
   // Each earlier slot on these resources has ended, and the new one is yet to begin.
   proved require now <= reservation.slot.start
@@ -74,6 +74,14 @@ pub fn Calendar.reserve(edit self, resources: [Resource], reservation: Reservati
   }
 
   for resource in resources { @latest.put(resource, reservation) }
+}
+
+// A renamed link still carries the same traffic, so its new name takes on its reservation, unless
+// that name has one that lasts as long. The old name keeps it too.
+pub fn Calendar.carry_over(edit self, old_name: Link, new_name: Link) {
+  held = @latest.get(link(old_name)) else return
+  if @latest.get(link(new_name)) is some(own) and own.slot.end >= held.slot.end { return }
+  @latest.put(link(new_name), held)
 }
 
 pub spec fn Calendar.is_free(self, resource: Resource, time: Moment) -> Bool {

@@ -1465,6 +1465,41 @@ test "an old name may be used again, so two links can swap names" {
   })
 }
 
+test "a link that's renamed during a slot stays reserved, and that slot keeps the old name" {
+  with_server(() => {
+    first = begin_run()
+    queue("u", "c d x")
+    expect send("ann", "RELINK x z") == "OK 2"
+    if each(true, false) { restart_after_power_loss() }
+    make_ready("c d")
+    second = assignment("c")
+    expect second.test == 2 and second.start == first.end + 2
+
+    for site in ["a", "b"] {
+      reconnect(site)
+      expect send(site, "REPORT 1 1 1000 10000").starts_with("OK ")
+    }
+
+    expect send("ann", "SHOW 1")
+      == "OK 1 t a b 10 complete 1 {first.start} {first.end} 1000 10000 1000 10000 x y"
+  })
+}
+
+test "a link that's renamed just as it's given a slot isn't given another" {
+  with_server(() => {
+    make_ready("a b c d")
+    wait_until(current_second() + 1)
+    for (label, path) in [("t", "a b x"), ("u", "c d x")] { queue(label, path) }
+    reply = simulate(only: [], () => {
+      wait_until(current_second() + 1)
+      send("ann", "RELINK x z")
+    })
+
+    expect reply == "OK 2"
+    expect assignment("a").end + 2 == assignment("c").start
+  })
+}
+
 test "of two renames that race for one link or one name, just one is made" {
   with_three_routes(() => {
     sign_in("bob")
@@ -1717,8 +1752,11 @@ test "whatever fails as a round is abandoned, it has one result, and no further 
   })
 }
 
-test "whatever fails, a rename reaches every route or none" {
+test "whatever fails, a rename reaches every route or none, and its link stays reserved" {
   with_three_routes(() => {
+    make_ready("a b")
+    expect send("ann", "QUEUE t a b 100") == "OK 1"
+    first = assignment("a")
     reply = simulate(() => send("ann", the_rename))
 
     restart_after_power_loss()
@@ -1726,5 +1764,10 @@ test "whatever fails, a rename reaches every route or none" {
     was_saved = routes == renamed_routes
     expect was_saved or (routes == three_routes and reply != "OK 2")
     expect send("ann", the_rename) == if was_saved { "ERR missing" } else { "OK 2" }
+
+    queue("u", "c d core-9")
+    make_ready("c d")
+    wait_until(first.end - 30)
+    expect assignment("c").start >= first.end
   })
 }

@@ -126,6 +126,7 @@ pub fn State.rename_link(edit self, old_name: Link, new_name: Link) -> Int {
     @routes.put(ends, route.with_link_renamed(old_name, new_name))
   }
 
+  @calendar.carry_over(old_name, new_name)
   crossing.size
 }
 

@@ -225,6 +225,57 @@ test "slots that share anything never overlap, and none is later than in strict 
   }
 }
 
+// ## Renaming a link
+
+test "a renamed link stays reserved under each name that it has had, even for a canceled test" {
+  var state = with_one_run()
+  if each(true, false) { state.cancel(TestId(1)) }
+  expect state.rename_link("x", "y") == 1 and state.rename_link("y", "z") == 1
+  state.add_test("c d {each("x", "y", "z")}", 10)
+  expect state.started("c d", 11) == []
+  expect state.started("c d", 12) == [2]
+}
+
+test "a link whose new name was reserved before waits for whichever slot ends later" {
+  seconds: bandwidth_test.Seconds = each(5, 10, 20)
+  var state = with_one_run()
+  state.add_test("c d y", seconds)
+  expect state.started("c d", 0) == [2]
+  state.load_route(Route { sender: "c", receiver: "d", links: ["z"] })
+
+  before = copy state
+  expect state.rename_link("x", "y") == 1
+  expect broken_rule(before, state, 5) == ""
+  state.add_test("e f y", 10)
+  free_at = 2 + max(10, seconds)
+  expect state.started("e f", free_at - 1) == []
+  expect state.started("e f", free_at) == [3]
+}
+
+test "a clock that's set back doesn't lead to a slot inside one from before a rename" {
+  before = with_one_run()
+  var state = copy before
+  expect state.rename_link("x", "y") == 1
+  expect broken_rule(before, state, 500) == ""
+  state.add_test("c d y", 10)
+  expect state.started("c d", 5) == []
+}
+
+test "a link doesn't take over the reservation of a site with its name" {
+  var state = with_one_run()
+  state.add_test("c d a", 10)
+  expect state.rename_link("a", "b") == 1
+  expect state.started("c d", 1) == [2]
+}
+
+test "a retry after a rename has the new name" {
+  var state = with_one_run()
+  expect state.rename_link("x", "y") == 1
+  state.fail_attempt(TestId(1), "a", 1, at(5))
+  expect state.started("a b", 12) == [1]
+  expect state.test(TestId(1)).stage is :running(run) and run.links == ["y"]
+}
+
 // ## Reports
 
 // Reports on test 1's first attempt, and returns the stage that it's left in.
@@ -443,6 +494,26 @@ test "a reservation can't be taken early, removed, or replaced by a slot that ov
   overlapping = Reservation { test: TestId(2), slot: Slot { start: at(11), end: at(21) } }
   expect not may_replace(held, overlapping, at(12))
   expect not may_replace(held, none, at(12))
+}
+
+test "a slot that has begun can only be copied to a link that takes its link's place in a route" {
+  links: List<Link> = each(["y"], ["x"], ["z"], ["x", "y"])
+  expect (links == ["y"]) == is_allowed(5, state => {
+    state.load_route(Route { sender: "a", receiver: "b", links })
+    state.calendar.carry_over("x", "y")
+  })
+}
+
+test "a rename can't shorten the new name's reservation" {
+  var before = with_one_run()
+  before.add_test("c d y", 20)
+  expect before.started("c d", 0) == [2]
+
+  var after = copy before
+  after.load_route(Route { sender: "a", receiver: "b", links: ["y"] })
+  shorter = Reservation { test: TestId(1), slot: Slot { start: at(2), end: at(12) } }
+  after.calendar.reserve([calendar.link("y")], shorter, at(2))
+  expect broken_rule(before, after, 2).contains("a reservation lasts until its slot ends")
 }
 
 test "a new slot can't start in the past" {

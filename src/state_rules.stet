@@ -7,7 +7,9 @@ pub State is saved_state.Stored {
     // Together, these two keep the slots on each site and link from overlapping.
     slots_run_out = after.calendar.latest.all_changes(
       before.calendar.latest,
-      (_, earlier, later) => may_replace(earlier, later, tx.now),
+      (resource, earlier, later) => {
+        may_replace(earlier, later, tx.now) or after.has_carried_over(before, resource)
+      },
     )
     kept_slots_run_out = tx.keeps_rule("a reservation lasts until its slot ends", slots_run_out)
     proved require kept_slots_run_out
@@ -151,13 +153,12 @@ spec fn State.keeps_slots_apart(self) -> Bool {
   }
 }
 
-// Each slot is still reserved, or ends before the one that is.
+// Each slot's sites and links are reserved at least until its end.
 spec fn State.has_every_slot_booked(self) -> Bool {
   every resource: Resource {
     every id: TestId {
       if @slot_on(id, resource) is some(slot) {
-        @calendar.latest.row(resource) is some(held)
-          and ((held.test == id and held.slot == slot) or slot.end <= held.slot.start)
+        @calendar.latest.row(resource) is some(held) and slot.end <= held.slot.end
       }
     }
   }
@@ -191,6 +192,22 @@ fn may_replace(earlier: Reservation?, later: Reservation?, now: Moment) -> Bool 
   later is some(next) and held.slot.end <= now and held.slot.end <= next.slot.start
 }
 
+// Returns whether a link's reservation is no new slot, but came with a rename. It has to outlast
+// the one that it replaces, and be that of the link whose place this one took in some route.
+fn State.has_carried_over(self, before: State, resource: Resource) -> Bool {
+  if not resource.is_link { return false }
+  carried = @calendar.latest.get(resource) else return false
+  if before.calendar.latest.get(resource) is some(own) and own.slot.end >= carried.slot.end {
+    return false
+  }
+
+  not @routes.all_changes(before.routes, (_, earlier, later) => {
+    place = later?.links.find(resource.name) else return true
+    old_name = earlier?.links.get(place) else return true
+    before.calendar.latest.get(calendar.link(old_name)) != carried
+  })
+}
+
 // Returns the run that a change gave a test, unless it already had that slot on those links.
 fn new_run(earlier: Test?, later: Test) -> Run? {
   :running(run) = later.stage else return none
@@ -200,9 +217,9 @@ fn new_run(earlier: Test?, later: Test) -> Run? {
 }
 
 fn State.gives_no_slot_before(self, time: Moment, before: State) -> Bool {
-  @calendar.latest.all_changes(before.calendar.latest, (_, _, later) => {
+  @calendar.latest.all_changes(before.calendar.latest, (resource, _, later) => {
     reservation = later else return true
-    time <= reservation.slot.start
+    time <= reservation.slot.start or @has_carried_over(before, resource)
   })
     and @tests.all_changes(before.tests, (_, earlier, later) => {
       test = later else return true
