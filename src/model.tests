@@ -19,6 +19,7 @@ type Step =
   | set_clock(Int)
   | set_ready(Set<Name>)
   | route(Route)
+  | relink(old_name: Name, new_name: Name)
   | queue(Order)
   | cancel(Int)
   | confirm(Int)
@@ -51,8 +52,9 @@ data Model {
   now: Int = 1_000,
   ready: Set<Name> = Set(),
   routes: Map<(Name, Name), Route> = Map(),
-  jobs: List<Job> = [],          // in order of waiting
-  bookings: List<Booking> = [],  // every slot that was ever given
+  jobs: List<Job> = [],               // in order of waiting
+  bookings: List<Booking> = [],       // every slot that was ever given
+  renamed: Set<(Int, Name)> = Set(),  // the names that each of those slots' links have got since
   series: Map<Name, Standing> = Map(),
   last_id: Int = 0,
 }
@@ -135,11 +137,37 @@ fn Model.turns(self) -> List<Turn> {
 
 fn Model.free_at(self, path: Route) -> Int {
   var free = @now
-  for booking in @bookings {
-    if booking.end > free and clash(path, booking.path) { free = booking.end }
+  for index, booking in @bookings {
+    if booking.end > free and @clashes_with_booking(path, index) { free = booking.end }
   }
 
   free
+}
+
+fn Model.has_booked(self, link: Name, index: Int) -> Bool {
+  @bookings[index].path.links.has(link) or @renamed.has((index, link))
+}
+
+fn Model.clashes_with_booking(self, path: Route, index: Int) -> Bool {
+  clash(path, @bookings[index].path) or path.links.any(link => @has_booked(link, index))
+}
+
+fn Model.relink(edit self, old_name: Name, new_name: Name) {
+  if not @routes.any((_, path) => path.links.has(old_name)) { fail Rejection.missing }
+  if @routes.any((_, path) => path.links.has(new_name)) { fail Rejection.conflict }
+
+  // Turns stay as they were, unless the new name is still reserved from an earlier use.
+  for index, booking in copy @bookings {
+    if booking.end > @now and @has_booked(new_name, index) { @forget_turns() }
+    if @has_booked(old_name, index) { @renamed.add((index, new_name)) }
+  }
+
+  for path in @routes.values() {
+    place = path.links.find(old_name) else continue
+    var links = copy path.links
+    links[place] = new_name
+    @routes[(path.sender, path.receiver)] = Route { ..path, links }
+  }
 }
 
 // Returns the oldest test that can start now without making an older one miss its turn.
@@ -173,8 +201,10 @@ fn Model.tick(edit self) {
     (start, end) = (@now + 2, @now + 2 + job.order.seconds)
     booking = Booking { id: job.id, attempt: job.attempt, path: turn.path, start, end }
     job.booking = booking
-    for other in @bookings {
-      if other.end + 2 > start and end + 2 > other.start { expect not clash(other.path, turn.path) }
+    for index, other in @bookings {
+      if other.end + 2 > start and end + 2 > other.start {
+        expect not @clashes_with_booking(turn.path, index)
+      }
     }
 
     @bookings.push(booking)
@@ -210,6 +240,7 @@ fn Model.take_step(edit self, step: Step) {
       if @routes.get((path.sender, path.receiver)) is not none { @forget_turns() }
       @routes[(path.sender, path.receiver)] = path
     }
+    :relink(old_name, new_name) => @relink(old_name, new_name)
     :queue(order) => {
       if not @routes.has((order.sender, order.receiver)) { fail Rejection.noroute }
       @last_id += 1
@@ -302,6 +333,10 @@ fn take_step(edit real: State, step: Step, model: Model) {
     }
     :set_clock(_) | :set_ready(_) => {}
     :route(path) => real.load_route(path)
+    :relink(old_name, new_name) => {
+      count = real.rename_link(old_name, new_name)
+      expect count == model.routes.count((_, path) => path.links.has(new_name))
+    }
     :queue(order) => _ = real.queue(order, now)
     :cancel(id) => real.cancel(TestId(id))
     :confirm(id) => real.confirm(TestId(id))
@@ -332,6 +367,7 @@ fn compare(edit real: State, edit model: Model, step: Step) {
 
   expect real.tests.all().to_list().map(((id, test)) => protocol.describe(id, test))
     == model.jobs.sorted_by(job => job.id).map(job => job.line())
+  expect real.routes.all().to_map() == model.routes
   expect real.series.size() == model.series.size
   for name, standing in model.series {
     expect real.series.get(name) is some(row)
@@ -403,6 +439,13 @@ fn draw_series_step(edit rng: random.Rng, model: Model) -> Step {
   :repeat(name, Plan { sender, receiver, seconds, period, offset, tries })
 }
 
+// A link may be given a name that's new, or one that another link had before.
+fn draw_relink(edit rng: random.Rng) -> Step {
+  names = all_links + ["b", "p", "q"]
+  old_name = pick(edit rng, names)
+  :relink(old_name, pick(edit rng, names.filter(name => name != old_name)))
+}
+
 test "the queue agrees with a plain model, and finishes once every agent does its part" (
   seed: u64,
 ) {
@@ -415,11 +458,14 @@ test "the queue agrees with a plain model, and finishes once every agent does it
   }
 
   has_series = each(false, true)
+  has_renames = each(false, true)
   for _ in 0..300 {
     compare(edit real, edit model, draw_step(edit rng, model))
     if has_series and rng.below(10) == 0 {
       compare(edit real, edit model, draw_series_step(edit rng, model))
     }
+
+    if has_renames and rng.below(5) == 0 { compare(edit real, edit model, draw_relink(edit rng)) }
   }
 
   for name in model.series.keys() { compare(edit real, edit model, :stop(name)) }

@@ -192,14 +192,24 @@ fn starts_in_strict_order(plans: [Planned]) -> List<Int> {
   starts
 }
 
+// At this time, the link with this number is given this name, if it's in a route and the name is
+// free.
+data Rename { time: Int, link: Int, name: Link }
+
 // Runs the queue for long enough to give every test a slot, and returns those.
-fn slots_given(plans: [Planned]) -> List<Slot> {
-  var state = State.new()
+fn slots_given(plans: [Planned], renames: [Rename] = []) -> List<Slot> {
+  var state = State.new(), link_names = List.filled_by(6, link => name("{link}"))
   everyone = sites("0 1 2 3 4 5 6 7")
   for now in 0..400 {
     for plan in plans.filter(plan => plan.queued == now) {
-      links = plan.links.map(link => "{link}").join(" ")
+      links = plan.links.map(link => "{link_names[link]}").join(" ")
       state.add_test("{plan.sender} {plan.receiver} {links}", plan.seconds, now)
+    }
+
+    for rename in renames.filter(it => it.time == now) {
+      if link_names.has(rename.name) { continue }
+      _ = state.rename_link(link_names[rename.link], rename.name) catch :missing { continue }
+      link_names[rename.link] = rename.name
     }
 
     state.dispatch(everyone, at(now))
@@ -266,6 +276,33 @@ test "a link doesn't take over the reservation of a site with its name" {
   state.add_test("c d a", 10)
   expect state.rename_link("a", "b") == 1
   expect state.started("c d", 1) == [2]
+}
+
+test "giving links names that were never used moves no slot" (seed: u64) {
+  var rng = random.new(seed)
+  plans = draw_plans(edit rng)
+  renames = List.filled_by(40, i => {
+    Rename { time: rng.below(100), link: rng.below(6), name: name("new-{i}") }
+  })
+
+  expect slots_given(plans, renames) == slots_given(plans)
+}
+
+test "slots on one circuit never overlap, however the links pass their names around" (seed: u64) {
+  var rng = random.new(seed)
+  plans = draw_plans(edit rng)
+  renames = List.filled_by(200, _ => {
+    Rename { time: rng.below(100), link: rng.below(6), name: name("{rng.below(8)}") }
+  })
+
+  slots = slots_given(plans, renames)
+  for index, slot in slots {
+    for older in 0..index {
+      if plans[index].clashes(plans[older]) {
+        expect slots[older].end <= slot.start or slot.end <= slots[older].start
+      }
+    }
+  }
 }
 
 test "a retry after a rename has the new name" {
