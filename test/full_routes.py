@@ -1,0 +1,96 @@
+#!/usr/bin/env python3
+# Fills the built server with the longest routes, and renames a link that 10,000 of them have.
+import os
+import secrets
+import socket
+import subprocess
+import time
+from concurrent.futures import ThreadPoolExecutor
+
+MAX_ROUTES, MAX_RENAMED, MAX_LINKS = 100_000, 10_000, 32
+OLD, NEW, SPARE = (name.ljust(64, "l") for name in ["old", "new", "spare"])
+TOKEN = secrets.token_hex(16)
+PORT = int(os.environ["PORT"])
+
+
+class Engineer:
+    def __init__(self):
+        self.socket = socket.create_connection(("127.0.0.1", PORT), timeout=60)
+        self.lines = self.socket.makefile()
+        assert self.ask(f"HELLO {TOKEN}") == "OK engineer ann"
+
+    def read(self):
+        return self.lines.readline().strip()
+
+    def send(self, line):
+        self.socket.sendall(f"{line}\n".encode())
+
+    def ask(self, line):
+        self.send(line)
+        return self.read()
+
+    def routes(self):
+        after = ""
+        while page := [self.read() for _ in range(int(self.ask(f"ROUTES {after}").split()[1]))]:
+            yield from page
+            after = " ".join(page[-1].split()[:2])
+
+
+def start_server():
+    command = [os.environ["PROGRAM"], "--listen", f"127.0.0.1:{PORT}"]
+    env = {**os.environ, "TOKENS": f"engineer/ann:{TOKEN}"}
+    server = subprocess.Popen(command, env=env, stdout=subprocess.PIPE)
+    assert server.stdout.readline().startswith(b"listening on")
+    return server
+
+
+def ends(i):
+    return f"{i // 1000:03}".ljust(64, "a") + " " + f"{i % 1000:03}".ljust(64, "b")
+
+
+# Every tenth route has the shared link, and route 1 is one too many. The others' names are the same
+# up to their last few bytes, so they're slow to tell apart.
+def route(i, shared):
+    links = [f"{OLD[:-5]}{(i + 500 * place) % 20_000:05}" for place in range(MAX_LINKS)]
+    if i % 10 == 0 or i == 1:
+        links[i // 10 % MAX_LINKS] = shared
+    return f"{ends(i)} {' '.join(links)}"
+
+
+def load(indexes):
+    engineer = Engineer()
+    for i in indexes:
+        assert engineer.ask(f"ROUTE {route(i, OLD)}") == "OK"
+
+
+def check_routes(shared):
+    expected = (route(i, shared) for i in range(MAX_ROUTES) if i != 1)
+    assert all(line == want for line, want in zip(Engineer().routes(), expected, strict=True))
+
+
+server = start_server()
+try:
+    with ThreadPoolExecutor(50) as pool:
+        list(pool.map(load, [range(i, MAX_ROUTES, 50) for i in range(50)]))
+
+    engineer = Engineer()
+    assert engineer.ask(f"RELINK {OLD} {NEW}") == "ERR full"
+    assert engineer.ask(f"UNROUTE {ends(1)}") == "OK"
+    began = time.time()
+    assert engineer.ask(f"RELINK {OLD} {NEW}") == f"OK {MAX_RENAMED}"
+    took = time.time() - began
+
+    # The server is killed partway through another rename, which may or may not have been saved.
+    engineer.send(f"RELINK {NEW} {SPARE}")
+    time.sleep(0.9 * took)
+    server.kill()
+    server.wait()
+    server = start_server()
+    assert Engineer().ask(f"RELINK {NEW} {SPARE}") in [f"OK {MAX_RENAMED}", "ERR missing"]
+    check_routes(SPARE)
+    print(f"{MAX_RENAMED} of {MAX_ROUTES - 1} routes were renamed in {took:.2f} s")
+
+    server.terminate()
+    assert server.wait(10) == 0
+finally:
+    server.kill()
