@@ -15,5 +15,17 @@ pub fn Route.checked(sender: Site, receiver: Site, links: [Link]) -> Route? {
 }
 
 pub fn Route.with_link_renamed(self, old_name: Link, new_name: Link) -> Route {
+  claim result.is_renamed_from(self, old_name, new_name)
+
   Route { ..self, links: @links.map(link => if link == old_name { new_name } else { link }) }
+}
+
+// It has the new name just where `earlier` has the old one, and is otherwise the same.
+pub spec fn Route.is_renamed_from(self, earlier: Route, old_name: Link, new_name: Link) -> Bool {
+  @sender == earlier.sender
+    and @receiver == earlier.receiver
+    and @links.size == earlier.links.size
+    and every i in 0..@links.size {
+      @links[i] == if earlier.links[i] == old_name { new_name } else { earlier.links[i] }
+    }
 }

@@ -193,7 +193,7 @@ fn may_replace(earlier: Reservation?, later: Reservation?, now: Moment) -> Bool 
 }
 
 // Returns whether a link's reservation is no new slot, but came with a rename. It has to outlast
-// the one that it replaces, and be that of the link whose place this one took in some route.
+// the one that it replaces, and be that of the link whose place this one took, in its first route.
 fn State.has_carried_over(self, before: State, resource: Resource) -> Bool {
   if not resource.is_link { return false }
   carried = @calendar.latest.get(resource) else return false
@@ -201,11 +201,10 @@ fn State.has_carried_over(self, before: State, resource: Resource) -> Bool {
     return false
   }
 
-  not @routes.all_changes(before.routes, (_, earlier, later) => {
-    place = later?.links.find(resource.name) else return true
-    old_name = earlier?.links.get(place) else return true
-    before.calendar.latest.get(calendar.link(old_name)) != carried
-  })
+  ends = @routes_with(resource.name).first() else return false
+  place = @routes.get(ends)?.links.find(resource.name) else return false
+  old_name = before.routes.get(ends)?.links.get(place) else return false
+  before.calendar.latest.get(calendar.link(old_name)) == carried
 }
 
 // Returns the run that a change gave a test, unless it already had that slot on those links.
