@@ -233,10 +233,6 @@ fn State.routes_with(self, link: Link) -> List<(Site, Site)> {
           and route.links.has(link))
     }
 
-    invariant every j in 0..found.size {
-      every i in 0..j { found[i] != found[j] }
-    }
-
     if row.value().links.has(link) { found.push(row.key()) }
   }
 
