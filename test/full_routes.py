@@ -9,15 +9,17 @@ from concurrent.futures import ThreadPoolExecutor
 
 MAX_ROUTES, MAX_RENAMED, MAX_LINKS = 100_000, 10_000, 32
 OLD, NEW, SPARE = (name.ljust(64, "l") for name in ["old", "new", "spare"])
-TOKEN = secrets.token_hex(16)
+SITES = ["000".ljust(64, "a"), "000".ljust(64, "b")]
+OWNERS = ["engineer/ann"] + [f"agent/{site}" for site in SITES]
+TOKENS = {owner: secrets.token_hex(16) for owner in OWNERS}
 PORT = int(os.environ["PORT"])
 
 
-class Engineer:
-    def __init__(self):
+class Client:
+    def __init__(self, owner="engineer/ann"):
         self.socket = socket.create_connection(("127.0.0.1", PORT), timeout=60)
         self.lines = self.socket.makefile()
-        assert self.ask(f"HELLO {TOKEN}") == "OK engineer ann"
+        assert self.ask(f"HELLO {TOKENS[owner]}").startswith("OK ")
 
     def read(self):
         return self.lines.readline().strip()
@@ -38,8 +40,8 @@ class Engineer:
 
 def start_server():
     command = [os.environ["PROGRAM"], "--listen", f"127.0.0.1:{PORT}"]
-    env = {**os.environ, "TOKENS": f"engineer/ann:{TOKEN}"}
-    server = subprocess.Popen(command, env=env, stdout=subprocess.PIPE)
+    tokens = ",".join(f"{owner}:{token}" for owner, token in TOKENS.items())
+    server = subprocess.Popen(command, env={**os.environ, "TOKENS": tokens}, stdout=subprocess.PIPE)
     assert server.stdout.readline().startswith(b"listening on")
     return server
 
@@ -58,14 +60,14 @@ def route(i, shared):
 
 
 def load(indexes):
-    engineer = Engineer()
+    engineer = Client()
     for i in indexes:
         assert engineer.ask(f"ROUTE {route(i, OLD)}") == "OK"
 
 
 def check_routes(shared):
     expected = (route(i, shared) for i in range(MAX_ROUTES) if i != 1)
-    assert all(line == want for line, want in zip(Engineer().routes(), expected, strict=True))
+    assert all(line == want for line, want in zip(Client().routes(), expected, strict=True))
 
 
 server = start_server()
@@ -73,9 +75,15 @@ try:
     with ThreadPoolExecutor(50) as pool:
         list(pool.map(load, [range(i, MAX_ROUTES, 50) for i in range(50)]))
 
-    engineer = Engineer()
+    engineer = Client()
     assert engineer.ask(f"RELINK {OLD} {NEW}") == "ERR full"
     assert engineer.ask(f"UNROUTE {ends(1)}") == "OK"
+
+    # A rename takes longest if the link has a reservation to carry over.
+    assert engineer.ask(f"QUEUE t {ends(0)} 86400") == "OK 1"
+    agents = [Client(f"agent/{site}") for site in SITES]
+    assert all(agent.ask("READY") == "OK" for agent in agents)
+    assert all(agent.read().startswith("RUN 1 1 ") for agent in agents)
     began = time.time()
     assert engineer.ask(f"RELINK {OLD} {NEW}") == f"OK {MAX_RENAMED}"
     took = time.time() - began
@@ -86,7 +94,7 @@ try:
     server.kill()
     server.wait()
     server = start_server()
-    assert Engineer().ask(f"RELINK {NEW} {SPARE}") in [f"OK {MAX_RENAMED}", "ERR missing"]
+    assert Client().ask(f"RELINK {NEW} {SPARE}") in [f"OK {MAX_RENAMED}", "ERR missing"]
     check_routes(SPARE)
     print(f"{MAX_RENAMED} of {MAX_ROUTES - 1} routes were renamed in {took:.2f} s")
 
