@@ -48,6 +48,14 @@ At 1799352000 the server queues `mesh@1799352000`, which the agents run like any
                                                     mesh oslo bergen 10 14400 0 2 1799366400 1 0
     ann>    STOP mesh                               OK
 
+### Renaming a link
+
+    ann>    RELINK core-1 core-9    OK 1
+    ann>    ROUTES                  OK 1
+                                    oslo bergen core-9 west-2
+
+Tests and series carry on, and each slot that's given afterward has the new name in its result. It's safe during a test, since the link stays reserved under both names. The refusals, in order, are `ERR bad` unless the words are two different names, `ERR missing` if no route has the old one, `ERR conflict` if any has the new one, and `ERR full` if over 10,000 have the old one. A repeat of a rename that was saved gets `ERR missing`.
+
 ### If the clock jumps
 
 When a running server's clock steps ahead by over a minute more than the time that really passed, it's *in doubt*, even if the step corrects an earlier one back. Then no slot is given, no run is timed out, no round is queued or skipped, and a new series gets `ERR doubt`. Other commands are answered as usual, by the clock as it stands.
@@ -56,7 +64,7 @@ The doubt ends when the clock is at most a minute ahead of where it would have b
 
 **A clock that's wrong at the start, or for over ten minutes, is believed.** If you can't set it right in that time, stop the server until you can. Otherwise the slots that it gives keep their sites and links reserved until their scheduled ends, even after `CANCEL` and a restart. If that has happened, set the clock right, find those tests with `TESTS`, and `CANCEL` them. Then do one of these:
 - Queue them again and wait, if the clock wasn't far ahead.
-- Give those sites and links new names, in `TOKENS` and in the routes. Cancel the tests that wait for the old sites, and queue them all under the new names.
+- Give those sites and links new names, in `TOKENS` and by `ROUTE`. `RELINK` won't do, since a link's reservation goes with it. Cancel the tests that wait for the old sites, and queue them all under the new names.
 - Start afresh. Have the archive confirm every result, keep what `ROUTES`, `SERIES` and `TESTS` list, and stop the server. Once the runs that are really in progress have ended, start it on an empty `--data` folder, and load the routes, series and tests again. Ids then count from 1 again, so tell the archive.
 
 A series that went by the wrong clock has no round until the due time that `SERIES` shows. To go on sooner, `STOP` it and send it again.
@@ -109,7 +117,7 @@ The proofs take the store library's word for how it keeps rows and indexes. They
 
 **Of every change to the stored data,** including any that's added later. These are also checked before each save.
 - A slot has its route's links and lasts the seconds asked for. It's only given by reserving both sites and each of those links.
-- A reservation is never removed or shortened. It's only replaced once it has ended, and by a later slot. So slots that share a site or a link never overlap, whoever disconnects or cancels.
+- A reservation is never removed or shortened. It's only replaced once it has ended, and by a later slot, except that a link which takes another's place in a route may take on that one's reservation, if it ends later. So slots that share a site or a link never overlap, whoever disconnects or cancels.
 - A new slot starts at most 59 seconds before the store's time, which stands still while the clock is set back by up to a minute. That it doesn't start in the past by the clock itself is checked before each save, and isn't proved.
 - A test is only removed by `CANCEL` or `CONFIRM`. Its label, sites, length and limit of tries never change, and its id isn't used again.
 - Each of a test's slots has a higher attempt number than the last.
@@ -118,7 +126,7 @@ The proofs take the store library's word for how it keeps rows and indexes. They
 - A series' arguments never change, and its next due time never goes back. Each round that it passes was due, and is counted once, as queued or as skipped. A round is queued just when it's counted as queued, in the same change, and has its series' sites, length and tries. Its label is only tested.
 
 **Of the stored data as a whole,** starting from an empty server. These aren't checked before a save.
-- No two running or finished tests that share a site or a link have overlapping slots.
+- No two running or finished tests that share a site or a link's name have overlapping slots. For a link that's renamed between them, see `RELINK` below.
 - Every series and every unfinished test has a route.
 - A series never has two unfinished rounds, even if it's stopped and sent again. A unique index does check this one.
 - A round never gets more slots than its tries, and is never abandoned sooner. No other test is abandoned.
@@ -146,6 +154,8 @@ The proofs take the store library's word for how it keeps rows and indexes. They
 - A first report of over a second more than has passed of its slot is either refused or agrees with no other, so it can't be part of a result. That's by the server's clock, even if it's wrong. Which time the command passes in is only tested.
 - `FAIL` requeues or abandons a run if it comes from one of its sites and names its attempt, and is otherwise refused. Neither it nor `REPORT` touches another test, or a reservation.
 - `ROUTE` and `UNROUTE` change just the route that they name. `UNROUTE` removes it unless a series or an unfinished test needs it.
+- `RELINK` puts the new name just where the old one was, in every route, and changes nothing else in any. It touches no test or series, and returns the number of routes. It's refused just when it's `missing`, `conflict` or `full`, in that order, and then changes nothing. That a crash leaves all of it or none is only tested.
+- After `RELINK`, the new name is reserved for just as long as either name was, and no other reservation changes. So no test finds its sites and links free any sooner. That slots on one circuit stay apart through a whole run of renames is only tested.
 - `REPEAT` saves a new name on a known route while there are under 10,000 series, unless it's told that the clock is in doubt. The series begins with its first due time after the time that it's given. A repeat changes nothing, and any other is refused. `STOP` removes just the series that it names, and no test.
 - `CANCEL` can't remove a result, `CONFIRM` can remove nothing else, and each removes only the test that it names.
 - `RESULTS` only lists complete and abandoned tests. That it leaves none out is only tested.
@@ -153,12 +163,13 @@ The proofs take the store library's word for how it keeps rows and indexes. They
 
 ## What's tested
 
-- src/model.tests compares the queue with a plain model after each drawn step: agents come and go, report well and badly, give up and time out, tests are canceled, series are saved and stopped, routes are replaced and the clock jumps. No turn may be put off, and every test has to finish once its agents do their part.
+- src/model.tests compares the queue with a plain model after each drawn step: agents come and go, report well and badly, give up and time out, tests are canceled, series are saved and stopped, routes are replaced, links are renamed and the clock jumps. No turn may be put off, and every test has to finish once its agents do their part.
 - src/main.tests runs the server on a simulated network and disk. It covers parsing, which `ERR` is sent, every command from every role, listings of several pages, guessed tokens, races, crashes, disk faults, reports that are retried through drawn outages, drawn jumps of the clock, a series through drawn crashes and steps of the clock, and that no token reaches the log or the disk.
 - src/clock_watch.tests tries a doubt at its exact limits, and src/dispatcher.tests moves the clock between the dispatcher's look and its change.
-- src/state.tests breaks each rule about changes on purpose, and fills the tables to their limits.
+- src/state.tests breaks each rule about changes on purpose, fills the tables to their limits, and checks drawn renames against the circuits that the names stand for.
 - test/full_queue.py fills the built server's queue, and runs 200 agents on real sockets.
 - test/full_series.py has 10,000 rounds come due in the same second, and times them.
+- test/full_routes.py renames a link in 10,000 of the longest routes, with the table full, and kills the server during a second rename.
 - test/full_listener.py uses up its connections, with strangers and then with clients.
 
 ## The code
