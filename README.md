@@ -113,17 +113,23 @@ It holds 100,000 routes, 10,000 series and 100,000 tests, of which 10,000 may be
 
 ## What's proved
 
-The proofs take the store library's word for how it keeps rows and indexes. They're about calls that don't panic. Turning a request's words into a change, and its outcome into a reply, is only tested.
+The proofs take the store library's word for how it keeps rows and indexes. They're about calls that don't panic. These are only tested, for every rule below:
+- Turning a request's words into a change, and its outcome into a reply.
+- That a change is saved whole or not at all, and is still there after a crash or a restart.
+- That the dispatcher, a background task, times out runs, queues rounds and gives slots every second.
+- That the dispatcher and the commands go by the time on the server's clock.
+
+The proofs know a site or a link only by its name. If `ROUTE` gives a link a new name during a slot, another test can get that circuit at the same time.
 
 **Of every change to the stored data,** including any that's added later. These are also checked before each save.
 - A slot has its route's links and lasts the seconds asked for. It's only given by reserving both sites and each of those links.
-- A reservation is never removed or shortened. It's only replaced once it has ended, and by a later slot, except that a link which takes another's place in a route may take on that one's reservation, if it ends later. So slots that share a site or a link never overlap, whoever disconnects or cancels.
-- A new slot starts at most 59 seconds before the store's time, which stands still while the clock is set back by up to a minute. That it doesn't start in the past by the clock itself is checked before each save, and isn't proved.
+- A reservation is never removed or shortened, and a new slot only replaces it once it has ended. So slots that share a site or a link never overlap, whoever disconnects or cancels. A rename may replace a link's reservation sooner, but only with one that ends later.
+- A new slot starts at most 59 seconds before *the store's time*. That's the clock's time, except that it can be up to a minute ahead after the clock is set back. That a slot doesn't start in the past at all is checked before each save, and isn't proved.
 - A test is only removed by `CANCEL` or `CONFIRM`. Its label, sites, length and limit of tries never change, and its id isn't used again.
 - Each of a test's slots has a higher attempt number than the last.
-- A report that's stored before its slot's end is of at most a second more than has passed, by the server's clock.
-- A result, complete or abandoned, has its run's slot and links, and is never changed. A complete one has two reports that agree, as NOTES.md defines that.
-- A series' arguments never change, and its next due time never goes back. Each round that it passes was due, and is counted once, as queued or as skipped. A round is queued just when it's counted as queued, in the same change, and has its series' sites, length and tries. Its label is only tested.
+- A report that's stored before its slot's end is of at most a second more than has passed, by the store's time.
+- A result, complete or abandoned, has its run's slot and links, and is never changed. A complete one has two reports that agree, as NOTES.md defines that. Which fault is named when they don't agree is only tested.
+- A series' arguments never change, and its next due time never goes back. Each round before that time is counted once, as queued or as skipped, and not until it's due by the store's time. A round is queued just when it's counted as queued, in the same change, and has its series' sites, length and tries. Its label is only tested.
 
 **Of the stored data as a whole,** starting from an empty server. These aren't checked before a save.
 - No two running or finished tests that share a site or a link's name have overlapping slots. For a link that's renamed between them, see `RELINK` below.
@@ -133,10 +139,10 @@ The proofs take the store library's word for how it keeps rows and indexes. They
 - A complete test has a report from its sender and one from its receiver, both for the same attempt.
 
 **Of the scheduler**
-- Nothing else calls the code that starts a test. It starts none unless both of its sites are in the list that it's given. That list is proved to follow each connection's start and end, `READY` and `PAUSE`. That the server makes those calls, and runs the scheduler on that list every second, is only tested.
-- A ready test is *first in line* if no older ready test shares a site or a link with it. Such a test starts as soon as its sites and links are free, and no test that passes it puts that time off. The turns of tests further back, and when a newer test may pass, are only tested.
-- A site's assignment has its test's own attempt and slot, and the right direction and peer. Once a test is started, both sites have the same one. Writing it as a `RUN` line and sending it are only tested.
-- The timeout requeues or abandons every run whose slot ended a minute ago or more, and nothing else. It goes by the time that the dispatcher read before its change, however long that waits. That a report which waits for the disk then counts, and that the timeout is held off for a minute after an outage, are only tested.
+- Only the scheduler gives a test a slot, and only if both of the test's sites are on its list of ready sites. What connecting, disconnecting, `READY` and `PAUSE` each do to that list is proved. That each of them reaches the list, and the list reaches the scheduler, is only tested.
+- A ready test is *first in line* if no older ready test shares a site or a link with it. Such a test is given a slot as soon as its sites and links are free, and no test that passes it puts that time off. The turns of tests further back, and when a newer test may pass, are only tested.
+- A site's assignment has its test's own attempt and slot, and the right direction and peer. Both sites get the same one when the slot is given. Sending it as a `RUN` line, and again to an agent that reconnects, is only tested.
+- The timeout requeues or abandons every run whose slot ended a minute ago or more, and nothing else. Any time that the timeout itself waits for the disk doesn't count toward that minute. That a report which waits for the disk still counts, and that the timeout is held off for a minute after an outage, are only tested.
 
 **Of the rounds**
 - Only the dispatcher queues or skips a round. Each time that it does so, it counts every round that's due, and puts those that it queues behind every waiting test.
@@ -144,22 +150,22 @@ The proofs take the store library's word for how it keeps rows and indexes. They
 
 **Of the watch on the clock,** from one look to the next
 - A doubt begins at a step ahead of over a minute, and at no other time. It ends just when the clock is at most a minute ahead of where it would have been, or ten minutes after the last such step.
-- For ten minutes after the last time that was believed, no time that's over a minute ahead of that is believed.
+- A clock that has gained over a minute since it was last believed isn't believed again for ten minutes, unless it comes back. Steps of up to a minute are each believed, however far they add up.
 - That a doubt stops slots, timeouts, rounds and new series, and is logged, is only tested.
 
 **Of the commands**
 - `QUEUE` returns a test with just what was asked for, and touches no other. It takes a new label on a known route while there are under 10,000 tests. The exact limits are only tested.
 - A test that's queued or requeued goes behind every waiting one, whatever the clock says.
 - `REPORT` stores a site's first report on the current attempt, unless it's early. The second report completes the test if the two agree, and otherwise requeues it, or abandons it on a round's last try. A repeat changes nothing, and any other report is refused.
-- A first report of over a second more than has passed of its slot is either refused or agrees with no other, so it can't be part of a result. That's by the server's clock, even if it's wrong. Which time the command passes in is only tested.
+- A report can't complete a test if it claims over a second more than has passed of its slot. That's by the server's clock, even if it's wrong.
 - `FAIL` requeues or abandons a run if it comes from one of its sites and names its attempt, and is otherwise refused. Neither it nor `REPORT` touches another test, or a reservation.
 - `ROUTE` and `UNROUTE` change just the route that they name. `UNROUTE` removes it unless a series or an unfinished test needs it.
-- `RELINK` puts the new name just where the old one was, in every route, and changes nothing else in any. It touches no test or series, and returns the number of routes. It's refused just when it's `missing`, `conflict` or `full`, in that order, and then changes nothing. That a crash leaves all of it or none is only tested.
+- `RELINK` puts the new name just where the old one was, in every route, and changes nothing else in any. It touches no test or series, and returns the number of routes. Given two different names, it's refused just when it's `missing`, `conflict` or `full`, in that order, and then changes nothing.
 - After `RELINK`, the new name is reserved for just as long as either name was, and no other reservation changes. So no test finds its sites and links free any sooner. That slots on one circuit stay apart through a whole run of renames is only tested.
-- `REPEAT` saves a new name on a known route while there are under 10,000 series, unless it's told that the clock is in doubt. The series begins with its first due time after the time that it's given. A repeat changes nothing, and any other is refused. `STOP` removes just the series that it names, and no test.
-- `CANCEL` can't remove a result, `CONFIRM` can remove nothing else, and each removes only the test that it names.
+- `REPEAT` saves a new name on a known route while there are under 10,000 series, unless the clock is in doubt. The series begins with its next due time. A repeat changes nothing, and any other is refused. `STOP` removes just the series that it names, and no test.
+- `CANCEL` removes the test that it names only if that's unfinished, and `CONFIRM` only if it's a result. Neither touches another test. That a round's series goes on afterward is only tested.
 - `RESULTS` only lists complete and abandoned tests. That it leaves none out is only tested.
-- A client only reaches the handler of the role that it signed in with, and no other handler can make that role's changes to routes, series or tests. An agent's reports and `FAIL`s carry its session's site. Checking the token, and which role has each of the other commands, are only tested.
+- A client can only change routes, series or tests by the commands of the role that it signed in with. An agent can only send `REPORT` or `FAIL` as its own site. Checking the token, and which role has each of the other commands, are only tested.
 
 ## What's tested
 
