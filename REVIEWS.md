@@ -23,3 +23,26 @@ Each of these was seen, and could hurt a user. None is counted as a bug: all but
 6. **In a doubt, an hour's test can complete in three seconds.*** With the clock a year ahead, `REPORT 1 1 1000 3600000` from both sites completed it. Should a report still go by a clock that's in doubt?
 7. **The server's own delay can cost a run, or a whole round.*** With a disk that takes eight seconds, neither agent was sent the `RUN` for a five-second round with one try, and it was abandoned as `unreported`. With a freeze of nine seconds, a report sent 58 seconds after its slot got `ERR stale`. Should those count as tries?
 8. **A data file that's cut exactly between two records opens with no warning.** With `state.1` cut that way, as by an unfinished copy, 17 of 50 acknowledged tests were left, and the next `QUEUE` used id 18 again. The other cuts that lost data were logged or refused. README.md doesn't mention backups. Should it?
+
+## 2027-01-08, second review, at 3310794
+**No bug was found.** This one looked where the first didn't.
+
+### What was tried
+On the built server:
+- Each kind of change while memory was nearly full, and while no file could grow. Each was saved or got `ERR down`, the server went on afterward, and a kill changed no test.
+- Data from three later builds than the first, with waiting, failed, half-reported and complete tests. It all opened, and kept its reservations. Going back, the two builds from before series refused the data and left it unharmed.
+- 99,990 long routes down one half-closed connection. Then floods of renames, pings, refused reports and listings that nobody read, beside a running series. Each `RUN` still came over 1.7 seconds ahead. Only 20 connections renaming at once made that series, with a period of four seconds, skip rounds.
+- The largest second of work: 4,000 agents on the longest routes, with 10,000 runs timed out, 10,000 rounds due and 1,997 slots given. It was saved, though those `RUN` lines came only a quarter of a second ahead.
+- Paging and the order of rounds with names like `-`, `.` and `a_`, and ten odd settings of `TOKENS`.
+
+On the simulated clock and disk: 144 timings of a disk that's slow and then fails, under a report that's sent just before its deadline. None lost the run.
+
+### For the owner to decide
+Each was seen, and could hurt a user. None is counted as a bug, since each follows from a ticket or from NOTES.md. Those marked * were seen in simulation. The numbers go on from the first review's.
+
+9. **Agents that `PAUSE` while they run a test can starve the oldest one.** Site a had a backlog of tests to c, and b one to d, out of step with it. Each agent sent `PAUSE` at its `RUN`, and `READY` after its report. An older test from a to b never got a slot in 65 seconds, while 17 newer ones completed. Rule 6 only holds for agents that stay ready. Should README.md tell agents to stay ready during a run?
+10. **After a restart, the first agents back take the link.** `QUEUE old a b 10` and then `QUEUE new c d 86400` were waiting for one link. The server was restarted, and b was ready again half a second after that link came free. `new` had taken it for a day, which `CANCEL` can't undo (4). Should agents get a moment to reconnect before slots are given?
+11. **A `ROUTE` that's sent again after a rename splits the circuit in two.** After `ROUTE a b k`, `ROUTE c d k` and `RELINK k k2`, the first line was sent again, as from an old file or after a lost reply, and got `OK`. Tests from a to b and from c to d then got the very same slot. Unlike 1, this lasts until somebody notices. Is a warning to engineers enough?
+12. **A clock that's briefly behind is believed.*** With the clock a year back for three seconds, both agents were sent a slot that was a year old. A series that was saved in that time later showed 2,189 skipped rounds, and queued one that was due before it was sent. Should a large step back start a doubt too?
+13. **A small step of the clock can cost a good run.*** Three seconds after a slot's end, the clock stepped 59 seconds ahead. A report two seconds later got `ERR stale`, and the round, on its one try, was abandoned. After a step back of two seconds at a slot's end, both honest reports got `ERR early`. Should the minute for reports be real time, and should agents be told to repeat an early report?
+14. **A site that goes silent still gets slots for up to two minutes.*** With b's connection open but silent, three rounds of one try each were given slots in turn, and all were abandoned as `unreported`. Had b disconnected, they'd have waited for it. Should an agent that misses a report stop being ready?
