@@ -1465,6 +1465,49 @@ test "an old name may be used again, so two links can swap names" {
   })
 }
 
+// The routes from a to b and from c to d both cross link k.
+fn with_shared_link(scenario: fn()) {
+  with_server(() => {
+    for ends in ["a b", "c d"] { expect send("ann", "ROUTE {ends} k") == "OK" }
+    scenario()
+  })
+}
+
+fn restart_after_kill() {
+  scenarios.kill()
+  for (name, _) in clients { close(name) }
+  start([])
+  sign_in("ann")
+}
+
+test "an old route line can't undo a rename, even after a restart" {
+  with_shared_link(() => {
+    expect send("ann", "RELINK k k2") == "OK 2"
+    if each(false, true) { restart_after_kill() }
+    for line in ["ROUTE a b k", "ROUTE a c m k"] { expect send("ann", line) == "ERR renamed" }
+    expect send("ann", "ROUTE a a k") == "ERR bad"
+    expect send("ann", "ROUTE k b m") == "OK"
+    expect page("ann", "ROUTES") == ["a b k2", "c d k2", "k b m"]
+  })
+}
+
+test "a name is retired until a rename gives it out again" {
+  with_shared_link(() => {
+    for (line, reply) in [
+      ("RELINK k k2", "OK 2"),
+      ("RELINK k2 k3", "OK 2"),
+      ("ROUTE a c k", "ERR renamed"),
+      ("ROUTE a c k2", "ERR renamed"),
+      ("ROUTE a c fresh", "OK"),
+      ("RELINK fresh k", "OK 1"),
+      ("ROUTE b d k", "OK"),
+      ("ROUTE b d fresh", "ERR renamed"),
+    ] {
+      expect send("ann", line) == reply
+    }
+  })
+}
+
 test "a link that's renamed during a slot stays reserved, and that slot keeps the old name" {
   with_server(() => {
     first = begin_run()
