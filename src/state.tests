@@ -7,10 +7,16 @@ fn name(text: Str) -> Name { Name.of(text) else panic("not a name") }
 
 fn sites(names: Str) -> Set<Site> { Set.of(names.words().map(word => name(word))) }
 
-// Loads a route, given as "SENDER RECEIVER LINK…", and queues a test on it.
-fn State.add_test(edit self, path: Str, seconds: bandwidth_test.Seconds, now: Int = 0) {
+// Loads a route, given as "SENDER RECEIVER LINK…".
+fn State.add_route(edit self, path: Str) {
   words = path.words().map(word => name(word))
   @load_route(Route.checked(words[0], words[1], words[2..]) else panic("not a route"))
+}
+
+// Loads a route, and queues a test on it.
+fn State.add_test(edit self, path: Str, seconds: bandwidth_test.Seconds, now: Int = 0) {
+  @add_route(path)
+  words = path.words().map(word => name(word))
   label = name("test-{@tests_ever_queued + 1}")
   _ = @queue(Order { label, sender: words[0], receiver: words[1], seconds }, at(now))
 }
@@ -196,20 +202,30 @@ fn starts_in_strict_order(plans: [Planned]) -> List<Int> {
 // free.
 data Rename { time: Int, link: Int, name: Link }
 
+// At this time, the route of the plan at this index is sent again, as it was first sent.
+data Resend { time: Int, plan: Int }
+
 // Runs the queue for long enough to give every test a slot, and returns those.
-fn slots_given(plans: [Planned], renames: [Rename] = []) -> List<Slot> {
+fn slots_given(plans: [Planned], renames: [Rename] = [], resends: [Resend] = []) -> List<Slot> {
   var state = State.new(), link_names = List.filled_by(6, link => name("{link}"))
+  var paths = List<Text>()
   everyone = sites("0 1 2 3 4 5 6 7")
   for now in 0..400 {
     for plan in plans.filter(plan => plan.queued == now) {
       links = plan.links.map(link => "{link_names[link]}").join(" ")
-      state.add_test("{plan.sender} {plan.receiver} {links}", plan.seconds, now)
+      path = "{plan.sender} {plan.receiver} {links}"
+      state.add_test(path, plan.seconds, now)
+      paths.push(path)
     }
 
     for rename in renames.filter(it => it.time == now) {
       if link_names.has(rename.name) { continue }
       _ = state.rename_link(link_names[rename.link], rename.name) catch :missing { continue }
       link_names[rename.link] = rename.name
+    }
+
+    for resend in resends.filter(it => it.time == now and it.plan < paths.size) {
+      state.add_route(paths[resend.plan]) catch _ {}  // It may be taken or refused.
     }
 
     state.dispatch(everyone, at(now))
@@ -278,14 +294,27 @@ test "a link doesn't take over the reservation of a site with its name" {
   expect state.started("c d", 1) == [2]
 }
 
+fn draw_new_names(edit rng: random.Rng) -> List<Rename> {
+  List.filled_by(40, i => {
+    Rename { time: rng.below(100), link: rng.below(6), name: name("new-{i}") }
+  })
+}
+
+// A plan's links are the real circuits, whatever they were called.
+fn expect_circuits_unshared(plans: [Planned], slots: [Slot]) {
+  for index, slot in slots {
+    for older in 0..index {
+      if plans[index].clashes(plans[older]) {
+        expect slots[older].end <= slot.start or slot.end <= slots[older].start
+      }
+    }
+  }
+}
+
 test "giving links names that were never used moves no slot" (seed: u64) {
   var rng = random.new(seed)
   plans = draw_plans(edit rng)
-  renames = List.filled_by(40, i => {
-    Rename { time: rng.below(100), link: rng.below(6), name: name("new-{i}") }
-  })
-
-  expect slots_given(plans, renames) == slots_given(plans)
+  expect slots_given(plans, draw_new_names(edit rng)) == slots_given(plans)
 }
 
 test "slots on one circuit never overlap, however the links pass their names around" (seed: u64) {
@@ -295,14 +324,14 @@ test "slots on one circuit never overlap, however the links pass their names aro
     Rename { time: rng.below(100), link: rng.below(6), name: name("{rng.below(8)}") }
   })
 
-  slots = slots_given(plans, renames)
-  for index, slot in slots {
-    for older in 0..index {
-      if plans[index].clashes(plans[older]) {
-        expect slots[older].end <= slot.start or slot.end <= slots[older].start
-      }
-    }
-  }
+  expect_circuits_unshared(plans, slots_given(plans, renames))
+}
+
+test "slots on one circuit never overlap, whichever old route lines are sent again" (seed: u64) {
+  var rng = random.new(seed)
+  plans = draw_plans(edit rng)
+  resends = List.filled_by(100, _ => Resend { time: rng.below(100), plan: rng.below(plans.size) })
+  expect_circuits_unshared(plans, slots_given(plans, draw_new_names(edit rng), resends))
 }
 
 test "a retry after a rename has the new name" {
