@@ -17,6 +17,7 @@ None.
 11. No slot is given that starts in the past.
 12. A rename reaches every route that has the link, or none of them, even through a crash.
 13. A rename changes nothing else in any route.
+14. No route has a retired link.
 
 ## Other rules
 - Two reports are inconsistent when nothing arrived, when more arrived than was sent, when over 5% of what was sent is missing, or when either side measured for under 90% of the slot or over a second more than it.

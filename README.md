@@ -56,6 +56,12 @@ At 1799352000 the server queues `mesh@1799352000`, which the agents run like any
 
 Tests and series carry on, and each slot that's given afterward has the new name in its result. It's safe during a test, since the link stays reserved under both names. The refusals, in order, are `ERR bad` unless the words are two different names, `ERR missing` if no route has the old one, `ERR conflict` if any has the new one, and `ERR full` if over 10,000 have the old one. A repeat of a rename that was saved gets `ERR missing`.
 
+The old name is *retired*, even through restarts, until a `RELINK` gives it out again. A `ROUTE` with a retired link gets `ERR renamed`, and changes nothing. That comes after `ERR bad`, and before `ERR full`. Renames that were made by a build without `ERR renamed` retired nothing.
+
+    ann>    ROUTE oslo bergen core-1 west-2    ERR renamed
+
+**The server can't recognize an old line whose link name has been given out again,** as after a swap of two names. It takes that line to mean the link that has the name now.
+
 ### If the clock jumps
 
 When a running server's clock steps ahead by over a minute more than the time that really passed, it's *in doubt*, even if the step corrects an earlier one back. Then no slot is given, no run is timed out, no round is queued or skipped, and a new series gets `ERR doubt`. Other commands are answered as usual, by the clock as it stands.
@@ -134,6 +140,7 @@ The proofs know a site or a link only by its name. If `ROUTE` gives a link a new
 **Of the stored data as a whole,** starting from an empty server. These aren't checked before a save.
 - No two running or finished tests that share a site or a link's name have overlapping slots. For a link that's renamed between them, see `RELINK` below.
 - Every series and every unfinished test has a route.
+- No route has a retired link.
 - A series never has two unfinished rounds, even if it's stopped and sent again. A unique index does check this one.
 - A round never gets more slots than its tries, and is never abandoned sooner. No other test is abandoned.
 - A complete test has a report from its sender and one from its receiver, both for the same attempt.
@@ -159,8 +166,8 @@ The proofs know a site or a link only by its name. If `ROUTE` gives a link a new
 - `REPORT` stores a site's first report on the current attempt, unless it's early. The second report completes the test if the two agree, and otherwise requeues it, or abandons it on a round's last try. A repeat changes nothing, and any other report is refused.
 - A report can't complete a test if it claims over a second more than has passed of its slot. That's by the server's clock, even if it's wrong.
 - `FAIL` requeues or abandons a run if it comes from one of its sites and names its attempt, and is otherwise refused. Neither it nor `REPORT` touches another test, or a reservation.
-- `ROUTE` and `UNROUTE` change just the route that they name. `UNROUTE` removes it unless a series or an unfinished test needs it.
-- `RELINK` puts the new name just where the old one was, in every route, and changes nothing else in any. It touches no test or series, and returns the number of routes. Given two different names, it's refused just when it's `missing`, `conflict` or `full`, in that order, and then changes nothing.
+- `ROUTE` and `UNROUTE` change just the route that they name. A well-formed `ROUTE` is refused just when it's `renamed` or `full`, in that order, and then changes nothing. `UNROUTE` removes it unless a series or an unfinished test needs it.
+- `RELINK` puts the new name just where the old one was, in every route, and changes nothing else in any. It retires the old name, gives out the new one, touches no test or series, and returns the number of routes. Given two different names, it's refused just when it's `missing`, `conflict` or `full`, in that order, and then changes nothing.
 - After `RELINK`, the new name is reserved for just as long as either name was, and no other reservation changes. So no test finds its sites and links free any sooner. That slots on one circuit stay apart through a whole run of renames is only tested.
 - `REPEAT` saves a new name on a known route while there are under 10,000 series, unless the clock is in doubt. The series begins with its next due time. A repeat changes nothing, and any other is refused. `STOP` removes just the series that it names, and no test.
 - `CANCEL` removes the test that it names only if that's unfinished, and `CONFIRM` only if it's a result. Neither touches another test. That a round's series goes on afterward is only tested.
@@ -172,7 +179,7 @@ The proofs know a site or a link only by its name. If `ROUTE` gives a link a new
 - src/model.tests compares the queue with a plain model after each drawn step: agents come and go, report well and badly, give up and time out, tests are canceled, series are saved and stopped, routes are replaced, links are renamed and the clock jumps. No turn may be put off, and every test has to finish once its agents do their part.
 - src/main.tests runs the server on a simulated network and disk. It covers parsing, which `ERR` is sent, every command from every role, listings of several pages, guessed tokens, races, crashes, disk faults, reports that are retried through drawn outages, drawn jumps of the clock, a series through drawn crashes and steps of the clock, and that no token reaches the log or the disk.
 - src/clock_watch.tests tries a doubt at its exact limits, and src/dispatcher.tests moves the clock between the dispatcher's look and its change.
-- src/state.tests breaks each rule about changes on purpose, fills the tables to their limits, and checks drawn renames against the circuits that the names stand for.
+- src/state.tests breaks each rule about changes on purpose, fills the tables to their limits, and checks drawn renames and old route lines against the circuits that the names stand for.
 - test/full_queue.py fills the built server's queue, and runs 200 agents on real sockets.
 - test/full_series.py has 10,000 rounds come due in the same second, and times them.
 - test/full_routes.py renames a link in 10,000 of the longest routes, with the table full, and kills the server during a second rename.

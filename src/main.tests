@@ -1377,9 +1377,7 @@ test "a link is renamed at its place in every route, and stays so after a crash"
     expect send("ann", the_rename) == "OK 2"
     expect page("ann", "ROUTES") == renamed_routes
 
-    scenarios.kill()
-    start([])
-    reconnect("ann")
+    restart_after_kill()
     expect page("ann", "ROUTES") == renamed_routes
     expect send("ann", the_rename) == "ERR missing"
   })
@@ -1453,15 +1451,15 @@ test "a series goes on under the new name, and its earlier results keep the old 
   })
 }
 
-test "an old name may be used again, so two links can swap names" {
+test "a rename may give out an old name, so two links can swap names" {
   with_three_routes(() => {
     for names in ["core-1 spare", "west-2 core-1", "spare west-2"] {
       expect send("ann", "RELINK {names}") == "OK 2"
     }
 
     expect page("ann", "ROUTES") == ["a b core-1 west-2", "b a west-2 core-1", "b c core-10 b"]
-    expect send("ann", "ROUTE c b spare") == "OK"
-    expect send("ann", "RELINK spare north-3") == "OK 1"
+    expect send("ann", "ROUTE c b spare") == "ERR renamed"
+    expect send("ann", "RELINK spare north-3") == "ERR missing"
   })
 }
 
@@ -1475,9 +1473,8 @@ fn with_shared_link(scenario: fn()) {
 
 fn restart_after_kill() {
   scenarios.kill()
-  for (name, _) in clients { close(name) }
   start([])
-  sign_in("ann")
+  reconnect("ann")
 }
 
 test "an old route line can't undo a rename, even after a restart" {
@@ -1806,6 +1803,7 @@ test "whatever fails, a rename reaches every route or none, and its link stays r
     routes = page("ann", "ROUTES")
     was_saved = routes == renamed_routes
     expect was_saved or (routes == three_routes and reply != "OK 2")
+    expect send("ann", "ROUTE {three_routes[0]}") == if was_saved { "ERR renamed" } else { "OK" }
     expect send("ann", the_rename) == if was_saved { "ERR missing" } else { "OK 2" }
 
     queue("u", "c d core-9")

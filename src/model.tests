@@ -55,6 +55,7 @@ data Model {
   jobs: List<Job> = [],               // in order of waiting
   bookings: List<Booking> = [],       // every slot that was ever given
   renamed: Set<(Int, Name)> = Set(),  // the names that each of those slots' links have got since
+  retired: Set<Name> = Set(),
   series: Map<Name, Standing> = Map(),
   last_id: Int = 0,
 }
@@ -155,6 +156,8 @@ fn Model.clashes_with_booking(self, path: Route, index: Int) -> Bool {
 fn Model.relink(edit self, old_name: Name, new_name: Name) {
   if not @routes.any((_, path) => path.links.has(old_name)) { fail Rejection.missing }
   if @routes.any((_, path) => path.links.has(new_name)) { fail Rejection.conflict }
+  @retired.add(old_name)
+  @retired.swap_remove(new_name)
 
   // Turns stay as they were, unless the new name is still reserved from an earlier use.
   for index, booking in copy @bookings {
@@ -237,6 +240,7 @@ fn Model.take_step(edit self, step: Step) {
       @forget_turns()
     }
     :route(path) => {
+      if path.links.any(link => @retired.has(link)) { fail Rejection.renamed }
       if @routes.get((path.sender, path.receiver)) is not none { @forget_turns() }
       @routes[(path.sender, path.receiver)] = path
     }

@@ -4,6 +4,7 @@ pub type Rejection =
   | denied      // The token is wrong.
   | later       // Too many wrong tokens have come from this address.
   | bad         // An argument is malformed or out of range.
+  | renamed     // The route has a link whose name RELINK has taken away.
   | noroute     // No route is loaded from the first site to the second.
   | used        // A test or a series still needs the route.
   | missing     // There's no such test or series, or no route has the link.

@@ -59,6 +59,7 @@ pub type State {
   pub readonly tests: store.Table<TestId, Test, store.InMemory, TestIndexes> = store.Table(),
   pub readonly series: store.Table<Name, Series, store.InMemory, SeriesIndexes> = store.Table(),
   calendar: Calendar = Calendar(),
+  retired: store.Table<Link, Bool> = store.Table(),  // the names that renames have taken away
   tests_ever_queued: Int = 0,
   last_release: Release = Release(),
 }
@@ -81,10 +82,17 @@ pub fn State.load_route(edit self, route: Route) {
   spec key = (route.sender, route.receiver)
   claim identical(self, State { ..old self, routes: @routes })
   claim @routes.differs_only_at(old @routes, key)
-  claim succeeds == ((old self).routes.size() < 100_000 or (old self).routes.has(key))
-  claim @routes.row(key) == if succeeds { some(route) } else { none }
+  claim if fails { identical(self, old self) }
+  claim if (any link in route.links { (old self).retired.has(link) }) {
+    fails Rejection.renamed
+  } else if (old self).routes.size() >= 100_000 and not (old self).routes.has(key) {
+    fails Rejection.full
+  } else {
+    succeeds and @routes.row(key) == route
+  }
 
   ends = (route.sender, route.receiver)
+  if route.links.any(link => @retired.has(link)) { fail Rejection.renamed }
   if @routes.size() >= max_routes and not @routes.has(ends) { fail Rejection.full }
   @routes.put(ends, route)
 }
@@ -116,7 +124,13 @@ pub fn State.remove_route(edit self, sender: Site, receiver: Site) {
 
 // Renames a link in every route that has it, and returns how many those are.
 pub fn State.rename_link(edit self, old_name: Link, new_name: Link) -> Int {
-  claim identical(self, State { ..old self, routes: @routes, calendar: @calendar })
+  claim identical(self, State {
+    ..old self,
+    routes: @routes,
+    calendar: @calendar,
+    retired: @retired,
+  })
+
   claim if fails { identical(self, old self) }
 
   spec count = (old self).routes_with(old_name).size
@@ -134,6 +148,14 @@ pub fn State.rename_link(edit self, old_name: Link, new_name: Link) -> Int {
   // It reaches every route, and changes nothing else in any.
   claim if succeeds {
     every ends: (Site, Site) { @has_renamed_in(old self, ends, old_name, new_name) }
+  }
+
+  // It retires the old name, and gives out the new one.
+  claim if succeeds {
+    every link: Link {
+      @retired.has(link)
+        == (link == old_name or (link != new_name and (old self).retired.has(link)))
+    }
   }
 
   // No site or link is freed sooner, by either of its names, so no test can start any sooner.
@@ -184,6 +206,8 @@ pub fn State.rename_link(edit self, old_name: Link, new_name: Link) -> Int {
   }
 
   @calendar.carry_over(old_name, new_name)
+  @retired.put(old_name, true)
+  @retired.remove(new_name)
 
   // The new name is in some route, and only where the old one was. The rules go by that.
   prove @routes.row(crossing[0]) is some(later) and later.links.has(new_name)

@@ -257,7 +257,13 @@ test "a renamed link stays reserved under each name that it has had, even for a 
   var state = with_one_run()
   if each(true, false) { state.cancel(TestId(1)) }
   expect state.rename_link("x", "y") == 1 and state.rename_link("y", "z") == 1
-  state.add_test("c d {each("x", "y", "z")}", 10)
+  link: Link = each("x", "y", "z")
+  if link != "z" {
+    state.add_route("c d fresh")
+    expect state.rename_link("fresh", link) == 1
+  }
+
+  state.add_test("c d {link}", 10)
   expect state.started("c d", 11) == []
   expect state.started("c d", 12) == [2]
 }
@@ -481,6 +487,10 @@ test "a full table of routes takes no more, but a route can still be replaced" {
 
   expect state.load_route(Route { sender: "a", receiver: "b", links: ["x"] }) fails :full
   state.load_route(Route { sender: "a", receiver: "0", links: ["y"] })
+
+  // A retired link is refused first.
+  expect state.rename_link("y", "z") == 1
+  expect state.add_route("a b y") fails :renamed
 }
 
 test "a link can be renamed in 10,000 routes and no more, and the other refusals come first" {

@@ -113,6 +113,7 @@ pub State is saved_state.Stored {
     proved require if before.keeps_slots_apart() { after.keeps_slots_apart() }
     proved require if before.has_needed_routes() { after.has_needed_routes() }
     proved require if before.keeps_rounds_apart() { after.keeps_rounds_apart() }
+    proved require if before.avoids_retired_links() { after.avoids_retired_links() }
   }
 }
 
@@ -120,6 +121,7 @@ pub proof fn a_new_server_is_in_order() {
   claim State {}.keeps_slots_apart()
     and State {}.has_needed_routes()
     and State {}.keeps_rounds_apart()
+    and State {}.avoids_retired_links()
 }
 
 // The slot in which a running or finished test uses this site or link, if it does.
@@ -174,6 +176,15 @@ spec fn State.has_needed_routes(self) -> Bool {
     and every name: Name {
       if @series.row(name) is some(row) { @routes.has((row.plan.sender, row.plan.receiver)) }
     }
+}
+
+// No route has a name that a rename took away, which would give one circuit two names.
+spec fn State.avoids_retired_links(self) -> Bool {
+  every ends: (Site, Site) {
+    if @routes.row(ends) is some(route) {
+      every link in route.links { not @retired.has(link) }
+    }
+  }
 }
 
 // A series never has two unfinished rounds.
