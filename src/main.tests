@@ -1560,6 +1560,84 @@ test "of two renames that race for one link or one name, just one is made" {
   })
 }
 
+// ## A route that changes during its slot
+
+// Gives test 1 a slot of 30 seconds from a to b, and returns in its first second.
+fn begin_long_run() -> Assignment {
+  make_ready("a b c d")
+  expect send("ann", "QUEUE x a b 30") == "OK 1"
+  run = expect_run(1, 1)
+  wait_until(run.start)
+  run
+}
+
+// Waits for an agent to be sent a slot that starts within three seconds.
+fn assignment_at_once(site: Str) -> Assignment {
+  latest = current_second() + 3
+  run = assignment(site)
+  expect run.start <= latest
+  run
+}
+
+test "a link that a route gains during its slot is reserved, and no result changes" {
+  upset = each("none", "cancel", "fail", "kill")
+  with_shared_link(() => {
+    x = begin_long_run()
+    if upset == "cancel" { expect send("ann", "CANCEL 1") == "OK" }
+    if upset == "fail" { expect send("a", "PAUSE\nFAIL 1 1") == "OK\nOK" }
+    for ends in ["a b", "c d"] { expect send("ann", "ROUTE {ends} k2") == "OK" }
+    expect send("ann", "QUEUE y c d 30") == "OK 2"
+    if upset == "kill" {
+      restart_after_kill()
+      for site in ["c", "d"] { close(site) }
+      make_ready("c d")
+    }
+
+    y = assignment("c")
+    expect y.start == x.end + 2 and assignment("d").start == y.start
+    if upset != "none" { return }
+
+    wait_until(y.end)
+    for (site, id) in [("a", 1), ("b", 1), ("c", 2), ("d", 2)] {
+      expect send(site, "REPORT {id} 1 9 30000").starts_with("OK ")
+    }
+
+    expect page("ann", "TESTS") == [
+      "1 x a b 30 complete 1 {x.start} {x.end} 9 30000 9 30000 k",
+      "2 y c d 30 complete 1 {y.start} {y.end} 9 30000 9 30000 k2",
+    ]
+  })
+}
+
+test "the route back reserves just the links that it gains, and the later reservation stands" {
+  with_shared_link(() => {
+    for ends in ["b a", "c d"] { expect send("ann", "ROUTE {ends} r") == "OK" }
+    x = begin_long_run()
+    expect send("ann", "ROUTE b a r") == "OK"
+    expect send("ann", "QUEUE y c d 5") == "OK 2"
+    wait_until(assignment_at_once("c").start)
+
+    for line in ["ROUTE b a r s", "ROUTE c d s"] { expect send("ann", line) == "OK" }
+    expect send("ann", "QUEUE z c d 5") == "OK 3"
+    expect assignment("d").test == 2
+    for site in ["c", "d"] { expect send(site, "PING") == "OK" }
+    expect assignment("c").start == x.end + 2
+  })
+}
+
+test "a clock that has jumped past a slot's end doesn't free a link that its route gains" {
+  with_shared_link(() => {
+    x = begin_long_run()
+    wait(100ms)
+    move_clock(year)
+    wait(each(0s, 2s))  // before and after the next look at the clock
+    for ends in ["a b", "c d"] { expect send("ann", "ROUTE {ends} k2") == "OK" }
+    move_clock(-year)
+    expect send("ann", "QUEUE y c d 30") == "OK 2"
+    expect assignment("c").start == x.end + 2
+  })
+}
+
 // ## Listings
 
 // Sends the lines all at once, and returns a reply for each.
