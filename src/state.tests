@@ -200,7 +200,14 @@ fn starts_in_strict_order(plans: [Planned]) -> List<Int> {
 
 // At this time, the link with this number is given this name, if it's in a route and the name is
 // free.
-data Rename { time: Int, link: Int, name: Link }
+data Rename { time: Int, link: Int, name: Link, is_by_hand: Bool = false }
+
+// Sends a ROUTE for each route that has the link.
+fn State.rename_by_hand(edit self, old_name: Link, new_name: Link) {
+  for route in @routes.all().values().filter(it => it.links.has(old_name)) {
+    @load_route(route.with_link_renamed(old_name, new_name))
+  }
+}
 
 // At this time, the route of the plan at this index is sent again, as it was first sent.
 data Resend { time: Int, plan: Int }
@@ -220,7 +227,12 @@ fn slots_given(plans: [Planned], renames: [Rename] = [], resends: [Resend] = [])
 
     for rename in renames.filter(it => it.time == now) {
       if link_names.has(rename.name) { continue }
-      _ = state.rename_link(link_names[rename.link], rename.name) catch :missing { continue }
+      if rename.is_by_hand {
+        state.rename_by_hand(link_names[rename.link], rename.name)
+      } else {
+        _ = state.rename_link(link_names[rename.link], rename.name) catch :missing { continue }
+      }
+
       link_names[rename.link] = rename.name
     }
 
@@ -338,6 +350,13 @@ test "slots on one circuit never overlap, whichever old route lines are sent aga
   plans = draw_plans(edit rng)
   resends = List.filled_by(100, _ => Resend { time: rng.below(100), plan: rng.below(plans.size) })
   expect_circuits_unshared(plans, slots_given(plans, draw_new_names(edit rng), resends))
+}
+
+test "slots on one circuit never overlap, whether it's renamed by ROUTE or by RELINK" (seed: u64) {
+  var rng = random.new(seed)
+  plans = draw_plans(edit rng)
+  renames = draw_new_names(edit rng).map(it => Rename { ..it, is_by_hand: rng.below(2) == 0 })
+  expect_circuits_unshared(plans, slots_given(plans, renames))
 }
 
 test "a retry after a rename has the new name" {
