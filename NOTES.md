@@ -17,7 +17,7 @@ None.
 11. No slot is given that starts in the past.
 12. A rename reaches every route that has the link, or none of them, even through a crash.
 13. A rename changes nothing else in any route.
-14. No route has a retired link.
+14. No route has a retired link, and no `ROUTE` frees a link sooner.
 
 ## Other rules
 - Two reports are inconsistent when nothing arrived, when more arrived than was sent, when over 5% of what was sent is missing, or when either side measured for under 90% of the slot or over a second more than it.
@@ -30,6 +30,7 @@ None.
 - A slot stays reserved even if its test is canceled, fails or completes early. Its agents aren't told to stop.
 - A link is shared whichever way it's crossed. To test both directions at once, give each its own name.
 - A slot keeps the links that it was given. A replaced route applies from the next slot on, and waiting tests' turns are worked out again for it.
+- For a `ROUTE`, a slot has ended once the clock is past its end and isn't in doubt, or once either of its sites has been given another.
 - A renamed link stays reserved under both names. So a link that takes the old name waits for that slot too, since the server can't tell that it's another circuit.
 - If a link's new name has a reservation from an earlier use, the link waits for whichever ends later, and waiting tests' turns are worked out again for that.
 - A slot that was given before a rename has the old name in its result, even if it ends afterward. A retry has the new one.

@@ -62,9 +62,15 @@ The old name is *retired*, even through restarts, until a `RELINK` gives it out 
 
 **The server can't recognize an old line whose link name has been given out again,** as after a swap of two names. It takes that line to mean the link that has the name now.
 
+### Changing a route during a test
+
+If a `ROUTE`'s two sites have a slot together that hasn't ended, in either direction, each link that it adds to that route stays reserved until that slot's end. A new route adds all of its links. That holds even if the test was canceled, failed or completed. A reservation that ends later stands, and the slots that were already given don't change, nor do their results.
+
+**The server can't recognize a half-done rename by hand.** While some routes have a link's old name and others its new one, two tests can get that circuit at the same time. So use `RELINK`.
+
 ### If the clock jumps
 
-When a running server's clock steps ahead by over a minute more than the time that really passed, it's *in doubt*, even if the step corrects an earlier one back. Then no slot is given, no run is timed out, no round is queued or skipped, and a new series gets `ERR doubt`. Other commands are answered as usual, by the clock as it stands.
+When a running server's clock steps ahead by over a minute more than the time that really passed, it's *in doubt*, even if the step corrects an earlier one back. Then no slot is given, no run is timed out, no round is queued or skipped, a new series gets `ERR doubt`, and `ROUTE` doesn't take the clock's word that a slot has ended. Other commands are answered as usual, by the clock as it stands.
 
 The doubt ends when the clock is at most a minute ahead of where it would have been without the step, or after ten minutes of real time, or at a restart. So if the new time is right, restart the server to go on at once. A further such step starts the ten minutes again, and the clock is still compared with where it was before the first. Afterward, agents get a minute to report. The log says `the clock is in doubt` as it begins, and `the clock is no longer in doubt` if it ends without a restart.
 
@@ -125,11 +131,11 @@ The proofs take the store library's word for how it keeps rows and indexes. They
 - That the dispatcher, a background task, times out runs, queues rounds and gives slots every second.
 - That the dispatcher and the commands go by the time on the server's clock.
 
-The proofs know a site or a link only by its name. If `ROUTE` gives a link a new name during a slot, another test can get that circuit at the same time.
+The proofs know a site or a link only by its name. So they say nothing of a circuit that has one name in some routes, and another in the rest.
 
 **Of every change to the stored data,** including any that's added later. These are also checked before each save.
 - A slot has its route's links and lasts the seconds asked for. It's only given by reserving both sites and each of those links.
-- A reservation is never removed or shortened, and a new slot only replaces it once it has ended. So slots that share a site or a link never overlap, whoever disconnects or cancels. A rename may replace a link's reservation sooner, but only with one that ends later.
+- A reservation is never removed or shortened, and a new slot only replaces it once it has ended. So slots that share a site or a link never overlap, whoever disconnects or cancels. `RELINK` or `ROUTE` may replace a link's reservation sooner, but only with one that ends later.
 - A new slot starts at most 59 seconds before *the store's time*. That's the clock's time, except that it can be up to a minute ahead after the clock is set back. That a slot doesn't start in the past at all is checked before each save, and isn't proved.
 - A test is only removed by `CANCEL` or `CONFIRM`. Its label, sites, length and limit of tries never change, and its id isn't used again.
 - Each of a test's slots has a higher attempt number than the last.
@@ -138,7 +144,7 @@ The proofs know a site or a link only by its name. If `ROUTE` gives a link a new
 - A series' arguments never change, and its next due time never goes back. Each round before that time is counted once, as queued or as skipped, and not until it's due by the store's time. A round is queued just when it's counted as queued, in the same change, and has its series' sites, length and tries. Its label is only tested.
 
 **Of the stored data as a whole,** starting from an empty server. These aren't checked before a save.
-- No two running or finished tests that share a site or a link's name have overlapping slots. For a link that's renamed between them, see `RELINK` below.
+- No two running or finished tests that share a site or a link's name have overlapping slots. For a link that's renamed between them, see `ROUTE` and `RELINK` below.
 - Every series and every unfinished test has a route.
 - No route has a retired link.
 - A series never has two unfinished rounds, even if it's stopped and sent again. A unique index does check this one.
@@ -158,7 +164,7 @@ The proofs know a site or a link only by its name. If `ROUTE` gives a link a new
 **Of the watch on the clock,** from one look to the next
 - A doubt begins at a step ahead of over a minute, and at no other time. It ends just when the clock is at most a minute ahead of where it would have been, or ten minutes after the last such step.
 - A clock that has gained over a minute since it was last believed isn't believed again for ten minutes, unless it comes back. Steps of up to a minute are each believed, however far they add up.
-- That a doubt stops slots, timeouts, rounds and new series, and is logged, is only tested.
+- That a doubt stops slots, timeouts, rounds and new series, reaches `ROUTE`, and is logged, is only tested.
 
 **Of the commands**
 - `QUEUE` returns a test with just what was asked for, and touches no other. It takes a new label on a known route while there are under 10,000 tests. The exact limits are only tested.
@@ -167,6 +173,7 @@ The proofs know a site or a link only by its name. If `ROUTE` gives a link a new
 - A report can't complete a test if it claims over a second more than has passed of its slot. That's by the server's clock, even if it's wrong.
 - `FAIL` requeues or abandons a run if it comes from one of its sites and names its attempt, and is otherwise refused. Neither it nor `REPORT` touches another test, or a reservation.
 - `ROUTE` and `UNROUTE` change just the route that they name. A well-formed `ROUTE` is refused just when it's `renamed` or `full`, in that order, and then changes nothing. `UNROUTE` removes it unless a series or an unfinished test needs it.
+- No `ROUTE` frees a site or a link sooner. If its sites' latest slot is one that they share, and hasn't ended, each link that it adds is reserved at least until that slot's end. No other reservation changes. That slots on one circuit stay apart through a whole run of renames by hand is only tested.
 - `RELINK` puts the new name just where the old one was, in every route, and changes nothing else in any. It retires the old name, gives out the new one, touches no test or series, and returns the number of routes. Given two different names, it's refused just when it's `missing`, `conflict` or `full`, in that order, and then changes nothing.
 - After `RELINK`, the new name is reserved for just as long as either name was, and no other reservation changes. So no test finds its sites and links free any sooner. That slots on one circuit stay apart through a whole run of renames is only tested.
 - `REPEAT` saves a new name on a known route while there are under 10,000 series, unless the clock is in doubt. The series begins with its next due time. A repeat changes nothing, and any other is refused. `STOP` removes just the series that it names, and no test.
@@ -179,7 +186,7 @@ The proofs know a site or a link only by its name. If `ROUTE` gives a link a new
 - src/model.tests compares the queue with a plain model after each drawn step: agents come and go, report well and badly, give up and time out, tests are canceled, series are saved and stopped, routes are replaced, links are renamed and the clock jumps. No turn may be put off, and every test has to finish once its agents do their part.
 - src/main.tests runs the server on a simulated network and disk. It covers parsing, which `ERR` is sent, every command from every role, listings of several pages, guessed tokens, races, crashes, disk faults, reports that are retried through drawn outages, drawn jumps of the clock, a series through drawn crashes and steps of the clock, and that no token reaches the log or the disk.
 - src/clock_watch.tests tries a doubt at its exact limits, and src/dispatcher.tests moves the clock between the dispatcher's look and its change.
-- src/state.tests breaks each rule about changes on purpose, fills the tables to their limits, and checks drawn renames and old route lines against the circuits that the names stand for.
+- src/state.tests breaks each rule about changes on purpose, fills the tables to their limits, and checks drawn renames, by `RELINK` and by hand, and old route lines against the circuits that the names stand for.
 - test/full_queue.py fills the built server's queue, and runs 200 agents on real sockets.
 - test/full_series.py has 10,000 rounds come due in the same second, and times them.
 - test/full_routes.py renames a link in 10,000 of the longest routes, with the table full, and kills the server during a second rename.

@@ -76,12 +76,26 @@ pub fn Calendar.reserve(edit self, resources: [Resource], reservation: Reservati
   for resource in resources { @latest.put(resource, reservation) }
 }
 
-// A renamed link still carries the same traffic, so its new name takes on its reservation, unless
-// that name has one that lasts as long. The old name keeps it too.
+// A link joins a slot that was already given, unless it has a reservation that lasts as long.
+pub fn Calendar.extend(edit self, name: Link, held: Reservation) {
+  if @latest.get(link(name)) is some(own) and own.slot.end >= held.slot.end { return }
+  @latest.put(link(name), held)
+}
+
+// A renamed link still carries the same traffic, so its new name takes on its reservation. The old
+// name keeps it too.
 pub fn Calendar.carry_over(edit self, old_name: Link, new_name: Link) {
-  held = @latest.get(link(old_name)) else return
-  if @latest.get(link(new_name)) is some(own) and own.slot.end >= held.slot.end { return }
-  @latest.put(link(new_name), held)
+  if @latest.get(link(old_name)) is some(held) { @extend(new_name, held) }
+}
+
+// Returns two sites' latest reservation, if they have it together.
+pub fn Calendar.shared_by(self, one: Site, other: Site) -> Reservation? {
+  claim every held: Reservation {
+    (result == held) == (@latest.row(site(one)) == held and @latest.row(site(other)) == held)
+  }
+
+  held = try @latest.get(site(one))
+  if @latest.get(site(other)) == held { held } else { none }
 }
 
 pub spec fn Calendar.is_free(self, resource: Resource, time: Moment) -> Bool {

@@ -20,7 +20,7 @@ fn with_one_test(scenario: fn()) {
   sessions = [Presence.join("a"), Presence.join("b")]
   for session in sessions { Presence.set_ready(session.site, session.id, true) }
   save((state, tx) => {
-    state.load_route(Route { sender: "a", receiver: "b", links: ["x"] })
+    state.load_route(Route { sender: "a", receiver: "b", links: ["x"] }, tx.now)
     _ = state.queue(Order { label: "t", sender: "a", receiver: "b", seconds: 10 }, tx.now)
   })
 

@@ -1,6 +1,6 @@
 // The commands that engineers send.
 import ./bandwidth_test { Order, Seconds, TestId, Tries }
-import ./clock_watch { ClockWatch, read_clocks }
+import ./clock_watch { ClockWatch, Reading, read_clocks }
 import ./names { Name, Site }
 import ./presence { Presence }
 import ./protocol { describe, lines_per_page, listing, parse_name, parse_number, parse_test_id }
@@ -15,7 +15,8 @@ pub fn respond(words: [Str]) -> Text {
     ["ROUTE", from, to, ..] => {
       links = words[3..].map(word => parse_name(word))
       route = Route.checked(parse_name(from), parse_name(to), links) else fail Rejection.bad
-      save((state, _) => state.load_route(route))
+      believed = ClockWatch.believed()
+      save((state, _) => state.load_route(route, trusted_time(believed)))
       "OK"
     }
     ["UNROUTE", from, to] => {
@@ -85,14 +86,16 @@ fn parse_plan(order: Order, period_word: Str, offset_word: Str, tries_word: Str)
 }
 
 // A series that's saved by a clock that has jumped would have no round until that time really came.
-// So this also refuses a jump that the dispatcher has yet to see.
 fn add_series(name: Name, plan: Plan) {
   believed = ClockWatch.believed()
-  save((state, _) => {
-    now = read_clocks()
-    is_steady = believed is some(reading) and not now.is_ahead_of(reading)
-    state.add_series(name, plan, if is_steady { now.clock } else { none })
-  })
+  save((state, _) => state.add_series(name, plan, trusted_time(believed)))
+}
+
+// Returns the time, unless the clock is in doubt, or has made a jump that the dispatcher has yet to
+// see.
+fn trusted_time(believed: Reading?) -> Moment? {
+  now = read_clocks()
+  if now.is_ahead_of(try believed) { none } else { now.clock }
 }
 
 fn list_routes(after: (Site, Site)?) -> Text {

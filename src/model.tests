@@ -52,9 +52,9 @@ data Model {
   now: Int = 1_000,
   ready: Set<Name> = Set(),
   routes: Map<(Name, Name), Route> = Map(),
-  jobs: List<Job> = [],               // in order of waiting
-  bookings: List<Booking> = [],       // every slot that was ever given
-  renamed: Set<(Int, Name)> = Set(),  // the names that each of those slots' links have got since
+  jobs: List<Job> = [],              // in order of waiting
+  bookings: List<Booking> = [],      // every slot that was ever given
+  joined: Set<(Int, Name)> = Set(),  // the links that each of those slots has reserved since
   retired: Set<Name> = Set(),
   series: Map<Name, Standing> = Map(),
   last_id: Int = 0,
@@ -146,11 +146,31 @@ fn Model.free_at(self, path: Route) -> Int {
 }
 
 fn Model.has_booked(self, link: Name, index: Int) -> Bool {
-  @bookings[index].path.links.has(link) or @renamed.has((index, link))
+  @bookings[index].path.links.has(link) or @joined.has((index, link))
 }
 
 fn Model.clashes_with_booking(self, path: Route, index: Int) -> Bool {
   clash(path, @bookings[index].path) or path.links.any(link => @has_booked(link, index))
+}
+
+// Returns its place among the bookings.
+fn Model.latest_slot(self, site: Name) -> Int? {
+  @bookings.find_last_where(booking => has_end(booking.path, site))
+}
+
+fn Model.load(edit self, path: Route) {
+  if path.links.any(link => @retired.has(link)) { fail Rejection.renamed }
+  ends = (path.sender, path.receiver)
+  added = path.links.filter(link => @routes.get(ends)?.links.has(link) != true)
+  if @latest_slot(path.sender) is some(index)
+      and @latest_slot(path.receiver) == index
+      and @bookings[index].end > @now {
+    for link in added { @joined.add((index, link)) }
+    @forget_turns()
+  }
+
+  if @routes.has(ends) { @forget_turns() }
+  @routes[ends] = path
 }
 
 fn Model.relink(edit self, old_name: Name, new_name: Name) {
@@ -162,7 +182,7 @@ fn Model.relink(edit self, old_name: Name, new_name: Name) {
   // Turns stay as they were, unless the new name is still reserved from an earlier use.
   for index, booking in copy @bookings {
     if booking.end > @now and @has_booked(new_name, index) { @forget_turns() }
-    if @has_booked(old_name, index) { @renamed.add((index, new_name)) }
+    if @has_booked(old_name, index) { @joined.add((index, new_name)) }
   }
 
   for path in @routes.values() {
@@ -239,11 +259,7 @@ fn Model.take_step(edit self, step: Step) {
       @ready = ready
       @forget_turns()
     }
-    :route(path) => {
-      if path.links.any(link => @retired.has(link)) { fail Rejection.renamed }
-      if @routes.get((path.sender, path.receiver)) is not none { @forget_turns() }
-      @routes[(path.sender, path.receiver)] = path
-    }
+    :route(path) => @load(path)
     :relink(old_name, new_name) => @relink(old_name, new_name)
     :queue(order) => {
       if not @routes.has((order.sender, order.receiver)) { fail Rejection.noroute }
@@ -336,7 +352,7 @@ fn take_step(edit real: State, step: Step, model: Model) {
       real.dispatch(model.ready, now)
     }
     :set_clock(_) | :set_ready(_) => {}
-    :route(path) => real.load_route(path)
+    :route(path) => real.load_route(path, now)
     :relink(old_name, new_name) => {
       count = real.rename_link(old_name, new_name)
       expect count == model.routes.count((_, path) => path.links.has(new_name))

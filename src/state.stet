@@ -77,10 +77,12 @@ pub fn save<T: Copy + Owned>(apply: saved_state.Edit<State, T, Rejection>) -> T 
 
 // ## Routes
 
-// Adds a route, or replaces the one between the same sites.
-pub fn State.load_route(edit self, route: Route) {
+// Adds a route, or replaces the one between the same sites. If those are in a slot together, its
+// traffic may be on any link that the route gains. `now` is none if the clock is in doubt, and then
+// no slot is known to have ended.
+pub fn State.load_route(edit self, route: Route, now: Moment?) {
   spec key = (route.sender, route.receiver)
-  claim identical(self, State { ..old self, routes: @routes })
+  claim identical(self, State { ..old self, routes: @routes, calendar: @calendar })
   claim @routes.differs_only_at(old @routes, key)
   claim if fails { identical(self, old self) }
   claim if (any link in route.links { (old self).retired.has(link) }) {
@@ -91,10 +93,45 @@ pub fn State.load_route(edit self, route: Route) {
     succeeds and @routes.row(key) == route
   }
 
+  // No site or link is freed sooner.
+  claim every resource: Resource {
+    every time: Moment {
+      if @calendar.is_free(resource, time) { (old self).calendar.is_free(resource, time) }
+    }
+  }
+
+  // Each link that it gains is reserved until that slot's end, and no other is touched.
+  claim every resource: Resource {
+    if succeeds
+        and (old self).calendar.shared_by(route.sender, route.receiver) is some(held)
+        and (if now is some(time) { time < held.slot.end })
+        and resource.is_link
+        and route.links.has(resource.name)
+        and (old self).routes.row(key)?.links.has(resource.name) != true
+        and (if (old self).calendar.latest.row(resource) is some(own) {
+          own.slot.end < held.slot.end
+        }) {
+      @calendar.latest.row(resource) == held
+    } else {
+      @calendar.latest.row(resource) == (old self).calendar.latest.row(resource)
+    }
+  }
+
   ends = (route.sender, route.receiver)
   if route.links.any(link => @retired.has(link)) { fail Rejection.renamed }
   if @routes.size() >= max_routes and not @routes.has(ends) { fail Rejection.full }
+  if @calendar.shared_by(route.sender, route.receiver) is some(held) {
+    has_ended = now is some(time) and held.slot.end <= time
+    for link in route.links {
+      if not has_ended and not @route_has(ends, link) { @calendar.extend(link, held) }
+    }
+  }
+
   @routes.put(ends, route)
+}
+
+fn State.route_has(self, ends: (Site, Site), link: Link) -> Bool {
+  @routes.read(ends, route => route.links.has(link)) == true
 }
 
 spec fn State.needs_route(self, sender: Site, receiver: Site) -> Bool {
@@ -175,7 +212,7 @@ pub fn State.rename_link(edit self, old_name: Link, new_name: Link) -> Int {
   spec old_link = calendar.link(old_name)
   spec new_link = calendar.link(new_name)
   claim @calendar.latest.differs_only_at(old @calendar.latest, new_link)
-  claim if @has_carried_over(old self, new_link) returns is_carried {
+  claim if @has_joined_slot(old self, new_link) returns is_carried {
     is_carried or @calendar.latest.row(new_link) == (old self).calendar.latest.row(new_link)
   }
 

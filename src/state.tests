@@ -8,14 +8,14 @@ fn name(text: Str) -> Name { Name.of(text) else panic("not a name") }
 fn sites(names: Str) -> Set<Site> { Set.of(names.words().map(word => name(word))) }
 
 // Loads a route, given as "SENDER RECEIVER LINK…".
-fn State.add_route(edit self, path: Str) {
+fn State.add_route(edit self, path: Str, now: Int = 0) {
   words = path.words().map(word => name(word))
-  @load_route(Route.checked(words[0], words[1], words[2..]) else panic("not a route"))
+  @load_route(Route.checked(words[0], words[1], words[2..]) else panic("not a route"), at(now))
 }
 
 // Loads a route, and queues a test on it.
 fn State.add_test(edit self, path: Str, seconds: bandwidth_test.Seconds, now: Int = 0) {
-  @add_route(path)
+  @add_route(path, now)
   words = path.words().map(word => name(word))
   label = name("test-{@tests_ever_queued + 1}")
   _ = @queue(Order { label, sender: words[0], receiver: words[1], seconds }, at(now))
@@ -66,7 +66,7 @@ test "a replaced route applies from the next slot on, and a slot keeps the links
   var state = State.new()
   state.add_test("a b x", 10)
   expect state.started("a b", 0) == [1]
-  state.load_route(Route { sender: "a", receiver: "b", links: ["y"] })
+  state.add_route("a b y")
   state.add_test("c d x", 10)
   expect state.started("c d", 11) == []
 
@@ -203,9 +203,9 @@ fn starts_in_strict_order(plans: [Planned]) -> List<Int> {
 data Rename { time: Int, link: Int, name: Link, is_by_hand: Bool = false }
 
 // Sends a ROUTE for each route that has the link.
-fn State.rename_by_hand(edit self, old_name: Link, new_name: Link) {
+fn State.rename_by_hand(edit self, old_name: Link, new_name: Link, now: Int) {
   for route in @routes.all().values().filter(it => it.links.has(old_name)) {
-    @load_route(route.with_link_renamed(old_name, new_name))
+    @load_route(route.with_link_renamed(old_name, new_name), at(now))
   }
 }
 
@@ -228,7 +228,7 @@ fn slots_given(plans: [Planned], renames: [Rename] = [], resends: [Resend] = [])
     for rename in renames.filter(it => it.time == now) {
       if link_names.has(rename.name) { continue }
       if rename.is_by_hand {
-        state.rename_by_hand(link_names[rename.link], rename.name)
+        state.rename_by_hand(link_names[rename.link], rename.name, now)
       } else {
         _ = state.rename_link(link_names[rename.link], rename.name) catch :missing { continue }
       }
@@ -237,7 +237,7 @@ fn slots_given(plans: [Planned], renames: [Rename] = [], resends: [Resend] = [])
     }
 
     for resend in resends.filter(it => it.time == now and it.plan < paths.size) {
-      state.add_route(paths[resend.plan]) catch _ {}  // It may be taken or refused.
+      state.add_route(paths[resend.plan], now) catch _ {}  // It may be taken or refused.
     }
 
     state.dispatch(everyone, at(now))
@@ -285,7 +285,7 @@ test "a link whose new name was reserved before waits for whichever slot ends la
   var state = with_one_run()
   state.add_test("c d y", seconds)
   expect state.started("c d", 0) == [2]
-  state.load_route(Route { sender: "c", receiver: "d", links: ["z"] })
+  state.add_route("c d z")
 
   before = copy state
   expect state.rename_link("x", "y") == 1
@@ -367,6 +367,44 @@ test "a retry after a rename has the new name" {
   expect state.test(TestId(1)).stage is :running(run) and run.links == ["y"]
 }
 
+// ## A route that changes during its slot
+
+test "a new route reserves all of its links, even once the test is complete and confirmed" {
+  var state = with_one_run()
+  state.complete(1, 11)
+  state.confirm(TestId(1))
+  state.remove_route("a", "b")
+  state.add_route("{each("a b", "b a")} y z", 11)
+  state.add_test("c d {each("y", "z")}", 10, 11)
+  expect state.started("c d", 11) == []
+  expect state.started("c d", 12) == [2]
+}
+
+test "a route reserves nothing if its sites are in different slots, or theirs has ended" {
+  var state = with_one_run()
+  state.add_test("c d y", 10)
+  expect state.started("c d", 0) == [2]
+  (ends, now) = each(("a d", 5), ("a e", 5), ("a b", 12))
+  state.add_route("{ends} z", now)
+  state.add_test("e f z", 10)
+  expect state.started("e f", 5) == [3]
+}
+
+test "a link that a route gains waits for whichever slot ends later" {
+  seconds: bandwidth_test.Seconds = each(5, 10, 20)
+  var state = with_one_run()
+  state.add_test("c d y", seconds)
+  expect state.started("c d", 0) == [2]
+
+  before = copy state
+  state.add_route("a b y", 5)
+  expect broken_rule(before, state, 5) == ""
+  state.add_test("e f y", 10)
+  free_at = 2 + max(10, seconds)
+  expect state.started("e f", free_at - 1) == []
+  expect state.started("e f", free_at) == [3]
+}
+
 // ## Reports
 
 // Reports on test 1's first attempt, and returns the stage that it's left in.
@@ -409,7 +447,7 @@ const every_100 = Plan { sender: "a", receiver: "b", seconds: 10, period: 100, o
 
 fn with_one_route() -> State {
   var state = State.new()
-  state.load_route(Route { sender: "a", receiver: "b", links: ["x"] })
+  state.add_route("a b x")
   state
 }
 
@@ -500,12 +538,10 @@ test "the last room goes to the first round, and the others are skipped for good
 
 test "a full table of routes takes no more, but a route can still be replaced" {
   var state = State.new()
-  for i in 0..100_000 {
-    state.load_route(Route { sender: "a", receiver: name("{i}"), links: ["x"] })
-  }
+  for i in 0..100_000 { state.add_route("a {i} x") }
 
-  expect state.load_route(Route { sender: "a", receiver: "b", links: ["x"] }) fails :full
-  state.load_route(Route { sender: "a", receiver: "0", links: ["y"] })
+  expect state.add_route("a b x") fails :full
+  state.add_route("a 0 y")
 
   // A retired link is refused first.
   expect state.rename_link("y", "z") == 1
@@ -514,9 +550,7 @@ test "a full table of routes takes no more, but a route can still be replaced" {
 
 test "a link can be renamed in 10,000 routes and no more, and the other refusals come first" {
   var state = with_one_route()
-  for i in 0..10_000 {
-    state.load_route(Route { sender: "c", receiver: name("{i}"), links: ["x", "y"] })
-  }
+  for i in 0..10_000 { state.add_route("c {i} x y") }
 
   expect state.rename_link("x", "y") fails :conflict
   expect state.rename_link("x", "z") fails :full
@@ -591,10 +625,12 @@ test "a reservation can't be taken early, removed, or replaced by a slot that ov
   expect not may_replace(held, none, at(12))
 }
 
-test "a slot that has begun can only be copied to a link that takes its link's place in a route" {
+test "a link can only join a slot by taking its link's place, or being added to its sites' route" {
+  ends: (Site, Site) = each(("a", "b"), ("c", "d"))
   links: List<Link> = each(["y"], ["x"], ["z"], ["x", "y"])
-  expect (links == ["y"]) == is_allowed(5, state => {
-    state.load_route(Route { sender: "a", receiver: "b", links })
+  may_join = links == ["y"] or (links == ["x", "y"] and ends.0 == "a")
+  expect may_join == is_allowed(5, state => {
+    state.routes.put(ends, Route { sender: ends.0, receiver: ends.1, links })
     state.calendar.carry_over("x", "y")
   })
 }
@@ -605,7 +641,7 @@ test "a rename can't shorten the new name's reservation" {
   expect before.started("c d", 0) == [2]
 
   var after = copy before
-  after.load_route(Route { sender: "a", receiver: "b", links: ["y"] })
+  after.add_route("a b y")
   shorter = Reservation { test: TestId(1), slot: Slot { start: at(2), end: at(12) } }
   after.calendar.reserve([calendar.link("y")], shorter, at(2))
   expect broken_rule(before, after, 2).contains("a reservation lasts until its slot ends")

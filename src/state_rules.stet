@@ -8,7 +8,7 @@ pub State is saved_state.Stored {
     slots_run_out = after.calendar.latest.all_changes(
       before.calendar.latest,
       (resource, earlier, later) => {
-        may_replace(earlier, later, tx.now) or after.has_carried_over(before, resource)
+        may_replace(earlier, later, tx.now) or after.has_joined_slot(before, resource)
       },
     )
     kept_slots_run_out = tx.keeps_rule("a reservation lasts until its slot ends", slots_run_out)
@@ -203,17 +203,33 @@ fn may_replace(earlier: Reservation?, later: Reservation?, now: Moment) -> Bool 
   later is some(next) and held.slot.end <= now and held.slot.end <= next.slot.start
 }
 
-// Returns whether a link's reservation is no new slot, but came with a rename. It has to outlast
-// the one that it replaces, and be that of the link whose place this one took, in its first route.
-fn State.has_carried_over(self, before: State, resource: Resource) -> Bool {
+// Returns whether a link's reservation is no new slot, but came with a change to the routes. It has
+// to outlast the one that it replaces.
+fn State.has_joined_slot(self, before: State, resource: Resource) -> Bool {
   if not resource.is_link { return false }
   carried = @calendar.latest.get(resource) else return false
   if before.calendar.latest.get(resource) is some(own) and own.slot.end >= carried.slot.end {
     return false
   }
 
-  ends = @routes_with(resource.name).first() else return false
-  place = @routes.get(ends)?.links.find(resource.name) else return false
+  // The second of these reads every route, which would be too slow for a ROUTE.
+  @has_added_during(before, resource.name, carried)
+    or @has_carried_over(before, resource.name, carried)
+}
+
+// The link has been added to a route whose two sites have this reservation.
+fn State.has_added_during(self, before: State, link: Link, held: Reservation) -> Bool {
+  not @routes.all_changes(before.routes, (ends, _, _) => {
+    not (before.calendar.shared_by(ends.0, ends.1) == held
+      and @route_has(ends, link)
+      and not before.route_has(ends, link))
+  })
+}
+
+// The reservation is that of the link whose place this one took, in its first route.
+fn State.has_carried_over(self, before: State, link: Link, carried: Reservation) -> Bool {
+  ends = @routes_with(link).first() else return false
+  place = @routes.get(ends)?.links.find(link) else return false
   old_name = before.routes.get(ends)?.links.get(place) else return false
   before.calendar.latest.get(calendar.link(old_name)) == carried
 }
@@ -229,7 +245,7 @@ fn new_run(earlier: Test?, later: Test) -> Run? {
 fn State.gives_no_slot_before(self, time: Moment, before: State) -> Bool {
   @calendar.latest.all_changes(before.calendar.latest, (resource, _, later) => {
     reservation = later else return true
-    time <= reservation.slot.start or @has_carried_over(before, resource)
+    time <= reservation.slot.start or @has_joined_slot(before, resource)
   })
     and @tests.all_changes(before.tests, (_, earlier, later) => {
       test = later else return true
