@@ -1638,6 +1638,43 @@ test "a clock that has jumped past a slot's end doesn't free a link that its rou
   })
 }
 
+// ## A silent site
+
+fn is_listed(site: Str) -> Bool { page("ann", "SITES").has(site) }
+
+// Sends a line, and returns the slots that the agent has been sent since it last listened.
+fn runs_heard(site: Str, line: Str = "PING") -> List<Assignment> {
+  lines = send(site, line).lines().map(it => "{it}")
+  expect lines.count(it => it.starts_with("OK")) == 1
+  lines.filter_map(it => parse_assignment(it))
+}
+
+test "a silent site's rounds wait for its next line" {
+  with_shared_link(() => {
+    t = (current_second() + 6).round_up(3_600) - 3_600
+    move_clock((t - 10 - current_second()) * 1s)
+    make_ready("a b c d")
+    wait_until(t - 5)
+    for name in ["m", "n", "o"] { expect send("ann", "REPEAT {name} a b 10 3600 0 1") == "OK" }
+    for start_time in [t + 2, t + 14] {
+      expect assignment("a").start == start_time and send("a", "PING") == "OK"
+    }
+
+    for (second, is_ready) in [(20, true), (21, true), (22, false), (23, false), (90, false)] {
+      wait_until(t + second)
+      expect is_listed("a") and is_listed("b") == is_ready
+    }
+
+    for id in [1, 2] {
+      expect send("ann", "SHOW {id}").contains(" abandoned 1 unreported ")
+    }
+
+    expect send("ann", "SHOW 3") == "OK 3 o@{t} a b 10 waiting 0"
+    expect runs_heard("b").size == 2
+    expect assignment_at_once("a").test == 3
+  })
+}
+
 // ## Listings
 
 // Sends the lines all at once, and returns a reply for each.
