@@ -1675,6 +1675,41 @@ test "a silent site's rounds wait for its next line" {
   })
 }
 
+type ShortLength = Int where 1 <= it <= 12
+type PingTime = Int where 0 <= it < 60
+
+test "a site gets slots until it leaves one unanswered for ten seconds, and again once it speaks" (
+  lengths: [ShortLength; 6],
+  pings: [PingTime; 3],
+  is_sender: Bool,
+) {
+  set_time_limit(120s)
+  with_server(() => {
+    ends = if is_sender { "b a" } else { "a b" }
+    expect send("ann", "ROUTE {ends} x") == "OK"
+    for i, length in lengths {
+      expect send("ann", "QUEUE t{i} {ends} {length}") == "OK {i + 1}"
+    }
+
+    wait_until(current_second() + 1)
+    make_ready("a b")
+
+    first = current_second() + 1
+    var given = List<Assignment>(), answered = 0
+    for second in first..first + 60 {
+      wait_until(second)
+      wait(300ms)
+      is_ready = given[answered..].all(run => second < run.end + 10)
+      is_due = given.size < lengths.size and given.all(run => run.end <= second)
+      runs = runs_heard("a")
+      expect runs.size == if is_ready and is_due { 1 } else { 0 }
+      expect is_listed("b") == is_ready
+      given.extend(runs)
+      if pings.has(second - first) { answered += runs_heard("b").size }
+    }
+  })
+}
+
 // ## Listings
 
 // Sends the lines all at once, and returns a reply for each.
