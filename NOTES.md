@@ -35,7 +35,9 @@ None.
 - If a link's new name has a reservation from an earlier use, the link waits for whichever ends later, and waiting tests' turns are worked out again for that.
 - A slot that was given before a rename has the old name in its result, even if it ends afterward. A retry has the new one.
 - A site has one agent, and its newest connection replaces any other. An agent stays ready after a run.
-- A slot that was being saved as an agent paused or disconnected is still given.
+- A slot that was being saved as an agent paused, disconnected or came to count as silent is still given.
+- A line ends an agent's silence when the server reads it, and answers the slots that are on disk by then.
+- The ten seconds after a slot go by the clock as it stands, even in a doubt, and are over at exactly ten.
 - A run is requeued, or abandoned, if a report is missing a minute after its slot ends. So that agents can report after an outage, no run is timed out within a minute of the server's start, of any `ERR down`, of a stall of over ten seconds, or of a doubt about the clock.
 - A report that arrives within a minute of its slot's end counts, even if it then waits for a slow disk. It arrives when the server reads it, which may be after an earlier request on its connection, or a short freeze.
 - A report goes by the clock as it stands, even in a doubt. So rule 8 holds by the server's clock.

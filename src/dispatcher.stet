@@ -4,7 +4,7 @@
 import tasks
 import ./clock_watch { ClockWatch, Finding, Reading, read_clocks }
 import ./presence { Presence }
-import ./state { State, longest_standstill, report_time, save }
+import ./state { State, database, longest_standstill, report_time, save }
 import ./uptime { Uptime }
 
 pub fn run() {
@@ -30,10 +30,11 @@ fn until_next_second() -> Duration {
 
 fn tick() {
   reading = read_clocks()
+  note_slots(reading.clock)
   if check_clock(reading).is_in_doubt { return }
 
   serving_for = Uptime.look(reading.real)
-  ready = Presence.ready_sites()
+  ready = Presence.ready_sites(reading.clock)
   save((state, tx) => {
     // If the change has to wait, so do the reports behind it, which mustn't make them late.
     claim before State.requeue_unreported(_, time) { time <= reading.clock }
@@ -51,6 +52,15 @@ fn tick() {
     state.queue_rounds(current)
     state.dispatch(ready, current)
   })
+}
+
+// Tells Presence of the slots that the last look gave. This goes by what's on disk, since a change
+// that failed may still have been saved.
+fn note_slots(now: Moment) {
+  saved = database.state()
+  for site in Presence.ready_sites(now) {
+    if saved.latest_slot_end(site) is some(end) { Presence.note_slot(site, end) }
+  }
 }
 
 // Logs the beginning and the end of a doubt, which counts as an outage.

@@ -5,7 +5,7 @@ import system { FakeDisk }
 import server/saved_state
 import ./bandwidth_test { Order, TestId }
 import ./clock_watch { Watch }
-import ./presence { Agents }
+import ./presence { Agents, Session }
 import ./routes { Route }
 import ./series { Plan }
 import ./state { database }
@@ -16,7 +16,7 @@ with saved_state.Store = database.open_in("data"), Presence = Agents()
 with ClockWatch = Watch(read_clocks()), Uptime = Stopwatch(Clock.monotonic())
 
 // Queues a test of ten seconds, whose agents are both ready.
-fn with_one_test(scenario: fn()) {
+fn with_one_test(scenario: fn([Session])) {
   sessions = [Presence.join("a"), Presence.join("b")]
   for session in sessions { Presence.set_ready(session.site, session.id, true) }
   save((state, tx) => {
@@ -24,7 +24,7 @@ fn with_one_test(scenario: fn()) {
     _ = state.queue(Order { label: "t", sender: "a", receiver: "b", seconds: 10 }, tx.now)
   })
 
-  scenario()
+  scenario(sessions)
 }
 
 fn slots_given() -> Int { database.state().test(TestId(1)).attempt }
@@ -38,7 +38,7 @@ fn tick_with_late_change(later_by: Duration) {
 }
 
 test "no slot is given by a clock that jumps while the change waits" {
-  with_one_test(() => {
+  with_one_test(_ => {
     jump = each(60s, 61s)
     tick_with_late_change(jump)
     expect slots_given() == if jump == 60s { 1 } else { 0 }
@@ -46,7 +46,7 @@ test "no slot is given by a clock that jumps while the change waits" {
 }
 
 test "no round is counted by a clock that jumps while the change waits" {
-  with_one_test(() => {
+  with_one_test(_ => {
     plan = Plan { sender: "a", receiver: "b", seconds: 1, period: 3, offset: 0, tries: 1 }
     save((state, tx) => state.add_series("m", plan, tx.now))
     saved = database.state().series.get("m")
@@ -57,12 +57,16 @@ test "no round is counted by a clock that jumps while the change waits" {
 }
 
 test "a change that waits past a run's deadline doesn't overtake the reports behind it" {
-  with_one_test(() => {
+  with_one_test(sessions => {
     // The slot is given at once, and starts two seconds later.
     since_end = each(59, 60)
     for _ in 0..2 + 10 + since_end {
       tick()
       _ = tasks.sleep(1s)
+    }
+
+    for session in sessions {
+      Presence.note_line(session.site, session.id, database.state().latest_slot_end(session.site))
     }
 
     tick_with_late_change(3s)
@@ -71,7 +75,7 @@ test "a change that waits past a run's deadline doesn't overtake the reports beh
 }
 
 test "a clock that's set back by over a minute as the change begins puts its slots off by a look" {
-  with_one_test(() => {
+  with_one_test(_ => {
     (now, step) = (Clock.now(), each(60s, 61s))
     Clock.jump_after(0s, -step)
     for _ in ["the look", "tx.now"] { Clock.now.answer_next(now) }

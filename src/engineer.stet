@@ -60,7 +60,7 @@ pub fn respond(words: [Str]) -> Text {
     }
     ["SERIES"] => list_series(none)
     ["SERIES", after] => list_series(parse_name(after))
-    ["SITES"] => listing(Presence.ready_sites().keys().sorted().map(site => "{site}"))
+    ["SITES"] => listing(Presence.ready_sites(Clock.now()).keys().sorted().map(site => "{site}"))
     else => fail Rejection.unknown
   }
 }

@@ -345,10 +345,13 @@ test "an agent that pauses, disconnects, is replaced or falls silent is no longe
 test "a silent agent is disconnected, even while it's being sent slots" {
   with_server(() => {
     make_ready("a b")
-    queue("t", "a b x")
-    wait(100s)
-    expect send("ann", "SHOW 1").starts_with("OK 1 t a b 10 running 2 ")
-    wait(25s)
+    wait(105s)
+    for label in ["t", "u"] { queue(label, "a b x") }
+    wait(20s)
+    for site in ["a", "b"] {
+      expect receive(site).lines() is [_, second, "BYE idle"] and second.starts_with("RUN 2 1 ")
+    }
+
     expect send("ann", "SITES") == "OK 0"
   })
 }
@@ -1345,6 +1348,7 @@ test "a round that times out as the next is due makes way for it" {
   before_due_time(t => {
     expect send("ann", "REPEAT m a b 10 72 {t % 72} 1") == "OK"
     _ = expect_run(1, 1)
+    expect_no_run()
     expect expect_run(2, 1).start == t + 74
   })
 }

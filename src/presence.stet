@@ -5,12 +5,33 @@ must only panic explicitly
 import tasks
 import ./names { Site }
 
+// How long after a slot's end an agent has to show that it's still there.
+const longest_silence = 10s
+
 // Woken whenever an agent may have been given a slot, or been replaced.
 pub const news = tasks.Notify.new()
 
-pub shared port Presence = Agents { join, leave, set_ready, is_current, ready_sites }
+pub shared port Presence = Agents {
+  join,
+  leave,
+  set_ready,
+  note_line,
+  note_slot,
+  is_current,
+  ready_sites,
+}
 
-data Agent { session: u64, is_ready: Bool = false }
+// A site's slots never overlap, so each is known by its end.
+data Agent {
+  session: u64,
+  is_ready: Bool = false,      // what it last said
+  answered: Moment? = none,    // its site's latest slot, as of its last line
+  unanswered: Moment? = none,  // the first slot that its site has been given since
+}
+
+fn Agent.is_silent(self, now: Moment) -> Bool {
+  @unanswered is some(end) and now - end >= longest_silence
+}
 
 pub type Agents { by_site: Map<Site, Agent> = Map(), last_session: u64 = 0 }
 
@@ -48,13 +69,40 @@ pub fn Agents.leave(edit self, site: Site, session: u64) {
 }
 
 pub fn Agents.set_ready(edit self, site: Site, session: u64, is_ready: Bool) {
-  claim if (old self).is_current(site, session) {
-    @has_only_set(old self, site, Agent { session, is_ready })
+  claim if (old self).by_site.get(site) is some(agent) and agent.session == session {
+    @has_only_set(old self, site, Agent { ..agent, is_ready })
   } else {
     identical(self, old self)
   }
 
-  if @is_current(site, session) { @by_site[site] = Agent { session, is_ready } }
+  if @is_current(site, session) { @by_site[site].is_ready = is_ready }
+}
+
+// The agent has sent a line, which answers each of its site's slots so far.
+pub fn Agents.note_line(edit self, site: Site, session: u64, latest_slot_end: Moment?) {
+  claim if (old self).by_site.get(site) is some(agent) and agent.session == session {
+    @has_only_set(old self, site, Agent { ..agent, answered: latest_slot_end, unanswered: none })
+  } else {
+    identical(self, old self)
+  }
+
+  if not @is_current(site, session) { return }
+  @by_site[site] = Agent { ..@by_site[site], answered: latest_slot_end, unanswered: none }
+}
+
+// Takes a site's latest slot, which may not be new.
+pub fn Agents.note_slot(edit self, site: Site, end: Moment) {
+  // A later slot doesn't put off the time at which an agent counts as silent.
+  claim if (old self).by_site.get(site) is some(agent)
+      and agent.unanswered is none
+      and agent.answered != end {
+    @has_only_set(old self, site, Agent { ..agent, unanswered: end })
+  } else {
+    identical(self, old self)
+  }
+
+  edit agent = @by_site.get(site) else return
+  if agent.unanswered is none and agent.answered != end { agent.unanswered = end }
 }
 
 pub fn Agents.is_current(self, site: Site, session: u64) -> Bool {
@@ -63,12 +111,17 @@ pub fn Agents.is_current(self, site: Site, session: u64) -> Bool {
   @by_site.get(site)?.session == session
 }
 
-pub fn Agents.ready_sites(self) -> Set<Site> {
-  claim every site: Site { result.has(site) == (@by_site.get(site)?.is_ready == true) }
+pub fn Agents.ready_sites(self, now: Moment) -> Set<Site> {
+  claim every site: Site {
+    result.has(site)
+      == (@by_site.get(site) is some(agent)
+        and agent.is_ready
+        and if agent.unanswered is some(end) { now - end < 10s })
+  }
 
   var ready = Set<Site>()
   for site, agent in @by_site {
-    if agent.is_ready { ready.add(site) }
+    if agent.is_ready and not agent.is_silent(now) { ready.add(site) }
   }
 
   ready

@@ -249,6 +249,10 @@ fn State.start_or_block(
   _ = @tests.update(id, started => started.start(slot, route.links))
 }
 
+pub fn State.latest_slot_end(self, site: Site) -> Moment? {
+  @calendar.latest.get(calendar.site(site))?.slot.end
+}
+
 // What one site is told to do.
 pub data Assignment { test: TestId, attempt: Int, slot: Slot, is_sender: Bool, peer: Site }
 

@@ -11,6 +11,7 @@ import ./engineer
 import ./names { Site }
 import ./presence { Presence }
 import ./rejection { Rejection }
+import ./state { database }
 import ./uptime { Uptime }
 
 const max_line_size = 4_096  // The longest route fits in this.
@@ -80,6 +81,7 @@ fn serve_agent(edit connection: listener.Connection, site: Site) {
       not Presence.is_current(site, session.id) or agent.new_assignment(site, last_sent) is not none
     }) else continue
 
+    Presence.note_line(site, session.id, database.state().latest_slot_end(site))
     if not answer(edit connection, line, words => agent.respond(session, words)) { return }
   }
 }
