@@ -1714,6 +1714,58 @@ test "a site gets slots until it leaves one unanswered for ten seconds, and agai
   })
 }
 
+// ## The first seconds after a restart
+
+// A short test from a to b and a newer day-long one from c to d wait for link k.
+fn with_two_waiting(scenario: fn()) {
+  with_shared_link(() => {
+    expect send("ann", "QUEUE old a b 10") == "OK 1"
+    expect send("ann", "QUEUE new c d 86400") == "OK 2"
+    scenario()
+  })
+}
+
+fn wait_until_real(time: MonotonicTime) { wait(max(time - Clock.monotonic(), 0s)) }
+
+test "after a restart, agents have ten seconds to come back before a newer test takes the link" {
+  is_back = each(true, false)
+  with_two_waiting(() => {
+    started = Clock.monotonic()
+    restart_after_kill()
+    make_ready("a c d")
+    wait_until_real(started + 8s)
+    if is_back { make_ready("b") }
+    wait_until_real(started + 9.6s)
+    for site in ["a", "c", "d"] { expect runs_heard(site) == [] }
+
+    wait_until_real(started + 11.5s)
+    for site in if is_back { ["a", "b"] } else { ["c", "d"] } {
+      expect runs_heard(site).map(run => (run.test, run.attempt))
+        == [(if is_back { 1 } else { 2 }, 1)]
+    }
+
+    expect send("ann", "SHOW {if is_back { 2 } else { 1 }}").ends_with(" waiting 0")
+  })
+}
+
+test "after a restart with no unfinished test, a slot is given at once" {
+  with_two_waiting(() => {
+    expect send("ann", "CANCEL 2") == "OK"
+    if each("canceled", "complete") == "canceled" {
+      expect send("ann", "CANCEL 1") == "OK"
+    } else {
+      wait_until(current_second() + 1)
+      make_ready("a b")
+      _ = complete_run(1)
+    }
+
+    restart_after_kill()
+    make_ready("c d")
+    expect send("ann", "QUEUE t c d 10") == "OK 3"
+    expect assignment_at_once("c").test == 3
+  })
+}
+
 // ## Listings
 
 // Sends the lines all at once, and returns a reply for each.
