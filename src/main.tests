@@ -1766,6 +1766,32 @@ test "after a restart with no unfinished test, a slot is given at once" {
   })
 }
 
+type ReturnMs = Int where 0 <= it <= 9_500
+type ClockStep = Int where -60 <= it < 60  // A larger one may start a doubt.
+
+test "the oldest test keeps its turn, in whatever order agents come back within ten real seconds" (
+  returns: [ReturnMs; 4],
+  step: ClockStep,
+  is_crash: Bool,
+) {
+  set_time_limit(120s)
+  with_two_waiting(() => {
+    if is_crash { power_loss() } else { send_sigterm() }
+    started = Clock.monotonic()
+    start([])
+    move_clock(step * 1s)
+    sites = ["a", "b", "c", "d"]
+    for i in [0, 1, 2, 3].sorted_by(it => returns[it]) {
+      wait_until_real(started + Duration.from_ms(returns[i]))
+      expect send(sites[i], "HELLO {token_of(sites[i])}\nREADY") == "OK agent {sites[i]}\nOK"
+    }
+
+    wait_until_real(started + 11.5s)
+    expect runs_heard("a").map(run => run.test) == [1]
+    expect runs_heard("c") == []
+  })
+}
+
 // ## Listings
 
 // Sends the lines all at once, and returns a reply for each.
