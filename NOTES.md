@@ -38,6 +38,7 @@ None.
 - A slot that was being saved as an agent paused, disconnected or came to count as silent is still given.
 - A line ends an agent's silence when the server reads it, and answers the slots that are on disk by then.
 - The ten seconds after a slot go by the clock as it stands, even in a doubt, and are over at exactly ten.
+- The ten seconds after a restart count from when the data has been opened, and run in full even if every test is canceled meanwhile.
 - A run is requeued, or abandoned, if a report is missing a minute after its slot ends. So that agents can report after an outage, no run is timed out within a minute of the server's start, of any `ERR down`, of a stall of over ten seconds, or of a doubt about the clock.
 - A report that arrives within a minute of its slot's end counts, even if it then waits for a slow disk. It arrives when the server reads it, which may be after an earlier request on its connection, or a short freeze.
 - A report goes by the clock as it stands, even in a doubt. So rule 8 holds by the server's clock.

@@ -68,11 +68,15 @@ If a `ROUTE`'s two sites have a slot together that hasn't ended, in either direc
 
 **The server can't recognize a half-done rename by hand.** While some routes have a link's old name and others its new one, two tests can get that circuit at the same time. So use `RELINK`.
 
+### After a restart
+
+A server that starts with any unfinished test gives no new slot for its first ten seconds of real time, so that agents can come back. Everything else goes on, including rounds being queued and `RUN` lines being sent again. **An agent that takes over ten seconds may lose its turn** to a newer test.
+
 ### If the clock jumps
 
 When a running server's clock steps ahead by over a minute more than the time that really passed, it's *in doubt*, even if the step corrects an earlier one back. Then no slot is given, no run is timed out, no round is queued or skipped, a new series gets `ERR doubt`, and `ROUTE` doesn't take the clock's word that a slot has ended. Other commands are answered as usual, by the clock as it stands.
 
-The doubt ends when the clock is at most a minute ahead of where it would have been without the step, or after ten minutes of real time, or at a restart. So if the new time is right, restart the server to go on at once. A further such step starts the ten minutes again, and the clock is still compared with where it was before the first. Afterward, agents get a minute to report. The log says `the clock is in doubt` as it begins, and `the clock is no longer in doubt` if it ends without a restart.
+The doubt ends when the clock is at most a minute ahead of where it would have been without the step, or after ten minutes of real time, or at a restart. So if the new time is right, restart the server to go on sooner. A further such step starts the ten minutes again, and the clock is still compared with where it was before the first. Afterward, agents get a minute to report. The log says `the clock is in doubt` as it begins, and `the clock is no longer in doubt` if it ends without a restart.
 
 **A clock that's wrong at the start, or for over ten minutes, is believed.** If you can't set it right in that time, stop the server until you can. Otherwise the slots that it gives keep their sites and links reserved until their scheduled ends, even after `CANCEL` and a restart. If that has happened, set the clock right, find those tests with `TESTS`, and `CANCEL` them. Then do one of these:
 - Queue them again and wait, if the clock wasn't far ahead.
@@ -130,7 +134,7 @@ It holds 100,000 routes, 10,000 series and 100,000 tests, of which 10,000 may be
 The proofs take the store library's word for how it keeps rows and indexes. They're about calls that don't panic. These are only tested, for every rule below:
 - Turning a request's words into a change, and its outcome into a reply.
 - That a change is saved whole or not at all, and is still there after a crash or a restart.
-- That the dispatcher, a background task, times out runs, queues rounds and gives slots every second.
+- That the dispatcher, a background task, times out runs, queues rounds and gives slots every second, and holds slots off for ten seconds after a restart.
 - That the dispatcher and the commands go by the time on the server's clock.
 
 The proofs know a site or a link only by its name. So they say nothing of a circuit that has one name in some routes, and another in the rest.
@@ -186,7 +190,7 @@ The proofs know a site or a link only by its name. So they say nothing of a circ
 ## What's tested
 
 - src/model.tests compares the queue with a plain model after each drawn step: agents come and go, report well and badly, give up and time out, tests are canceled, series are saved and stopped, routes are replaced, links are renamed and the clock jumps. No turn may be put off, and every test has to finish once its agents do their part.
-- src/main.tests runs the server on a simulated network and disk. It covers parsing, which `ERR` is sent, every command from every role, listings of several pages, guessed tokens, races, crashes, disk faults, reports that are retried through drawn outages, drawn jumps of the clock, an agent that speaks at drawn times, a series through drawn crashes and steps of the clock, and that no token reaches the log or the disk.
+- src/main.tests runs the server on a simulated network and disk. It covers parsing, which `ERR` is sent, every command from every role, listings of several pages, guessed tokens, races, crashes, disk faults, reports that are retried through drawn outages, drawn jumps of the clock, agents that speak or come back at drawn times, a series through drawn crashes and steps of the clock, and that no token reaches the log or the disk.
 - src/clock_watch.tests tries a doubt at its exact limits, and src/dispatcher.tests moves the clock between the dispatcher's look and its change.
 - src/state.tests breaks each rule about changes on purpose, fills the tables to their limits, and checks drawn renames, by `RELINK` and by hand, and old route lines against the circuits that the names stand for.
 - test/full_queue.py fills the built server's queue, and runs 200 agents on real sockets.

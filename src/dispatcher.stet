@@ -7,11 +7,20 @@ import ./presence { Presence }
 import ./state { State, database, longest_standstill, report_time, save }
 import ./uptime { Uptime }
 
-pub fn run() {
+// How long agents have to come back after a restart. Otherwise the first ones back would take the
+// links, however long other tests had waited.
+const reconnect_time = 10s
+
+// Call this as the server starts, before any client can queue or cancel a test.
+pub fn first_slot_time() -> MonotonicTime {
+  Clock.monotonic() + if database.state().unfinished_count() > 0 { reconnect_time } else { 0s }
+}
+
+pub fn run(first_slot_at: MonotonicTime) {
   var was_failing = false
   while tasks.sleep(until_next_second()) is :woke {
     was_failing = {
-      tasks.isolated(() => tick())
+      tasks.isolated(() => tick(first_slot_at))
       false
     } catch e {
       if not was_failing and not tasks.is_canceled() { Log.line("can't give out slots: {e}") }
@@ -28,7 +37,7 @@ fn until_next_second() -> Duration {
   now.round_down(1s) + 1s - now
 }
 
-fn tick() {
+fn tick(first_slot_at: MonotonicTime) {
   reading = read_clocks()
   note_slots(reading.clock)
   if check_clock(reading).is_in_doubt { return }
@@ -50,7 +59,9 @@ fn tick() {
     // After the clock is set back, tx.now can stay ahead of it for up to a minute.
     current = min(now.clock, tx.now)
     state.queue_rounds(current)
-    state.dispatch(ready, current)
+
+    // This goes by the look, since that's when `ready` was read.
+    if reading.real >= first_slot_at { state.dispatch(ready, current) }
   })
 }
 

@@ -15,6 +15,8 @@ with Clock = FakeClock.new(), Fs, Disk, FileInfo, FileControl = FakeDisk.new()
 with saved_state.Store = database.open_in("data"), Presence = Agents()
 with ClockWatch = Watch(read_clocks()), Uptime = Stopwatch(Clock.monotonic())
 
+const long_ago = MonotonicTime.distant_past()
+
 // Queues a test of ten seconds, whose agents are both ready.
 fn with_one_test(scenario: fn([Session])) {
   sessions = [Presence.join("a"), Presence.join("b")]
@@ -34,7 +36,7 @@ fn tick_with_late_change(later_by: Duration) {
   now = Clock.now()
   Clock.jump_after(0s, later_by)
   Clock.now.answer_next(now)
-  tick()
+  tick(long_ago)
 }
 
 test "no slot is given by a clock that jumps while the change waits" {
@@ -61,7 +63,7 @@ test "a change that waits past a run's deadline doesn't overtake the reports beh
     // The slot is given at once, and starts two seconds later.
     since_end = each(59, 60)
     for _ in 0..2 + 10 + since_end {
-      tick()
+      tick(long_ago)
       _ = tasks.sleep(1s)
     }
 
@@ -79,9 +81,9 @@ test "a clock that's set back by over a minute as the change begins puts its slo
     (now, step) = (Clock.now(), each(60s, 61s))
     Clock.jump_after(0s, -step)
     for _ in ["the look", "tx.now"] { Clock.now.answer_next(now) }
-    tick()
+    tick(long_ago)
     expect slots_given() == if step == 60s { 1 } else { 0 }
-    tick()
+    tick(long_ago)
     expect slots_given() == 1
   })
 }

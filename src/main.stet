@@ -57,6 +57,7 @@ data Options is cli.Cli {
 }
 
 fn serve(address: net.Address, tokens: config.Tokens) {
+  first_slot_at = dispatcher.first_slot_time()
   has_listened = listener.serve(
     address.host,
     address.port,
@@ -64,7 +65,7 @@ fn serve(address: net.Address, tokens: config.Tokens) {
     port => Console.line("listening on {address.line_with_port(port)}"),
     connection => talk.handle_connection(edit connection, tokens),
     talk.send_goodbye,
-    background: dispatcher.run,
+    background: () => dispatcher.run(first_slot_at),
   )
   if not has_listened { tasks.quit(1) }
 }

@@ -284,11 +284,11 @@ fn make_ready(sites: Str) {
   }
 }
 
-// Loads a route, given as "SENDER RECEIVER LINK…", and queues a 10-second test on it.
-fn queue(label: Str, path: Str) {
+// Loads a route, given as "SENDER RECEIVER LINK…", and queues a test on it.
+fn queue(label: Str, path: Str, seconds: Int = 10) {
   words = path.words().list()
   expect send("ann", "ROUTE {path}") == "OK"
-  expect send("ann", "QUEUE {label} {words[0]} {words[1]} 10").starts_with("OK ")
+  expect send("ann", "QUEUE {label} {words[0]} {words[1]} {seconds}").starts_with("OK ")
 }
 
 fn current_second() -> Int { checkpoint().at / 1_000 }
@@ -369,7 +369,7 @@ test "the end of a replaced connection doesn't undo its replacement's READY" {
 test "a slot stays reserved until its end, though its agents disconnect or the power fails" {
   with_server(() => {
     make_ready("a b")
-    queue("first", "a b x")
+    queue("first", "a b x", 30)  // This outlasts the wait after a restart.
     first = assignment("a")
     queue("second", "c d x")
     if each(true, false) { restart_after_power_loss() }
@@ -1511,7 +1511,10 @@ test "a name is retired until a rename gives it out again" {
 
 test "a link that's renamed during a slot stays reserved, and that slot keeps the old name" {
   with_server(() => {
-    first = begin_run()
+    make_ready("a b")
+    queue("t", "a b x y", 30)  // This outlasts the wait after a restart.
+    first = expect_run(1, 1)
+    wait_until(first.start)
     queue("u", "c d x")
     expect send("ann", "RELINK x z") == "OK 2"
     if each(true, false) { restart_after_power_loss() }
@@ -1521,11 +1524,11 @@ test "a link that's renamed during a slot stays reserved, and that slot keeps th
 
     for site in ["a", "b"] {
       reconnect(site)
-      expect send(site, "REPORT 1 1 1000 10000").starts_with("OK ")
+      expect send(site, "REPORT 1 1 1000 30000").starts_with("OK ")
     }
 
     expect send("ann", "SHOW 1")
-      == "OK 1 t a b 10 complete 1 {first.start} {first.end} 1000 10000 1000 10000 x y"
+      == "OK 1 t a b 30 complete 1 {first.start} {first.end} 1000 30000 1000 30000 x y"
   })
 }
 
@@ -1763,6 +1766,26 @@ test "after a restart with no unfinished test, a slot is given at once" {
     make_ready("c d")
     expect send("ann", "QUEUE t c d 10") == "OK 3"
     expect assignment_at_once("c").test == 3
+  })
+}
+
+test "a running test holds slots off too, while rounds are queued and its RUN is sent again" {
+  with_shared_link(() => {
+    x = begin_long_run()
+    t = current_second() + 3
+    for line in ["ROUTE c d m", "REPEAT m c d 10 1000 {t % 1_000} 1"] {
+      expect send("ann", line) == "OK"
+    }
+
+    started = Clock.monotonic()
+    restart_after_kill()
+    for site in ["a", "c", "d"] { close(site) }
+    expect runs_heard("a", "HELLO {token_of("a")}") == [x]
+    expect send("ann", "CANCEL 1") == "OK"
+    make_ready("c d")
+    wait_until(t + 1)
+    expect page("ann", "TESTS") == ["2 m@{t} c d 10 waiting 0"]
+    expect assignment("c").test == 2 and 10s <= Clock.monotonic() - started < 11.5s
   })
 }
 

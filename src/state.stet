@@ -350,10 +350,13 @@ pub fn State.queue(edit self, order: Order, now: Moment) -> TestId {
   @enqueue(order, now)
 }
 
+pub fn State.unfinished_count(self) -> Int {
+  @tests.size() - @tests.count_by(it => it.stage, "finished")
+}
+
 // Room for the result is taken as a test is queued, so a run never has to be thrown away.
 fn State.has_room_for_test(self) -> Bool {
-  unfinished = @tests.size() - @tests.count_by(it => it.stage, "finished")
-  unfinished < max_unfinished_tests and @tests.size() < max_tests
+  @unfinished_count() < max_unfinished_tests and @tests.size() < max_tests
 }
 
 fn State.enqueue(edit self, order: Order, now: Moment) -> TestId {
