@@ -1815,6 +1815,50 @@ test "the oldest test keeps its turn, in whatever order agents come back within 
   })
 }
 
+// ## Agents that pause during their slots
+
+// Agent a has paused for test 1. Test 2, from a to b, and the newer test 3, from b to d, are
+// waiting. The scenario gets the end of test 1's slot.
+fn with_paused_agent(scenario: fn(Int)) {
+  with_shared_link(() => {
+    make_ready("a b c d")
+    queue("p", "a c m")
+    run = assignment("a")
+    expect send("a", "PAUSE") == "OK"
+    expect page("ann", "SITES") == ["b", "c", "d"]
+    queue("old", "a b k")
+    queue("new", "b d n", 30)
+    scenario(run.end)
+  })
+}
+
+test "a test keeps its turn while one of its agents pauses for a slot" {
+  with_paused_agent(end => {
+    expect send("ann", "QUEUE short b d 2") == "OK 4"
+    expect assignment_at_once("b").test == 4
+    wait_until(end + 3)
+    expect runs_heard("b") == [] and runs_heard("d").size == 1
+    wait(300ms)
+    expect send("a", "READY") == "OK"
+    expect expect_run(2, 1).start == end + 6
+    last = assignment("d")
+    expect last.test == 3 and last.start == end + 18
+  })
+}
+
+test "a paused agent holds a turn until ten seconds after its slot, unless it disconnects" {
+  event = each("stays", "is replaced", "disconnects")
+  with_paused_agent(end => {
+    wait_until(end - 5)
+    wait(100ms)
+    if event == "disconnects" { close("a") }
+    if event == "is replaced" { _ = runs_heard("newer a", "HELLO {token_of("a")}") }
+    run = assignment("b")
+    expect run.test == 3 and run.start == if event == "disconnects" { end - 2 } else { end + 12 }
+    expect send("ann", "SHOW 2") == "OK 2 old a b 10 waiting 0"
+  })
+}
+
 // ## Listings
 
 // Sends the lines all at once, and returns a reply for each.
