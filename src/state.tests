@@ -183,13 +183,16 @@ fn draw_plans(edit rng: random.Rng) -> List<Planned> {
   plans
 }
 
-// The model: each test starts two seconds after every older one that it clashes with has ended.
-fn starts_in_strict_order(plans: [Planned]) -> List<Int> {
+// The model: each test starts two seconds after every older one that it clashes with has ended, and
+// that one's agents have had time to end their pause.
+fn starts_in_strict_order(plans: [Planned], pause: Int = 0) -> List<Int> {
   var starts = List<Int>()
   for index, plan in plans {
     var free = plan.queued
     for older in 0..index {
-      if plan.clashes(plans[older]) { free = max(free, starts[older] + plans[older].seconds) }
+      if plan.clashes(plans[older]) {
+        free = max(free, starts[older] + plans[older].seconds + pause)
+      }
     }
 
     starts.push(free + 2)
@@ -212,12 +215,18 @@ fn State.rename_by_hand(edit self, old_name: Link, new_name: Link, now: Int) {
 // At this time, the route of the plan at this index is sent again, as it was first sent.
 data Resend { time: Int, plan: Int }
 
-// Runs the queue for long enough to give every test a slot, and returns those.
-fn slots_given(plans: [Planned], renames: [Rename] = [], resends: [Resend] = []) -> List<Slot> {
+// Runs the queue for long enough to give every test a slot, and returns those. An agent in
+// `pauses` pauses for each of its slots, until that many seconds after its end.
+fn slots_given(
+  plans: [Planned],
+  renames: [Rename] = [],
+  resends: [Resend] = [],
+  pauses: Map<Site, Int> = Map(),
+) -> List<Slot> {
   var state = State.new(), link_names = List.filled_by(6, link => name("{link}"))
   var paths = List<Text>()
   everyone = sites("0 1 2 3 4 5 6 7")
-  for now in 0..400 {
+  for now in 0..600 {
     for plan in plans.filter(plan => plan.queued == now) {
       links = plan.links.map(link => "{link_names[link]}").join(" ")
       path = "{plan.sender} {plan.receiver} {links}"
@@ -240,7 +249,12 @@ fn slots_given(plans: [Planned], renames: [Rename] = [], resends: [Resend] = [])
       state.add_route(paths[resend.plan], now) catch _ {}  // It may be taken or refused.
     }
 
-    state.dispatch(everyone, at(now))
+    paused = Set.of(
+      pauses.keys().filter(
+        site => state.latest_slot_end(site) is some(end) and now < end.seconds() + pauses[site]
+      )
+    )
+    state.dispatch(everyone.difference(paused), at(now))
   }
 
   state.tests.all().values().map(test => {
@@ -260,6 +274,19 @@ test "slots that share anything never overlap, and none is later than in strict 
         expect slots[older].end <= slot.start or slot.end <= slots[older].start
       }
     }
+  }
+}
+
+test "agents that pause for their slots delay a test by no more than their pauses" (seed: u64) {
+  var rng = random.new(seed)
+  plans = draw_plans(edit rng)
+  longest = rng.below(11)
+  var pauses = Map<Site, Int>()
+  for _ in 0..12 { pauses[name("{rng.below(8)}")] = rng.below(longest + 1) }
+
+  latest_starts = starts_in_strict_order(plans, longest)
+  for index, slot in slots_given(plans, pauses: pauses) {
+    expect slot.start <= at(latest_starts[index])
   }
 }
 
