@@ -9,7 +9,7 @@ None.
 3. A test gets a slot only when both of its agents are ready, and both are given the same slot.
 4. A test is complete only with both of its sites' reports, from the same attempt, and only if they agree. Any other run is requeued, or abandoned if it's a round's last try.
 5. No test is lost unless an engineer cancels it, and a result, complete or abandoned, is kept, unchanged, until an archive confirms it.
-6. Newer tests can't keep a test waiting past its turn, as long as the same agents stay ready.
+6. Newer tests can't keep a test waiting past its turn, as long as the same agents stay ready, or only pause during their slots.
 7. A clock that jumps over a minute ahead on a running server, and is back within ten minutes, leaves no slot at the wrong time and times out no run.
 8. No test becomes complete with a report of over a second more than had passed of its slot.
 9. Each due round of a series is either queued once or counted as skipped once, through any crash or step of the clock. A series never has two unfinished rounds.
@@ -23,7 +23,9 @@ None.
 - Two reports are inconsistent when nothing arrived, when more arrived than was sent, when over 5% of what was sent is missing, or when either side measured for under 90% of the slot or over a second more than it.
 - A failing test from `QUEUE` is retried until an engineer cancels it.
 - A link may stand idle for an older test, if a newer one wouldn't finish before the older one's turn.
-- A test's wait counts from when it was queued, or last requeued, and it goes behind every waiting test whatever the clock says. Its turn is when it would start if the tests whose agents are ready ran strictly in that order. A test whose agents aren't both ready holds up nobody.
+- A test's wait counts from when it was queued, or last requeued, and it goes behind every waiting test whatever the clock says. Its turn is when it would start if the tests whose sites count as ready ran strictly in that order. A test whose sites don't both count holds up nobody.
+- Turns suppose that a paused agent is ready at its slot's end. So a newer test that ends by a turn may pass, though its agent then takes up to ten seconds more to say `READY`.
+- A new connection that hasn't sent `READY` holds its site's turns as a paused one does, even after a restart.
 - Slots on one site or link are at least two seconds apart.
 - The notice is two seconds, however slow the disk. If saving a slot takes longer, both agents hear late, or not at all, and a run that's cut too short is requeued.
 - Nobody can free a reservation, and the last one on each site and link is kept for good. So the data grows with every name that a slot has ever used, and every name that `RELINK` has since given to those links.

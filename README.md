@@ -110,6 +110,8 @@ A request is a line of words, and the first is `HELLO token`. The reply is `OK â
 
 Between replies, an agent is sent `RUN id attempt send|receive peer start end`, one to two seconds before the start, less the time that the disk takes to save the slot. It has to stop by `end`. If it reconnects during the slot and hasn't reported, it gets the same line again.
 
+An agent may `PAUSE` while it runs a test. As long as it's connected, its site counts as ready for working out turns, until ten seconds after its latest slot ends. Its tests get no slot until both agents are really ready, and `SITES` leaves it out. **If it takes over ten seconds to send `READY`, it may lose its turn.**
+
 If an agent has sent no line since its site was given a slot, it's *silent* from ten seconds after that slot's end, whatever slots follow. It then doesn't count as ready, in `SITES` either, though the slots that it has stand. Its next line, even `PING`, ends this, with no need for another `READY`.
 
 A site's first report gets `ERR early` if the slot hasn't started, or if it hasn't ended and `ms` is over 1,000 more than the milliseconds since its start. The other refusals come first. Nothing is stored, so the site may report later, with any figures.
@@ -159,7 +161,7 @@ The proofs know a site or a link only by its name. So they say nothing of a circ
 
 **Of the scheduler**
 - Only the scheduler gives a test a slot, and only if both of the test's sites are on its list of ready sites. What connecting, disconnecting, `READY`, `PAUSE`, an unanswered slot and the next line each do to that list is proved. That each of them reaches the list, and the list reaches the scheduler, is only tested.
-- A ready test is *first in line* if no older ready test shares a site or a link with it. Such a test is given a slot as soon as its sites and links are free, and no test that passes it puts that time off. The turns of tests further back, and when a newer test may pass, are only tested.
+- A waiting test is *in line* if each of its sites is ready, or is paused and has a slot that didn't end ten seconds ago or more. It's *first in line* if no older test in line shares a site or a link with it. Such a test is given a slot as soon as its agents are ready and its sites and links are free, and no test that passes it keeps those reserved for longer. That the dispatcher gives the scheduler the sites that are in line is only tested. The turns of tests further back, and when a newer test may pass, are only tested.
 - A site's assignment has its test's own attempt and slot, and the right direction and peer. Both sites get the same one when the slot is given. Sending it as a `RUN` line, and again to an agent that reconnects, is only tested.
 - The timeout requeues or abandons every run whose slot ended a minute ago or more, and nothing else. Any time that the timeout itself waits for the disk doesn't count toward that minute. That a report which waits for the disk still counts, and that the timeout is held off for a minute after an outage, are only tested.
 
@@ -189,10 +191,10 @@ The proofs know a site or a link only by its name. So they say nothing of a circ
 
 ## What's tested
 
-- src/model.tests compares the queue with a plain model after each drawn step: agents come and go, report well and badly, give up and time out, tests are canceled, series are saved and stopped, routes are replaced, links are renamed and the clock jumps. No turn may be put off, and every test has to finish once its agents do their part.
+- src/model.tests compares the queue with a plain model after each drawn step: agents come, pause and go, report well and badly, give up and time out, tests are canceled, series are saved and stopped, routes are replaced, links are renamed and the clock jumps. No turn may be put off, and every test has to finish once its agents do their part.
 - src/main.tests runs the server on a simulated network and disk. It covers parsing, which `ERR` is sent, every command from every role, listings of several pages, guessed tokens, races, crashes, disk faults, reports that are retried through drawn outages, drawn jumps of the clock, agents that speak or come back at drawn times, a series through drawn crashes and steps of the clock, and that no token reaches the log or the disk.
 - src/clock_watch.tests tries a doubt at its exact limits, and src/dispatcher.tests moves the clock between the dispatcher's look and its change.
-- src/state.tests breaks each rule about changes on purpose, fills the tables to their limits, and checks drawn renames, by `RELINK` and by hand, and old route lines against the circuits that the names stand for.
+- src/state.tests breaks each rule about changes on purpose, fills the tables to their limits, compares slots with strict order while drawn agents pause, and checks drawn renames, by `RELINK` and by hand, and old route lines against the circuits that the names stand for.
 - test/full_queue.py fills the built server's queue, and runs 200 agents on real sockets.
 - test/full_series.py has 10,000 rounds come due in the same second, and times them.
 - test/full_routes.py renames a link in 10,000 of the longest routes, with the table full, and kills the server during a second rename.

@@ -43,7 +43,7 @@ fn tick(first_slot_at: MonotonicTime) {
   if check_clock(reading).is_in_doubt { return }
 
   serving_for = Uptime.look(reading.real)
-  ready = Presence.ready_sites(reading.clock)
+  (ready, paused) = (Presence.ready_sites(reading.clock), Presence.paused_sites())
   save((state, tx) => {
     // If the change has to wait, so do the reports behind it, which mustn't make them late.
     claim before State.requeue_unreported(_, time) { time <= reading.clock }
@@ -60,8 +60,9 @@ fn tick(first_slot_at: MonotonicTime) {
     current = min(now.clock, tx.now)
     state.queue_rounds(current)
 
-    // This goes by the look, since that's when `ready` was read.
-    if reading.real >= first_slot_at { state.dispatch(ready, current) }
+    // An agent's ten seconds go by the look, since it may have sent READY while the change waited.
+    if reading.real < first_slot_at { return }
+    state.dispatch(ready, state.sites_in_line(ready, paused, looked_at), current)
   })
 }
 

@@ -76,6 +76,26 @@ test "a change that waits past a run's deadline doesn't overtake the reports beh
   })
 }
 
+test "a change that waits past the end of a pause doesn't cost that agent its turn" {
+  with_one_test(sessions => {
+    tick(long_ago)
+    other = Presence.join("c")
+    Presence.set_ready("c", other.id, true)
+    Presence.set_ready("a", sessions[0].id, false)
+    Presence.note_line("b", sessions[1].id, database.state().latest_slot_end("b"))
+    save((state, tx) => {
+      state.load_route(Route { sender: "b", receiver: "c", links: ["y"] }, tx.now)
+      _ = state.queue(Order { label: "old", sender: "a", receiver: "b", seconds: 10 }, tx.now)
+      _ = state.queue(Order { label: "new", sender: "b", receiver: "c", seconds: 10 }, tx.now)
+    })
+
+    since_end = each(9, 10)
+    _ = tasks.sleep((2 + 10 + since_end) * 1s)
+    tick_with_late_change(3s)
+    expect database.state().test(TestId(3)).attempt == if since_end == 9 { 0 } else { 1 }
+  })
+}
+
 test "a clock that's set back by over a minute as the change begins puts its slots off by a look" {
   with_one_test(_ => {
     (now, step) = (Clock.now(), each(60s, 61s))

@@ -1591,7 +1591,11 @@ test "a link that a route gains during its slot is reserved, and no result chang
   with_shared_link(() => {
     x = begin_long_run()
     if upset == "cancel" { expect send("ann", "CANCEL 1") == "OK" }
-    if upset == "fail" { expect send("a", "PAUSE\nFAIL 1 1") == "OK\nOK" }
+    if upset == "fail" {
+      expect send("a", "FAIL 1 1") == "OK"
+      close("a")  // so that its retry doesn't come first
+    }
+
     for ends in ["a b", "c d"] { expect send("ann", "ROUTE {ends} k2") == "OK" }
     expect send("ann", "QUEUE y c d 30") == "OK 2"
     if upset == "kill" {

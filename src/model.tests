@@ -17,7 +17,7 @@ const all_links: List<Name> = ["a", "v", "w", "x", "y", "z"]  // One is called a
 type Step =
   | tick
   | set_clock(Int)
-  | set_ready(Set<Name>)
+  | set_agents(ready: Set<Name>, paused: Set<Name>)
   | route(Route)
   | relink(old_name: Name, new_name: Name)
   | queue(Order)
@@ -51,6 +51,7 @@ data Standing { plan: Plan, seen: Int, queued: Int = 0, skipped: Int = 0 }
 data Model {
   now: Int = 1_000,
   ready: Set<Name> = Set(),
+  paused: Set<Name> = Set(),
   routes: Map<(Name, Name), Route> = Map(),
   jobs: List<Job> = [],              // in order of waiting
   bookings: List<Booking> = [],      // every slot that was ever given
@@ -115,14 +116,23 @@ fn Standing.next_due(self) -> Int {
   second
 }
 
-// Each ready test's turn: when it would get its slot, if none ever passed an older one.
+fn Model.counts_for_turns(self, site: Name) -> Bool {
+  @ready.has(site)
+    or (@paused.has(site)
+      and @latest_slot(site) is some(index)
+      and @now < @bookings[index].end + 10)
+}
+
+// A test's turn: when it would get its slot, if none ever passed an older one.
 data Turn { index: Int, path: Route, from: Int, until: Int }
 
 fn Model.turns(self) -> List<Turn> {
   var turns = List<Turn>()
   for index, job in @jobs {
     if job.booking is not none { continue }
-    if not @ready.has(job.order.sender) or not @ready.has(job.order.receiver) { continue }
+    if not @counts_for_turns(job.order.sender) or not @counts_for_turns(job.order.receiver) {
+      continue
+    }
 
     path = @path(job)
     var from = @free_at(path)
@@ -197,6 +207,7 @@ fn Model.relink(edit self, old_name: Name, new_name: Name) {
 fn Model.next_to_start(self) -> Turn? {
   turns = @turns()
   for place, turn in turns {
+    if not @ready.has(turn.path.sender) or not @ready.has(turn.path.receiver) { continue }
     end = @now + 2 + @jobs[turn.index].order.seconds
     is_in_the_way = turns[..place].any(older => clash(turn.path, older.path) and older.from < end)
     if @free_at(turn.path) == @now and not is_in_the_way { return turn }
@@ -206,7 +217,12 @@ fn Model.next_to_start(self) -> Turn? {
 }
 
 fn Model.tick(edit self) {
+  // Turns move when one has come with an agent still paused, and when a pause stops counting.
+  is_missed = @turns().any(it => it.from == @now and @paused.any(site => has_end(it.path, site)))
+  counted = @paused.count(site => @counts_for_turns(site))
   @now += 1
+  if is_missed or @paused.count(site => @counts_for_turns(site)) < counted { @forget_turns() }
+
   overdue =
     @jobs.filter(job => job.booking is some(it) and it.end + 60 <= @now and not job.is_finished())
   for id in overdue.map(job => job.id).sorted() { @end_in_fault(id, "unreported") }
@@ -255,8 +271,9 @@ fn Model.take_step(edit self, step: Step) {
       @now = now
       @forget_turns()
     }
-    :set_ready(ready) => {
+    :set_agents(ready, paused) => {
       @ready = ready
+      @paused = paused
       @forget_turns()
     }
     :route(path) => @load(path)
@@ -349,9 +366,9 @@ fn take_step(edit real: State, step: Step, model: Model) {
     :tick => {
       real.requeue_unreported(now)
       real.queue_rounds(now)
-      real.dispatch(model.ready, now)
+      real.dispatch(model.ready, real.sites_in_line(model.ready, model.paused, now), now)
     }
-    :set_clock(_) | :set_ready(_) => {}
+    :set_clock(_) | :set_agents(_, _) => {}
     :route(path) => real.load_route(path, now)
     :relink(old_name, new_name) => {
       count = real.rename_link(old_name, new_name)
@@ -442,7 +459,10 @@ fn draw_step(edit rng: random.Rng, model: Model) -> Step {
     83..=86 => :cancel(if rng.below(2) == 0 { any_id } else { id })
     87..=93 => :confirm(id)
     94..=95 => :route(draw_route(edit rng, path.sender, path.receiver))
-    96..=98 => :set_ready(Set.of(all_sites.filter(_ => rng.below(6) > 0)))
+    96..=98 => {
+      ready = Set.of(all_sites.filter(_ => rng.below(6) > 0))
+      :set_agents(ready, Set.of(all_sites.filter(it => not ready.has(it) and rng.below(3) > 0)))
+    }
     else => :set_clock(model.now + pick(edit rng, [-20, 60]))
   }
 }
@@ -491,7 +511,7 @@ test "the queue agrees with a plain model, and finishes once every agent does it
   for name in model.series.keys() { compare(edit real, edit model, :stop(name)) }
 
   // From the end of the last slot, even one test at a time would only take 14 seconds each.
-  compare(edit real, edit model, :set_ready(Set.of(all_sites)))
+  compare(edit real, edit model, :set_agents(Set.of(all_sites), Set()))
   last_end = model.bookings.map(booking => booking.end).max() else model.now
   limit = max(last_end, model.now) + 14 * (model.jobs.size + 1)
   while model.jobs.any(job => not job.is_finished()) {

@@ -19,6 +19,7 @@ pub shared port Presence = Agents {
   note_slot,
   is_current,
   ready_sites,
+  paused_sites,
 }
 
 // A site's slots never overlap, so each is known by its end.
@@ -125,4 +126,15 @@ pub fn Agents.ready_sites(self, now: Moment) -> Set<Site> {
   }
 
   ready
+}
+
+pub fn Agents.paused_sites(self) -> Set<Site> {
+  claim every site: Site { result.has(site) == (@by_site.get(site)?.is_ready == false) }
+
+  var paused = Set<Site>()
+  for site, agent in @by_site {
+    if not agent.is_ready { paused.add(site) }
+  }
+
+  paused
 }

@@ -24,7 +24,7 @@ fn State.add_test(edit self, path: Str, seconds: bandwidth_test.Seconds, now: In
 // Dispatches, and returns the ids of the tests that got a slot.
 fn State.started(edit self, ready: Str, now: Int) -> List<Int> {
   waiting = @tests.all_by(it => it.waiting).keys()
-  @dispatch(sites(ready), at(now))
+  @dispatch(sites(ready), sites(ready), at(now))
   waiting.filter(id => @tests.get(id)?.stage is some(:running(_))).map(id => Int(id))
 }
 
@@ -254,7 +254,8 @@ fn slots_given(
         site => state.latest_slot_end(site) is some(end) and now < end.seconds() + pauses[site]
       )
     )
-    state.dispatch(everyone.difference(paused), at(now))
+    ready = everyone.difference(paused)
+    state.dispatch(ready, state.sites_in_line(ready, paused, at(now)), at(now))
   }
 
   state.tests.all().values().map(test => {
@@ -603,9 +604,10 @@ test "there's room for 10,000 series, and a series' refusals come in order" {
 test "when results pile up, new tests are refused until an archive confirms some" {
   set_time_limit(120s)
   var state = State.new()
+  ready = sites("a b")
   for id in 1..=100_000 {
     state.add_test("a b x", 10)
-    state.dispatch(sites("a b"), at(12 * id))
+    state.dispatch(ready, ready, at(12 * id))
     state.complete(id, 12 * id + 12)
   }
 
@@ -683,7 +685,7 @@ test "a slot can't start in the past on sites and links that were never reserved
   now = each(14, 15)
   expect (now == 14) == is_allowed(now, state => {
     state.add_test("e f y", 10)
-    state.dispatch(sites("e f"), at(12))
+    expect state.started("e f", 12) == [3]
   })
 }
 

@@ -1,4 +1,4 @@
-// The turns of the tests that are ready but blocked, as they'd come in strict order of waiting.
+// The turns of the tests that are in line but blocked, as they'd come in strict order of waiting.
 // Without these, short tests could keep one or another of a long route's links busy forever.
 // A Waitlist lasts for one pass over the queue.
 import ./calendar { Resource }
