@@ -197,7 +197,7 @@ The proofs know a site or a link only by its name. So they say nothing of a circ
 - src/state.tests breaks each rule about changes on purpose, fills the tables to their limits, compares slots with strict order while drawn agents pause, and checks drawn renames, by `RELINK` and by hand, and old route lines against the circuits that the names stand for.
 - test/full_queue.py fills the built server's queue, and runs 200 agents on real sockets.
 - test/full_series.py has 10,000 rounds come due in the same second, and times them.
-- test/full_routes.py renames a link in 10,000 of the longest routes, with the table full, and kills the server during a second rename.
+- test/full_routes.py renames a link in 10,000 of the longest routes, with the table full, kills the server during a second rename, and adds the longest route during a slot.
 - test/full_listener.py uses up its connections, with strangers and then with clients.
 
 ## The code

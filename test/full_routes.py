@@ -98,6 +98,15 @@ try:
     check_routes(SPARE)
     print(f"{MAX_RENAMED} of {MAX_ROUTES - 1} routes were renamed in {took:.2f} s")
 
+    # A route takes longest if all of its links are new, and its sites are in a slot.
+    engineer = Client()
+    fresh = " ".join(f"{OLD[:-5]}n{place:04}" for place in range(MAX_LINKS))
+    began = time.time()
+    assert engineer.ask(f"ROUTE {SITES[1]} {SITES[0]} {fresh}") == "OK"
+    print(f"{MAX_LINKS} links joined a slot in {time.time() - began:.3f} s")
+    assert engineer.ask(f"ROUTE {route(1, OLD)}") == "ERR renamed"
+    assert engineer.ask(f"ROUTE {route(1, SPARE)}") == "ERR full"
+
     server.terminate()
     assert server.wait(10) == 0
 finally:
