@@ -28,7 +28,7 @@ None.
 - A new connection that hasn't sent `READY` holds its site's turns as a paused one does, even after a restart.
 - Slots on one site or link are at least two seconds apart.
 - The notice is two seconds, however slow the disk. If saving a slot takes longer, both agents hear late, or not at all, and a run that's cut too short is requeued.
-- Nobody can free a reservation, and the last one on each site and link is kept for good. So the data grows with every name that a slot has ever used, and every name that `RELINK` has since given to those links.
+- Nobody can free a reservation, and the last one on each site and link is kept for good. So the data grows with every name that has ever been reserved, as it does with each retired one.
 - A slot stays reserved even if its test is canceled, fails or completes early. Its agents aren't told to stop.
 - A link is shared whichever way it's crossed. To test both directions at once, give each its own name.
 - A slot keeps the links that it was given. A replaced route applies from the next slot on, and waiting tests' turns are worked out again for it.

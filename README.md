@@ -161,7 +161,7 @@ The proofs know a site or a link only by its name. So they say nothing of a circ
 
 **Of the scheduler**
 - Only the scheduler gives a test a slot, and only if both of the test's sites are on its list of ready sites. What connecting, disconnecting, `READY`, `PAUSE`, an unanswered slot and the next line each do to that list is proved. That each of them reaches the list, and the list reaches the scheduler, is only tested.
-- A waiting test is *in line* if each of its sites is ready, or is paused and has a slot that didn't end ten seconds ago or more. It's *first in line* if no older test in line shares a site or a link with it. Such a test is given a slot as soon as its agents are ready and its sites and links are free, and no test that passes it keeps those reserved for longer. That the dispatcher gives the scheduler the sites that are in line is only tested. The turns of tests further back, and when a newer test may pass, are only tested.
+- A waiting test is *in line* if each of its sites is ready, or is paused and it's not yet ten seconds after the end of that site's latest slot. It's *first in line* if no older test in line shares a site or a link with it. Such a test is given a slot as soon as its agents are ready and its sites and links are free, and no test that passes it puts off the time when those are all free. That the dispatcher gives the scheduler the sites that are in line is only tested. The turns of tests further back, and when a newer test may pass, are only tested.
 - A site's assignment has its test's own attempt and slot, and the right direction and peer. Both sites get the same one when the slot is given. Sending it as a `RUN` line, and again to an agent that reconnects, is only tested.
 - The timeout requeues or abandons every run whose slot ended a minute ago or more, and nothing else. Any time that the timeout itself waits for the disk doesn't count toward that minute. That a report which waits for the disk still counts, and that the timeout is held off for a minute after an outage, are only tested.
 
@@ -181,7 +181,7 @@ The proofs know a site or a link only by its name. So they say nothing of a circ
 - A report can't complete a test if it claims over a second more than has passed of its slot. That's by the server's clock, even if it's wrong.
 - `FAIL` requeues or abandons a run if it comes from one of its sites and names its attempt, and is otherwise refused. Neither it nor `REPORT` touches another test, or a reservation.
 - `ROUTE` and `UNROUTE` change just the route that they name. A well-formed `ROUTE` is refused just when it's `renamed` or `full`, in that order, and then changes nothing. `UNROUTE` removes it unless a series or an unfinished test needs it.
-- No `ROUTE` frees a site or a link sooner. If its sites' latest slot is one that they share, and hasn't ended, each link that it adds is reserved at least until that slot's end. No other reservation changes. That slots on one circuit stay apart through a whole run of renames by hand is only tested.
+- No `ROUTE` frees a site or a link sooner. If its sites' latest slot is one that they share, and it hasn't ended or the clock is in doubt, each link that it adds is reserved at least until that slot's end. No other reservation changes. That slots on one circuit stay apart through a whole run of renames by hand is only tested.
 - `RELINK` puts the new name just where the old one was, in every route, and changes nothing else in any. It retires the old name, gives out the new one, touches no test or series, and returns the number of routes. Given two different names, it's refused just when it's `missing`, `conflict` or `full`, in that order, and then changes nothing.
 - After `RELINK`, the new name is reserved for just as long as either name was, and no other reservation changes. So no test finds its sites and links free any sooner. That slots on one circuit stay apart through a whole run of renames is only tested.
 - `REPEAT` saves a new name on a known route while there are under 10,000 series, unless the clock is in doubt. The series begins with its next due time. A repeat changes nothing, and any other is refused. `STOP` removes just the series that it names, and no test.
@@ -204,5 +204,5 @@ The proofs know a site or a link only by its name. So they say nothing of a circ
 
 - **talk** handles a connection, **callers** signs it in, and **engineer**, **agent** and **archive** have each role's commands.
 - **state** has the stored tables. Its parts are **state_rules**, **state_series** and **scheduler**. Once a second, **dispatcher** has the last two queue rounds and give out slots. **release** marks a test that may be removed.
-- **calendar** has the reservations, **waitlist** the turns of blocked tests, **presence** the connected agents, **uptime** the time since the last outage, and **clock_watch** any doubt about the clock.
+- **calendar** has the reservations, **waitlist** the turns of blocked tests, **presence** the connected agents and their unanswered slots, **uptime** the time since the last outage, and **clock_watch** any doubt about the clock.
 - **bandwidth_test** has one test's stages, and **reports** compares its two reports. **series** has one series' due times and counts.

@@ -1,5 +1,7 @@
 # Reviews
 
+The owner has since decided every gap below. README.md has the new rules for 1, 9, 10, 11 and 14, and the rest are settled as the program works.
+
 ## 2027-01-08, at 09282f9
 **No bug was found.**
 
