@@ -32,6 +32,7 @@ None.
 - A slot stays reserved even if its test is canceled, fails or completes early. Its agents aren't told to stop.
 - A link is shared whichever way it's crossed. To test both directions at once, give each its own name.
 - A slot keeps the links that it was given. A replaced route applies from the next slot on, and waiting tests' turns are worked out again for it.
+- A link that a `ROUTE` reserves holds up older tests too, and their turns are worked out again for that.
 - For a `ROUTE`, a slot has ended once the clock is past its end and isn't in doubt, or once either of its sites has been given another.
 - A renamed link stays reserved under both names. So a link that takes the old name waits for that slot too, since the server can't tell that it's another circuit.
 - If a link's new name has a reservation from an earlier use, the link waits for whichever ends later, and waiting tests' turns are worked out again for that.

@@ -458,7 +458,8 @@ fn draw_step(edit rng: random.Rng, model: Model) -> Step {
     80..=82 => :give_up(id, site, attempt)
     83..=86 => :cancel(if rng.below(2) == 0 { any_id } else { id })
     87..=93 => :confirm(id)
-    94..=95 => :route(draw_route(edit rng, path.sender, path.receiver))
+    94 => :route(draw_route(edit rng, path.sender, path.receiver))
+    95 => :route(draw_route(edit rng, path.receiver, path.sender))
     96..=98 => {
       ready = Set.of(all_sites.filter(_ => rng.below(6) > 0))
       :set_agents(ready, Set.of(all_sites.filter(it => not ready.has(it) and rng.below(3) > 0)))

@@ -226,6 +226,13 @@ fn slots_given(
   var state = State.new(), link_names = List.filled_by(6, link => name("{link}"))
   var paths = List<Text>()
   everyone = sites("0 1 2 3 4 5 6 7")
+
+  // These are loaded first, since a route that's new during its sites' slot can move turns.
+  for plan in plans {
+    links = plan.links.map(link => "{link}").join(" ")
+    state.add_route("{plan.sender} {plan.receiver} {links}")
+  }
+
   for now in 0..600 {
     for plan in plans.filter(plan => plan.queued == now) {
       links = plan.links.map(link => "{link_names[link]}").join(" ")
@@ -406,6 +413,16 @@ test "a new route reserves all of its links, even once the test is complete and 
   state.add_test("c d {each("y", "z")}", 10, 11)
   expect state.started("c d", 11) == []
   expect state.started("c d", 12) == [2]
+}
+
+test "a new route back puts off the turn of an older test that needs its link" {
+  var state = with_one_run()
+  state.add_test("c d x y", 10)
+  state.add_test("e f z", 20)
+  expect state.started("c d e f", 0) == [3]
+  state.add_route("f e y", 5)
+  expect state.started("c d e f", 21) == []
+  expect state.started("c d e f", 22) == [2]
 }
 
 test "a route reserves nothing if its sites are in different slots, or theirs has ended" {
