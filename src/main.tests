@@ -17,6 +17,7 @@ const clients: List<(Text, callers.Role)> = [
   ("c", :agent),
   ("d", :agent),
   ("vault", :archive),
+  ("mirror", :archive),
 ]
 
 fn token_of(name: Str) -> Text { "the-test-token-of-{name}" }
@@ -116,6 +117,28 @@ test "a line that isn't one of the role's commands closes the connection" {
     (name, _) = clients.last_where(client => client.1 == role) else panic("each role has a client")
     sign_in(name)
     expect send(name, "{line}\nPING") == "{answer}\nOK"
+  })
+}
+
+test "extra spaces and leading zeros are allowed, but a number can't have a sign" {
+  with_shared_link(() => {
+    make_ready("a b c d")
+    expect send("ann", "  ROUTE\ta  c   m\r") == "OK"
+    expect page("ann", "ROUTES") == ["a b k", "a c m", "c d k"]
+
+    expect send("a", "PAUSE") == "OK"
+    for seconds in ["010", "10"] { expect send("ann", "QUEUE t a c {seconds}") == "OK 1" }
+    expect send("ann", "SHOW 01") == "OK 1 t a c 10 waiting 0"
+    expect send("ann", "QUEUE u a c +10") == "ERR bad"
+  })
+}
+
+test "an empty line, a command in lower case or a word too many closes the connection" {
+  with_shared_link(() => {
+    make_ready("a b c d")
+    reply = write_bytes("ann", "{each("", "ping", "PING now")}\nPING\n", 1s)
+    expect reply.bytes() == "ERR unknown\n"
+    expect reply.is_closed()
   })
 }
 
@@ -228,6 +251,22 @@ test "a test is between two sites, and lasts from a second to a day" {
 
     expect send("ann", "QUEUE t a a 10") == "ERR bad"
     expect send("ann", "QUEUE t a b 86400") == "OK 1"
+  })
+}
+
+test "a test for a site with no token holds up nobody, and keeps its route until it's canceled" {
+  with_shared_link(() => {
+    make_ready("a b c d")
+    expect send("ann", "ROUTE a z k") == "OK"
+    expect send("ann", "QUEUE far a z 10") == "OK 1"
+    expect send("ann", "QUEUE near c d 10") == "OK 2"
+    expect assignment_at_once("c").test == 2
+    expect send("ann", "SHOW 1") == "OK 1 far a z 10 waiting 0"
+
+    expect send("ann", "UNROUTE a z") == "ERR used"
+    sign_in("bob")
+    expect send("bob", "CANCEL 1") == "OK"
+    expect send("ann", "UNROUTE a z") == "OK"
   })
 }
 
@@ -999,6 +1038,31 @@ test "a result is offered, through restarts, until an archive confirms it" {
   })
 }
 
+test "the first archive to confirm a result removes it for all, and frees its label" {
+  with_shared_link(() => {
+    make_ready("a b c d")
+    expect send("ann", "QUEUE t a b 2") == "OK 1"
+    run = expect_run(1, 1)
+    wait_until(run.end)
+    expect send("a", "REPORT 1 1 1000 2000") == "OK running"
+    expect send("b", "REPORT 1 1 1000 2000") == "OK complete"
+    for archive in ["vault", "mirror"] {
+      sign_in(archive)
+      expect page(archive, "RESULTS")
+        == ["1 t a b 2 complete 1 {run.start} {run.end} 1000 2000 1000 2000 k"]
+    }
+
+    expect send("ann", "QUEUE t a b 2") == "OK 1"
+    expect send("ann", "QUEUE t a b 3") == "ERR conflict"
+
+    expect send("vault", "CONFIRM 1") == "OK"
+    expect send("mirror", "RESULTS") == "OK 0"
+    expect send("mirror", "CONFIRM 1") == "ERR missing"
+    expect send("b", "REPORT 1 1 1000 2000") == "ERR missing"
+    expect send("ann", "QUEUE t a b 3") == "OK 2"
+  })
+}
+
 // ## Series
 
 const the_series = "REPEAT m a b 10 100 0 2"
@@ -1142,6 +1206,32 @@ test "rounds are skipped while one is unfinished, and canceling that leaves its 
     idle_until(t + 402)
     expect page("ann", "TESTS") == ["2 m@{t + 400} a b 10 waiting 0"]
     expect progress_of("m") == "{t + 500} 2 3"
+  })
+}
+
+test "a series with the shortest period skips every other round, and one a second longer doesn't" {
+  with_shared_link(() => {
+    t = (current_second() + 6).round_up(12 * 13)
+    wait_until(t - 5)
+    reconnect("ann")
+    make_ready("a b c d")
+    wait_until(t - 3)
+    for line in ["ROUTE c d j", "REPEAT m a b 10 12 0 1", "REPEAT n c d 10 13 0 1"] {
+      expect send("ann", line) == "OK"
+    }
+
+    // Each agent reports on the slots that end by t + 45.
+    _ = tasks.map([("a", 2), ("b", 2), ("c", 3), ("d", 3)], ((site, slot_count)) => {
+      for _ in 0..slot_count {
+        run = assignment(site)
+        wait_until(run.end)
+        wait(500ms)
+        expect send(site, "REPORT {run.test} 1 1000 10000") is "OK running" | "OK complete"
+      }
+    })
+
+    wait_until(t + 45)
+    expect progress_of("m") == "{t + 48} 2 2" and progress_of("n") == "{t + 52} 4 0"
   })
 }
 
@@ -1509,6 +1599,36 @@ test "a name is retired until a rename gives it out again" {
   })
 }
 
+test "removing a route neither retires a name nor gives one out again" {
+  with_shared_link(() => {
+    make_ready("a b c d")
+    for (line, reply) in [
+      ("ROUTE a c m", "OK"),
+      ("UNROUTE a c", "OK"),
+      ("RELINK m n", "ERR missing"),
+      ("ROUTE b d m", "OK"),
+      ("RELINK k k2", "OK 2"),
+      ("UNROUTE a b", "OK"),
+      ("UNROUTE c d", "OK"),
+      ("ROUTE a b k", "ERR renamed"),
+      ("ROUTE a b k2", "OK"),
+    ] {
+      expect send("ann", line) == reply
+    }
+  })
+}
+
+test "a swap of two names that's sent twice undoes itself" {
+  with_shared_link(() => {
+    make_ready("a b c d")
+    expect send("ann", "ROUTE c d j") == "OK"
+    for (first, second) in [("j", "k"), ("k", "j")] {
+      for names in ["k spare", "j k", "spare j"] { expect send("ann", "RELINK {names}") == "OK 1" }
+      expect page("ann", "ROUTES") == ["a b {first}", "c d {second}"]
+    }
+  })
+}
+
 test "a link that's renamed during a slot stays reserved, and that slot keeps the old name" {
   with_server(() => {
     make_ready("a b")
@@ -1683,6 +1803,27 @@ test "a silent site's rounds wait for its next line" {
     expect send("ann", "SHOW 3") == "OK 3 o@{t} a b 10 waiting 0"
     expect runs_heard("b").size == 2
     expect assignment_at_once("a").test == 3
+  })
+}
+
+test "any line ends a silence, even one that's refused, but PAUSE leaves the agent paused" {
+  with_shared_link(() => {
+    make_ready("a b c d")
+    expect send("ann", "QUEUE t a b 2") == "OK 1"
+    run = expect_run(1, 1)
+    expect send("a", "PING") == "OK"
+    wait_until(run.end + 11)
+    expect page("ann", "SITES") == ["a", "c", "d"]
+
+    if each("report", "pause") == "report" {
+      expect send("b", "REPORT 9 1 1000 2000") == "ERR missing"
+      expect page("ann", "SITES") == ["a", "b", "c", "d"]
+    } else {
+      for line in ["PAUSE", "PING"] {
+        expect send("b", line) == "OK"
+        expect page("ann", "SITES") == ["a", "c", "d"]
+      }
+    }
   })
 }
 
