@@ -76,16 +76,11 @@ pub fn Calendar.reserve(edit self, resources: [Resource], reservation: Reservati
   for resource in resources { @latest.put(resource, reservation) }
 }
 
-// A link joins a slot that was already given, unless it has a reservation that lasts as long.
-pub fn Calendar.extend(edit self, name: Link, held: Reservation) {
+// A link *joins* a slot that was already given when a change to the routes shows that the slot's
+// traffic may be on it. It takes that slot's reservation, unless its own lasts as long.
+pub fn Calendar.join_slot(edit self, name: Link, held: Reservation) {
   if @latest.get(link(name)) is some(own) and own.slot.end >= held.slot.end { return }
   @latest.put(link(name), held)
-}
-
-// A renamed link still carries the same traffic, so its new name takes on its reservation. The old
-// name keeps it too.
-pub fn Calendar.carry_over(edit self, old_name: Link, new_name: Link) {
-  if @latest.get(link(old_name)) is some(held) { @extend(new_name, held) }
 }
 
 // Returns two sites' latest reservation, if they have it together.
@@ -100,6 +95,15 @@ pub fn Calendar.shared_by(self, one: Site, other: Site) -> Reservation? {
 
 pub spec fn Calendar.is_free(self, resource: Resource, time: Moment) -> Bool {
   if @latest.row(resource) is some(held) { held.slot.end <= time }
+}
+
+// No site or link is free at a time when it wasn't before.
+pub spec fn Calendar.frees_nothing_sooner(self, before: Calendar) -> Bool {
+  every resource: Resource {
+    every time: Moment {
+      if @is_free(resource, time) { before.is_free(resource, time) }
+    }
+  }
 }
 
 // Each reservation is as it was before, or else it had ended and has been replaced, with a second's

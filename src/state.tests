@@ -675,9 +675,10 @@ test "a link can only join a slot by taking its link's place, or being added to 
   ends: (Site, Site) = each(("a", "b"), ("c", "d"))
   links: List<Link> = each(["y"], ["x"], ["z"], ["x", "y"])
   may_join = links == ["y"] or (links == ["x", "y"] and ends.0 == "a")
+  held = Reservation { test: TestId(1), slot: Slot { start: at(2), end: at(12) } }
   expect may_join == is_allowed(5, state => {
     state.routes.put(ends, Route { sender: ends.0, receiver: ends.1, links })
-    state.calendar.carry_over("x", "y")
+    state.calendar.join_slot("y", held)
   })
 }
 

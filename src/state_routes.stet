@@ -1,12 +1,13 @@
-// The changes to routes: loading one, removing one, and renaming a link.
+// The changes to routes: loading one, removing one, and renaming a link. Loading and renaming can
+// each have a link join a slot that was already given (see `Calendar.join_slot`).
 part of state
 
 const max_routes = 100_000
 const max_renamed_routes = 10_000
 
-// Adds a route, or replaces the one between the same sites. If those are in a slot together, its
-// traffic may be on any link that the route gains. `now` is none if the clock is in doubt, and then
-// no slot is known to have ended.
+// Adds a route, or replaces the one between the same sites. If those are in a slot together, each
+// link that the route gains joins it. `now` is none if the clock is in doubt, and then no slot is
+// known to have ended.
 pub fn State.load_route(edit self, route: Route, now: Moment?) {
   spec key = (route.sender, route.receiver)
   claim identical(self, State { ..old self, routes: @routes, calendar: @calendar })
@@ -20,12 +21,7 @@ pub fn State.load_route(edit self, route: Route, now: Moment?) {
     succeeds and @routes.row(key) == route
   }
 
-  // No site or link is freed sooner.
-  claim every resource: Resource {
-    every time: Moment {
-      if @calendar.is_free(resource, time) { (old self).calendar.is_free(resource, time) }
-    }
-  }
+  claim @calendar.frees_nothing_sooner(old @calendar)
 
   // Each link that it gains is reserved until that slot's end, and no other is touched.
   claim every resource: Resource {
@@ -50,7 +46,7 @@ pub fn State.load_route(edit self, route: Route, now: Moment?) {
   if @calendar.shared_by(route.sender, route.receiver) is some(held) {
     has_ended = now is some(time) and held.slot.end <= time
     for link in route.links {
-      if not has_ended and not @route_has(ends, link) { @calendar.extend(link, held) }
+      if not has_ended and not @route_has(ends, link) { @calendar.join_slot(link, held) }
     }
   }
 
@@ -123,12 +119,7 @@ pub fn State.rename_link(edit self, old_name: Link, new_name: Link) -> Int {
   }
 
   // No site or link is freed sooner, by either of its names, so no test can start any sooner.
-  claim every resource: Resource {
-    every time: Moment {
-      if @calendar.is_free(resource, time) { (old self).calendar.is_free(resource, time) }
-    }
-  }
-
+  claim @calendar.frees_nothing_sooner(old @calendar)
   claim every id: TestId {
     every time: Moment {
       if @is_clear(id, time) { (old self).is_clear(id, time) }
@@ -139,8 +130,8 @@ pub fn State.rename_link(edit self, old_name: Link, new_name: Link) -> Int {
   spec old_link = calendar.link(old_name)
   spec new_link = calendar.link(new_name)
   claim @calendar.latest.differs_only_at(old @calendar.latest, new_link)
-  claim if @has_joined_slot(old self, new_link) returns is_carried {
-    is_carried or @calendar.latest.row(new_link) == (old self).calendar.latest.row(new_link)
+  claim if @has_joined_slot(old self, new_link) returns has_joined {
+    has_joined or @calendar.latest.row(new_link) == (old self).calendar.latest.row(new_link)
   }
 
   claim if succeeds {
@@ -169,7 +160,11 @@ pub fn State.rename_link(edit self, old_name: Link, new_name: Link) -> Int {
     @routes.put(ends, route.with_link_renamed(old_name, new_name))
   }
 
-  @calendar.carry_over(old_name, new_name)
+  // The link still carries the same traffic, so its new name joins its slot. The old one stays.
+  if @calendar.latest.get(calendar.link(old_name)) is some(held) {
+    @calendar.join_slot(new_name, held)
+  }
+
   @retired.put(old_name, true)
   @retired.remove(new_name)
 

@@ -203,35 +203,40 @@ fn may_replace(earlier: Reservation?, later: Reservation?, now: Moment) -> Bool 
   later is some(next) and held.slot.end <= now and held.slot.end <= next.slot.start
 }
 
-// Returns whether a link's reservation is no new slot, but came with a change to the routes. It has
-// to outlast the one that it replaces.
+// Returns whether a link has joined a slot that was already given, in one of the two ways that it
+// may. That slot has to outlast the one that it replaces.
 fn State.has_joined_slot(self, before: State, resource: Resource) -> Bool {
   if not resource.is_link { return false }
-  carried = @calendar.latest.get(resource) else return false
-  if before.calendar.latest.get(resource) is some(own) and own.slot.end >= carried.slot.end {
+  joined = @calendar.latest.get(resource) else return false
+  if before.calendar.latest.get(resource) is some(own) and own.slot.end >= joined.slot.end {
     return false
   }
 
   // The second of these reads every route, which would be too slow for a ROUTE.
-  @has_added_during(before, resource.name, carried)
-    or @has_carried_over(before, resource.name, carried)
+  @has_joined_by_route(before, resource.name, joined)
+    or @has_joined_by_rename(before, resource.name, joined)
 }
 
 // The link has been added to a route whose two sites have this reservation.
-fn State.has_added_during(self, before: State, link: Link, held: Reservation) -> Bool {
-  not @routes.all_changes(before.routes, (ends, _, _) => {
-    not (before.calendar.shared_by(ends.0, ends.1) == held
+fn State.has_joined_by_route(self, before: State, link: Link, joined: Reservation) -> Bool {
+  @any_changed_route(before, ends => {
+    before.calendar.shared_by(ends.0, ends.1) == joined
       and @route_has(ends, link)
-      and not before.route_has(ends, link))
+      and not before.route_has(ends, link)
   })
 }
 
+// A table has `all_changes`, which reads just the rows that changed, but no `any_change`.
+inline fn State.any_changed_route(self, before: State, passes: fn((Site, Site)) -> Bool) -> Bool {
+  not @routes.all_changes(before.routes, (ends, _, _) => not passes(ends))
+}
+
 // The reservation is that of the link whose place this one took, in its first route.
-fn State.has_carried_over(self, before: State, link: Link, carried: Reservation) -> Bool {
+fn State.has_joined_by_rename(self, before: State, link: Link, joined: Reservation) -> Bool {
   ends = @routes_with(link).first() else return false
   place = @routes.get(ends)?.links.find(link) else return false
   old_name = before.routes.get(ends)?.links.get(place) else return false
-  before.calendar.latest.get(calendar.link(old_name)) == carried
+  before.calendar.latest.get(calendar.link(old_name)) == joined
 }
 
 // Returns the run that a change gave a test, unless it already had that slot on those links.
