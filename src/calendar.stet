@@ -83,6 +83,8 @@ pub fn Calendar.join_slot(edit self, name: Link, held: Reservation) {
   @latest.put(link(name), held)
 }
 
+pub fn Calendar.latest_slot_end(self, name: Site) -> Moment? { @latest.get(site(name))?.slot.end }
+
 // Returns two sites' latest reservation, if they have it together.
 pub fn Calendar.shared_by(self, one: Site, other: Site) -> Reservation? {
   claim every held: Reservation {

@@ -39,11 +39,13 @@ fn until_next_second() -> Duration {
 
 fn tick(first_slot_at: MonotonicTime) {
   reading = read_clocks()
-  note_slots(reading.clock)
+
+  // This goes by what's on disk, since a change that failed may still have been saved.
+  presence.note_slots(database.state().calendar, reading.clock)
   if check_clock(reading).is_in_doubt { return }
 
   serving_for = Uptime.look(reading.real)
-  (ready, paused) = (Presence.ready_sites(reading.clock), Presence.paused_sites())
+  roll_call = Presence.roll_call(reading.clock)
   save((state, tx) => {
     // If the change has to wait, so do the reports behind it, which mustn't make them late.
     claim before State.requeue_unreported(_, time) { time <= reading.clock }
@@ -60,19 +62,9 @@ fn tick(first_slot_at: MonotonicTime) {
     current = min(now.clock, tx.now)
     state.queue_rounds(current)
 
-    // An agent's ten seconds go by the look, since it may have sent READY while the change waited.
     if reading.real < first_slot_at { return }
-    state.dispatch(ready, state.sites_in_line(ready, paused, looked_at), current)
+    state.dispatch(roll_call.lineup(state.calendar), current)
   })
-}
-
-// Tells Presence of the slots that the last look gave. This goes by what's on disk, since a change
-// that failed may still have been saved.
-fn note_slots(now: Moment) {
-  saved = database.state()
-  for site in Presence.ready_sites(now) {
-    if saved.latest_slot_end(site) is some(end) { Presence.note_slot(site, end) }
-  }
 }
 
 // Logs the beginning and the end of a doubt, which counts as an outage.

@@ -67,9 +67,7 @@ test "a change that waits past a run's deadline doesn't overtake the reports beh
       _ = tasks.sleep(1s)
     }
 
-    for session in sessions {
-      Presence.note_line(session.site, session.id, database.state().latest_slot_end(session.site))
-    }
+    for session in sessions { session.note_line(database.state().calendar) }
 
     tick_with_late_change(3s)
     expect slots_given() == if since_end == 59 { 1 } else { 2 }
@@ -82,7 +80,7 @@ test "a change that waits past the end of a pause doesn't cost that agent its tu
     other = Presence.join("c")
     Presence.set_ready("c", other.id, true)
     Presence.set_ready("a", sessions[0].id, false)
-    Presence.note_line("b", sessions[1].id, database.state().latest_slot_end("b"))
+    sessions[1].note_line(database.state().calendar)
     save((state, tx) => {
       state.load_route(Route { sender: "b", receiver: "c", links: ["y"] }, tx.now)
       _ = state.queue(Order { label: "old", sender: "a", receiver: "b", seconds: 10 }, tx.now)

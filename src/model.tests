@@ -4,6 +4,7 @@ import random
 import server/saved_state
 import ./bandwidth_test { Order, Seconds, TestId }
 import ./names { Label, Name }
+import ./presence { RollCall }
 import ./protocol
 import ./rejection { Rejection }
 import ./reports { Count, Report }
@@ -366,7 +367,8 @@ fn take_step(edit real: State, step: Step, model: Model) {
     :tick => {
       real.requeue_unreported(now)
       real.queue_rounds(now)
-      real.dispatch(model.ready, real.sites_in_line(model.ready, model.paused, now), now)
+      roll_call = RollCall { taken_at: now, ready: model.ready, paused: model.paused }
+      real.dispatch(roll_call.lineup(real.calendar), now)
     }
     :set_clock(_) | :set_agents(_, _) => {}
     :route(path) => real.load_route(path, now)

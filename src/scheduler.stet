@@ -5,28 +5,6 @@ part of state
 // the least gap between two slots on a link, which allows for agents' clocks that differ a little.
 const notice = 2s
 
-// How long after its slot's end a paused agent still holds its tests' turns.
-const longest_pause = 10s
-
-// Returns the sites that count as ready for working out turns. Without the paused ones, a test
-// whose agents pause for their slots might never find both of them ready at once.
-pub fn State.sites_in_line(self, ready: Set<Site>, paused: Set<Site>, now: Moment) -> Set<Site> {
-  claim every site: Site {
-    result.has(site)
-      == (ready.has(site)
-        or (paused.has(site)
-          and @calendar.latest.row(calendar.site(site)) is some(held)
-          and now - held.slot.end < 10s))
-  }
-
-  var in_line = copy ready
-  for site in paused {
-    if @latest_slot_end(site) is some(end) and now - end < longest_pause { in_line.add(site) }
-  }
-
-  in_line
-}
-
 // A test that was waiting has begun its next attempt, with no reports. Its slot starts two seconds
 // after `second`, lasts as long as was asked, and has both sites and all of its route's links
 // reserved.
@@ -69,9 +47,9 @@ spec fn State.waiting_since(self, id: TestId, among: Set<Site>) -> Moment? {
 }
 
 // A test is in line, and no test in line that needs any of the same sites or links is ahead of it.
-spec fn State.is_first_in_line(self, id: TestId, in_line: Set<Site>) -> Bool {
-  @waiting_since(id, in_line) is some(since) and every other: TestId {
-    if @waiting_since(other, in_line) is some(earlier)
+spec fn State.is_first_in_line(self, id: TestId, lineup: Lineup) -> Bool {
+  @waiting_since(id, lineup.in_line) is some(since) and every other: TestId {
+    if @waiting_since(other, lineup.in_line) is some(earlier)
         and (earlier < since or (earlier == since and other < id)) {
       every resource: Resource { not (@needs(id, resource) and @needs(other, resource)) }
     }
@@ -90,14 +68,14 @@ spec fn State.is_running(self, id: TestId) -> Bool { @tests.row(id)?.stage is so
 // Gives a slot to each waiting test whose agents are both ready and whose sites and links are free,
 // taking them from the longest wait to the shortest. A test may pass an older one that's blocked,
 // but only if it will be out of the way by that one's turn. It has a turn if both of its sites are
-// `in_line`.
-pub fn State.dispatch(edit self, ready: Set<Site>, in_line: Set<Site>, now: Moment) {
+// in line.
+pub fn State.dispatch(edit self, lineup: Lineup, now: Moment) {
   // No test is dropped, and none is touched unless both of its agents are ready.
   claim every id: TestId {
     if (old self).tests.row(id) is some(test) {
       @tests.has(id)
         and (@tests.row(id) == test
-          or (ready.has(test.order.sender) and ready.has(test.order.receiver)))
+          or (lineup.ready.has(test.order.sender) and lineup.ready.has(test.order.receiver)))
     }
   }
 
@@ -108,8 +86,8 @@ pub fn State.dispatch(edit self, ready: Set<Site>, in_line: Set<Site>, now: Mome
 
   // A test that's first in line starts as soon as it's ready, and its sites and links are free.
   claim every id: TestId {
-    if (old self).is_first_in_line(id, in_line)
-        and (old self).waiting_since(id, ready) is not none
+    if (old self).is_first_in_line(id, lineup)
+        and (old self).waiting_since(id, lineup.ready) is not none
         and (old self).is_clear(id, now.round_down(1s)) {
       @is_running(id)
     }
@@ -118,7 +96,7 @@ pub fn State.dispatch(edit self, ready: Set<Site>, in_line: Set<Site>, now: Mome
   // Until then, nothing that passes it puts its turn off, even while its agents are paused.
   claim every id: TestId {
     every turn: Moment {
-      if (old self).is_first_in_line(id, in_line)
+      if (old self).is_first_in_line(id, lineup)
           and now.round_down(1s) <= turn
           and (old self).is_clear(id, turn) {
         @is_running(id) or @is_clear(id, turn)
@@ -144,36 +122,36 @@ pub fn State.dispatch(edit self, ready: Set<Site>, in_line: Set<Site>, now: Mome
     // Only the tests in line so far have taken or claimed anything.
     invariant every resource: Resource {
       @is_untouched(old self, blocked, resource) or any i in 0..done {
-        (old self).waiting_since(queue[i].0, in_line) is not none
+        (old self).waiting_since(queue[i].0, lineup.in_line) is not none
           and (old self).needs(queue[i].0, resource)
       }
     }
 
     // Each of those that was first in line has started, or has its turn held for it.
     invariant every i in 0..done {
-      if (old self).is_first_in_line(queue[i].0, in_line) and not @is_running(queue[i].0) {
-        @holds_turn(old self, ready, blocked, queue[i].0, second)
+      if (old self).is_first_in_line(queue[i].0, lineup) and not @is_running(queue[i].0) {
+        @holds_turn(old self, lineup, blocked, queue[i].0, second)
       }
     }
 
-    if in_line.has(test.order.sender) and in_line.has(test.order.receiver) {
+    if lineup.in_line.has(test.order.sender) and lineup.in_line.has(test.order.receiver) {
       spec is_new = every i in 0..done { queue[i].0 != id }
       prove every resource: Resource {
-        if is_new and (old self).is_first_in_line(id, in_line) and (old self).needs(id, resource) {
+        if is_new and (old self).is_first_in_line(id, lineup) and (old self).needs(id, resource) {
           @is_untouched(old self, blocked, resource)
         }
       }
 
       prove every resource: Resource { @needs(id, resource) == (old self).needs(id, resource) }
-      @start_or_block(id, test.order, ready, edit blocked, second)
+      @start_or_block(id, test.order, lineup, edit blocked, second)
       prove every i in 0..done {
-        if (old self).is_first_in_line(queue[i].0, in_line) and not @is_running(queue[i].0) {
-          @holds_turn(old self, ready, blocked, queue[i].0, second)
+        if (old self).is_first_in_line(queue[i].0, lineup) and not @is_running(queue[i].0) {
+          @holds_turn(old self, lineup, blocked, queue[i].0, second)
         }
       }
 
-      prove if (old self).is_first_in_line(id, in_line) and not @is_running(id) {
-        @holds_turn(old self, ready, blocked, id, second)
+      prove if (old self).is_first_in_line(id, lineup) and not @is_running(id) {
+        @holds_turn(old self, lineup, blocked, id, second)
       } by {
         cases is_new
       }
@@ -181,14 +159,14 @@ pub fn State.dispatch(edit self, ready: Set<Site>, in_line: Set<Site>, now: Mome
   }
 
   prove every id: TestId {
-    if (old self).waiting_since(id, in_line) is not none {
+    if (old self).waiting_since(id, lineup.in_line) is not none {
       any i in 0..queue.size { queue[i].0 == id }
     }
   }
 
   prove every id: TestId {
-    if (old self).is_first_in_line(id, in_line) and not @is_running(id) {
-      @holds_turn(old self, ready, blocked, id, second)
+    if (old self).is_first_in_line(id, lineup) and not @is_running(id) {
+      @holds_turn(old self, lineup, blocked, id, second)
     }
   }
 
@@ -213,16 +191,17 @@ spec fn State.is_held_for(self, blocked: Waitlist, resource: Resource, turn: Mom
 spec fn State.holds_turn(
   self,
   before: State,
-  ready: Set<Site>,
+  lineup: Lineup,
   blocked: Waitlist,
   id: TestId,
   second: Moment,
 ) -> Bool {
   every turn: Moment {
     if second <= turn and before.is_clear(id, turn) {
-      (second < turn or before.waiting_since(id, ready) is none) and every resource: Resource {
-        if before.needs(id, resource) { @is_held_for(blocked, resource, turn) }
-      }
+      (second < turn or before.waiting_since(id, lineup.ready) is none)
+        and every resource: Resource {
+          if before.needs(id, resource) { @is_held_for(blocked, resource, turn) }
+        }
     }
   }
 }
@@ -232,7 +211,7 @@ fn State.start_or_block(
   edit self,
   id: TestId,
   order: Order,
-  ready: Set<Site>,
+  lineup: Lineup,
   edit blocked: Waitlist,
   second: Moment,
 ) {
@@ -262,7 +241,7 @@ fn State.start_or_block(
   claim if (every resource: Resource {
     if (old self).needs(id, resource) { (old blocked).first_turn(resource) is none }
   }) {
-    @is_running(id) or @holds_turn(old self, ready, blocked, id, second)
+    @is_running(id) or @holds_turn(old self, lineup, blocked, id, second)
   }
 
   Order { sender, receiver, seconds, .. } = order
@@ -270,17 +249,13 @@ fn State.start_or_block(
   resources = calendar.resources_of(sender, receiver, route.links)
   free_at = @calendar.free_at(resources, second)
   slot = Slot { start: second + notice, end: second + notice + Duration.from_seconds(seconds) }
-  is_ready = ready.has(sender) and ready.has(receiver)
+  is_ready = lineup.ready.has(sender) and lineup.ready.has(receiver)
   if not is_ready or free_at > second or blocked.is_delayed_by(resources, slot.end) {
     return blocked.add(resources, free_at, slot.end - second)
   }
 
   @calendar.reserve(resources, Reservation { test: id, slot }, second)
   _ = @tests.update(id, started => started.start(slot, route.links))
-}
-
-pub fn State.latest_slot_end(self, site: Site) -> Moment? {
-  @calendar.latest.get(calendar.site(site))?.slot.end
 }
 
 // What one site is told to do.

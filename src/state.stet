@@ -8,6 +8,7 @@ import server/store
 import ./bandwidth_test { Order, Run, Slot, Stage, Test, TestId }
 import ./calendar { Calendar, Reservation, Resource }
 import ./names { Label, Link, Name, Site }
+import ./presence { Lineup }
 import ./rejection { Rejection }
 import ./release { Release }
 import ./reports { Report }
@@ -57,7 +58,7 @@ pub type State {
   pub readonly routes: store.Table<(Site, Site), Route> = store.Table(),
   pub readonly tests: store.Table<TestId, Test, store.InMemory, TestIndexes> = store.Table(),
   pub readonly series: store.Table<Name, Series, store.InMemory, SeriesIndexes> = store.Table(),
-  calendar: Calendar = Calendar(),
+  pub readonly calendar: Calendar = Calendar(),
   retired: store.Table<Link, Bool> = store.Table(),  // the names that renames have taken away
   tests_ever_queued: Int = 0,
   last_release: Release = Release(),

@@ -1,5 +1,6 @@
 // These tests call the State directly, with no disk and no network. Times are in seconds.
 import random
+import ./presence { RollCall }
 
 fn at(second: Int) -> Moment { Moment.from_seconds(second) }
 
@@ -21,10 +22,14 @@ fn State.add_test(edit self, path: Str, seconds: bandwidth_test.Seconds, now: In
   _ = @queue(Order { label, sender: words[0], receiver: words[1], seconds }, at(now))
 }
 
+fn State.give_slots(edit self, ready: Set<Site>, now: Int, paused: Set<Site> = Set()) {
+  @dispatch(RollCall { taken_at: at(now), ready, paused }.lineup(@calendar), at(now))
+}
+
 // Dispatches, and returns the ids of the tests that got a slot.
 fn State.started(edit self, ready: Str, now: Int) -> List<Int> {
   waiting = @tests.all_by(it => it.waiting).keys()
-  @dispatch(sites(ready), sites(ready), at(now))
+  @give_slots(sites(ready), now)
   waiting.filter(id => @tests.get(id)?.stage is some(:running(_))).map(id => Int(id))
 }
 
@@ -258,11 +263,11 @@ fn slots_given(
 
     paused = Set.of(
       pauses.keys().filter(
-        site => state.latest_slot_end(site) is some(end) and now < end.seconds() + pauses[site]
+        site => state.calendar.latest_slot_end(site) is some(end)
+          and now < end.seconds() + pauses[site]
       )
     )
-    ready = everyone.difference(paused)
-    state.dispatch(ready, state.sites_in_line(ready, paused, at(now)), at(now))
+    state.give_slots(everyone.difference(paused), now, paused)
   }
 
   state.tests.all().values().map(test => {
@@ -624,7 +629,7 @@ test "when results pile up, new tests are refused until an archive confirms some
   ready = sites("a b")
   for id in 1..=100_000 {
     state.add_test("a b x", 10)
-    state.dispatch(ready, ready, at(12 * id))
+    state.give_slots(ready, 12 * id)
     state.complete(id, 12 * id + 12)
   }
 

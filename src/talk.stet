@@ -81,7 +81,7 @@ fn serve_agent(edit connection: listener.Connection, site: Site) {
       not Presence.is_current(site, session.id) or agent.new_assignment(site, last_sent) is not none
     }) else continue
 
-    Presence.note_line(site, session.id, database.state().latest_slot_end(site))
+    session.note_line(database.state().calendar)
     if not answer(edit connection, line, words => agent.respond(session, words)) { return }
   }
 }
