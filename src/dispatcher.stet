@@ -37,34 +37,40 @@ fn until_next_second() -> Duration {
   now.round_down(1s) + 1s - now
 }
 
+// Looks at the clock and the agents, and then makes one change, which may have to wait its turn.
+// Agents' deadlines go by the `look`, so that the wait can't make an agent late. Rounds and slots
+// go by `now`, so that it can't put a slot in the past.
 fn tick(first_slot_at: MonotonicTime) {
-  reading = read_clocks()
+  look = read_clocks()
 
   // This goes by what's on disk, since a change that failed may still have been saved.
-  presence.note_slots(database.state().calendar, reading.clock)
-  if check_clock(reading).is_in_doubt { return }
+  presence.note_slots(database.state().calendar, look.clock)
+  if check_clock(look).is_in_doubt { return }
 
-  serving_for = Uptime.look(reading.real)
-  roll_call = Presence.roll_call(reading.clock)
+  // Agents can't report during an outage, so they get the whole time again after one.
+  can_time_out = Uptime.look(look.real) >= report_time
+  can_give_slots = look.real >= first_slot_at
+  roll_call = Presence.roll_call(look.clock)
   save((state, tx) => {
     // If the change has to wait, so do the reports behind it, which mustn't make them late.
-    claim before State.requeue_unreported(_, time) { time <= reading.clock }
+    claim before State.requeue_unreported(_, time) { time <= look.clock }
 
-    looked_at = reading.clock
-    now = read_clocks()
-    if now.is_ahead_of(reading) { return }                 // It jumped while the change waited.
-    if now.clock < tx.now - longest_standstill { return }  // It was set back as the change began.
-
-    // Agents can't report during an outage, so they get the whole time again after one.
-    if serving_for >= report_time { state.requeue_unreported(looked_at) }
-
-    // After the clock is set back, tx.now can stay ahead of it for up to a minute.
-    current = min(now.clock, tx.now)
-    state.queue_rounds(current)
-
-    if reading.real < first_slot_at { return }
-    state.dispatch(roll_call.lineup(state.calendar), current)
+    now = time_of_change(look, tx.now) else return
+    if can_time_out { state.requeue_unreported(look.clock) }
+    state.queue_rounds(now)
+    if can_give_slots { state.dispatch(roll_call.lineup(state.calendar), now) }
   })
+}
+
+// Returns the time that a change goes by, or none if it has to be left to the next look.
+fn time_of_change(look: Reading, store_time: Moment) -> Moment? {
+  now = read_clocks()
+  has_jumped = now.is_ahead_of(look)
+  was_set_back = now.clock < store_time - longest_standstill  // just as the change began
+  if has_jumped or was_set_back { return none }
+
+  // After a smaller or an earlier step back, the store's time can stay ahead of the clock.
+  min(now.clock, store_time)
 }
 
 // Logs the beginning and the end of a doubt, which counts as an outage.
