@@ -2,8 +2,8 @@
 import net
 import tasks
 import server/scenarios {
-  checkpoint, close, main_host, move_clock, power_loss, send_sigterm, set_disk_fault, start, wait,
-  write_bytes, write_bytes_until,
+  checkpoint, close, kill, main_host, move_clock, power_loss, send_sigterm, set_disk_fault, start,
+  wait, write_bytes, write_bytes_until,
 }
 
 with scenarios
@@ -40,8 +40,10 @@ fn reconnect(name: Str) {
   sign_in(name)
 }
 
-fn restart_after_power_loss() {
-  power_loss()
+// `stop` is `kill` or `power_loss`.
+fn restart_after(stop: fn(), down_for: Duration = 0s) {
+  stop()
+  wait(down_for)
   start([])
   reconnect("ann")
 }
@@ -202,7 +204,7 @@ test "routes are loaded, replaced and removed, and survive a power failure" {
       expect send("ann", line) == "OK"
     }
 
-    restart_after_power_loss()
+    restart_after(power_loss)
     sign_in("bob")
     expect send("bob", "ROUTES") == "OK 2\na b x z\nb a x"
     expect send("bob", "ROUTES a b") == "OK 1\nb a x"
@@ -233,7 +235,7 @@ test "a test is queued once however often it's sent, and its id is never used ag
     expect send("ann", "QUEUE second a b 20") == "OK 2"
     expect send("ann", "CANCEL 2") == "OK"
 
-    restart_after_power_loss()
+    restart_after(power_loss)
     expect send("ann", "QUEUE second a b 30") == "OK 3"
     expect send("ann", "TESTS") == "OK 2\n1 first a b 10 waiting 0\n3 second a b 30 waiting 0"
     expect send("ann", "TESTS 1") == "OK 1\n3 second a b 30 waiting 0"
@@ -260,7 +262,7 @@ test "a test for a site with no token holds up nobody, and keeps its route until
     expect send("ann", "ROUTE a z k") == "OK"
     expect send("ann", "QUEUE far a z 10") == "OK 1"
     expect send("ann", "QUEUE near c d 10") == "OK 2"
-    expect assignment_at_once("c").test == 2
+    _ = expect_run(2, "c d", within: 3)
     expect send("ann", "SHOW 1") == "OK 1 far a z 10 waiting 0"
 
     expect send("ann", "UNROUTE a z") == "ERR used"
@@ -332,9 +334,11 @@ fn queue(label: Str, path: Str, seconds: Int = 10) {
 
 fn current_second() -> Int { checkpoint().at / 1_000 }
 
-fn wait_until(second: Int) {
-  wait(Duration.from_ms(max(second * 1_000 - checkpoint().at, 0)))
+fn time_until(second: Int) -> Duration {
+  Duration.from_ms(max(second * 1_000 - checkpoint().at, 0))
 }
+
+fn wait_until(second: Int) { wait(time_until(second)) }
 
 test "both agents are sent the same slot before it starts, and only once both are ready" {
   with_server(() => {
@@ -411,7 +415,7 @@ test "a slot stays reserved until its end, though its agents disconnect or the p
     queue("first", "a b x", 30)  // This outlasts the wait after a restart.
     first = assignment("a")
     queue("second", "c d x")
-    if each(true, false) { restart_after_power_loss() }
+    if each(true, false) { restart_after(power_loss) }
     for site in ["a", "b"] { close(site) }
 
     make_ready("c d")
@@ -438,7 +442,7 @@ test "a test keeps its place in the queue when the clock is set back" {
   with_server(() => {
     queue("older", "a b x")
     move_clock(-1h)
-    if each(true, false) { restart_after_power_loss() }
+    if each(true, false) { restart_after(power_loss) }
     queue("newer", "a b x")
     wait_until(current_second() + 1)  // so that no RUN line arrives along with a reply
     make_ready("a b")
@@ -469,7 +473,7 @@ test "a clock that's set back delays no slot on free links, whatever the store's
     }
 
     expect send("ann", "QUEUE t a b 10") == "OK 1"
-    expect run_within(3).test == 1
+    _ = expect_run(1, within: 3)
     expect since.log_lines().all(line => line.contains("the clock has been set back"))
   })
 }
@@ -492,11 +496,10 @@ test "no slot is sent while it can't be saved" {
 // ## Reports
 
 // Gives test 1 a slot from a to b, and returns once that has started.
-fn begin_run() -> Assignment {
+fn begin_run(links: Str = "x y", seconds: Int = 10) -> Assignment {
   make_ready("a b")
-  queue("t", "a b x y")
-  run = assignment("a")
-  expect assignment("b").start == run.start
+  queue("t", "a b {links}", seconds)
+  run = expect_run(1)
   wait_until(run.start)
   run
 }
@@ -573,7 +576,7 @@ test "a report has to come from one of the test's sites, on a slot that has star
 test "an hour can't be reported in a slot's first second, but can at its end" {
   with_settled_server(() => {
     expect send("ann", "QUEUE t a b 3600") == "OK 1"
-    run = run_within(3)
+    run = expect_run(1, within: 3)
     wait_until(run.start)
     wait(200ms)
     for site in ["a", "b"] {
@@ -658,9 +661,7 @@ test "a report that couldn't be sent while the server was down is taken after it
   with_server(() => {
     _ = run_to_last_second()
     expect send("a", "REPORT 1 1 1000 10000") == "OK running"
-    power_loss()
-    wait(5m)
-    start([])
+    restart_after(power_loss, down_for: 5m)
 
     wait(55s)
     reconnect("b")
@@ -689,10 +690,7 @@ test "a report that couldn't be saved while the disk was full is taken once it h
 test "a run that became overdue while the server was down is requeued a minute after it restarts" {
   with_server(() => {
     _ = begin_run()
-    power_loss()
-    wait(5m)
-    start([])
-    reconnect("ann")
+    restart_after(power_loss, down_for: 5m)
 
     wait(58s)
     expect send("ann", "SHOW 1").contains("running")
@@ -821,25 +819,17 @@ fn expect_no_run() {
   for site in ["a", "b"] { expect send(site, "PING") == "OK" }
 }
 
-// Lets this much real time pass, while Ann, a and b keep their connections alive.
+// Lets this much real time pass, while Ann, a and b send PING. No RUN line may have come by the
+// end.
 fn keep_alive(time: Duration) {
   until = Clock.monotonic() + time
-  while until - Clock.monotonic() > 1s {
+  loop {
+    is_over = Clock.monotonic() >= until
     expect send("ann", "PING") == "OK"
     expect_no_run()
-    wait(min(until - Clock.monotonic(), 1m))
+    if is_over { return }
+    wait(min(max(until - Clock.monotonic(), 0s), 1m))
   }
-
-  wait(max(until - Clock.monotonic(), 0s))
-}
-
-// Waits for a and b to be sent the same first attempt, which has to start within this many seconds.
-fn run_within(seconds: Int) -> Assignment {
-  latest = current_second() + seconds
-  run = assignment("a")
-  expect assignment("b") == Assignment { ..run, part: "receive a" }
-  expect run.attempt == 1 and current_second() < run.start <= min(latest, current_second() + 2)
-  run
 }
 
 test "no slot is given while the clock is a year ahead, and testing goes on once it's back" {
@@ -851,14 +841,14 @@ test "no slot is given while the clock is a year ahead, and testing goes on once
     expect send("ann", "SHOW 1") == "OK 1 t a b 10 waiting 0"
 
     move_clock(-year)
-    expect run_within(4).test == 1
+    _ = expect_run(1, within: 4)
   })
 }
 
 test "a run isn't timed out by a clock that's a year ahead for part of its slot" {
   with_settled_server(() => {
     expect send("ann", "QUEUE t a b 100") == "OK 1"
-    run = run_within(3)
+    run = expect_run(1, within: 3)
     wait_until(run.start + 5)
     move_clock(year)
     keep_alive(90s)
@@ -888,7 +878,7 @@ fn expect_harmless_jump(jump: Duration, onset: JumpOnset, stay: Stay, is_queued_
     expect send("ann", "QUEUE u a b 10") == "OK 2"
     if not is_queued_last { keep_alive(stay * 1s) }
     move_clock(-jump)
-    expect run_within(4).test == 2
+    _ = expect_run(2, within: 4)
 
     wait(55s)
     for site in ["c", "d"] { sign_in(site) }
@@ -917,7 +907,7 @@ test "a clock that stays ahead is believed after ten minutes" {
     expect send("ann", "QUEUE t a b 10") == "OK 1"
     keep_alive(595s)
     expect_no_run()
-    expect run_within(10).test == 1
+    _ = expect_run(1, within: 10)
   })
 }
 
@@ -926,7 +916,7 @@ test "a jump of up to a minute delays nothing" {
     since = checkpoint()
     move_clock(each(50s, 60s))
     expect send("ann", "QUEUE t a b 10") == "OK 1"
-    expect run_within(3).test == 1
+    _ = expect_run(1, within: 3)
     expect since.log_lines() == []
   })
 }
@@ -941,7 +931,7 @@ test "a second jump starts the ten minutes again, and undoing just that one does
     move_clock(-1h)
     keep_alive(895s - 360s)
     expect_no_run()
-    expect run_within(10).test == 1
+    _ = expect_run(1, within: 10)
   })
 }
 
@@ -965,18 +955,18 @@ test "a restart ends a doubt" {
   with_settled_server(() => {
     move_clock(1h)
     wait(5s)
-    restart_after_power_loss()
+    restart_after(power_loss)
     for site in ["a", "b"] { close(site) }
     make_ready("a b")
     expect send("ann", "QUEUE t a b 10") == "OK 1"
-    expect run_within(3).test == 1
+    _ = expect_run(1, within: 3)
   })
 }
 
 test "a doubt is logged as it begins and ends, and an unreported run is requeued a minute later" {
   with_settled_server(() => {
     expect send("ann", "QUEUE t a b 10") == "OK 1"
-    wait_until(run_within(3).end + 50)
+    wait_until(expect_run(1, within: 3).end + 50)
     expect send("a", "PAUSE") == "OK"
     since = checkpoint()
     for _ in 0..2 {
@@ -999,7 +989,7 @@ test "after a wrong clock was believed, its sites and links can be used under ne
     move_clock(year)
     keep_alive(602s)
     expect send("ann", "QUEUE t a b 10") == "OK 1"
-    _ = run_within(3)
+    _ = expect_run(1, within: 3)
     move_clock(-year)
     expect send("ann", "CANCEL 1") == "OK"
 
@@ -1026,12 +1016,12 @@ test "a result is offered, through restarts, until an archive confirms it" {
     for _ in 0..2 {
       expect send("vault", "RESULTS")
         == "OK 1\n1 t a b 10 complete 1 {run.start} {run.end} 1000 10000 990 9990 x y"
-      restart_after_power_loss()
+      restart_after(power_loss)
       reconnect("vault")
     }
 
     expect send("vault", "CONFIRM 1") == "OK"
-    restart_after_power_loss()
+    restart_after(power_loss)
     reconnect("vault")
     expect send("vault", "RESULTS") == "OK 0"
     expect send("vault", "CONFIRM 1") == "ERR missing"
@@ -1042,7 +1032,7 @@ test "the first archive to confirm a result removes it for all, and frees its la
   with_shared_link(() => {
     make_ready("a b c d")
     expect send("ann", "QUEUE t a b 2") == "OK 1"
-    run = expect_run(1, 1)
+    run = expect_run(1)
     wait_until(run.end)
     expect send("a", "REPORT 1 1 1000 2000") == "OK running"
     expect send("b", "REPORT 1 1 1000 2000") == "OK complete"
@@ -1071,18 +1061,9 @@ const the_series = "REPEAT m a b 10 100 0 2"
 fn before_due_time(scenario: fn(Int)) {
   with_settled_server(() => {
     t = (current_second() + 6).round_up(100)
-    idle_until(t - 5)
+    keep_alive(time_until(t - 5))
     scenario(t)
   })
-}
-
-// Waits, while Ann, a and b keep their connections alive. No RUN line may have come by then.
-fn idle_until(second: Int) {
-  while current_second() < second {
-    wait_until(min(second, current_second() + 20))
-    expect send("ann", "PING") == "OK"
-    expect_no_run()
-  }
 }
 
 test "a series is saved once however often it's sent, and keeps its route until it's stopped" {
@@ -1164,11 +1145,16 @@ fn progress_of(name: Str) -> Text {
   line.words().list()[7..].join(" ")
 }
 
-// Waits for both agents to be sent this attempt.
-fn expect_run(id: Int, attempt: Int) -> Assignment {
-  run = assignment("a")
+// Waits for a sender and its receiver to be sent the same slot, with one to two seconds' notice. It
+// has to start `within` that many seconds, if that's given.
+fn expect_run(id: Int, ends: Str = "a b", attempt: Int = 1, within: Int? = none) -> Assignment {
+  [sender, receiver] = ends.words().list() else panic("a run has two ends")
+  asked_at = current_second()
+  run = assignment(sender)
   expect (run.test, run.attempt) == (id, attempt)
-  expect assignment("b") == Assignment { ..run, part: "receive a" }
+  expect assignment(receiver) == Assignment { ..run, part: "receive {sender}" }
+  expect current_second() < run.start <= current_second() + 2
+  if within is some(seconds) { expect run.start <= asked_at + seconds }
   run
 }
 
@@ -1177,10 +1163,10 @@ test "a round is run when it's due, and the next doesn't wait for the archive" {
     expect send("ann", the_series) == "OK"
     expect page("ann", "SERIES") == ["m a b 10 100 0 2 {t} 0 0"]
     expect page("ann", "TESTS") == []
-    run = expect_run(1, 1)
+    run = expect_run(1)
     expect current_second() == t
 
-    idle_until(run.end)
+    keep_alive(time_until(run.end))
     expect send("a", "REPORT 1 1 1000 10000") == "OK running"
     expect send("b", "REPORT 1 1 1000 10000") == "OK complete"
     sign_in("vault")
@@ -1198,12 +1184,12 @@ test "rounds are skipped while one is unfinished, and canceling that leaves its 
   before_due_time(t => {
     expect send("ann", the_series) == "OK"
     expect send("b", "PAUSE") == "OK"
-    idle_until(t + 350)
+    keep_alive(time_until(t + 350))
     expect page("ann", "TESTS") == ["1 m@{t} a b 10 waiting 0"]
     expect progress_of("m") == "{t + 400} 1 3"
 
     expect send("ann", "CANCEL 1") == "OK"
-    idle_until(t + 402)
+    keep_alive(time_until(t + 402))
     expect page("ann", "TESTS") == ["2 m@{t + 400} a b 10 waiting 0"]
     expect progress_of("m") == "{t + 500} 2 3"
   })
@@ -1240,10 +1226,8 @@ test "only the latest round is queued after an outage, and no restart or step ba
     expect send("ann", the_series) == "OK"
     wait_until(t - 2)
     for back_at in [t + 250, t + 254] {
-      scenarios.kill()
-      wait_until(back_at)
-      start([])
-      for name in ["ann", "a", "b"] { reconnect(name) }
+      restart_after(kill, down_for: time_until(back_at))
+      for site in ["a", "b"] { reconnect(site) }
       wait_until(back_at + 2)
       expect page("ann", "TESTS") == ["1 m@{t + 200} a b 10 waiting 0"]
       expect progress_of("m") == "{t + 300} 1 2"
@@ -1252,9 +1236,9 @@ test "only the latest round is queued after an outage, and no restart or step ba
     expect send("ann", "CANCEL 1") == "OK"
     wait_until(t + 260)
     move_clock(-200s)
-    idle_until(t + 299)
+    keep_alive(time_until(t + 299))
     expect page("ann", "TESTS") == [] and progress_of("m") == "{t + 300} 1 2"
-    idle_until(t + 301)
+    keep_alive(time_until(t + 301))
     expect page("ann", "TESTS") == ["2 m@{t + 300} a b 10 waiting 0"]
   })
 }
@@ -1269,7 +1253,7 @@ test "no round is queued or skipped while the clock is in doubt" {
     expect send("ann", "REPEAT n a b 10 100 0 2") == "ERR doubt"
     expect page("ann", "TESTS") == [] and progress_of("m") == "{t} 0 0"
 
-    idle_until(t + 148 + year.seconds())
+    keep_alive(time_until(t + 148 + year.seconds()))
     move_clock(-year)
     wait(3s)
     expect page("ann", "TESTS") is [line] and line.starts_with("1 m@{t + 100} ")
@@ -1282,7 +1266,7 @@ test "rounds go by name, and one that outlives its series holds up another of th
     expect send("b", "PAUSE") == "OK"
     for name in ["b", "a"] { expect send("ann", "REPEAT {name} a b 10 100 0 2") == "OK" }
     expect send("ann", "QUEUE a a b 10") == "OK 1"
-    idle_until(t + 2)
+    keep_alive(time_until(t + 2))
     tests: List<Text> = [
       "1 a a b 10 waiting 0",
       "2 a@{t} a b 10 waiting 0",
@@ -1290,11 +1274,11 @@ test "rounds go by name, and one that outlives its series holds up another of th
     ]
     expect page("ann", "TESTS") == tests
 
-    idle_until(t + 10)
+    keep_alive(time_until(t + 10))
     expect send("ann", "STOP a") == "OK"
     expect page("ann", "TESTS") == tests
     expect send("ann", "REPEAT a a b 10 100 0 2") == "OK"
-    idle_until(t + 102)
+    keep_alive(time_until(t + 102))
     expect page("ann", "TESTS") == tests
     expect progress_of("a") == "{t + 200} 0 1" and progress_of("b") == "{t + 200} 1 1"
   })
@@ -1304,8 +1288,8 @@ test "a round of the longest name is queued, and survives a restart" {
   before_due_time(t => {
     name = "m".repeat(64)
     expect send("ann", "REPEAT {name} a b 10 100 0 2") == "OK"
-    _ = expect_run(1, 1)
-    restart_after_power_loss()
+    _ = expect_run(1)
+    restart_after(power_loss)
     expect send("ann", "SHOW 1").starts_with("OK 1 {name}@{t} a b 10 running 1 ")
   })
 }
@@ -1333,10 +1317,8 @@ test "each due round is queued once or skipped once, through crashes and steps o
       match upset {
         :idle(span) => keep_alive(span * 1s)
         :outage(span) => {
-          power_loss()
-          wait(span * 1s)
-          start([])
-          for name in ["ann", "a", "b"] { reconnect(name) }
+          restart_after(power_loss, down_for: span * 1s)
+          for site in ["a", "b"] { reconnect(site) }
         }
         :step_back(span) => move_clock(-span * 1s)
         :step_ahead(span) => {
@@ -1385,7 +1367,7 @@ test "a lossy round is abandoned after its last try, and is then a result" {
     expect send("ann", the_series) == "OK"
     var slot = ""
     for (attempt, stage) in [(1, "waiting"), (2, "abandoned")] {
-      run = expect_run(1, attempt)
+      run = expect_run(1, attempt: attempt)
       slot = "{run.start} {run.end}"
       if is_stopped and attempt == 1 { expect send("ann", "STOP m") == "OK" }
       wait_until(run.end)
@@ -1398,12 +1380,12 @@ test "a lossy round is abandoned after its last try, and is then a result" {
     expect send("a", "FAIL 1 2") == "ERR stale"
     sign_in("c")
     expect send("c", "FAIL 1 2") == "ERR foreign"
-    idle_until(t + 90)
+    keep_alive(time_until(t + 90))
     sign_in("vault")
     for _ in 0..2 {
       expect page("vault", "RESULTS")
         == ["1 m@{t} a b 10 abandoned 2 loss {slot} 1000 10000 900 10000 x"]
-      restart_after_power_loss()
+      restart_after(power_loss)
       reconnect("vault")
     }
 
@@ -1417,29 +1399,29 @@ test "a lossy round is abandoned after its last try, and is then a result" {
 test "a timeout or a FAIL abandons a round on its last try, and its slot stays reserved" {
   before_due_time(t => {
     expect send("ann", "REPEAT m a b 10 100 0 1") == "OK"
-    first = expect_run(1, 1)
+    first = expect_run(1)
     wait_until(first.end)
     expect send("a", "REPORT 1 1 1000 10000") == "OK running"
-    idle_until(t + 90)
+    keep_alive(time_until(t + 90))
     expect send("b", "REPORT 1 1 1000 10000") == "ERR stale"
     expect send("ann", "SHOW 1")
       == "OK 1 m@{t} a b 10 abandoned 1 unreported {first.start} {first.end} 1000 10000 - - x"
 
-    second = expect_run(2, 1)
+    second = expect_run(2)
     expect send("b", "FAIL 2 1") == "OK"
     expect send("ann", "SHOW 2")
       == "OK 2 m@{t + 100} a b 10 abandoned 1 failed {second.start} {second.end} - - - - x"
     expect send("ann", "QUEUE x a b 10") == "OK 3"
-    expect expect_run(3, 1).start == second.end + 2
+    expect expect_run(3).start == second.end + 2
   })
 }
 
 test "a round that times out as the next is due makes way for it" {
   before_due_time(t => {
     expect send("ann", "REPEAT m a b 10 72 {t % 72} 1") == "OK"
-    _ = expect_run(1, 1)
+    _ = expect_run(1)
     expect_no_run()
-    expect expect_run(2, 1).start == t + 74
+    expect expect_run(2).start == t + 74
   })
 }
 
@@ -1457,9 +1439,8 @@ fn with_three_routes(scenario: fn()) {
 }
 
 // Has a and b run a test to completion, and returns its slot as a result gives it.
-fn complete_run(id: Int) -> Text {
-  run = assignment("a")
-  expect run.test == id and assignment("b").start == run.start
+fn complete_run(id: Int, ends: Str = "a b") -> Text {
+  run = expect_run(id, ends)
   wait_until(run.end)
   expect send("a", "REPORT {id} 1 1000 10000") == "OK running"
   expect send("b", "REPORT {id} 1 1000 10000") == "OK complete"
@@ -1471,7 +1452,7 @@ test "a link is renamed at its place in every route, and stays so after a crash"
     expect send("ann", the_rename) == "OK 2"
     expect page("ann", "ROUTES") == renamed_routes
 
-    restart_after_kill()
+    restart_after(kill)
     expect page("ann", "ROUTES") == renamed_routes
     expect send("ann", the_rename) == "ERR missing"
   })
@@ -1519,7 +1500,7 @@ test "a test that was waiting has the new name in its result" {
     expect send("ann", "SHOW 1") == "OK 1 x b a 10 waiting 0"
 
     make_ready("a b")
-    slot = complete_run(1)
+    slot = complete_run(1, "b a")
     sign_in("vault")
     expect page("vault", "RESULTS")
       == ["1 x b a 10 complete 1 {slot} 1000 10000 1000 10000 core-9 west-2"]
@@ -1530,13 +1511,13 @@ test "a series goes on under the new name, and its earlier results keep the old 
   before_due_time(t => {
     for route in three_routes { expect send("ann", "ROUTE {route}") == "OK" }
     expect send("ann", "REPEAT m b a 10 100 0 2") == "OK"
-    first = complete_run(1)
+    first = complete_run(1, "b a")
 
-    idle_until(t + 80)
+    keep_alive(time_until(t + 80))
     listed = page("ann", "SERIES")
     expect send("ann", the_rename) == "OK 2"
     expect page("ann", "SERIES") == listed
-    second = complete_run(2)
+    second = complete_run(2, "b a")
     sign_in("vault")
     expect page("vault", "RESULTS") == [
       "1 m@{t} b a 10 complete 1 {first} 1000 10000 1000 10000 core-1 west-2",
@@ -1565,16 +1546,10 @@ fn with_shared_link(scenario: fn()) {
   })
 }
 
-fn restart_after_kill() {
-  scenarios.kill()
-  start([])
-  reconnect("ann")
-}
-
 test "an old route line can't undo a rename, even after a restart" {
   with_shared_link(() => {
     expect send("ann", "RELINK k k2") == "OK 2"
-    if each(false, true) { restart_after_kill() }
+    if each(false, true) { restart_after(kill) }
     for line in ["ROUTE a b k", "ROUTE a c m k"] { expect send("ann", line) == "ERR renamed" }
     expect send("ann", "ROUTE a a k") == "ERR bad"
     expect send("ann", "ROUTE k b m") == "OK"
@@ -1631,13 +1606,10 @@ test "a swap of two names that's sent twice undoes itself" {
 
 test "a link that's renamed during a slot stays reserved, and that slot keeps the old name" {
   with_server(() => {
-    make_ready("a b")
-    queue("t", "a b x y", 30)  // This outlasts the wait after a restart.
-    first = expect_run(1, 1)
-    wait_until(first.start)
+    first = begin_run("x y", 30)  // This outlasts the wait after a restart.
     queue("u", "c d x")
     expect send("ann", "RELINK x z") == "OK 2"
-    if each(true, false) { restart_after_power_loss() }
+    if each(true, false) { restart_after(power_loss) }
     make_ready("c d")
     second = assignment("c")
     expect second.test == 2 and second.start == first.end + 2
@@ -1689,27 +1661,11 @@ test "of two renames that race for one link or one name, just one is made" {
 
 // ## A route that changes during its slot
 
-// Gives test 1 a slot of 30 seconds from a to b, and returns in its first second.
-fn begin_long_run() -> Assignment {
-  make_ready("a b c d")
-  expect send("ann", "QUEUE x a b 30") == "OK 1"
-  run = expect_run(1, 1)
-  wait_until(run.start)
-  run
-}
-
-// Waits for an agent to be sent a slot that starts within three seconds.
-fn assignment_at_once(site: Str) -> Assignment {
-  latest = current_second() + 3
-  run = assignment(site)
-  expect run.start <= latest
-  run
-}
-
 test "a link that a route gains during its slot is reserved, and no result changes" {
   upset = each("none", "cancel", "fail", "kill")
   with_shared_link(() => {
-    x = begin_long_run()
+    make_ready("c d")
+    x = begin_run("k", 30)
     if upset == "cancel" { expect send("ann", "CANCEL 1") == "OK" }
     if upset == "fail" {
       expect send("a", "FAIL 1 1") == "OK"
@@ -1719,7 +1675,7 @@ test "a link that a route gains during its slot is reserved, and no result chang
     for ends in ["a b", "c d"] { expect send("ann", "ROUTE {ends} k2") == "OK" }
     expect send("ann", "QUEUE y c d 30") == "OK 2"
     if upset == "kill" {
-      restart_after_kill()
+      restart_after(kill)
       for site in ["c", "d"] { close(site) }
       make_ready("c d")
     }
@@ -1734,7 +1690,7 @@ test "a link that a route gains during its slot is reserved, and no result chang
     }
 
     expect page("ann", "TESTS") == [
-      "1 x a b 30 complete 1 {x.start} {x.end} 9 30000 9 30000 k",
+      "1 t a b 30 complete 1 {x.start} {x.end} 9 30000 9 30000 k",
       "2 y c d 30 complete 1 {y.start} {y.end} 9 30000 9 30000 k2",
     ]
   })
@@ -1743,14 +1699,14 @@ test "a link that a route gains during its slot is reserved, and no result chang
 test "the route back reserves just the links that it gains, and the later reservation stands" {
   with_shared_link(() => {
     for ends in ["b a", "c d"] { expect send("ann", "ROUTE {ends} r") == "OK" }
-    x = begin_long_run()
+    make_ready("c d")
+    x = begin_run("k", 30)
     expect send("ann", "ROUTE b a r") == "OK"
     expect send("ann", "QUEUE y c d 5") == "OK 2"
-    wait_until(assignment_at_once("c").start)
+    wait_until(expect_run(2, "c d", within: 3).start)
 
     for line in ["ROUTE b a r s", "ROUTE c d s"] { expect send("ann", line) == "OK" }
     expect send("ann", "QUEUE z c d 5") == "OK 3"
-    expect assignment("d").test == 2
     for site in ["c", "d"] { expect send(site, "PING") == "OK" }
     expect assignment("c").start == x.end + 2
   })
@@ -1758,7 +1714,8 @@ test "the route back reserves just the links that it gains, and the later reserv
 
 test "a clock that has jumped past a slot's end doesn't free a link that its route gains" {
   with_shared_link(() => {
-    x = begin_long_run()
+    make_ready("c d")
+    x = begin_run("k", 30)
     wait(100ms)
     move_clock(year)
     wait(each(0s, 2s))  // before and after the next look at the clock
@@ -1802,7 +1759,7 @@ test "a silent site's rounds wait for its next line" {
 
     expect send("ann", "SHOW 3") == "OK 3 o@{t} a b 10 waiting 0"
     expect runs_heard("b").size == 2
-    expect assignment_at_once("a").test == 3
+    _ = expect_run(3, within: 3)
   })
 }
 
@@ -1810,7 +1767,7 @@ test "any line ends a silence, even one that's refused, but PAUSE leaves the age
   with_shared_link(() => {
     make_ready("a b c d")
     expect send("ann", "QUEUE t a b 2") == "OK 1"
-    run = expect_run(1, 1)
+    run = expect_run(1)
     expect send("a", "PING") == "OK"
     wait_until(run.end + 11)
     expect page("ann", "SITES") == ["a", "c", "d"]
@@ -1879,7 +1836,7 @@ test "after a restart, agents have ten seconds to come back before a newer test 
   is_back = each(true, false)
   with_two_waiting(() => {
     started = Clock.monotonic()
-    restart_after_kill()
+    restart_after(kill)
     make_ready("a c d")
     wait_until_real(started + 8s)
     if is_back { make_ready("b") }
@@ -1907,23 +1864,24 @@ test "after a restart with no unfinished test, a slot is given at once" {
       _ = complete_run(1)
     }
 
-    restart_after_kill()
+    restart_after(kill)
     make_ready("c d")
     expect send("ann", "QUEUE t c d 10") == "OK 3"
-    expect assignment_at_once("c").test == 3
+    _ = expect_run(3, "c d", within: 3)
   })
 }
 
 test "a running test holds slots off too, while rounds are queued and its RUN is sent again" {
   with_shared_link(() => {
-    x = begin_long_run()
+    make_ready("c d")
+    x = begin_run("k", 30)
     t = current_second() + 3
     for line in ["ROUTE c d m", "REPEAT m c d 10 1000 {t % 1_000} 1"] {
       expect send("ann", line) == "OK"
     }
 
     started = Clock.monotonic()
-    restart_after_kill()
+    restart_after(kill)
     for site in ["a", "c", "d"] { close(site) }
     expect runs_heard("a", "HELLO {token_of("a")}") == [x]
     expect send("ann", "CANCEL 1") == "OK"
@@ -1980,12 +1938,12 @@ fn with_paused_agent(scenario: fn(Int)) {
 test "a test keeps its turn while one of its agents pauses for a slot" {
   with_paused_agent(end => {
     expect send("ann", "QUEUE short b d 2") == "OK 4"
-    expect assignment_at_once("b").test == 4
+    _ = expect_run(4, "b d", within: 3)
     wait_until(end + 3)
-    expect runs_heard("b") == [] and runs_heard("d").size == 1
+    expect runs_heard("b") == [] and runs_heard("d") == []
     wait(300ms)
     expect send("a", "READY") == "OK"
-    expect expect_run(2, 1).start == end + 6
+    expect expect_run(2).start == end + 6
     last = assignment("d")
     expect last.test == 3 and last.start == end + 18
   })
@@ -2116,7 +2074,7 @@ test "whatever fails, a test is queued once, and is kept once that's acknowledge
     sign_in("bob")
     if reply == "OK 1" { expect send("bob", "TESTS") == "OK 1\n1 t a b 10 waiting 0" }
     expect send("bob", "QUEUE t a b 10") == "OK 1"
-    restart_after_power_loss()
+    restart_after(power_loss)
     expect send("ann", "TESTS") == "OK 1\n1 t a b 10 waiting 0"
   })
 }
@@ -2132,7 +2090,7 @@ test "whatever fails, a slot that an agent has heard of is its peer's too, and s
       receive("a")
     })
 
-    restart_after_power_loss()
+    restart_after(power_loss)
     expect send("ann", "QUEUE second c d 10").starts_with("OK ")
     if heard.lines().filter_map(line => parse_assignment(line)).first() is some(first) {
       expect send("newer b", "HELLO {token_of("b")}")
@@ -2150,7 +2108,7 @@ test "whatever fails, an acknowledged report is kept, and repeating both gives o
     report = "REPORT 1 1 1000 10000"
     replies = simulate(() => tasks.map(["a", "b"], site => send(site, report)))
 
-    restart_after_power_loss()
+    restart_after(power_loss)
     if replies.has("OK complete") { expect send("ann", "SHOW 1").contains("complete") }
     for index, site in ["a", "b"] {
       close(site)
@@ -2177,7 +2135,7 @@ test "whatever fails as a CONFIRM and a CANCEL race, only the tests that they na
     requests = [("vault", "CONFIRM 1"), ("ann", "CANCEL 2")]
     replies = simulate(() => tasks.map(requests, ((name, line)) => send(name, line)))
 
-    restart_after_power_loss()
+    restart_after(power_loss)
     reconnect("vault")
     left = page("ann", "TESTS")
     expect left.has(tests[2]) and left.all(line => tests.has(line))
@@ -2201,7 +2159,7 @@ test "whatever fails as a series is saved and comes due, each round is counted o
       answer
     })
 
-    restart_after_power_loss()
+    restart_after(power_loss)
     wait(2s)
     match page("ann", "SERIES") {
       [] => expect reply != "OK" and page("ann", "TESTS") == []
@@ -2219,12 +2177,12 @@ test "whatever fails as a round is abandoned, it has one result, and no further 
     expect send("ann", "ROUTE a b x") == "OK"
     t = current_second() + 2
     expect send("ann", "REPEAT m a b 10 1000 {t % 1_000} 1") == "OK"
-    run = expect_run(1, 1)
+    run = expect_run(1)
     wait_until(run.end)
     expect send("a", "REPORT 1 1 1000 10000") == "OK running"
     reply = simulate(() => send("b", "REPORT 1 1 900 10000"))
 
-    restart_after_power_loss()
+    restart_after(power_loss)
     for site in ["a", "b"] { close(site) }
     make_ready("a b")
     was_saved = send("ann", "SHOW 1").contains("abandoned")
@@ -2243,7 +2201,7 @@ test "whatever fails, a rename reaches every route or none, and its link stays r
     first = assignment("a")
     reply = simulate(() => send("ann", the_rename))
 
-    restart_after_power_loss()
+    restart_after(power_loss)
     routes = page("ann", "ROUTES")
     was_saved = routes == renamed_routes
     expect was_saved or (routes == three_routes and reply != "OK 2")
