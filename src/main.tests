@@ -8,6 +8,8 @@ import server/scenarios {
 
 with scenarios
 
+// ## The server and its clients
+
 // Each client has a connection of the same name.
 const clients: List<(Text, callers.Role)> = [
   ("ann", :engineer),
@@ -48,6 +50,8 @@ fn restart_after(stop: fn(), down_for: Duration = 0s) {
   reconnect("ann")
 }
 
+// ## Lines and listings
+
 // Sends a line on the named connection, which stays open. Returns what arrives within a second.
 fn send(connection: Str, line: Str) -> Text {
   write_bytes(connection, "{line}\n", 1s).bytes().utf8_lossy().trim_end()
@@ -55,6 +59,179 @@ fn send(connection: Str, line: Str) -> Text {
 
 fn receive(connection: Str) -> Text {
   write_bytes(connection, "", 1s).bytes().utf8_lossy().trim_end()
+}
+
+// Sends the lines all at once, and returns a reply for each.
+fn send_all(connection: Str, lines: [Text]) -> List<Text> {
+  reply = write_bytes_until(connection, "{lines.join("\n")}\n", 10s, so_far => {
+    so_far.bytes().count(byte => byte == '\n') >= lines.size
+  })
+
+  reply.bytes().utf8_lossy().lines().map(line => "{line}")
+}
+
+fn number(word: Str) -> Int { word.to_int() else panic("not a number") }
+
+// Returns a listing's lines, once it has checked their count.
+fn page(connection: Str, request: Str) -> List<Text> {
+  lines = send(connection, request).lines().map(line => "{line}")
+  expect lines[0] == "OK {lines.size - 1}"
+  copy lines[1..]
+}
+
+// Has Ann ask for each page in turn, by the first few words of the last line, until one is empty.
+fn all_pages(command: Str, key_words: Int) -> List<List<Text>> {
+  var pages: List<List<Text>> = [page("ann", command)]
+  while pages[pages.size - 1].last() is some(line) {
+    expect pages.size < 10
+    key = line.words().list()[..key_words].join(" ")
+    pages.push(page("ann", "{command} {key}"))
+  }
+
+  pages
+}
+
+// ## Time
+
+const year = 365 * 24h
+
+fn current_second() -> Int { checkpoint().at / 1_000 }
+
+fn time_until(second: Int) -> Duration {
+  Duration.from_ms(max(second * 1_000 - checkpoint().at, 0))
+}
+
+fn wait_until(second: Int) { wait(time_until(second)) }
+
+// ## Slots
+
+data Assignment { test: Int, attempt: Int, part: Text, start: Int, end: Int }
+
+fn parse_assignment(line: Str) -> Assignment? {
+  ["RUN", id, attempt, role, peer, from, to] = line.words().list() else return none
+  Assignment {
+    test: number(id),
+    attempt: number(attempt),
+    part: "{role} {peer}",
+    start: number(from),
+    end: number(to),
+  }
+}
+
+fn make_ready(sites: Str) {
+  for site in sites.words() {
+    sign_in(site)
+    expect send(site, "READY") == "OK"
+  }
+}
+
+// Loads a route, given as "SENDER RECEIVER LINK…", and queues a test on it.
+fn queue(label: Str, path: Str, seconds: Int = 10) {
+  words = path.words().list()
+  expect send("ann", "ROUTE {path}") == "OK"
+  expect send("ann", "QUEUE {label} {words[0]} {words[1]} {seconds}").starts_with("OK ")
+}
+
+// Waits for an agent to be sent a slot.
+fn assignment(site: Str) -> Assignment {
+  line = write_bytes(site, "", 100s).bytes().utf8_lossy()
+  parse_assignment(line) else panic("expected a RUN line")
+}
+
+// Waits for a sender and its receiver to be sent the same slot, with one to two seconds' notice. It
+// has to start `within` that many seconds, if that's given.
+fn expect_run(id: Int, ends: Str = "a b", attempt: Int = 1, within: Int? = none) -> Assignment {
+  [sender, receiver] = ends.words().list() else panic("a run has two ends")
+  asked_at = current_second()
+  run = assignment(sender)
+  expect (run.test, run.attempt) == (id, attempt)
+  expect assignment(receiver) == Assignment { ..run, part: "receive {sender}" }
+  expect current_second() < run.start <= current_second() + 2
+  if within is some(seconds) { expect run.start <= asked_at + seconds }
+  run
+}
+
+// Sends a line, and returns the slots that the agent has been sent since it last listened.
+fn runs_heard(site: Str, line: Str = "PING") -> List<Assignment> {
+  lines = send(site, line).lines().map(it => "{it}")
+  expect lines.count(it => it.starts_with("OK")) == 1
+  lines.filter_map(it => parse_assignment(it))
+}
+
+// A RUN line that hadn't been read would come before the reply.
+fn expect_no_run() {
+  for site in ["a", "b"] { expect send(site, "PING") == "OK" }
+}
+
+// Lets this much real time pass, while Ann, a and b send PING. No RUN line may have come by the
+// end.
+fn keep_alive(time: Duration) {
+  until = Clock.monotonic() + time
+  loop {
+    is_over = Clock.monotonic() >= until
+    expect send("ann", "PING") == "OK"
+    expect_no_run()
+    if is_over { return }
+    wait(min(max(until - Clock.monotonic(), 0s), 1m))
+  }
+}
+
+// ## Runs
+
+// Gives test 1 a slot from a to b, and returns once that has started.
+fn begin_run(links: Str = "x y", seconds: Int = 10) -> Assignment {
+  make_ready("a b")
+  queue("t", "a b {links}", seconds)
+  run = expect_run(1)
+  wait_until(run.start)
+  run
+}
+
+// The same, but returns a second before the slot ends, when all ten seconds may be reported.
+fn run_to_last_second() -> Assignment {
+  run = begin_run()
+  wait_until(run.end - 1)
+  run
+}
+
+// Has a and b run a test to completion, each reporting 1,000 bytes. Returns its slot as a result
+// gives it.
+fn complete_run(id: Int, ends: Str = "a b") -> Text {
+  run = expect_run(id, ends)
+  wait_until(run.end)
+  report = "REPORT {id} 1 1000 {1_000 * (run.end - run.start)}"
+  expect send("a", report) == "OK running"
+  expect send("b", report) == "OK complete"
+  "{run.start} {run.end}"
+}
+
+// ## Common beginnings
+
+// The routes from a to b and from c to d both cross link k.
+fn with_shared_link(scenario: fn()) {
+  with_server(() => {
+    for ends in ["a b", "c d"] { expect send("ann", "ROUTE {ends} k") == "OK" }
+    scenario()
+  })
+}
+
+// Starts a server whose own start is long past, with a route from a to b and both agents ready.
+fn with_settled_server(scenario: fn()) {
+  with_server(() => {
+    wait(61s)
+    expect send("ann", "ROUTE a b x") == "OK"
+    make_ready("a b")
+    scenario()
+  })
+}
+
+// Begins on a settled server five seconds before t, which is a multiple of 100.
+fn before_due_time(scenario: fn(Int)) {
+  with_settled_server(() => {
+    t = (current_second() + 6).round_up(100)
+    keep_alive(time_until(t - 5))
+    scenario(t)
+  })
 }
 
 // ## Connections
@@ -297,49 +474,6 @@ test "a repeated QUEUE isn't answered until the first is on disk" {
 
 // ## Slots
 
-data Assignment { test: Int, attempt: Int, part: Text, start: Int, end: Int }
-
-fn number(word: Str) -> Int { word.to_int() else panic("not a number") }
-
-fn parse_assignment(line: Str) -> Assignment? {
-  ["RUN", id, attempt, role, peer, from, to] = line.words().list() else return none
-  Assignment {
-    test: number(id),
-    attempt: number(attempt),
-    part: "{role} {peer}",
-    start: number(from),
-    end: number(to),
-  }
-}
-
-// Waits for an agent to be sent a slot.
-fn assignment(site: Str) -> Assignment {
-  line = write_bytes(site, "", 100s).bytes().utf8_lossy()
-  parse_assignment(line) else panic("expected a RUN line")
-}
-
-fn make_ready(sites: Str) {
-  for site in sites.words() {
-    sign_in(site)
-    expect send(site, "READY") == "OK"
-  }
-}
-
-// Loads a route, given as "SENDER RECEIVER LINK…", and queues a test on it.
-fn queue(label: Str, path: Str, seconds: Int = 10) {
-  words = path.words().list()
-  expect send("ann", "ROUTE {path}") == "OK"
-  expect send("ann", "QUEUE {label} {words[0]} {words[1]} {seconds}").starts_with("OK ")
-}
-
-fn current_second() -> Int { checkpoint().at / 1_000 }
-
-fn time_until(second: Int) -> Duration {
-  Duration.from_ms(max(second * 1_000 - checkpoint().at, 0))
-}
-
-fn wait_until(second: Int) { wait(time_until(second)) }
-
 test "both agents are sent the same slot before it starts, and only once both are ready" {
   with_server(() => {
     make_ready("a")
@@ -494,22 +628,6 @@ test "no slot is sent while it can't be saved" {
 }
 
 // ## Reports
-
-// Gives test 1 a slot from a to b, and returns once that has started.
-fn begin_run(links: Str = "x y", seconds: Int = 10) -> Assignment {
-  make_ready("a b")
-  queue("t", "a b {links}", seconds)
-  run = expect_run(1)
-  wait_until(run.start)
-  run
-}
-
-// The same, but returns a second before the slot ends, when all ten seconds may be reported.
-fn run_to_last_second() -> Assignment {
-  run = begin_run()
-  wait_until(run.end - 1)
-  run
-}
 
 test "two reports that agree complete a test, in either order, and may be repeated" {
   with_server(() => {
@@ -802,36 +920,6 @@ test "a run that nobody reports after an outage is requeued within a minute" {
 
 // ## A clock that jumps ahead
 
-const year = 365 * 24h
-
-// Starts a server whose own start is long past, with a route from a to b and both agents ready.
-fn with_settled_server(scenario: fn()) {
-  with_server(() => {
-    wait(61s)
-    expect send("ann", "ROUTE a b x") == "OK"
-    make_ready("a b")
-    scenario()
-  })
-}
-
-// A RUN line that hadn't been read would come before the reply.
-fn expect_no_run() {
-  for site in ["a", "b"] { expect send(site, "PING") == "OK" }
-}
-
-// Lets this much real time pass, while Ann, a and b send PING. No RUN line may have come by the
-// end.
-fn keep_alive(time: Duration) {
-  until = Clock.monotonic() + time
-  loop {
-    is_over = Clock.monotonic() >= until
-    expect send("ann", "PING") == "OK"
-    expect_no_run()
-    if is_over { return }
-    wait(min(max(until - Clock.monotonic(), 0s), 1m))
-  }
-}
-
 test "no slot is given while the clock is a year ahead, and testing goes on once it's back" {
   with_settled_server(() => {
     move_clock(year)
@@ -1032,14 +1120,10 @@ test "the first archive to confirm a result removes it for all, and frees its la
   with_shared_link(() => {
     make_ready("a b c d")
     expect send("ann", "QUEUE t a b 2") == "OK 1"
-    run = expect_run(1)
-    wait_until(run.end)
-    expect send("a", "REPORT 1 1 1000 2000") == "OK running"
-    expect send("b", "REPORT 1 1 1000 2000") == "OK complete"
+    slot = complete_run(1)
     for archive in ["vault", "mirror"] {
       sign_in(archive)
-      expect page(archive, "RESULTS")
-        == ["1 t a b 2 complete 1 {run.start} {run.end} 1000 2000 1000 2000 k"]
+      expect page(archive, "RESULTS") == ["1 t a b 2 complete 1 {slot} 1000 2000 1000 2000 k"]
     }
 
     expect send("ann", "QUEUE t a b 2") == "OK 1"
@@ -1056,15 +1140,6 @@ test "the first archive to confirm a result removes it for all, and frees its la
 // ## Series
 
 const the_series = "REPEAT m a b 10 100 0 2"
-
-// Begins on a settled server five seconds before t, which is a multiple of 100.
-fn before_due_time(scenario: fn(Int)) {
-  with_settled_server(() => {
-    t = (current_second() + 6).round_up(100)
-    keep_alive(time_until(t - 5))
-    scenario(t)
-  })
-}
 
 test "a series is saved once however often it's sent, and keeps its route until it's stopped" {
   before_due_time(t => {
@@ -1143,19 +1218,6 @@ fn progress_of(name: Str) -> Text {
   lines = page("ann", "SERIES")
   line = lines.first_where(it => it.starts_with("{name} ")) else panic("no such series")
   line.words().list()[7..].join(" ")
-}
-
-// Waits for a sender and its receiver to be sent the same slot, with one to two seconds' notice. It
-// has to start `within` that many seconds, if that's given.
-fn expect_run(id: Int, ends: Str = "a b", attempt: Int = 1, within: Int? = none) -> Assignment {
-  [sender, receiver] = ends.words().list() else panic("a run has two ends")
-  asked_at = current_second()
-  run = assignment(sender)
-  expect (run.test, run.attempt) == (id, attempt)
-  expect assignment(receiver) == Assignment { ..run, part: "receive {sender}" }
-  expect current_second() < run.start <= current_second() + 2
-  if within is some(seconds) { expect run.start <= asked_at + seconds }
-  run
 }
 
 test "a round is run when it's due, and the next doesn't wait for the archive" {
@@ -1438,15 +1500,6 @@ fn with_three_routes(scenario: fn()) {
   })
 }
 
-// Has a and b run a test to completion, and returns its slot as a result gives it.
-fn complete_run(id: Int, ends: Str = "a b") -> Text {
-  run = expect_run(id, ends)
-  wait_until(run.end)
-  expect send("a", "REPORT {id} 1 1000 10000") == "OK running"
-  expect send("b", "REPORT {id} 1 1000 10000") == "OK complete"
-  "{run.start} {run.end}"
-}
-
 test "a link is renamed at its place in every route, and stays so after a crash" {
   with_three_routes(() => {
     expect send("ann", the_rename) == "OK 2"
@@ -1535,14 +1588,6 @@ test "a rename may give out an old name, so two links can swap names" {
     expect page("ann", "ROUTES") == ["a b core-1 west-2", "b a west-2 core-1", "b c core-10 b"]
     expect send("ann", "ROUTE c b spare") == "ERR renamed"
     expect send("ann", "RELINK spare north-3") == "ERR missing"
-  })
-}
-
-// The routes from a to b and from c to d both cross link k.
-fn with_shared_link(scenario: fn()) {
-  with_server(() => {
-    for ends in ["a b", "c d"] { expect send("ann", "ROUTE {ends} k") == "OK" }
-    scenario()
   })
 }
 
@@ -1729,13 +1774,6 @@ test "a clock that has jumped past a slot's end doesn't free a link that its rou
 // ## A silent site
 
 fn is_listed(site: Str) -> Bool { page("ann", "SITES").has(site) }
-
-// Sends a line, and returns the slots that the agent has been sent since it last listened.
-fn runs_heard(site: Str, line: Str = "PING") -> List<Assignment> {
-  lines = send(site, line).lines().map(it => "{it}")
-  expect lines.count(it => it.starts_with("OK")) == 1
-  lines.filter_map(it => parse_assignment(it))
-}
 
 test "a silent site's rounds wait for its next line" {
   with_shared_link(() => {
@@ -1964,34 +2002,6 @@ test "a paused agent holds a turn until ten seconds after its slot, unless it di
 
 // ## Listings
 
-// Sends the lines all at once, and returns a reply for each.
-fn send_all(connection: Str, lines: [Text]) -> List<Text> {
-  reply = write_bytes_until(connection, "{lines.join("\n")}\n", 10s, so_far => {
-    so_far.bytes().count(byte => byte == '\n') >= lines.size
-  })
-
-  reply.bytes().utf8_lossy().lines().map(line => "{line}")
-}
-
-// Returns a listing's lines, once it has checked their count.
-fn page(connection: Str, request: Str) -> List<Text> {
-  lines = send(connection, request).lines().map(line => "{line}")
-  expect lines[0] == "OK {lines.size - 1}"
-  copy lines[1..]
-}
-
-// Has Ann ask for each page in turn, by the first few words of the last line, until one is empty.
-fn all_pages(command: Str, key_words: Int) -> List<List<Text>> {
-  var pages: List<List<Text>> = [page("ann", command)]
-  while pages[pages.size - 1].last() is some(line) {
-    expect pages.size < 10
-    key = line.words().list()[..key_words].join(" ")
-    pages.push(page("ann", "{command} {key}"))
-  }
-
-  pages
-}
-
 test "the pages of ROUTES give each route once, in order" {
   with_server(() => {
     // Some names begin with others, and a page ends partway through one sender's routes.
@@ -2047,11 +2057,7 @@ test "RESULTS gives 100 at a time, and the rest as those are confirmed" {
     expect send("ann", "ROUTE a b x") == "OK"
     for id in 1..=101 {
       expect send("ann", "QUEUE t{id} a b 1") == "OK {id}"
-      run = assignment("a")
-      expect assignment("b").test == id
-      wait_until(run.end)
-      expect send("a", "REPORT {id} 1 9 1000") == "OK running"
-      expect send("b", "REPORT {id} 1 9 1000") == "OK complete"
+      _ = complete_run(id)
     }
 
     sign_in("vault")
