@@ -42,7 +42,7 @@ fn reconnect(name: Str) {
 }
 
 // `stop` is `kill` or `power_loss`.
-fn restart_after(stop: fn(), down_for: Duration = 0s) {
+pub fn restart_after(stop: fn(), down_for: Duration = 0s) {
   stop()
   wait(down_for)
   start([])
@@ -61,7 +61,7 @@ pub fn receive(connection: Str) -> Text {
 }
 
 // Sends the lines all at once, and returns a reply for each.
-fn send_all(connection: Str, lines: [Text]) -> List<Text> {
+pub fn send_all(connection: Str, lines: [Text]) -> List<Text> {
   reply = write_bytes_until(connection, "{lines.join("\n")}\n", 10s, so_far => {
     so_far.bytes().count(byte => byte == '\n') >= lines.size
   })
@@ -79,7 +79,7 @@ pub fn page(connection: Str, request: Str) -> List<Text> {
 }
 
 // Has Ann ask for each page in turn, by the first few words of the last line, until one is empty.
-fn all_pages(command: Str, key_words: Int) -> List<List<Text>> {
+pub fn all_pages(command: Str, key_words: Int) -> List<List<Text>> {
   var pages: List<List<Text>> = [page("ann", command)]
   while pages[pages.size - 1].last() is some(line) {
     expect pages.size < 10
@@ -92,19 +92,19 @@ fn all_pages(command: Str, key_words: Int) -> List<List<Text>> {
 
 // ## Time
 
-const year = 365 * 24h
+pub const year = 365 * 24h
 
-fn current_second() -> Int { checkpoint().at / 1_000 }
+pub fn current_second() -> Int { checkpoint().at / 1_000 }
 
 fn time_until(second: Int) -> Duration {
   Duration.from_ms(max(second * 1_000 - checkpoint().at, 0))
 }
 
-fn wait_until(second: Int) { wait(time_until(second)) }
+pub fn wait_until(second: Int) { wait(time_until(second)) }
 
 // ## Slots
 
-data Assignment { test: Int, attempt: Int, part: Text, start: Int, end: Int }
+pub data Assignment { test: Int, attempt: Int, part: Text, start: Int, end: Int }
 
 fn parse_assignment(line: Str) -> Assignment? {
   ["RUN", id, attempt, role, peer, from, to] = line.words().list() else return none
@@ -132,14 +132,14 @@ pub fn queue(label: Str, path: Str, seconds: Int = 10) {
 }
 
 // Waits for an agent to be sent a slot.
-fn assignment(site: Str) -> Assignment {
+pub fn assignment(site: Str) -> Assignment {
   line = write_bytes(site, "", 100s).bytes().utf8_lossy()
   parse_assignment(line) else panic("expected a RUN line")
 }
 
 // Waits for a sender and its receiver to be sent the same slot, with one to two seconds' notice. It
 // has to start `within` that many seconds, if that's given.
-fn expect_run(id: Int, ends: Str = "a b", attempt: Int = 1, within: Int? = none) -> Assignment {
+pub fn expect_run(id: Int, ends: Str = "a b", attempt: Int = 1, within: Int? = none) -> Assignment {
   [sender, receiver] = ends.words().list() else panic("a run has two ends")
   asked_at = current_second()
   run = assignment(sender)
@@ -178,7 +178,7 @@ fn keep_alive(time: Duration) {
 // ## Runs
 
 // Gives test 1 a slot from a to b, and returns once that has started.
-fn begin_run(links: Str = "x y", seconds: Int = 10) -> Assignment {
+pub fn begin_run(links: Str = "x y", seconds: Int = 10) -> Assignment {
   make_ready("a b")
   queue("t", "a b {links}", seconds)
   run = expect_run(1)
@@ -241,105 +241,6 @@ test "the server won't start with a token that has no role" {
     since = checkpoint()
     start(["--listen", "127.0.0.1:8090"])
     expect since.exit_codes() == [2]
-  })
-}
-
-// ## Routes
-
-test "routes are loaded, replaced and removed, and survive a power failure" {
-  with_server(() => {
-    for line in ["ROUTE a b x", "ROUTE b a x", "ROUTE a c y", "ROUTE a b x z", "UNROUTE a c"] {
-      expect send("ann", line) == "OK"
-    }
-
-    restart_after(power_loss)
-    sign_in("bob")
-    expect send("bob", "ROUTES") == "OK 2\na b x z\nb a x"
-    expect send("bob", "ROUTES a b") == "OK 1\nb a x"
-    expect send("bob", "UNROUTE a c") == "ERR noroute"
-  })
-}
-
-test "a route needs two sites, and 1 to 32 different links" {
-  with_server(() => {
-    links = List.filled_by(33, i => "link-{i}")
-    for line in ["a a x", "a b", "a b x y x", "a B x", "a b é", "a b {links.join(" ")}"] {
-      expect send("ann", "ROUTE {line}") == "ERR bad"
-    }
-
-    expect send("ann", "ROUTE a b {links[..32].join(" ")}") == "OK"
-  })
-}
-
-// ## Queueing
-
-test "a test is queued once however often it's sent, and its id is never used again" {
-  with_server(() => {
-    expect send("ann", "QUEUE first a b 10") == "ERR noroute"
-    expect send("ann", "ROUTE a b x") == "OK"
-    expect send("ann", "QUEUE first a b 10") == "OK 1"
-    expect send("ann", "QUEUE first a b 10") == "OK 1"
-    expect send("ann", "QUEUE first a b 11") == "ERR conflict"
-    expect send("ann", "QUEUE second a b 20") == "OK 2"
-    expect send("ann", "CANCEL 2") == "OK"
-
-    restart_after(power_loss)
-    expect send("ann", "QUEUE second a b 30") == "OK 3"
-    expect send("ann", "TESTS") == "OK 2\n1 first a b 10 waiting 0\n3 second a b 30 waiting 0"
-    expect send("ann", "TESTS 1") == "OK 1\n3 second a b 30 waiting 0"
-    expect send("ann", "SHOW 1") == "OK 1 first a b 10 waiting 0"
-    for line in ["SHOW 2", "CANCEL 2"] { expect send("ann", line) == "ERR missing" }
-  })
-}
-
-test "a test is between two sites, and lasts from a second to a day" {
-  with_server(() => {
-    expect send("ann", "ROUTE a b x") == "OK"
-    for seconds in ["0", "-1", "1.5", "86401", "99999999999999999999"] {
-      expect send("ann", "QUEUE t a b {seconds}") == "ERR bad"
-    }
-
-    expect send("ann", "QUEUE t a a 10") == "ERR bad"
-    expect send("ann", "QUEUE t a b 86400") == "OK 1"
-  })
-}
-
-test "a test for a site with no token holds up nobody, and keeps its route until it's canceled" {
-  with_shared_link(() => {
-    make_ready("a b c d")
-    expect send("ann", "ROUTE a z k") == "OK"
-    expect send("ann", "QUEUE far a z 10") == "OK 1"
-    expect send("ann", "QUEUE near c d 10") == "OK 2"
-    _ = expect_run(2, "c d", within: 3)
-    expect send("ann", "SHOW 1") == "OK 1 far a z 10 waiting 0"
-
-    expect send("ann", "UNROUTE a z") == "ERR used"
-    sign_in("bob")
-    expect send("bob", "CANCEL 1") == "OK"
-    expect send("ann", "UNROUTE a z") == "OK"
-  })
-}
-
-test "a route can't be removed from under a test, even as that test is queued" {
-  with_server(() => {
-    sign_in("bob")
-    expect send("ann", "ROUTE a b x") == "OK"
-    replies = simulate(only: [], () => {
-      tasks.all(() => send("ann", "QUEUE t a b 10"), () => send("bob", "UNROUTE a b"))
-    })
-
-    expect replies is ("OK 1", "ERR used") | ("ERR noroute", "OK")
-  })
-}
-
-test "a repeated QUEUE isn't answered until the first is on disk" {
-  with_server(() => {
-    sign_in("bob")
-    expect send("ann", "ROUTE a b x") == "OK"
-    set_disk_fault(:slow(4s))
-    for name in ["ann", "bob"] { expect send(name, "QUEUE t a b 10") == "" }
-    wait(4s)
-    for name in ["ann", "bob"] { expect receive(name) == "OK 1" }
   })
 }
 
@@ -426,18 +327,6 @@ test "an agent that reconnects is sent its slot again, unless that has ended" {
     wait_until(run.end)
     close("a")
     expect send("a", "HELLO {token_of("a")}") == "OK agent a"
-  })
-}
-
-test "a test keeps its place in the queue when the clock is set back" {
-  with_server(() => {
-    queue("older", "a b x")
-    move_clock(-1h)
-    if each(true, false) { restart_after(power_loss) }
-    queue("newer", "a b x")
-    wait_until(current_second() + 1)  // so that no RUN line arrives along with a reply
-    make_ready("a b")
-    expect assignment("a").test == 1
   })
 }
 
@@ -1561,73 +1450,6 @@ test "of two renames that race for one link or one name, just one is made" {
   })
 }
 
-// ## A route that changes during its slot
-
-test "a link that a route gains during its slot is reserved, and no result changes" {
-  upset = each("none", "cancel", "fail", "kill")
-  with_shared_link(() => {
-    make_ready("c d")
-    x = begin_run("k", 30)
-    if upset == "cancel" { expect send("ann", "CANCEL 1") == "OK" }
-    if upset == "fail" {
-      expect send("a", "FAIL 1 1") == "OK"
-      close("a")  // so that its retry doesn't come first
-    }
-
-    for ends in ["a b", "c d"] { expect send("ann", "ROUTE {ends} k2") == "OK" }
-    expect send("ann", "QUEUE y c d 30") == "OK 2"
-    if upset == "kill" {
-      restart_after(kill)
-      for site in ["c", "d"] { close(site) }
-      make_ready("c d")
-    }
-
-    y = assignment("c")
-    expect y.start == x.end + 2 and assignment("d").start == y.start
-    if upset != "none" { return }
-
-    wait_until(y.end)
-    for (site, id) in [("a", 1), ("b", 1), ("c", 2), ("d", 2)] {
-      expect send(site, "REPORT {id} 1 9 30000").starts_with("OK ")
-    }
-
-    expect page("ann", "TESTS") == [
-      "1 t a b 30 complete 1 {x.start} {x.end} 9 30000 9 30000 k",
-      "2 y c d 30 complete 1 {y.start} {y.end} 9 30000 9 30000 k2",
-    ]
-  })
-}
-
-test "the route back reserves just the links that it gains, and the later reservation stands" {
-  with_shared_link(() => {
-    for ends in ["b a", "c d"] { expect send("ann", "ROUTE {ends} r") == "OK" }
-    make_ready("c d")
-    x = begin_run("k", 30)
-    expect send("ann", "ROUTE b a r") == "OK"
-    expect send("ann", "QUEUE y c d 5") == "OK 2"
-    wait_until(expect_run(2, "c d", within: 3).start)
-
-    for line in ["ROUTE b a r s", "ROUTE c d s"] { expect send("ann", line) == "OK" }
-    expect send("ann", "QUEUE z c d 5") == "OK 3"
-    for site in ["c", "d"] { expect send(site, "PING") == "OK" }
-    expect assignment("c").start == x.end + 2
-  })
-}
-
-test "a clock that has jumped past a slot's end doesn't free a link that its route gains" {
-  with_shared_link(() => {
-    make_ready("c d")
-    x = begin_run("k", 30)
-    wait(100ms)
-    move_clock(year)
-    wait(each(0s, 2s))  // before and after the next look at the clock
-    for ends in ["a b", "c d"] { expect send("ann", "ROUTE {ends} k2") == "OK" }
-    move_clock(-year)
-    expect send("ann", "QUEUE y c d 30") == "OK 2"
-    expect assignment("c").start == x.end + 2
-  })
-}
-
 // ## A silent site
 
 fn is_listed(site: Str) -> Bool { page("ann", "SITES").has(site) }
@@ -1859,42 +1681,6 @@ test "a paused agent holds a turn until ten seconds after its slot, unless it di
 
 // ## Listings
 
-test "the pages of ROUTES give each route once, in order" {
-  with_server(() => {
-    // Some names begin with others, and a page ends partway through one sender's routes.
-    routes = List.filled_by(250, i => "s{i % 11} r{i / 11} link-{i}")
-    expect send_all("ann", routes.map(route => "ROUTE {route}")).all(reply => reply == "OK")
-
-    (pages, in_order) = (all_pages("ROUTES", 2), routes.sorted())
-    expect pages.map(lines => lines.size) == [100, 100, 50, 0]
-    expect pages.flat_map(lines => lines) == in_order
-    expect page("ann", "ROUTES s0 r1")[0] == "s0 r10 link-110"
-
-    // The route that a page ended with may be gone by the time that the next is asked for.
-    ends = in_order[99].words().list()[..2].join(" ")
-    expect send("ann", "UNROUTE {ends}") == "OK"
-    expect page("ann", "ROUTES {ends}") == pages[1]
-  })
-}
-
-test "the pages of TESTS give each test once, in order" {
-  with_server(() => {
-    count = each(100, 101, 250)
-    expect send("ann", "ROUTE a b x") == "OK"
-    replies = send_all("ann", List.filled_by(count, i => "QUEUE t{i} a b 10"))
-    expect replies == List.filled_by(count, i => "OK {i + 1}")
-
-    tests = List.filled_by(count, i => "{i + 1} t{i} a b 10 waiting 0")
-    pages = all_pages("TESTS", 1)
-    expect pages[0].size == 100 and pages.all(lines => lines.size <= 100)
-    expect pages.flat_map(lines => lines) == tests
-
-    expect send("ann", "CANCEL 100") == "OK"
-    expect page("ann", "TESTS 100") == pages[1]
-    expect page("ann", "TESTS {Int.max_value()}") == []
-  })
-}
-
 test "the pages of SERIES give each series once, by name" {
   with_server(() => {
     expect send("ann", "ROUTE a b x") == "OK"
@@ -1928,19 +1714,6 @@ test "RESULTS gives 100 at a time, and the rest as those are confirmed" {
 // ## Failures
 // Each of these runs many times, with a different fault inside `simulate`: a crash, a power loss, a
 // full disk or a failed sync, at each write in turn.
-
-test "whatever fails, a test is queued once, and is kept once that's acknowledged" {
-  with_server(() => {
-    expect send("ann", "ROUTE a b x") == "OK"
-    reply = simulate(() => send("ann", "QUEUE t a b 10"))
-
-    sign_in("bob")
-    if reply == "OK 1" { expect send("bob", "TESTS") == "OK 1\n1 t a b 10 waiting 0" }
-    expect send("bob", "QUEUE t a b 10") == "OK 1"
-    restart_after(power_loss)
-    expect send("ann", "TESTS") == "OK 1\n1 t a b 10 waiting 0"
-  })
-}
 
 test "whatever fails, a slot that an agent has heard of is its peer's too, and stays reserved" {
   with_server(() => {
