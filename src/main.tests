@@ -69,7 +69,7 @@ pub fn send_all(connection: Str, lines: [Text]) -> List<Text> {
   reply.bytes().utf8_lossy().lines().map(line => "{line}")
 }
 
-fn number(word: Str) -> Int { word.to_int() else panic("not a number") }
+pub fn number(word: Str) -> Int { word.to_int() else panic("not a number") }
 
 // Returns a listing's lines, once it has checked their count.
 pub fn page(connection: Str, request: Str) -> List<Text> {
@@ -106,7 +106,7 @@ pub fn wait_until(second: Int) { wait(time_until(second)) }
 
 pub data Assignment { test: Int, attempt: Int, part: Text, start: Int, end: Int }
 
-fn parse_assignment(line: Str) -> Assignment? {
+pub fn parse_assignment(line: Str) -> Assignment? {
   ["RUN", id, attempt, role, peer, from, to] = line.words().list() else return none
   Assignment {
     test: number(id),
@@ -187,7 +187,7 @@ pub fn begin_run(links: Str = "x y", seconds: Int = 10) -> Assignment {
 }
 
 // The same, but returns a second before the slot ends, when all ten seconds may be reported.
-fn run_to_last_second() -> Assignment {
+pub fn run_to_last_second() -> Assignment {
   run = begin_run()
   wait_until(run.end - 1)
   run
@@ -246,27 +246,6 @@ test "the server won't start with a token that has no role" {
 
 // ## Slots
 
-test "both agents are sent the same slot before it starts, and only once both are ready" {
-  with_server(() => {
-    make_ready("a")
-    sign_in("b")
-    queue("t", "a b x")
-    wait(5s)
-    expect receive("a") == "" and receive("b") == ""
-    expect send("ann", "SITES") == "OK 1\na"
-
-    expect send("b", "READY") == "OK"
-    (sender, receiver) = (assignment("a"), assignment("b"))
-    expect sender.test == 1 and sender.attempt == 1 and sender.part == "send b"
-    expect receiver == Assignment { ..sender, part: "receive a" }
-    expect current_second() < sender.start and sender.end == sender.start + 10
-    expect send("ann", "SHOW 1") == "OK 1 t a b 10 running 1 {sender.start} {sender.end}"
-
-    wait(3s)
-    expect receive("a") == "" and receive("b") == ""
-  })
-}
-
 test "an agent that pauses, disconnects, is replaced or falls silent is no longer ready" {
   with_server(() => {
     make_ready("a b")
@@ -301,35 +280,6 @@ test "the end of a replaced connection doesn't undo its replacement's READY" {
   })
 }
 
-test "a slot stays reserved until its end, though its agents disconnect or the power fails" {
-  with_server(() => {
-    make_ready("a b")
-    queue("first", "a b x", 30)  // This outlasts the wait after a restart.
-    first = assignment("a")
-    queue("second", "c d x")
-    if each(true, false) { restart_after(power_loss) }
-    for site in ["a", "b"] { close(site) }
-
-    make_ready("c d")
-    second = assignment("c")
-    expect second.test == 2 and second.start == first.end + 2
-  })
-}
-
-test "an agent that reconnects is sent its slot again, unless that has ended" {
-  with_server(() => {
-    make_ready("a b")
-    queue("t", "a b x")
-    run = assignment("a")
-    close("a")
-    expect send("a", "HELLO {token_of("a")}") == "OK agent a\nRUN 1 1 send b {run.start} {run.end}"
-
-    wait_until(run.end)
-    close("a")
-    expect send("a", "HELLO {token_of("a")}") == "OK agent a"
-  })
-}
-
 test "a slot goes by the clock as it is, though a change was saved while that was a little ahead" {
   with_server(() => {
     first = begin_run()
@@ -355,21 +305,6 @@ test "a clock that's set back delays no slot on free links, whatever the store's
     expect send("ann", "QUEUE t a b 10") == "OK 1"
     _ = expect_run(1, within: 3)
     expect since.log_lines().all(line => line.contains("the clock has been set back"))
-  })
-}
-
-test "no slot is sent while it can't be saved" {
-  with_server(() => {
-    make_ready("a")
-    queue("t", "a b x")
-    set_disk_fault(:full)
-    make_ready("b")
-    expect send("ann", "QUEUE u a b 10") == "ERR down"
-    wait(5s)
-    expect receive("a") == ""
-
-    set_disk_fault(:ok)
-    expect assignment("a").attempt == 1
   })
 }
 
@@ -832,54 +767,6 @@ test "after a wrong clock was believed, its sites and links can be used under ne
     queue("new-names", "c d x-2")
     expect assignment("c").test == 3
     expect send("ann", "SHOW 2") == "OK 2 old-names a b 10 waiting 0"
-  })
-}
-
-// ## The archive
-
-test "a result is offered, through restarts, until an archive confirms it" {
-  with_server(() => {
-    run = run_to_last_second()
-    sign_in("vault")
-    expect send("a", "REPORT 1 1 1000 10000") == "OK running"
-    expect send("vault", "RESULTS") == "OK 0"
-    expect send("vault", "CONFIRM 1") == "ERR unfinished"
-    expect send("b", "REPORT 1 1 990 9990") == "OK complete"
-    expect send("ann", "ROUTE a b z") == "OK"
-
-    for _ in 0..2 {
-      expect send("vault", "RESULTS")
-        == "OK 1\n1 t a b 10 complete 1 {run.start} {run.end} 1000 10000 990 9990 x y"
-      restart_after(power_loss)
-      reconnect("vault")
-    }
-
-    expect send("vault", "CONFIRM 1") == "OK"
-    restart_after(power_loss)
-    reconnect("vault")
-    expect send("vault", "RESULTS") == "OK 0"
-    expect send("vault", "CONFIRM 1") == "ERR missing"
-  })
-}
-
-test "the first archive to confirm a result removes it for all, and frees its label" {
-  with_shared_link(() => {
-    make_ready("a b c d")
-    expect send("ann", "QUEUE t a b 2") == "OK 1"
-    slot = complete_run(1)
-    for archive in ["vault", "mirror"] {
-      sign_in(archive)
-      expect page(archive, "RESULTS") == ["1 t a b 2 complete 1 {slot} 1000 2000 1000 2000 k"]
-    }
-
-    expect send("ann", "QUEUE t a b 2") == "OK 1"
-    expect send("ann", "QUEUE t a b 3") == "ERR conflict"
-
-    expect send("vault", "CONFIRM 1") == "OK"
-    expect send("mirror", "RESULTS") == "OK 0"
-    expect send("mirror", "CONFIRM 1") == "ERR missing"
-    expect send("b", "REPORT 1 1 1000 2000") == "ERR missing"
-    expect send("ann", "QUEUE t a b 3") == "OK 2"
   })
 }
 
@@ -1477,49 +1364,9 @@ test "the pages of SERIES give each series once, by name" {
   })
 }
 
-test "RESULTS gives 100 at a time, and the rest as those are confirmed" {
-  with_server(() => {
-    make_ready("a b")
-    expect send("ann", "ROUTE a b x") == "OK"
-    for id in 1..=101 {
-      expect send("ann", "QUEUE t{id} a b 1") == "OK {id}"
-      _ = complete_run(id)
-    }
-
-    sign_in("vault")
-    ids = page("vault", "RESULTS").map(line => number(line.cut(' ').0))
-    expect ids == List.filled_by(100, i => i + 1)
-    expect send_all("vault", ids.map(id => "CONFIRM {id}")).all(reply => reply == "OK")
-    expect page("vault", "RESULTS").map(line => number(line.cut(' ').0)) == [101]
-  })
-}
-
 // ## Failures
 // Each of these runs many times, with a different fault inside `simulate`: a crash, a power loss, a
 // full disk or a failed sync, at each write in turn.
-
-test "whatever fails, a slot that an agent has heard of is its peer's too, and stays reserved" {
-  with_server(() => {
-    make_ready("a b")
-    expect send("ann", "ROUTE c d x") == "OK"
-    expect send("ann", "ROUTE a b x") == "OK"
-    heard = simulate(() => {
-      _ = send("ann", "QUEUE first a b 100")
-      wait(1s)
-      receive("a")
-    })
-
-    restart_after(power_loss)
-    expect send("ann", "QUEUE second c d 10").starts_with("OK ")
-    if heard.lines().filter_map(line => parse_assignment(line)).first() is some(first) {
-      expect send("newer b", "HELLO {token_of("b")}")
-        == "OK agent b\nRUN 1 1 receive a {first.start} {first.end}"
-      make_ready("c d")
-      wait_until(first.end - 30)
-      expect assignment("c").start >= first.end
-    }
-  })
-}
 
 test "whatever fails, an acknowledged report is kept, and repeating both gives one result" {
   with_server(() => {
@@ -1537,34 +1384,6 @@ test "whatever fails, an acknowledged report is kept, and repeating both gives o
 
     sign_in("vault")
     expect send("vault", "RESULTS").starts_with("OK 1\n1 t a b 10 complete 1 ")
-  })
-}
-
-test "whatever fails as a CONFIRM and a CANCEL race, only the tests that they name are removed" {
-  with_server(() => {
-    _ = run_to_last_second()
-    for site in ["a", "b"] {
-      expect send(site, "REPORT 1 1 1000 10000").starts_with("OK ")
-    }
-
-    queue("u", "c d x")
-    queue("v", "c d x")
-    sign_in("vault")
-    tests = page("ann", "TESTS")
-    requests = [("vault", "CONFIRM 1"), ("ann", "CANCEL 2")]
-    replies = simulate(() => tasks.map(requests, ((name, line)) => send(name, line)))
-
-    restart_after(power_loss)
-    reconnect("vault")
-    left = page("ann", "TESTS")
-    expect left.has(tests[2]) and left.all(line => tests.has(line))
-    for index, (name, line) in requests {
-      is_left = left.has(tests[index])
-      expect not (is_left and replies[index] == "OK")
-      expect send(name, line) == if is_left { "OK" } else { "ERR missing" }
-    }
-
-    expect page("ann", "TESTS") == tests[2..]
   })
 }
 
