@@ -192,7 +192,7 @@ The proofs know a site or a link only by its name. So they say nothing of a circ
 ## What's tested
 
 - src/model.tests compares the queue with a plain model after each drawn step: agents come, pause and go, report well and badly, give up and time out, tests are canceled, series are saved and stopped, routes are replaced, links are renamed and the clock jumps. No turn may be put off, and every test has to finish once its agents do their part.
-- src/main.tests runs the server on a simulated network and disk. It covers parsing, which `ERR` is sent, every command from every role, listings of several pages, guessed tokens, races, crashes, disk faults, reports that are retried through drawn outages, drawn jumps of the clock, agents that speak or come back at drawn times, a series through drawn crashes and steps of the clock, and that no token reaches the log or the disk.
+- src/scenes/ runs the server on a simulated network and disk. It covers parsing, which `ERR` is sent, every command from every role, listings of several pages, guessed tokens, races, crashes, disk faults, reports that are retried through drawn outages, drawn jumps of the clock, agents that speak or come back at drawn times, a series through drawn crashes and steps of the clock, and that no token reaches the log or the disk.
 - src/clock_watch.tests tries a doubt at its exact limits, and src/dispatcher.tests moves the clock between the dispatcher's look and its change.
 - src/state.tests breaks each rule about changes on purpose, fills the tables to their limits, compares slots with strict order while drawn agents pause, and checks drawn renames, by `RELINK` and by hand, and old route lines against the circuits that the names stand for.
 - test/full_queue.py fills the built server's queue, and runs 200 agents on real sockets.

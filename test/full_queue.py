@@ -1,6 +1,6 @@
 #!/usr/bin/env python3
 # Fills the built server's queue with tests on the longest routes, and runs some of them with real
-# agents on real sockets. Tests of behavior, races and failures are in src/main.tests.
+# agents on real sockets. Tests of behavior, races and failures are in src/scenes/.
 import itertools
 import os
 import random
