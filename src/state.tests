@@ -40,6 +40,31 @@ fn State.complete(edit self, id: Int, now: Int) {
   }
 }
 
+const every_100 = Plan { sender: "a", receiver: "b", seconds: 10, period: 100, offset: 0, tries: 2 }
+
+fn state_with_one_route() -> State {
+  var state = State.new()
+  state.add_route("a b x")
+  state
+}
+
+// Test 1 has the slot from 2 to 12.
+fn state_with_one_run() -> State {
+  var state = State.new()
+  state.add_test("a b x", 10)
+  expect state.started("a b", 0) == [1]
+  state
+}
+
+// Makes an edit to a copy, in a change at this time. Returns the name of the first of the store's
+// rules that it breaks, if any.
+fn State.broken_rule(self, now: Int, make_edit: fn(edit State) fails Rejection) -> Text? {
+  var after = copy self, tx = saved_state.fake_tx("", at(now))
+  make_edit(edit after)
+  saved_state.run_rules(self, after, edit tx)
+  tx.broken_rule.map(rule => "{rule.text()}")
+}
+
 // ## Slots
 
 test "a test waits until both of its agents are ready" {
@@ -306,7 +331,7 @@ test "agents that pause for their slots delay a test by no more than their pause
 // ## Renaming a link
 
 test "a renamed link stays reserved under each name that it has had, even for a canceled test" {
-  var state = with_one_run()
+  var state = state_with_one_run()
   if each(true, false) { state.cancel(TestId(1)) }
   expect state.rename_link("x", "y") == 1 and state.rename_link("y", "z") == 1
   link: Link = each("x", "y", "z")
@@ -322,14 +347,13 @@ test "a renamed link stays reserved under each name that it has had, even for a 
 
 test "a link whose new name was reserved before waits for whichever slot ends later" {
   seconds: bandwidth_test.Seconds = each(5, 10, 20)
-  var state = with_one_run()
+  var state = state_with_one_run()
   state.add_test("c d y", seconds)
   expect state.started("c d", 0) == [2]
   state.add_route("c d z")
 
-  before = copy state
+  expect state.broken_rule(5, it => { _ = it.rename_link("x", "y") }) is none
   expect state.rename_link("x", "y") == 1
-  expect broken_rule(before, state, 5) == ""
   state.add_test("e f y", 10)
   free_at = 2 + max(10, seconds)
   expect state.started("e f", free_at - 1) == []
@@ -337,16 +361,15 @@ test "a link whose new name was reserved before waits for whichever slot ends la
 }
 
 test "a clock that's set back doesn't lead to a slot inside one from before a rename" {
-  before = with_one_run()
-  var state = copy before
+  var state = state_with_one_run()
+  expect state.broken_rule(500, it => { _ = it.rename_link("x", "y") }) is none
   expect state.rename_link("x", "y") == 1
-  expect broken_rule(before, state, 500) == ""
   state.add_test("c d y", 10)
   expect state.started("c d", 5) == []
 }
 
 test "a link doesn't take over the reservation of a site with its name" {
-  var state = with_one_run()
+  var state = state_with_one_run()
   state.add_test("c d a", 10)
   expect state.rename_link("a", "b") == 1
   expect state.started("c d", 1) == [2]
@@ -400,7 +423,7 @@ test "slots on one circuit never overlap, whether it's renamed by ROUTE or by RE
 }
 
 test "a retry after a rename has the new name" {
-  var state = with_one_run()
+  var state = state_with_one_run()
   expect state.rename_link("x", "y") == 1
   state.fail_attempt(TestId(1), "a", 1, at(5))
   expect state.started("a b", 12) == [1]
@@ -410,7 +433,7 @@ test "a retry after a rename has the new name" {
 // ## A route that changes during its slot
 
 test "a new route reserves all of its links, even once the test is complete and confirmed" {
-  var state = with_one_run()
+  var state = state_with_one_run()
   state.complete(1, 11)
   state.confirm(TestId(1))
   state.remove_route("a", "b")
@@ -421,7 +444,7 @@ test "a new route reserves all of its links, even once the test is complete and 
 }
 
 test "a new route back puts off the turn of an older test that needs its link" {
-  var state = with_one_run()
+  var state = state_with_one_run()
   state.add_test("c d x y", 10)
   state.add_test("e f z", 20)
   expect state.started("c d e f", 0) == [3]
@@ -431,7 +454,7 @@ test "a new route back puts off the turn of an older test that needs its link" {
 }
 
 test "a route reserves nothing if its sites are in different slots, or theirs has ended" {
-  var state = with_one_run()
+  var state = state_with_one_run()
   state.add_test("c d y", 10)
   expect state.started("c d", 0) == [2]
   (ends, now) = each(("a d", 5), ("a e", 5), ("a b", 12))
@@ -442,13 +465,12 @@ test "a route reserves nothing if its sites are in different slots, or theirs ha
 
 test "a link that a route gains waits for whichever slot ends later" {
   seconds: bandwidth_test.Seconds = each(5, 10, 20)
-  var state = with_one_run()
+  var state = state_with_one_run()
   state.add_test("c d y", seconds)
   expect state.started("c d", 0) == [2]
 
-  before = copy state
+  expect state.broken_rule(5, it => it.add_route("a b y", 5)) is none
   state.add_route("a b y", 5)
-  expect broken_rule(before, state, 5) == ""
   state.add_test("e f y", 10)
   free_at = 2 + max(10, seconds)
   expect state.started("e f", free_at - 1) == []
@@ -462,16 +484,8 @@ fn State.report(edit self, site: Site, ms: reports.Count, now: Moment) -> Text {
   @add_report(TestId(1), Report { site, attempt: 1, bytes: 1_000, ms }, now).word()
 }
 
-// Test 1 has the slot from 2 to 12.
-fn with_one_run() -> State {
-  var state = State.new()
-  state.add_test("a b x", 10)
-  expect state.started("a b", 0) == [1]
-  state
-}
-
 test "nine seconds into a slot, a first report may be of ten seconds and no more" {
-  var state = with_one_run()
+  var state = state_with_one_run()
   expect state.report("c", 10_001, at(11)) fails :foreign
   expect state.report("a", 10_001, at(11)) fails :early
   expect state.report("a", 10_000, at(11)) == "running"
@@ -480,26 +494,18 @@ test "nine seconds into a slot, a first report may be of ten seconds and no more
 }
 
 test "no report is taken before a slot's start, and any is from its end" {
-  var state = with_one_run()
+  var state = state_with_one_run()
   expect state.report("a", 0, at(2) - 1us) fails :early
   expect state.report("a", Int.max_value(), at(12) - 1us) fails :early
   expect state.report("a", Int.max_value(), at(12)) == "running"
 }
 
 test "a stored report can be repeated after the clock is set back" {
-  var state = with_one_run()
+  var state = state_with_one_run()
   for second in [12, 3, 0] { expect state.report("a", 10_000, at(second)) == "running" }
 }
 
 // ## Rounds
-
-const every_100 = Plan { sender: "a", receiver: "b", seconds: 10, period: 100, offset: 0, tries: 2 }
-
-fn with_one_route() -> State {
-  var state = State.new()
-  state.add_route("a b x")
-  state
-}
 
 fn State.labels(self) -> Text {
   @tests.all().values().map(test => "{test.order.label}").join(" ")
@@ -512,7 +518,7 @@ fn State.progress(self, called: Name) -> (Int, Int, Int) {
 }
 
 test "a series begins with the first due second after it's saved" {
-  var state = with_one_route()
+  var state = state_with_one_route()
   state.add_series("m", every_100, at(100) - 1us)
   state.add_series("n", every_100, at(100))
   state.queue_rounds(at(100) - 1us)
@@ -522,7 +528,7 @@ test "a series begins with the first due second after it's saved" {
 }
 
 test "after an outage, rounds go by their own due times, and behind every waiting test" {
-  var state = with_one_route()
+  var state = state_with_one_route()
   state.add_series("a", Plan { ..every_100, offset: 10 }, at(0))
   state.add_series("c", Plan { ..every_100, period: 20 }, at(0))
   state.add_series("b", Plan { ..every_100, offset: 40 }, at(0))
@@ -534,7 +540,7 @@ test "after an outage, rounds go by their own due times, and behind every waitin
 }
 
 test "a round is skipped if a result has its label" {
-  var state = with_one_route()
+  var state = state_with_one_route()
   state.add_series("m", every_100, at(0))
   state.queue_rounds(at(100))
   expect state.started("a b", 100) == [1]
@@ -547,7 +553,7 @@ test "a round is skipped if a result has its label" {
 }
 
 test "abandoned tests are listed among the other results, and one from QUEUE is never abandoned" {
-  var state = with_one_route()
+  var state = state_with_one_route()
   state.add_series("m", Plan { ..every_100, tries: 9 }, at(-1))
   state.queue_rounds(at(0))
   state.add_test("c d y", 10)
@@ -568,7 +574,7 @@ test "abandoned tests are listed among the other results, and one from QUEUE is 
 // ## Limits
 
 test "the last room goes to the first round, and the others are skipped for good" {
-  var state = with_one_route()
+  var state = state_with_one_route()
   for _ in 0..9_999 { state.add_test("c d y", 10) }
   for called in sites("n m") { state.add_series(called, every_100, at(0)) }
   state.queue_rounds(at(100))
@@ -599,7 +605,7 @@ test "a full table of routes takes no more, but a route can still be replaced" {
 }
 
 test "a link can be renamed in 10,000 routes and no more, and the other refusals come first" {
-  var state = with_one_route()
+  var state = state_with_one_route()
   for i in 0..10_000 { state.add_route("c {i} x y") }
 
   expect state.rename_link("x", "y") fails :conflict
@@ -611,7 +617,7 @@ test "a link can be renamed in 10,000 routes and no more, and the other refusals
 }
 
 test "there's room for 10,000 series, and a series' refusals come in order" {
-  var state = with_one_route()
+  var state = state_with_one_route()
   for i in 0..10_000 { state.add_series(name("{i}"), every_100, at(0)) }
 
   state.add_series("0", every_100, none)
@@ -645,17 +651,13 @@ test "when results pile up, new tests are refused until an archive confirms some
 // ## The rules
 // These tests break each of `State.rules` on purpose, which the commands never do.
 
-// Returns whether the rules allow this edit. Test 1 has link x until 12, and test 2 waits for it.
-fn is_allowed(now: Int, make_edit: fn(edit State) fails Rejection) -> Bool {
-  var before = State.new()
-  before.add_test("a b x", 10)
-  before.add_test("c d x", 10)
-  expect before.started("a b c d", 0) == [1]
-
-  var after = copy before, tx = saved_state.fake_tx("", at(now))
-  make_edit(edit after)
-  saved_state.run_rules(before, after, edit tx)
-  tx.broken_rule is none
+// Test 1 has link x until 12, and test 2 waits for it.
+fn state_with_two_tests() -> State {
+  var state = State.new()
+  state.add_test("a b x", 10)
+  state.add_test("c d x", 10)
+  expect state.started("a b c d", 0) == [1]
+  state
 }
 
 // Starts test 2 as if the time were 12.
@@ -666,89 +668,92 @@ fn State.force_start(edit self, reserved: [Name], crossed: [Name] = ["x"], end: 
   _ = @tests.update(TestId(2), test => test.start(slot, crossed))
 }
 
-test "a reservation can't be taken early, removed, or replaced by a slot that overlaps it" {
-  expect is_allowed(12, state => state.force_start(["x"]))
-  expect not is_allowed(11, state => state.force_start(["x"]))
+const first_reservation = Reservation { test: TestId(1), slot: Slot { start: at(2), end: at(12) } }
 
-  held = Reservation { test: TestId(1), slot: Slot { start: at(2), end: at(12) } }
+test "a reservation can't be taken early, removed, or replaced by a slot that overlaps it" {
+  state = state_with_two_tests()
+  expect state.broken_rule(12, it => it.force_start(["x"])) is none
+  expect state.broken_rule(11, it => it.force_start(["x"]))
+    == "a reservation lasts until its slot ends"
+
+  // A Calendar has no way to make these edits.
   overlapping = Reservation { test: TestId(2), slot: Slot { start: at(11), end: at(21) } }
-  expect not may_replace(held, overlapping, at(12))
-  expect not may_replace(held, none, at(12))
+  expect not may_replace(first_reservation, overlapping, at(12))
+  expect not may_replace(first_reservation, none, at(12))
 }
 
 test "a link can only join a slot by taking its link's place, or being added to its sites' route" {
   ends: (Site, Site) = each(("a", "b"), ("c", "d"))
   links: List<Link> = each(["y"], ["x"], ["z"], ["x", "y"])
-  may_join = links == ["y"] or (links == ["x", "y"] and ends.0 == "a")
-  held = Reservation { test: TestId(1), slot: Slot { start: at(2), end: at(12) } }
-  expect may_join == is_allowed(5, state => {
-    state.routes.put(ends, Route { sender: ends.0, receiver: ends.1, links })
-    state.calendar.join_slot("y", held)
+  broken = state_with_two_tests().broken_rule(5, it => {
+    it.routes.put(ends, Route { sender: ends.0, receiver: ends.1, links })
+    it.calendar.join_slot("y", first_reservation)
   })
+
+  may_join = links == ["y"] or (links == ["x", "y"] and ends.0 == "a")
+  expect broken == if may_join { none } else { "a new slot doesn't start in the past" }
 }
 
 test "a rename can't shorten the new name's reservation" {
-  var before = with_one_run()
-  before.add_test("c d y", 20)
-  expect before.started("c d", 0) == [2]
+  var state = state_with_one_run()
+  state.add_test("c d y", 20)
+  expect state.started("c d", 0) == [2]
 
-  var after = copy before
-  after.add_route("a b y")
-  shorter = Reservation { test: TestId(1), slot: Slot { start: at(2), end: at(12) } }
-  after.calendar.reserve([calendar.link("y")], shorter, at(2))
-  expect broken_rule(before, after, 2).contains("a reservation lasts until its slot ends")
+  broken = state.broken_rule(2, it => {
+    it.add_route("a b y")
+    it.calendar.reserve([calendar.link("y")], first_reservation, at(2))
+  })
+
+  expect broken == "a reservation lasts until its slot ends"
 }
 
 test "a new slot can't start in the past" {
-  expect is_allowed(14, state => state.force_start(["x"]))
-  expect not is_allowed(15, state => state.force_start(["x"]))
+  state = state_with_two_tests()
+  expect state.broken_rule(14, it => it.force_start(["x"])) is none
+  expect state.broken_rule(15, it => it.force_start(["x"]))
+    == "a new slot doesn't start in the past"
 }
 
 test "a slot can't start in the past on sites and links that were never reserved" {
   now = each(14, 15)
-  expect (now == 14) == is_allowed(now, state => {
-    state.add_test("e f y", 10)
-    expect state.started("e f", 12) == [3]
+  broken = state_with_two_tests().broken_rule(now, it => {
+    it.add_test("e f y", 10)
+    expect it.started("e f", 12) == [3]
   })
+
+  expect broken == if now == 14 { none } else { "a new slot doesn't start in the past" }
 }
 
 test "a slot may only start before its change's time by as much as the clock was set back" {
   (clock, now) = (each(14, 15), each(15, 73, 74))
   Clock.now.answer_next(at(clock))
-  expect is_allowed(now, state => state.force_start(["x"])) == (clock == 14 and now <= 73)
+  broken = state_with_two_tests().broken_rule(now, it => it.force_start(["x"]))
+  match (clock, now) {
+    (15, _) => expect broken == "a new slot doesn't start in the past"
+    (_, 74) => expect broken == "a new slot starts at most 59 seconds before its change"
+    else => expect broken is none
+  }
 }
 
 test "a test can't start without reserving its links" {
-  expect not is_allowed(12, state => state.force_start([]))
+  expect state_with_two_tests().broken_rule(12, it => it.force_start([]))
+    == "a new slot has both sites and every link reserved"
 }
 
 test "a slot can't leave out one of its route's links, or have another length" {
-  expect not is_allowed(12, state => state.force_start([], crossed: []))
-  expect not is_allowed(12, state => state.force_start(["y"], crossed: ["y"]))
-  expect not is_allowed(12, state => state.force_start(["x"], end: each(23, 25)))
+  state = state_with_two_tests()
+  rule = "a new slot has its route's links and the length asked for"
+  expect state.broken_rule(12, it => it.force_start([], crossed: [])) == rule
+  expect state.broken_rule(12, it => it.force_start(["y"], crossed: ["y"])) == rule
+  expect state.broken_rule(12, it => it.force_start(["x"], end: each(23, 25))) == rule
 }
 
-test "a test can't be dropped, even along with one that's canceled" {
-  expect is_allowed(1, state => state.cancel(TestId(1)))
-  expect not is_allowed(1, state => state.tests.remove(TestId(each(1, 2))))
-  expect not is_allowed(1, state => {
-    state.cancel(TestId(1))
-    state.tests.remove(TestId(2))
-  })
-}
-
-test "a test can't be swapped for another" {
-  order = Order { label: "test-2", sender: "c", receiver: "d", seconds: 10 }
-  expect is_allowed(1, state => state.tests.put(TestId(2), Test(order, at(1))))
-  other = Order { ..order, seconds: 9 }
-  expect not is_allowed(1, state => state.tests.put(TestId(2), Test(other, at(1))))
-}
-
-test "the count of ids can't go back, or be left behind" {
-  order = Order { label: "new", sender: "c", receiver: "d", seconds: 10 }
-  expect is_allowed(1, state => { _ = state.queue(order, at(1)) })
-  expect not is_allowed(1, state => state.tests.put(TestId(each(0, 3)), Test(order, at(1))))
-  expect not is_allowed(1, state => { state.tests_ever_queued = 1 })
+test "a result can't be changed" {
+  var state = state_with_one_run()
+  state.complete(1, 12)
+  requeued = Test(state.test(TestId(1)).order, at(20))
+  expect state.broken_rule(20, it => it.tests.put(TestId(1), requeued))
+    == "a result is never changed"
 }
 
 test "a result has to come from the test's own run" {
@@ -760,83 +765,99 @@ test "a result has to come from the test's own run" {
 
   result = elsewhere.test(TestId(1))
   is_same_run = second == 0 and result.stage is :complete(outcome) and outcome.links == ["x"]
-  expect is_allowed(12, state => state.tests.put(TestId(1), result)) == is_same_run
+  rule = "a result is a run, and is complete only if its reports agree"
+  expect state_with_two_tests().broken_rule(12, it => it.tests.put(TestId(1), result))
+    == if is_same_run { none } else { rule }
+}
+
+test "a round can't be abandoned without having run" {
+  var state = state_with_one_route()
+  state.add_series("m", Plan { ..every_100, tries: 1 }, at(0))
+  state.queue_rounds(at(100))
+  broken = state.broken_rule(100, it => {
+    expect it.started("a b", 100) == [1]
+    it.fail_attempt(TestId(1), "a", 1, at(100))
+  })
+
+  expect broken == "a result is a run, and is complete only if its reports agree"
 }
 
 test "a report can't be stored before its time has passed" {
-  var later = with_one_run()
+  var later = state_with_one_run()
   for site in sites(each("a", "b", "a b")) { _ = later.report(site, 10_000, at(12)) }
 
-  reported = later.test(TestId(1))
-  expect is_allowed(11, state => state.tests.put(TestId(1), reported))
-  expect not is_allowed(10, state => state.tests.put(TestId(1), reported))
+  (state, reported) = (state_with_two_tests(), later.test(TestId(1)))
+  expect state.broken_rule(11, it => it.tests.put(TestId(1), reported)) is none
+  expect state.broken_rule(10, it => it.tests.put(TestId(1), reported))
+    == "a report during a slot is of time that has passed"
 }
 
 test "an attempt's number can't be used again" {
-  expect is_allowed(5, state => state.fail_attempt(TestId(1), "a", 1, at(5)))
-  expect not is_allowed(5, state => {
-    state.tests.put(TestId(1), Test(state.test(TestId(1)).order, at(5)))
-  })
+  state = state_with_two_tests()
+  expect state.broken_rule(5, it => it.fail_attempt(TestId(1), "a", 1, at(5))) is none
+  never_run = Test(state.test(TestId(1)).order, at(5))
+  expect state.broken_rule(5, it => it.tests.put(TestId(1), never_run))
+    == "each slot is a new attempt"
 }
 
-test "a result can't be changed" {
-  var before = State.new()
-  before.add_test("a b x", 10)
-  expect before.started("a b", 0) == [1]
-  before.complete(1, 12)
+test "a test can't be dropped, even along with one that's canceled" {
+  state = state_with_two_tests()
+  rule = "a test is kept until it's released"
+  expect state.broken_rule(1, it => it.cancel(TestId(1))) is none
+  expect state.broken_rule(1, it => it.tests.remove(TestId(each(1, 2)))) == rule
+  broken = state.broken_rule(1, it => {
+    it.cancel(TestId(1))
+    it.tests.remove(TestId(2))
+  })
 
-  var after = copy before, tx = saved_state.fake_tx("", at(20))
-  after.tests.put(TestId(1), Test(before.test(TestId(1)).order, at(20)))
-  saved_state.run_rules(before, after, edit tx)
-  expect tx.broken_rule is some(rule) and "{rule}".contains("a result is never changed")
+  expect broken == rule
+}
+
+test "a test can't be swapped for another" {
+  state = state_with_two_tests()
+  order = Order { label: "test-2", sender: "c", receiver: "d", seconds: 10 }
+  expect state.broken_rule(1, it => it.tests.put(TestId(2), Test(order, at(1)))) is none
+  other = Order { ..order, seconds: 9 }
+  expect state.broken_rule(1, it => it.tests.put(TestId(2), Test(other, at(1))))
+    == "a test stays what was asked for"
+}
+
+test "the count of ids can't go back, or be left behind" {
+  state = state_with_two_tests()
+  rule = "an id is never used again"
+  order = Order { label: "new", sender: "c", receiver: "d", seconds: 10 }
+  expect state.broken_rule(1, it => { _ = it.queue(order, at(1)) }) is none
+  expect state.broken_rule(1, it => it.tests.put(TestId(each(0, 3)), Test(order, at(1)))) == rule
+  expect state.broken_rule(1, it => { it.tests_ever_queued = 1 }) == rule
 }
 
 // Series m has its first round due at 100.
-fn with_one_series() -> State {
-  var state = with_one_route()
+fn state_with_one_series() -> State {
+  var state = state_with_one_route()
   state.add_series("m", every_100, at(0))
   state
 }
 
-fn broken_rule(before: State, after: State, now: Int) -> Text {
-  var tx = saved_state.fake_tx("", at(now))
-  saved_state.run_rules(before, after, edit tx)
-  if tx.broken_rule is some(rule) { "{rule}" } else { "" }
+fn State.force_count(edit self, is_queued: Bool) {
+  _ = @series.update("m", row => row.count_rounds(100, is_queued))
 }
 
 test "a round can't be counted early, uncounted, or counted as queued without its test" {
-  before = with_one_series()
-  var after = copy before
-  after.queue_rounds(at(100))
-  expect broken_rule(before, after, 100) == ""
-
+  var state = state_with_one_series()
   rule = "each due round is counted once"
-  expect broken_rule(before, after, 99).contains(rule)
+  expect state.broken_rule(100, it => it.queue_rounds(at(100))) is none
+  expect state.broken_rule(99, it => it.queue_rounds(at(100))) == rule
+  expect state.broken_rule(100, it => it.force_count(is_queued: true)) == rule
 
-  var uncounted = copy after, no_test = copy before
-  uncounted.series.put("m", Series(every_100, at(0)))
-  expect broken_rule(after, uncounted, 100).contains(rule)
-  _ = no_test.series.update("m", row => row.count_rounds(100, true))
-  expect broken_rule(before, no_test, 100).contains(rule)
+  state.queue_rounds(at(100))
+  expect state.broken_rule(100, it => it.series.put("m", Series(every_100, at(0)))) == rule
 }
 
 test "a round can't be queued without being counted as queued" {
-  before = with_one_series()
-  var after = copy before
-  _ = after.enqueue(every_100.order_for("m", 100), at(100))
-  if each(false, true) {
-    _ = after.series.update("m", row => row.count_rounds(100, false))
-  }
+  broken = state_with_one_series().broken_rule(100, it => {
+    _ = it.enqueue(every_100.order_for("m", 100), at(100))
+    if each(false, true) { it.force_count(is_queued: false) }
+  })
 
-  expect broken_rule(before, after, 100).contains("a round is queued as it's counted")
-}
-
-test "a round can't be abandoned without having run" {
-  var before = with_one_route()
-  before.add_series("m", Plan { ..every_100, tries: 1 }, at(0))
-  before.queue_rounds(at(100))
-  var after = copy before
-  expect after.started("a b", 100) == [1]
-  after.fail_attempt(TestId(1), "a", 1, at(100))
-  expect broken_rule(before, after, 100).contains("a result is a run")
+  expect broken == "a round is queued as it's counted"
 }
