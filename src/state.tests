@@ -191,6 +191,8 @@ test "a requeued test goes behind one that was queued at the same moment, or by 
   expect state.started("a b", 84) == [1]
 }
 
+// ## Drawn tests, edits and pauses
+
 // A test in a small network, in which most tests share something with some other.
 data Planned { sender: Int, receiver: Int, links: List<Int>, seconds: Int, queued: Int }
 
@@ -215,7 +217,7 @@ fn draw_plans(edit rng: random.Rng) -> List<Planned> {
 
 // The model: each test starts two seconds after every older one that it clashes with has ended, and
 // that one's agents have had time to end their pause.
-fn starts_in_strict_order(plans: [Planned], pause: Int = 0) -> List<Int> {
+fn starts_in_strict_order(plans: [Planned], pause: Int) -> List<Int> {
   var starts = List<Int>()
   for index, plan in plans {
     var free = plan.queued
@@ -231,9 +233,55 @@ fn starts_in_strict_order(plans: [Planned], pause: Int = 0) -> List<Int> {
   starts
 }
 
-// At this time, the link with this number is given this name, if it's in a route and the name is
-// free.
-data Rename { time: Int, link: Int, name: Link, is_by_hand: Bool = false }
+// What an engineer does while the plans run. A link goes by its number, and a plan by its index.
+type Edit =
+  | relink(link: Int, new_name: Link)
+  | rename_by_hand(link: Int, new_name: Link)
+  | resend_route(plan: Int)
+
+data TimedEdit { time: Int, change: Edit }
+
+// The server, and what its engineers know of it.
+type Network {
+  state: State,
+  link_names: List<Link>,       // what each link is called now
+  sent_paths: List<Text> = [],  // the route of each plan so far, as it was sent with its test
+}
+
+// The routes are loaded first, since one that's new during its sites' slot can move turns.
+fn Network.new(plans: [Planned]) -> Network {
+  var network = Network { state: State.new(), link_names: List.filled_by(6, i => name("{i}")) }
+  for plan in plans { network.state.add_route(network.path_of(plan)) }
+  network
+}
+
+fn Network.path_of(self, plan: Planned) -> Text {
+  links = plan.links.map(link => "{@link_names[link]}").join(" ")
+  "{plan.sender} {plan.receiver} {links}"
+}
+
+fn Network.queue(edit self, plan: Planned, now: Int) {
+  path = @path_of(plan)
+  @state.add_test(path, plan.seconds, now)
+  @sent_paths.push(path)
+}
+
+// A link is only given a name that no link has.
+fn Network.make_edit(edit self, change: Edit, now: Int) {
+  match change {
+    :relink(link, new_name) => if not @link_names.has(new_name) {
+      _ = @state.rename_link(@link_names[link], new_name) catch :missing { return }
+      @link_names[link] = new_name
+    }
+    :rename_by_hand(link, new_name) => if not @link_names.has(new_name) {
+      @state.rename_by_hand(@link_names[link], new_name, now)
+      @link_names[link] = new_name
+    }
+    :resend_route(plan) => if @sent_paths.get(plan) is some(path) {
+      @state.add_route(path, now) catch _ {}  // It may be taken or refused.
+    }
+  }
+}
 
 // Sends a ROUTE for each route that has the link.
 fn State.rename_by_hand(edit self, old_name: Link, new_name: Link, now: Int) {
@@ -242,77 +290,61 @@ fn State.rename_by_hand(edit self, old_name: Link, new_name: Link, now: Int) {
   }
 }
 
-// At this time, the route of the plan at this index is sent again, as it was first sent.
-data Resend { time: Int, plan: Int }
+// An agent in `pauses` pauses for each of its slots, until that many seconds after its end. The
+// others are always ready.
+fn Network.give_slots(edit self, pauses: Map<Site, Int>, now: Int) {
+  var ready = sites("0 1 2 3 4 5 6 7"), paused = Set<Site>()
+  for site, pause in pauses {
+    if @state.calendar.latest_slot_end(site) is some(end) and now < end.seconds() + pause {
+      ready.swap_remove(site)
+      paused.add(site)
+    }
+  }
 
-// Runs the queue for long enough to give every test a slot, and returns those. An agent in
-// `pauses` pauses for each of its slots, until that many seconds after its end.
+  @state.give_slots(ready, now, paused)
+}
+
+// Runs the queue for long enough to give every test a slot, and returns those.
 fn slots_given(
   plans: [Planned],
-  renames: [Rename] = [],
-  resends: [Resend] = [],
+  edits: [TimedEdit] = [],
   pauses: Map<Site, Int> = Map(),
 ) -> List<Slot> {
-  var state = State.new(), link_names = List.filled_by(6, link => name("{link}"))
-  var paths = List<Text>()
-  everyone = sites("0 1 2 3 4 5 6 7")
-
-  // These are loaded first, since a route that's new during its sites' slot can move turns.
-  for plan in plans {
-    links = plan.links.map(link => "{link}").join(" ")
-    state.add_route("{plan.sender} {plan.receiver} {links}")
-  }
-
+  var network = Network(plans)
   for now in 0..600 {
-    for plan in plans.filter(plan => plan.queued == now) {
-      links = plan.links.map(link => "{link_names[link]}").join(" ")
-      path = "{plan.sender} {plan.receiver} {links}"
-      state.add_test(path, plan.seconds, now)
-      paths.push(path)
-    }
-
-    for rename in renames.filter(it => it.time == now) {
-      if link_names.has(rename.name) { continue }
-      if rename.is_by_hand {
-        state.rename_by_hand(link_names[rename.link], rename.name, now)
-      } else {
-        _ = state.rename_link(link_names[rename.link], rename.name) catch :missing { continue }
-      }
-
-      link_names[rename.link] = rename.name
-    }
-
-    for resend in resends.filter(it => it.time == now and it.plan < paths.size) {
-      state.add_route(paths[resend.plan], now) catch _ {}  // It may be taken or refused.
-    }
-
-    paused = Set.of(
-      pauses.keys().filter(
-        site => state.calendar.latest_slot_end(site) is some(end)
-          and now < end.seconds() + pauses[site]
-      )
-    )
-    state.give_slots(everyone.difference(paused), now, paused)
+    for plan in plans.filter(it => it.queued == now) { network.queue(plan, now) }
+    for timed in edits.filter(it => it.time == now) { network.make_edit(timed.change, now) }
+    network.give_slots(pauses, now)
   }
 
-  state.tests.all().values().map(test => {
+  network.state.tests.all().values().map(test => {
     :running(run) = test.stage else panic("a test never got a slot")
     run.slot
   })
 }
 
-test "slots that share anything never overlap, and none is later than in strict order" (seed: u64) {
-  var rng = random.new(seed)
-  plans = draw_plans(edit rng)
-  (slots, latest_starts) = (slots_given(plans), starts_in_strict_order(plans))
+// A plan's links are the real circuits, whatever they were called.
+fn expect_circuits_unshared(plans: [Planned], slots: [Slot]) {
   for index, slot in slots {
-    expect slot.start <= at(latest_starts[index])
     for older in 0..index {
       if plans[index].clashes(plans[older]) {
         expect slots[older].end <= slot.start or slot.end <= slots[older].start
       }
     }
   }
+}
+
+fn expect_strict_order_or_sooner(plans: [Planned], slots: [Slot], pause: Int = 0) {
+  latest_starts = starts_in_strict_order(plans, pause)
+  for index, slot in slots { expect slot.start <= at(latest_starts[index]) }
+}
+
+test "slots that share anything never overlap, and none is later than in strict order" (seed: u64) {
+  var rng = random.new(seed)
+  plans = draw_plans(edit rng)
+  slots = slots_given(plans)
+  expect_circuits_unshared(plans, slots)
+  expect_strict_order_or_sooner(plans, slots)
 }
 
 test "agents that pause for their slots delay a test by no more than their pauses" (seed: u64) {
@@ -322,10 +354,52 @@ test "agents that pause for their slots delay a test by no more than their pause
   var pauses = Map<Site, Int>()
   for _ in 0..12 { pauses[name("{rng.below(8)}")] = rng.below(longest + 1) }
 
-  latest_starts = starts_in_strict_order(plans, longest)
-  for index, slot in slots_given(plans, pauses: pauses) {
-    expect slot.start <= at(latest_starts[index])
-  }
+  expect_strict_order_or_sooner(plans, slots_given(plans, pauses: pauses), longest)
+}
+
+// Draws edits for the first 100 seconds. `draw` makes one from its index.
+fn draw_edits(
+  edit rng: random.Rng,
+  count: Int,
+  draw: fn(edit random.Rng, Int) -> Edit,
+) -> List<TimedEdit> {
+  List.filled_by(count, i => TimedEdit { time: rng.below(100), change: draw(edit rng, i) })
+}
+
+fn draw_new_name(edit rng: random.Rng, index: Int) -> Edit {
+  :relink(rng.below(6), name("new-{index}"))
+}
+
+test "giving links names that were never used moves no slot" (seed: u64) {
+  var rng = random.new(seed)
+  plans = draw_plans(edit rng)
+  expect slots_given(plans, draw_edits(edit rng, 40, draw_new_name)) == slots_given(plans)
+}
+
+test "slots on one circuit never overlap, however the links pass their names around" (seed: u64) {
+  var rng = random.new(seed)
+  plans = draw_plans(edit rng)
+  renames = draw_edits(edit rng, 200, (it, _) => :relink(it.below(6), name("{it.below(8)}")))
+  expect_circuits_unshared(plans, slots_given(plans, renames))
+}
+
+test "slots on one circuit never overlap, whichever old route lines are sent again" (seed: u64) {
+  var rng = random.new(seed)
+  plans = draw_plans(edit rng)
+  resends = draw_edits(edit rng, 100, (it, _) => :resend_route(it.below(plans.size)))
+  renames = draw_edits(edit rng, 40, draw_new_name)
+  expect_circuits_unshared(plans, slots_given(plans, renames + resends))
+}
+
+test "slots on one circuit never overlap, whether it's renamed by ROUTE or by RELINK" (seed: u64) {
+  var rng = random.new(seed)
+  plans = draw_plans(edit rng)
+  renames = draw_edits(edit rng, 40, (it, index) => {
+    (link, new_name) = (it.below(6), name("new-{index}"))
+    if it.below(2) == 0 { :rename_by_hand(link, new_name) } else { :relink(link, new_name) }
+  })
+
+  expect_circuits_unshared(plans, slots_given(plans, renames))
 }
 
 // ## Renaming a link
@@ -373,53 +447,6 @@ test "a link doesn't take over the reservation of a site with its name" {
   state.add_test("c d a", 10)
   expect state.rename_link("a", "b") == 1
   expect state.started("c d", 1) == [2]
-}
-
-fn draw_new_names(edit rng: random.Rng) -> List<Rename> {
-  List.filled_by(40, i => {
-    Rename { time: rng.below(100), link: rng.below(6), name: name("new-{i}") }
-  })
-}
-
-// A plan's links are the real circuits, whatever they were called.
-fn expect_circuits_unshared(plans: [Planned], slots: [Slot]) {
-  for index, slot in slots {
-    for older in 0..index {
-      if plans[index].clashes(plans[older]) {
-        expect slots[older].end <= slot.start or slot.end <= slots[older].start
-      }
-    }
-  }
-}
-
-test "giving links names that were never used moves no slot" (seed: u64) {
-  var rng = random.new(seed)
-  plans = draw_plans(edit rng)
-  expect slots_given(plans, draw_new_names(edit rng)) == slots_given(plans)
-}
-
-test "slots on one circuit never overlap, however the links pass their names around" (seed: u64) {
-  var rng = random.new(seed)
-  plans = draw_plans(edit rng)
-  renames = List.filled_by(200, _ => {
-    Rename { time: rng.below(100), link: rng.below(6), name: name("{rng.below(8)}") }
-  })
-
-  expect_circuits_unshared(plans, slots_given(plans, renames))
-}
-
-test "slots on one circuit never overlap, whichever old route lines are sent again" (seed: u64) {
-  var rng = random.new(seed)
-  plans = draw_plans(edit rng)
-  resends = List.filled_by(100, _ => Resend { time: rng.below(100), plan: rng.below(plans.size) })
-  expect_circuits_unshared(plans, slots_given(plans, draw_new_names(edit rng), resends))
-}
-
-test "slots on one circuit never overlap, whether it's renamed by ROUTE or by RELINK" (seed: u64) {
-  var rng = random.new(seed)
-  plans = draw_plans(edit rng)
-  renames = draw_new_names(edit rng).map(it => Rename { ..it, is_by_hand: rng.below(2) == 0 })
-  expect_circuits_unshared(plans, slots_given(plans, renames))
 }
 
 test "a retry after a rename has the new name" {
