@@ -1,49 +1,13 @@
 #!/usr/bin/env python3
 # Fills the built server with the longest routes, and renames a link that 10,000 of them have.
-import os
-import secrets
-import socket
-import subprocess
 import time
-from concurrent.futures import ThreadPoolExecutor
+
+from harness import Server, sign_in, with_many_engineers
 
 MAX_ROUTES, MAX_RENAMED, MAX_LINKS = 100_000, 10_000, 32
 OLD, NEW, SPARE = (name.ljust(64, "l") for name in ["old", "new", "spare"])
 SITES = ["000".ljust(64, "a"), "000".ljust(64, "b")]
-OWNERS = ["engineer/ann"] + [f"agent/{site}" for site in SITES]
-TOKENS = {owner: secrets.token_hex(16) for owner in OWNERS}
-PORT = int(os.environ["PORT"])
-
-
-class Client:
-    def __init__(self, owner="engineer/ann"):
-        self.socket = socket.create_connection(("127.0.0.1", PORT), timeout=60)
-        self.lines = self.socket.makefile()
-        assert self.ask(f"HELLO {TOKENS[owner]}").startswith("OK ")
-
-    def read(self):
-        return self.lines.readline().strip()
-
-    def send(self, line):
-        self.socket.sendall(f"{line}\n".encode())
-
-    def ask(self, line):
-        self.send(line)
-        return self.read()
-
-    def routes(self):
-        after = ""
-        while page := [self.read() for _ in range(int(self.ask(f"ROUTES {after}").split()[1]))]:
-            yield from page
-            after = " ".join(page[-1].split()[:2])
-
-
-def start_server():
-    command = [os.environ["PROGRAM"], "--listen", f"127.0.0.1:{PORT}"]
-    tokens = ",".join(f"{owner}:{token}" for owner, token in TOKENS.items())
-    server = subprocess.Popen(command, env={**os.environ, "TOKENS": tokens}, stdout=subprocess.PIPE)
-    assert server.stdout.readline().startswith(b"listening on")
-    return server
+AGENTS = [f"agent/{site}" for site in SITES]
 
 
 def ends(i):
@@ -59,29 +23,26 @@ def route(i, shared):
     return f"{ends(i)} {' '.join(links)}"
 
 
-def load(indexes):
-    engineer = Client()
-    for i in indexes:
-        assert engineer.ask(f"ROUTE {route(i, OLD)}") == "OK"
+def load(engineer, i):
+    assert engineer.ask(f"ROUTE {route(i, OLD)}") == "OK"
 
 
 def check_routes(shared):
     expected = (route(i, shared) for i in range(MAX_ROUTES) if i != 1)
-    assert all(line == want for line, want in zip(Client().routes(), expected, strict=True))
+    listed = sign_in().all_pages("ROUTES", key_words=2)
+    assert all(line == want for line, want in zip(listed, expected, strict=True))
 
 
-server = start_server()
-try:
-    with ThreadPoolExecutor(50) as pool:
-        list(pool.map(load, [range(i, MAX_ROUTES, 50) for i in range(50)]))
+with Server(AGENTS) as server:
+    with_many_engineers(range(MAX_ROUTES), load)
 
-    engineer = Client()
+    engineer = sign_in()
     assert engineer.ask(f"RELINK {OLD} {NEW}") == "ERR full"
     assert engineer.ask(f"UNROUTE {ends(1)}") == "OK"
 
     # A rename takes longest if the link has a reservation to carry over.
     assert engineer.ask(f"QUEUE t {ends(0)} 86400") == "OK 1"
-    agents = [Client(f"agent/{site}") for site in SITES]
+    agents = [sign_in(owner) for owner in AGENTS]
     assert all(agent.ask("READY") == "OK" for agent in agents)
     assert all(agent.read().startswith("RUN 1 1 ") for agent in agents)
     began = time.time()
@@ -92,14 +53,13 @@ try:
     engineer.send(f"RELINK {NEW} {SPARE}")
     time.sleep(0.9 * took)
     server.kill()
-    server.wait()
-    server = start_server()
-    assert Client().ask(f"RELINK {NEW} {SPARE}") in [f"OK {MAX_RENAMED}", "ERR missing"]
+    server.start()
+    assert sign_in().ask(f"RELINK {NEW} {SPARE}") in [f"OK {MAX_RENAMED}", "ERR missing"]
     check_routes(SPARE)
     print(f"{MAX_RENAMED} of {MAX_ROUTES - 1} routes were renamed in {took:.2f} s")
 
     # A route takes longest if all of its links are new, and its sites are in a slot.
-    engineer = Client()
+    engineer = sign_in()
     fresh = " ".join(f"{OLD[:-5]}n{place:04}" for place in range(MAX_LINKS))
     began = time.time()
     assert engineer.ask(f"ROUTE {SITES[1]} {SITES[0]} {fresh}") == "OK"
@@ -107,7 +67,4 @@ try:
     assert engineer.ask(f"ROUTE {route(1, OLD)}") == "ERR renamed"
     assert engineer.ask(f"ROUTE {route(1, SPARE)}") == "ERR full"
 
-    server.terminate()
-    assert server.wait(10) == 0
-finally:
-    server.kill()
+    server.shut_down()
