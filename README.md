@@ -87,7 +87,7 @@ A series that went by the wrong clock has no round until the due time that `SERI
 
 ## The protocol
 
-A request is a line of words, and the first is `HELLO token`. The reply is `OK …` or `ERR word`, and a listing is `OK n` and then n lines. A name is 1 to 64 of `a-z 0-9 - . _`, and a time is in Unix seconds. A client that's silent for two minutes is disconnected, so send `PING`, even during a test.
+A request is a line of words, and the first is `HELLO token`. The reply is `OK …` or `ERR word`, and a listing is `OK n` and then n lines. A name is 1 to 64 of `a-z 0-9 - . _`, and a time is in Unix seconds. A client that sends nothing for two minutes is *idle*, and is disconnected, so send `PING`, even during a test.
 
 | From | Request | What it does |
 |-|-|-|

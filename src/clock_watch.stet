@@ -22,7 +22,7 @@ spec fn Reading.lead_micros(self) -> Int {
   @clock.micros() - (@real - MonotonicTime.distant_past()).micros()
 }
 
-pub shared port ClockWatch = Watch { look, believed }
+pub shared port ClockWatch = Watch { look, trusted_look }
 
 data Doubt { before_first_step: Reading, last_step: MonotonicTime }
 
@@ -35,7 +35,7 @@ pub table Finding | is_in_doubt: Bool {
   jumped          | true  // A doubt begins.
   still_ahead     | true
   came_back       | false  // A doubt ends.
-  believed        | false  // A doubt ends, though the clock is still ahead.
+  stayed_ahead    | false  // A doubt ends, though the clock is still ahead.
 }
 
 pub fn Watch.look(edit self, now: Reading) -> Finding {
@@ -85,11 +85,11 @@ pub fn Watch.look(edit self, now: Reading) -> Finding {
   if is_ahead and now.real - doubt.last_step < longest_doubt { return :still_ahead }
 
   @doubt = none
-  if is_ahead { :believed } else { :came_back }
+  if is_ahead { :stayed_ahead } else { :came_back }
 }
 
 // Returns the last look's reading, unless the clock is in doubt.
-pub fn Watch.believed(self) -> Reading? {
+pub fn Watch.trusted_look(self) -> Reading? {
   if @doubt is none { @last_look } else { none }
 }
 

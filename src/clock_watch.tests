@@ -24,11 +24,11 @@ test "a doubt ends once the clock is at most a minute ahead" {
 
 test "a doubt ends after ten minutes, and the next is measured from the new time" {
   expect findings([(1s, 1h), (601s - 1us, 1h), (601s, 1h), (602s, 2h), (603s, 1h)])
-    == [:jumped, :still_ahead, :believed, :jumped, :came_back]
+    == [:jumped, :still_ahead, :stayed_ahead, :jumped, :came_back]
 }
 
 test "a further step starts the ten minutes again, even as they run out, unless it's small" {
   expect findings([(1s, 1h), (601s, 2h), (1_200s, 1h), (1_201s, 1h)])
-    == [:jumped, :still_ahead, :still_ahead, :believed]
-  expect findings([(1s, 1h), (300s, 61m), (601s, 61m)]) == [:jumped, :still_ahead, :believed]
+    == [:jumped, :still_ahead, :still_ahead, :stayed_ahead]
+  expect findings([(1s, 1h), (300s, 61m), (601s, 61m)]) == [:jumped, :still_ahead, :stayed_ahead]
 }

@@ -53,10 +53,10 @@ fn tick(first_slot_at: MonotonicTime) {
   roll_call = Presence.roll_call(look.clock)
   save((state, tx) => {
     // If the change has to wait, so do the reports behind it, which mustn't make them late.
-    claim before State.requeue_unreported(_, time) { time <= look.clock }
+    claim before State.time_out_runs(_, time) { time <= look.clock }
 
     now = time_of_change(look, tx.now) else return
-    if can_time_out { state.requeue_unreported(look.clock) }
+    if can_time_out { state.time_out_runs(look.clock) }
     state.queue_rounds(now)
     if can_give_slots { state.dispatch(roll_call.lineup(state.calendar), now) }
   })
@@ -80,7 +80,7 @@ fn check_clock(reading: Reading) -> Finding {
     :steady | :still_ahead => {}
     :jumped => Log.line("the clock is in doubt: it jumped ahead to {reading.clock}")
     :came_back => Log.line("the clock is no longer in doubt: it's back at {reading.clock}")
-    :believed => Log.line("the clock is no longer in doubt: it stayed ahead for ten minutes")
+    :stayed_ahead => Log.line("the clock is no longer in doubt: it stayed ahead for ten minutes")
   }
 
   if finding is not :steady { Uptime.reset(reading.real) }

@@ -15,8 +15,8 @@ pub fn respond(words: [Str]) -> Text {
     ["ROUTE", from, to, ..] => {
       links = words[3..].map(word => parse_name(word))
       route = Route.checked(parse_name(from), parse_name(to), links) else fail Rejection.bad
-      believed = ClockWatch.believed()
-      save((state, _) => state.load_route(route, trusted_time(believed)))
+      trusted_look = ClockWatch.trusted_look()
+      save((state, _) => state.load_route(route, trusted_time(trusted_look)))
       "OK"
     }
     ["UNROUTE", from, to] => {
@@ -87,15 +87,15 @@ fn parse_plan(order: Order, period_word: Str, offset_word: Str, tries_word: Str)
 
 // A series that's saved by a clock that has jumped would have no round until that time really came.
 fn add_series(name: Name, plan: Plan) {
-  believed = ClockWatch.believed()
-  save((state, _) => state.add_series(name, plan, trusted_time(believed)))
+  trusted_look = ClockWatch.trusted_look()
+  save((state, _) => state.add_series(name, plan, trusted_time(trusted_look)))
 }
 
 // Returns the time, unless the clock is in doubt, or has made a jump that the dispatcher has yet to
 // see.
-fn trusted_time(believed: Reading?) -> Moment? {
+fn trusted_time(trusted_look: Reading?) -> Moment? {
   now = read_clocks()
-  if now.is_ahead_of(try believed) { none } else { now.clock }
+  if now.is_ahead_of(try trusted_look) { none } else { now.clock }
 }
 
 fn list_routes(after: (Site, Site)?) -> Text {

@@ -30,7 +30,7 @@ claim never uses Test.start except [State.dispatch]
 claim never uses State.dispatch except [dispatcher.tick]
 
 // Only the dispatcher times a run out, since it allows for the server's own outages.
-claim never uses State.requeue_unreported except [dispatcher.tick]
+claim never uses State.time_out_runs except [dispatcher.tick]
 
 // Only the dispatcher queues or skips a round, since it allows for a clock that's in doubt.
 claim never uses Series.count_rounds except [dispatcher.tick]

@@ -365,7 +365,7 @@ fn take_step(edit real: State, step: Step, model: Model) {
   now = Moment.from_seconds(model.now)
   match step {
     :tick => {
-      real.requeue_unreported(now)
+      real.time_out_runs(now)
       real.queue_rounds(now)
       roll_call = RollCall { taken_at: now, ready: model.ready, paused: model.paused }
       real.dispatch(roll_call.lineup(real.calendar), now)

@@ -120,7 +120,7 @@ test "a requeued test goes behind one that was queued at the same moment, or by 
     "inconsistent" => for site in sites("a b") {
       _ = state.add_report(TestId(1), Report { site, attempt: 1, bytes: 0, ms: 10_000 }, at(72))
     }
-    else => state.requeue_unreported(at(72))
+    else => state.time_out_runs(at(72))
   }
 
   expect state.started("a b", 72) == [2]

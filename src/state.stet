@@ -203,7 +203,8 @@ pub fn State.fail_attempt(edit self, id: TestId, site: Site, attempt: Int, now: 
   }
 }
 
-pub fn State.requeue_unreported(edit self, now: Moment) {
+// Requeues each run whose reports are overdue, or abandons it if that was a round's last try.
+pub fn State.time_out_runs(edit self, now: Moment) {
   // It times out just the runs whose slots ended a minute ago or more, and leaves those reserved.
   claim identical(self, State { ..old self, tests: @tests })
   claim every id: TestId {

@@ -136,7 +136,7 @@ test "a client is told why its connection ends" {
   })
 }
 
-test "a silent agent is disconnected, even while it's being sent slots" {
+test "an idle agent is disconnected, even while it's being sent slots" {
   with_server(() => {
     make_ready("a b")
     wait(105s)

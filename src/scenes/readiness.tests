@@ -8,10 +8,10 @@ import ../main {
 
 with scenarios
 
-test "an agent that pauses, disconnects, is replaced or falls silent is no longer ready" {
+test "an agent that pauses, disconnects, is replaced or is idle for too long is no longer ready" {
   with_server(() => {
     make_ready("a b")
-    match each("pause", "disconnect", "replace", "silence") {
+    match each("pause", "disconnect", "replace", "idle") {
       "pause" => expect send("b", "PAUSE") == "OK"
       "disconnect" => close("b")
       "replace" => {
