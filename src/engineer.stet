@@ -49,8 +49,7 @@ pub fn respond(words: [Str]) -> Text {
     ["TESTS"] => list_tests(none)
     ["TESTS", after] => list_tests(parse_test_id(after))
     ["REPEAT", name, from, to, seconds, period, offset, tries] => {
-      order = parse_order(name, from, to, seconds)
-      add_series(parse_name(name), parse_plan(order, period, offset, tries))
+      add_series(parse_name(name), parse_plan(from, to, seconds, period, offset, tries))
       "OK"
     }
     ["STOP", word] => {
@@ -65,19 +64,31 @@ pub fn respond(words: [Str]) -> Text {
   }
 }
 
-fn parse_order(label: Str, from: Str, to: Str, seconds: Str) -> Order {
+fn parse_ends(from: Str, to: Str) -> (Site, Site) {
+  claim if succeeds { result.0 != result.1 }
+
   (sender, receiver) = (parse_name(from), parse_name(to))
   if sender == receiver { fail Rejection.bad }
-  Order {
-    label: parse_name(label),
-    sender,
-    receiver,
-    seconds: Seconds.of(parse_number(seconds)) else fail Rejection.bad,
-  }
+  (sender, receiver)
 }
 
-fn parse_plan(order: Order, period_word: Str, offset_word: Str, tries_word: Str) -> Plan {
-  Order { sender, receiver, seconds, .. } = order
+fn parse_seconds(word: Str) -> Seconds { Seconds.of(parse_number(word)) else fail Rejection.bad }
+
+fn parse_order(label: Str, from: Str, to: Str, seconds: Str) -> Order {
+  (sender, receiver) = parse_ends(from, to)
+  Order { label: parse_name(label), sender, receiver, seconds: parse_seconds(seconds) }
+}
+
+fn parse_plan(
+  from: Str,
+  to: Str,
+  seconds_word: Str,
+  period_word: Str,
+  offset_word: Str,
+  tries_word: Str,
+) -> Plan {
+  (sender, receiver) = parse_ends(from, to)
+  seconds = parse_seconds(seconds_word)
   period = Period.of(parse_number(period_word)) else fail Rejection.bad
   offset = parse_number(offset_word)
   tries = Tries.of(parse_number(tries_word)) else fail Rejection.bad
