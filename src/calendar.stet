@@ -22,8 +22,6 @@ pub spec fn is_among(resource: Resource, sender: Site, receiver: Site, links: [L
 
 // All that a test needs to itself.
 pub fn resources_of(sender: Site, receiver: Site, links: [Link]) -> List<Resource> {
-  claim result.has(site(sender)) and result.has(site(receiver))
-  claim every name in links { result.has(link(name)) }
   claim every resource: Resource {
     result.has(resource) == is_among(resource, sender, receiver, links)
   }
