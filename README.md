@@ -2,31 +2,49 @@
 
 A TCP queue of bandwidth tests for a research network. Engineers load routes and queue tests, once or as a standing series, and an agent at each site calls in. The server gives a test's slot to both of its agents together, keeps tests off each other's links and sites, compares the two reports, requeues a run that doesn't add up, and keeps each result until an archive confirms it. Everything that it acknowledges about routes, series, tests and reports is on disk first.
 
-## Running it
+## Running a first test
+
+Build the server, and start it with a token for an engineer, two agents and an archive.
 
     stet build
     export TOKENS=engineer/ann:ann-0123456789abcdef,agent/oslo:oslo-0123456789abcdef,agent/bergen:bergen-0123456789abcdef,archive/vault:vault-0123456789abcdef
     tmp/main --listen 127.0.0.1:7400 --data data
 
+In a second terminal, run this script, which plays all four clients.
+
+    python3 examples/first_test.py
+
+It takes about six seconds, because the agents wait for their slot to end before they report. It prints each line that a client sends (`>`) or receives (`<`). Only the times will differ on your first run.
+
+    oslo   > HELLO oslo-0123456789abcdef
+    oslo   < OK agent oslo
+    bergen > HELLO bergen-0123456789abcdef
+    bergen < OK agent bergen
+    oslo   > READY
+    oslo   < OK
+    bergen > READY
+    bergen < OK
+    ann    > HELLO ann-0123456789abcdef
+    ann    < OK engineer ann
+    ann    > ROUTE oslo bergen core-1 west-2
+    ann    < OK
+    ann    > QUEUE first oslo bergen 3
+    ann    < OK 1
+    oslo   < RUN 1 1 send bergen 1799390154 1799390157
+    bergen < RUN 1 1 receive oslo 1799390154 1799390157
+    oslo   > REPORT 1 1 375000000 3000
+    oslo   < OK running
+    bergen > REPORT 1 1 374000000 3000
+    bergen < OK complete
+    vault  > HELLO vault-0123456789abcdef
+    vault  < OK archive vault
+    vault  > RESULTS
+    vault  < OK 1
+    vault  < 1 first oslo bergen 3 complete 1 1799390154 1799390157 375000000 3000 374000000 3000 core-1 west-2
+    vault  > CONFIRM 1
+    vault  < OK
+
 Each token belongs to `engineer/NAME`, `agent/SITE` or `archive/NAME`. Make real ones from 16 random bytes. There's no TLS, so across an untrusted network, put the server behind a tunnel. Agents' clocks have to agree with the server's to within half a second.
-
-With a connection for each client (`nc 127.0.0.1 7400`), a test goes like this. Send the reports in the minute after the slot ends.
-
-    ann>    HELLO ann-0123456789abcdef        OK engineer ann
-    ann>    ROUTE oslo bergen core-1 west-2   OK
-    ann>    QUEUE weekly oslo bergen 10       OK 1
-    oslo>   HELLO oslo-0123456789abcdef       OK agent oslo
-    oslo>   READY                             OK
-    bergen> HELLO bergen-0123456789abcdef     OK agent bergen
-    bergen> READY                             OK
-    oslo                                      RUN 1 1 send bergen 1799350002 1799350012
-    bergen                                    RUN 1 1 receive oslo 1799350002 1799350012
-    oslo>   REPORT 1 1 1250000000 10000       OK running
-    bergen> REPORT 1 1 1248000000 10004       OK complete
-    vault>  HELLO vault-0123456789abcdef      OK archive vault
-    vault>  RESULTS                           OK 1
-                                              1 weekly oslo bergen 10 complete 1 1799350002 1799350012 1250000000 10000 1248000000 10004 core-1 west-2
-    vault>  CONFIRM 1                         OK
 
 ### A standing series
 
