@@ -1,6 +1,8 @@
 # pairq
 
-A TCP queue of bandwidth tests for a research network. Engineers load routes and queue tests, once or as a standing series, and an agent at each site calls in. The server gives a test's slot to both of its agents together, keeps tests off each other's links and sites, compares the two reports, requeues a run that doesn't add up, and keeps each result until an archive confirms it. Everything that it acknowledges about routes, series, tests and reports is on disk first.
+pairq is a TCP server that schedules bandwidth tests between the sites of a research network. Two tests that cross the same link spoil each other, so it gives each test a *slot*: a stretch of time in which the test has its two sites and all of its links to itself.
+
+It has three kinds of client. *Engineers* load the network's routes and queue tests, once or as a standing series. An *agent* at each site is sent its slots, measures the path, and reports what it saw. The server compares the two ends' reports, and runs the test again if they disagree. An *archive* collects the results, each of which is kept until it's confirmed.
 
 ## Running a first test
 
@@ -46,97 +48,57 @@ It takes about six seconds, because the agents wait for their slot to end before
 
 Each token belongs to `engineer/NAME`, `agent/SITE` or `archive/NAME`. Make real ones from 16 random bytes. There's no TLS, so across an untrusted network, put the server behind a tunnel. Agents' clocks have to agree with the server's to within half a second.
 
-### A standing series
+## The commands
 
-This measures a pair for ten seconds every four hours, from midnight UTC, and gives up on a round after two tries.
-
-    ann>    REPEAT mesh oslo bergen 10 14400 0 2    OK
-    ann>    SERIES                                  OK 1
-                                                    mesh oslo bergen 10 14400 0 2 1799352000 0 0
-
-At 1799352000 the server queues `mesh@1799352000`, which the agents run like any other test. Here the path is lossy, so the archive gets the second try's figures.
-
-    oslo>   REPORT 2 1 1250000000 10000             OK running
-    bergen> REPORT 2 1 1000000000 10000             OK waiting
-    oslo>   REPORT 2 2 1250000000 10000             OK running
-    bergen> REPORT 2 2 1100000000 10000             OK abandoned
-    vault>  RESULTS                                 OK 1
-                                                    2 mesh@1799352000 oslo bergen 10 abandoned 2 loss 1799352015 1799352025 1250000000 10000 1100000000 10000 core-1 west-2
-    ann>    SERIES                                  OK 1
-                                                    mesh oslo bergen 10 14400 0 2 1799366400 1 0
-    ann>    STOP mesh                               OK
-
-### Renaming a link
-
-    ann>    RELINK core-1 core-9    OK 1
-    ann>    ROUTES                  OK 1
-                                    oslo bergen core-9 west-2
-
-Tests and series carry on, and each slot that's given afterward has the new name in its result. It's safe during a test, since the link stays reserved under both names. The refusals, in order, are `ERR bad` unless the words are two different names, `ERR missing` if no route has the old one, `ERR conflict` if any has the new one, and `ERR full` if over 10,000 have the old one. A repeat of a rename that was saved gets `ERR missing`.
-
-The old name is *retired*, even through restarts, until a `RELINK` gives it out again. A `ROUTE` with a retired link gets `ERR renamed`, and changes nothing. That comes after `ERR bad`, and before `ERR full`. Renames that were made by a build without `ERR renamed` retired nothing.
-
-    ann>    ROUTE oslo bergen core-1 west-2    ERR renamed
-
-**The server can't recognize an old line whose link name has been given out again,** as after a swap of two names. It takes that line to mean the link that has the name now.
-
-### Changing a route during a test
-
-If a `ROUTE`'s two sites have a slot together that hasn't ended, in either direction, each link that it adds to that route stays reserved until that slot's end. A new route adds all of its links. That holds even if the test was canceled, failed or completed. A reservation that ends later stands, and the slots that were already given don't change, nor do their results.
-
-**The server can't recognize a half-done rename by hand.** While some routes have a link's old name and others its new one, two tests can get that circuit at the same time. So use `RELINK`.
-
-### After a restart
-
-A server that starts with any unfinished test gives no new slot for its first ten seconds of real time, so that agents can come back. Everything else goes on, including rounds being queued and `RUN` lines being sent again. **An agent that takes over ten seconds may lose its turn** to a newer test.
-
-### If the clock jumps
-
-When a running server's clock steps ahead by over a minute more than the time that really passed, it's *in doubt*, even if the step corrects an earlier one back. Then no slot is given, no run is timed out, no round is queued or skipped, a new series gets `ERR doubt`, and `ROUTE` doesn't take the clock's word that a slot has ended. Other commands are answered as usual, by the clock as it stands.
-
-The doubt ends when the clock is at most a minute ahead of where it would have been without the step, or after ten minutes of real time, or at a restart. So if the new time is right, restart the server to go on sooner. A further such step starts the ten minutes again, and the clock is still compared with where it was before the first. Afterward, agents get a minute to report. The log says `the clock is in doubt` as it begins, and `the clock is no longer in doubt` if it ends without a restart.
-
-**A clock that's wrong at the start, or for over ten minutes, is believed.** If you can't set it right in that time, stop the server until you can. Otherwise the slots that it gives keep their sites and links reserved until their scheduled ends, even after `CANCEL` and a restart. If that has happened, set the clock right, find those tests with `TESTS`, and `CANCEL` them. Then do one of these:
-- Queue them again and wait, if the clock wasn't far ahead.
-- Give those sites and links new names, in `TOKENS` and by `ROUTE`. `RELINK` won't do, since a link's reservation goes with it. Cancel the tests that wait for the old sites, and queue them all under the new names.
-- Start afresh. Have the archive confirm every result, keep what `ROUTES`, `SERIES` and `TESTS` list, and stop the server. Once the runs that are really in progress have ended, start it on an empty `--data` folder, and load the routes, series and tests again. Ids then count from 1 again, so tell the archive.
-
-A series that went by the wrong clock has no round until the due time that `SERIES` shows. To go on sooner, `STOP` it and send it again.
-
-## The protocol
-
-A request is a line of words, and the first is `HELLO token`. The reply is `OK …` or `ERR word`, and a listing is `OK n` and then n lines. A name is 1 to 64 of `a-z 0-9 - . _`, and a time is in Unix seconds. A client that sends nothing for two minutes is *idle*, and is disconnected, so send `PING`, even during a test.
+A request is a line of words, and the first is `HELLO token`. The reply is `OK …` or `ERR word`, and a listing is `OK n` and then n lines. A name is 1 to 64 of `a-z 0-9 - . _`, and a time is in Unix seconds.
 
 | From | Request | What it does |
 |-|-|-|
-| engineer | `ROUTE from to link…` | Loads or replaces the route in that direction, with 1 to 32 links |
+| engineer | `ROUTE from to link…` | Loads or replaces a route |
 | | `UNROUTE from to` | Removes a route that no series or unfinished test needs |
-| | `RELINK old new` | Renames a link in every route that has it, and returns how many those are |
+| | `RELINK old new` | Renames a link |
 | | `ROUTES [from to]` | Lists 100 routes, after the one given |
-| | `QUEUE label from to seconds` | Queues a test of up to a day, and returns its id. Repeating it returns the same id |
-| | `CANCEL id` | Removes a test that isn't complete or abandoned. A round's series goes on |
+| | `QUEUE label from to seconds` | Queues a test |
+| | `CANCEL id` | Removes a test that isn't complete or abandoned |
 | | `SHOW id`, `TESTS [id]` | Describes one test, or lists 100 after the one given |
-| | `REPEAT name from to seconds period offset tries` | Saves a series. `period` is from `seconds` + 2 to 2,678,400, `offset` is below it, and `tries` is 1 to 9. Repeating it changes nothing |
-| | `STOP name` | Removes a series. Its tests carry on, with their limit of tries |
-| | `SERIES [name]` | Lists 100 series, after the one given. A line has the seven arguments, the next due time, and the counts of rounds queued and skipped |
+| | `REPEAT name from to seconds period offset tries` | Saves a series |
+| | `STOP name` | Removes a series |
+| | `SERIES [name]` | Lists 100 series, after the one given |
 | | `SITES` | Lists the sites that are ready |
-| agent | `READY`, `PAUSE` | Starts or stops taking slots. A new connection starts paused |
-| | `REPORT id attempt bytes ms` | Says how much it sent or received, and for how long. The reply is the test's stage: `running` until the other end reports, and then `complete`, `waiting` if it was requeued, or `abandoned` |
-| | `FAIL id attempt` | Says that it couldn't run the test, which is requeued or abandoned |
-| archive | `RESULTS` | Lists the first 100 unconfirmed results, complete or abandoned |
+| agent | `READY`, `PAUSE` | Starts or stops taking slots |
+| | `REPORT id attempt bytes ms` | Says how much it sent or received, and for how long |
+| | `FAIL id attempt` | Says that it couldn't run the test |
+| archive | `RESULTS` | Lists the first 100 unconfirmed results |
 | | `CONFIRM id` | Says that it has stored a result, which the server then forgets |
+| anyone | `PING` | Keeps the connection open |
 
-Between replies, an agent is sent `RUN id attempt send|receive peer start end`, one to two seconds before the start, less the time that the disk takes to save the slot. It has to stop by `end`. If it reconnects during the slot and hasn't reported, it gets the same line again.
+A change to routes, series or tests is on disk before it's acknowledged. After `ERR down` or no reply, it may or may not have been saved, so send it again, within a minute if it's a report. src/rejection.stet explains every other `ERR`. The server holds 100,000 routes, 10,000 series and 100,000 tests, of which 10,000 may be unfinished.
 
-An agent may `PAUSE` while it runs a test. As long as it's connected, its site counts as ready for working out turns, until ten seconds after its latest slot ends. Its tests get no slot until both agents are really ready, and `SITES` leaves it out. **If it takes over ten seconds to send `READY`, it may lose its turn.**
+A client that sends nothing for two minutes is *idle*, and is disconnected, so send `PING`, even during a test. The server closes the connection after a failed `HELLO`, after `ERR unknown`, and after `BYE replaced|idle|long|full|shutdown`.
 
-If an agent has sent no line since its site was given a slot, it's *silent* from ten seconds after that slot's end, whatever slots follow. It then doesn't count as ready, in `SITES` either, though the slots that it has stand. Its next line, even `PING`, ends this, with no need for another `READY`.
+### ROUTE
 
-A site's first report gets `ERR early` if the slot hasn't started, or if it hasn't ended and `ms` is over 1,000 more than the milliseconds since its start. The other refusals come first. Nothing is stored, so the site may report later, with any figures.
+A route goes in one direction, and has 1 to 32 links. One with a link that `RELINK` has retired gets `ERR renamed`, and changes nothing. That comes after `ERR bad`, and before `ERR full`.
 
-A series has a *round* due at each Unix second, after it was saved, that leaves `offset` when divided by `period`. Within two seconds that's queued as the test `name@due`, behind every waiting test. Rounds that are queued together go by due time, then name. A round is skipped for good if a round of that name is unfinished, a test has its label, there's no room for a test, or a later round is already due.
+If the route's two sites have a slot together that hasn't ended, in either direction, each link that the route gains *joins* that slot, and is reserved until its end. A new route gains all of its links. That holds even if the test was canceled, failed or completed. A reservation that ends later stands, and no slot or result changes.
 
-Where a round would be requeued after its last try, it's *abandoned*. That's a result, with its last attempt's figures and `- -` for a missing report. Its sites' `REPORT` and `FAIL` then get `ERR stale`.
+**Don't rename a link by `ROUTE`.** While some routes have its old name and others its new one, two tests can get that circuit at the same time.
+
+### RELINK
+
+This renames a link in every route that has it, and returns how many those are. Tests and series carry on. It's safe during a test, since the link stays reserved under both names.
+
+The refusals, in order, are `ERR bad` unless the words are two different names, `ERR missing` if no route has the old one, `ERR conflict` if any has the new one, and `ERR full` if over 10,000 have the old one. So a repeat of a rename that was saved gets `ERR missing`.
+
+The old name is *retired*, even through restarts, until a `RELINK` gives it out again. Renames that were made by a build without `ERR renamed` retired nothing.
+
+**A swap of two links' names that's sent twice undoes itself,** so wait for each line's reply. Once a name has been given out again, the server takes any old `RELINK` or `ROUTE` line to mean the link that has that name now.
+
+### QUEUE, CANCEL, SHOW and TESTS
+
+`QUEUE` takes a test of up to a day, and returns its id. Repeating it returns the same id, until that test is canceled or confirmed. A test that fails is retried until an engineer cancels it.
+
+**A slot holds its sites and links to its end, for up to a day, even after `FAIL` or `CANCEL`.** Nobody can free them sooner.
 
 A test is described as `id label from to seconds`, and then one of these. src/reports.stet explains each fault.
 
@@ -145,9 +107,56 @@ A test is described as `id label from to seconds`, and then one of these. src/re
     complete attempt start end sent-bytes sent-ms received-bytes received-ms link…
     abandoned attempt fault start end sent-bytes sent-ms received-bytes received-ms link…
 
-src/rejection.stet explains each `ERR` but `down`. After `ERR down` or no reply, a request may or may not have been saved, so send it again, within a minute if it's a report. The server closes the connection after a failed `HELLO`, after `ERR unknown`, and after `BYE replaced|idle|long|full|shutdown`.
+### REPEAT, STOP and SERIES
 
-It holds 100,000 routes, 10,000 series and 100,000 tests, of which 10,000 may be unfinished.
+`REPEAT mesh oslo bergen 10 14400 0 2` measures a pair for ten seconds every four hours, from midnight UTC, with two tries each time. `period` is from `seconds` + 2 to 2,678,400, `offset` is below it, and `tries` is 1 to 9. Repeating the line changes nothing.
+
+A series has a *round* due at each Unix second, after it was saved, that leaves `offset` when divided by `period`. Within two seconds that's queued as the test `name@due`, behind every waiting test. Rounds that are queued together go by due time, then name. A round is skipped for good if a round of that name is unfinished, a test has its label, there's no room for a test, or a later round is already due.
+
+**A series with the shortest period can skip every other round,** because the next is due just as the slot ends, before its reports are in.
+
+Where a round would be requeued after its last try, it's *abandoned*. That's a result, with its last attempt's figures and `- -` for a missing report. Its sites' `REPORT` and `FAIL` then get `ERR stale`.
+
+Canceling a round leaves its series. `STOP` leaves the series' tests, with their limit of tries. A line of `SERIES` has the seven arguments, the next due time, and the counts of rounds queued and skipped.
+
+### READY and PAUSE
+
+A new connection starts paused. Once both of a test's agents are ready, each is sent `RUN id attempt send|receive peer start end`, between replies. That comes one to two seconds before the start, less the time that the disk takes to save the slot. The agent has to stop by `end`. If it reconnects during the slot and hasn't reported, it gets the same line again.
+
+An agent may `PAUSE` while it runs a test. As long as it's connected, its tests keep their turns until ten seconds after its latest slot ends, though they get no slot, and `SITES` leaves it out. **If it takes over ten seconds to send `READY`, it may lose its turn.**
+
+If an agent has sent no line since its site was given a slot, it's *silent* from ten seconds after that slot's end, whatever slots follow. It then doesn't count as ready, in `SITES` either, though the slots that it has stand. Its next line, even `PING`, ends this, with no need for another `READY`.
+
+### REPORT and FAIL
+
+Each agent reports within a minute of its slot's end. The reply is `OK running` until the other end reports, and then `OK complete`, `OK waiting` if the test was requeued, or `OK abandoned`. `FAIL` requeues or abandons the test at once.
+
+Two reports *agree* unless nothing arrived, more arrived than was sent, over 5% of what was sent is missing, or either end measured for under 90% of the slot or over a second more than it.
+
+A site's first report gets `ERR early` if the slot hasn't started, or if it hasn't ended and `ms` is over 1,000 more than the milliseconds since its start. The other refusals come first. Nothing is stored, so the site may report later, with any figures.
+
+**A very slow disk, a short freeze or a small step of the clock can cost a try.** The agents may hear of their slot too late, or an honest report may get `ERR early` or `ERR stale`. So give a series more than one try.
+
+## Restarts, data and the clock
+
+A server that starts with any unfinished test gives no new slot for its first ten seconds of real time, so that agents can come back. Everything else goes on, including rounds being queued and `RUN` lines being sent again. **An agent that takes over ten seconds may lose its turn** to a newer test.
+
+**A data file that's cut between two records, as by an unfinished copy, opens with no warning.** The later changes are lost, and ids can then be used again. So check that a copy is whole before you start a server on it.
+
+### If the clock jumps
+
+When a running server's clock steps ahead by over a minute more than the time that really passed, it's *in doubt*, even if the step corrects an earlier one back. Then no slot is given, no run is timed out, no round is queued or skipped, a new series gets `ERR doubt`, and `ROUTE` doesn't take the clock's word that a slot has ended. Other commands go by the clock as it stands. **Reports go by a clock that's in doubt too,** so an hour's test could then complete in seconds.
+
+The doubt ends when the clock is at most a minute ahead of where it would have been without the step, or after ten minutes of real time, or at a restart. So if the new time is right, restart the server to go on sooner. A further such step starts the ten minutes again, and the clock is still compared with where it was before the first. The log says `the clock is in doubt` as it begins, and `the clock is no longer in doubt` if it ends without a restart.
+
+**A clock that's behind, or that gains in steps of up to a minute, is believed.** So is one that's wrong at the start, or for over ten minutes. If you can't set it right in that time, stop the server until you can.
+
+A slot that was given by a clock that's ahead keeps its sites and links until its scheduled end, even after a restart. If that has happened, set the clock right, find those tests with `TESTS`, and `CANCEL` them. Then do one of these:
+- Queue them again and wait, if the clock wasn't far ahead.
+- Give those sites and links new names, in `TOKENS` and by `ROUTE`. `RELINK` won't do, since a link's reservation goes with it. Cancel the tests that wait for the old sites, and queue them all under the new names.
+- Start afresh. Have the archive confirm every result, keep what `ROUTES`, `SERIES` and `TESTS` list, and stop the server. Once the runs in progress have ended, start it on an empty `--data` folder, and load everything again. Ids then count from 1 again, so tell the archive.
+
+A series that went by the wrong clock has no round until the due time that `SERIES` shows. To go on sooner, `STOP` it and send it again.
 
 ## What's proved
 
