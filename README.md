@@ -158,78 +158,59 @@ A slot that was given by a clock that's ahead keeps its sites and links until it
 
 A series that went by the wrong clock has no round until the due time that `SERIES` shows. To go on sooner, `STOP` it and send it again.
 
-## What's proved
+## What's proved, and what's only tested
 
-The proofs take the store library's word for how it keeps rows and indexes. They're about calls that don't panic. These are only tested, for every rule below:
-- Turning a request's words into a change, and its outcome into a reply.
-- That a change is saved whole or not at all, and is still there after a crash or a restart.
-- That the dispatcher, a background task, times out runs, queues rounds and gives slots every second, and holds slots off for ten seconds after a restart.
-- That the dispatcher and the commands go by the time on the server's clock.
+SPEC.md makes three promises.
 
-The proofs know a site or a link only by its name. So they say nothing of a circuit that has one name in some routes, and another in the rest.
+1. **Tests that share a link or a site never have overlapping slots.** This is proved of the stored tests, for every change that the server can make. The proof knows a link only by its name. It shows that a rename frees no link sooner, but that slots on one circuit stay apart through a whole run of renames is only tested.
+2. **A test is complete only with both reports from the same attempt.** This is proved, and so is that the two reports agree.
+3. **A disconnected agent's slot stays reserved until its scheduled end.** It's proved that no change removes or shortens a reservation. That it survives a crash or a restart is only tested.
 
-**Of every change to the stored data,** including any that's added later. These are also checked before each save.
-- A slot has its route's links and lasts the seconds asked for. It's only given by reserving both sites and each of those links.
-- A reservation is never removed or shortened, and a new slot only replaces it once it has ended. So slots that share a site or a link never overlap, whoever disconnects or cancels. `RELINK` or `ROUTE` may replace a link's reservation sooner, but only with one that ends later.
-- A new slot starts at most 59 seconds before *the store's time*. That's the clock's time, except that it can be up to a minute ahead after the clock is set back. That a slot doesn't start in the past at all is checked before each save, and isn't proved.
-- A test is only removed by `CANCEL` or `CONFIRM`. Its label, sites, length and limit of tries never change, and its id isn't used again.
-- Each of a test's slots has a higher attempt number than the last.
-- A report that's stored before its slot's end is of at most a second more than has passed, by the store's time.
-- A result, complete or abandoned, has its run's slot and links, and is never changed. A complete one has two reports that agree, as NOTES.md defines that. Which fault is named when they don't agree is only tested.
-- A series' arguments never change, and its next due time never goes back. Each round before that time is counted once, as queued or as skipped, and not until it's due by the store's time. A round is queued just when it's counted as queued, in the same change, and has its series' sites, length and tries. Its label is only tested.
+The proofs take the store library's word for how it keeps rows, and are about calls that don't panic. For every rule, these are only tested: turning a request's words into a change and its outcome into a reply, saving that change whole, reading the clock, and running the background task once a second.
 
-**Of the stored data as a whole,** starting from an empty server. These aren't checked before a save.
-- No two running or finished tests that share a site or a link's name have overlapping slots. For a link that's renamed between them, see `ROUTE` and `RELINK` below.
-- Every series and every unfinished test has a route.
-- No route has a retired link.
-- A series never has two unfinished rounds, even if it's stopped and sent again. A unique index does check this one.
+### Also proved
+
+**Slots and turns**
+- A slot has its route's links and the length asked for, and both sites are assigned the same one. Sending it as a `RUN` line is only tested. That it doesn't start in the past is checked before each save, and isn't proved.
+- A test only gets a slot if both of its sites are on the list of ready sites. What connecting, disconnecting, `READY`, `PAUSE` and silence do to that list is proved. That each of them reaches the list is only tested, as are the ten seconds after a restart.
+- A test that's queued or requeued goes behind every waiting one. A test is *in line* while each of its sites is ready, or is paused and keeping its turns. If no older test in line shares a site or a link with it, it starts as soon as its agents are ready and those are free, and no newer test puts that off. Turns further back are only tested.
+
+**Tests, reports and results**
+- A test is only removed by `CANCEL` while it's unfinished, or by `CONFIRM` once it's a result. What was asked for never changes, nor does a result, and no id or attempt number is used again. `RESULTS` only lists results, but that it leaves none out is only tested.
+- `QUEUE`, `CANCEL`, `REPORT`, `FAIL` and `CONFIRM` touch no other test. `QUEUE` takes any new label on a known route while there are under 10,000 tests. The exact limits are only tested.
+- `REPORT` stores a site's first report on the current attempt, unless it's early. The second completes, requeues or abandons the test, and which fault it names is only tested. No report that claims over a second more than has passed, by the server's clock, can complete a test. `FAIL` is taken just from a run's own sites.
+- The timeout requeues or abandons every run whose slot ended a minute ago or more, and nothing else. That it's held off after an outage, and that a report counts while it waits for the disk, are only tested.
+
+**Routes**
+- Every series and unfinished test has a route, and no route has a retired link.
+- `ROUTE` and `UNROUTE` change just the route that they name, and `RELINK` changes just the one name, in every route. A well-formed request for any of them is refused just as described above.
+- `ROUTE` reserves the links that join a slot, and `RELINK` reserves the new name for as long as either name was. Neither changes any other reservation.
+
+**Series**
+- Each due round is counted once, as queued or as skipped, and it's queued in the change that counts it. A series never has two unfinished rounds.
+- While there are under 10,000 tests, the latest round is only skipped if another is unfinished or its label is taken. A round's label, the order of rounds and the two seconds are only tested.
 - A round never gets more slots than its tries, and is never abandoned sooner. No other test is abandoned.
-- A complete test has a report from its sender and one from its receiver, both for the same attempt.
+- `REPEAT` saves any new name on a known route while there's room and the clock isn't in doubt. A series' arguments never change, and `STOP` removes just that series.
 
-**Of the scheduler**
-- Only the scheduler gives a test a slot, and only if both of the test's sites are on its list of ready sites. What connecting, disconnecting, `READY`, `PAUSE`, an unanswered slot and the next line each do to that list is proved. That each of them reaches the list, and the list reaches the scheduler, is only tested.
-- A waiting test is *in line* if each of its sites is ready, or is paused and it's not yet ten seconds after the end of that site's latest slot. It's *first in line* if no older test in line shares a site or a link with it. Such a test is given a slot as soon as its agents are ready and its sites and links are free, and no test that passes it puts off the time when those are all free. That the dispatcher gives the scheduler the sites that are in line is only tested. The turns of tests further back, and when a newer test may pass, are only tested.
-- A site's assignment has its test's own attempt and slot, and the right direction and peer. Both sites get the same one when the slot is given. Sending it as a `RUN` line, and again to an agent that reconnects, is only tested.
-- The timeout requeues or abandons every run whose slot ended a minute ago or more, and nothing else. Any time that the timeout itself waits for the disk doesn't count toward that minute. That a report which waits for the disk still counts, and that the timeout is held off for a minute after an outage, are only tested.
+**The clock and the clients**
+- From one look at the clock to the next, a doubt begins and ends just as described above. That it then stops slots, timeouts, rounds and new series, reaches `ROUTE`, and is logged, is only tested.
+- A client can only change routes, series or tests by its own role's commands, and an agent can only report for its own site. Checking the token, and which role has each of the other commands, are only tested.
 
-**Of the rounds**
-- Only the dispatcher queues or skips a round. Each time that it does so, it counts every round that's due, and puts those that it queues behind every waiting test.
-- While there are under 10,000 tests, a series' latest round is only skipped if another is unfinished or its label is taken. The exact limits, the order of rounds that are queued together, and the two seconds are only tested.
+### How it's tested
 
-**Of the watch on the clock,** from one look to the next
-- A doubt begins at a step ahead of over a minute, and at no other time. It ends just when the clock is at most a minute ahead of where it would have been, or ten minutes after the last such step.
-- A clock that has gained over a minute since it was last believed isn't believed again for ten minutes, unless it comes back. Steps of up to a minute are each believed, however far they add up.
-- That a doubt stops slots, timeouts, rounds and new series, reaches `ROUTE`, and is logged, is only tested.
+Run `stet prove` for the proofs, and `stet test --scripts` for the tests.
 
-**Of the commands**
-- `QUEUE` returns a test with just what was asked for, and touches no other. It takes a new label on a known route while there are under 10,000 tests. The exact limits are only tested.
-- A test that's queued or requeued goes behind every waiting one, whatever the clock says.
-- `REPORT` stores a site's first report on the current attempt, unless it's early. The second report completes the test if the two agree, and otherwise requeues it, or abandons it on a round's last try. A repeat changes nothing, and any other report is refused.
-- A report can't complete a test if it claims over a second more than has passed of its slot. That's by the server's clock, even if it's wrong.
-- `FAIL` requeues or abandons a run if it comes from one of its sites and names its attempt, and is otherwise refused. Neither it nor `REPORT` touches another test, or a reservation.
-- `ROUTE` and `UNROUTE` change just the route that they name. A well-formed `ROUTE` is refused just when it's `renamed` or `full`, in that order, and then changes nothing. `UNROUTE` removes it unless a series or an unfinished test needs it.
-- No `ROUTE` frees a site or a link sooner. If its sites' latest slot is one that they share, and it hasn't ended or the clock is in doubt, each link that it adds is reserved at least until that slot's end. No other reservation changes. That slots on one circuit stay apart through a whole run of renames by hand is only tested.
-- `RELINK` puts the new name just where the old one was, in every route, and changes nothing else in any. It retires the old name, gives out the new one, touches no test or series, and returns the number of routes. Given two different names, it's refused just when it's `missing`, `conflict` or `full`, in that order, and then changes nothing.
-- After `RELINK`, the new name is reserved for just as long as either name was, and no other reservation changes. So no test finds its sites and links free any sooner. That slots on one circuit stay apart through a whole run of renames is only tested.
-- `REPEAT` saves a new name on a known route while there are under 10,000 series, unless the clock is in doubt. The series begins with its next due time. A repeat changes nothing, and any other is refused. `STOP` removes just the series that it names, and no test.
-- `CANCEL` removes the test that it names only if that's unfinished, and `CONFIRM` only if it's a result. Neither touches another test. That a round's series goes on afterward is only tested.
-- `RESULTS` only lists complete and abandoned tests. That it leaves none out is only tested.
-- A client can only change routes, series or tests by the commands of the role that it signed in with. An agent can only send `REPORT` or `FAIL` as its own site. Checking the token, and which role has each of the other commands, are only tested.
-
-## What's tested
-
-- src/model.tests compares the queue with a plain model after each drawn step: agents come, pause and go, report well and badly, give up and time out, tests are canceled, series are saved and stopped, routes are replaced, links are renamed and the clock jumps. No turn may be put off, and every test has to finish once its agents do their part.
-- src/scenes/ runs the server on a simulated network and disk. It covers parsing, which `ERR` is sent, every command from every role, listings of several pages, guessed tokens, races, crashes, disk faults, reports that are retried through drawn outages, drawn jumps of the clock, agents that speak or come back at drawn times, a series through drawn crashes and steps of the clock, and that no token reaches the log or the disk.
-- src/clock_watch.tests tries a doubt at its exact limits, and src/dispatcher.tests moves the clock between the dispatcher's look and its change.
-- src/state.tests breaks each rule about changes on purpose, fills the tables to their limits, compares slots with strict order while drawn agents pause, and checks drawn renames, by `RELINK` and by hand, and old route lines against the circuits that the names stand for.
-- test/full_queue.py fills the built server's queue, and runs 200 agents on real sockets.
-- test/full_series.py has 10,000 rounds come due in the same second, and times them.
-- test/full_routes.py renames a link in 10,000 of the longest routes, with the table full, kills the server during a second rename, and adds the longest route during a slot.
-- test/full_listener.py uses up its connections, with strangers and then with clients.
+- src/scenes/ runs the whole server on a simulated network, disk and clock, through races, crashes, disk faults and jumps of the clock. It has a file for each subject, and its helpers are in src/main.tests.
+- src/model.tests compares the queue with a plain model after each of hundreds of random steps.
+- The other .tests files sit beside the code that they test. Among them, state_rules.tests breaks the store's rules on purpose, and scheduler.tests checks turns and circuits through random pauses and renames.
+- The scripts in test/ run the built server at its limits, start a second one on the same data, and run the example above.
 
 ## The code
 
 - **talk** handles a connection, **callers** signs it in, and **engineer**, **agent** and **archive** have each role's commands.
-- **state** has the stored tables. Its parts are **state_rules**, **state_series** and **scheduler**. Once a second, **dispatcher** has the last two queue rounds and give out slots. **release** marks a test that may be removed.
-- **calendar** has the reservations, **waitlist** the turns of blocked tests, **presence** the connected agents and their unanswered slots, **uptime** the time since the last outage, and **clock_watch** any doubt about the clock.
-- **bandwidth_test** has one test's stages, and **reports** compares its two reports. **series** has one series' due times and counts.
+- **state** has the stored tables and the changes to tests. Its parts **state_routes**, **state_series** and **scheduler** have the other changes, and **state_rules** has the rules that they all follow. **release** marks a test that may be removed.
+- **dispatcher** is the background task, which times out runs, queues rounds and gives slots. It asks **presence** who counts as ready, **uptime** how long ago the last outage was, and **clock_watch** whether the clock is in doubt.
+- **calendar** has the reservations, and **waitlist** has the turns of blocked tests.
+- **bandwidth_test** has one test's stages, **reports** compares its two reports, and **series** has one series' due times and counts.
+
+NOTES.md has the rules that must always hold, and the finer ones that this page leaves out.
