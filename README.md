@@ -68,7 +68,7 @@ A request is a line of words, and the first is `HELLO token`. The reply is `OK â
 | agent | `READY`, `PAUSE` | Starts or stops taking slots |
 | | `REPORT id attempt bytes ms` | Says how much it sent or received, and for how long |
 | | `FAIL id attempt` | Says that it couldn't run the test |
-| archive | `RESULTS` | Lists the first 100 unconfirmed results |
+| archive | `RESULTS` | Lists the first 100 unconfirmed results, complete or abandoned |
 | | `CONFIRM id` | Says that it has stored a result, which the server then forgets |
 | anyone | `PING` | Keeps the connection open |
 
@@ -96,7 +96,7 @@ The old name is *retired*, even through restarts, until a `RELINK` gives it out 
 
 ### QUEUE, CANCEL, SHOW and TESTS
 
-`QUEUE` takes a test of up to a day, and returns its id. Repeating it returns the same id, until that test is canceled or confirmed. A test that fails is retried until an engineer cancels it.
+`QUEUE` takes a test of up to a day, and returns its id. Repeating it returns the same id, until that test is canceled or confirmed. Tests take *turns* at a site or a link, longest wait first. One that fails is requeued until an engineer cancels it.
 
 **A slot holds its sites and links to its end, for up to a day, even after `FAIL` or `CANCEL`.** Nobody can free them sooner.
 
@@ -129,7 +129,7 @@ If an agent has sent no line since its site was given a slot, it's *silent* from
 
 ### REPORT and FAIL
 
-Each agent reports within a minute of its slot's end. The reply is `OK running` until the other end reports, and then `OK complete`, `OK waiting` if the test was requeued, or `OK abandoned`. `FAIL` requeues or abandons the test at once.
+Each agent has to report by a minute after its slot's end, or the run is timed out. The reply is `OK running` until the other end reports, and then `OK complete`, `OK waiting` if the test was requeued, or `OK abandoned`. `FAIL` requeues or abandons the test at once.
 
 Two reports *agree* unless nothing arrived, more arrived than was sent, over 5% of what was sent is missing, or either end measured for under 90% of the slot or over a second more than it.
 
@@ -162,7 +162,7 @@ A series that went by the wrong clock has no round until the due time that `SERI
 
 SPEC.md makes three promises.
 
-1. **Tests that share a link or a site never have overlapping slots.** This is proved of the stored tests, for every change that the server can make. The proof knows a link only by its name. It shows that a rename frees no link sooner, but that slots on one circuit stay apart through a whole run of renames is only tested.
+1. **Tests that share a link or a site never have overlapping slots.** This is proved of the stored tests, from an empty server through every change that it can make. The proof knows a link only by its name. It shows that a rename frees no link sooner, but that slots on one circuit stay apart through a whole run of renames is only tested.
 2. **A test is complete only with both reports from the same attempt.** This is proved, and so is that the two reports agree.
 3. **A disconnected agent's slot stays reserved until its scheduled end.** It's proved that no change removes or shortens a reservation. That it survives a crash or a restart is only tested.
 
@@ -172,11 +172,11 @@ The proofs take the store library's word for how it keeps rows, and are about ca
 
 **Slots and turns**
 - A slot has its route's links and the length asked for, and both sites are assigned the same one. Sending it as a `RUN` line is only tested. That it doesn't start in the past is checked before each save, and isn't proved.
-- A test only gets a slot if both of its sites are on the list of ready sites. What connecting, disconnecting, `READY`, `PAUSE` and silence do to that list is proved. That each of them reaches the list is only tested, as are the ten seconds after a restart.
-- A test that's queued or requeued goes behind every waiting one. A test is *in line* while each of its sites is ready, or is paused and keeping its turns. If no older test in line shares a site or a link with it, it starts as soon as its agents are ready and those are free, and no newer test puts that off. Turns further back are only tested.
+- A test only gets a slot if both of its sites are on the list of ready sites. What connecting, disconnecting, `READY`, `PAUSE` and silence do to that list is proved. That each of them reaches the list, and the list reaches the scheduler, is only tested, as are the ten seconds after a restart.
+- A test that's queued or requeued goes behind every waiting one. A test is *in line* while each of its sites is ready, or is paused and keeping its turns. If no older test in line shares a site or a link with it, it starts as soon as its agents are ready and those are free, and no test that passes it puts off the time when they are all free. Turns further back, and when a newer test may pass, are only tested.
 
 **Tests, reports and results**
-- A test is only removed by `CANCEL` while it's unfinished, or by `CONFIRM` once it's a result. What was asked for never changes, nor does a result, and no id or attempt number is used again. `RESULTS` only lists results, but that it leaves none out is only tested.
+- A test is only removed by `CANCEL` while it's unfinished, or by `CONFIRM` once it's a result. What was asked for never changes, nor does a result, and neither its id nor one of its attempts' numbers is used again. `RESULTS` only lists results, but that it leaves none out is only tested.
 - `QUEUE`, `CANCEL`, `REPORT`, `FAIL` and `CONFIRM` touch no other test. `QUEUE` takes any new label on a known route while there are under 10,000 tests. The exact limits are only tested.
 - `REPORT` stores a site's first report on the current attempt, unless it's early. The second completes, requeues or abandons the test, and which fault it names is only tested. No report that claims over a second more than has passed, by the server's clock, can complete a test. `FAIL` is taken just from a run's own sites.
 - The timeout requeues or abandons every run whose slot ended a minute ago or more, and nothing else. That it's held off after an outage, and that a report counts while it waits for the disk, are only tested.
